@@ -1,0 +1,41 @@
+// The layout of a mailbox, which is Maildir++. The top directory is the folder INBOX, and the
+// folder Work is the directory .Work inside it. Each folder has the directories tmp, new and cur.
+import printf
+
+// `directory` is relative to the top of the mailbox, and is empty for INBOX.
+pub type Folder { pub readonly directory: Text }
+
+pub const inbox = Folder { directory: "" }
+
+// A name that stays inside the mailbox, and can be shown on one line.
+pub type FolderName = Text
+  where is_folder_name(it),
+    "can't be empty, start with a dot, or have a slash or a control character"
+
+fn is_folder_name(name: Str) -> Bool {
+  if name.is_empty() or name.starts_with(".") or name.has('/') { return false }
+  printf.replace_control_chars(name) == name
+}
+
+pub fn Folder.named(name: FolderName) -> Folder {
+  if name.equals_no_case_ascii("INBOX") { inbox } else { Folder { directory: ".{name}" } }
+}
+
+pub fn Folder.name(self) -> Str { @directory.strip_prefix(".") else "INBOX" }
+
+// The path of something in this folder, from the top of the mailbox.
+pub fn Folder.path_to(self, name: Str) -> Text {
+  if @directory.is_empty() { name } else { "{@directory}/{name}" }
+}
+
+pub Folder is Shown {
+  fn text(self) -> Text { printf.replace_control_chars(@name()) }
+}
+
+expect Folder.named("Inbox") == inbox
+expect inbox.path_to("cur") == "cur"
+expect Folder.named("Lists.Stet").path_to("cur") == ".Lists.Stet/cur"
+
+test "a folder's name can't leave the mailbox or break a line" {
+  expect FolderName.of(each("", ".", "..", "./x", "a/b", "/a", "a\nb", "a\tb")) is none
+}

@@ -1,0 +1,71 @@
+// A mailbox on disk, and the single steps that change it.
+import codec
+import io
+import ./folders { Folder }
+
+const folder_directories: List<Text> = ["tmp", "new", "cur"]
+
+pub type Mailbox { pub readonly path: Path, pub readonly top: io.Folder }
+
+// Only the top directory is private. What's inside follows the umask, so that one chmod can share
+// the mailbox with a group.
+pub fn create(path: Path) {
+  if not io.exists(path) { io.make_private_folders(path) }
+  io.sync_parent(path)  // An earlier run may have been killed before it synced.
+  Mailbox { path, top: io.Folder.open_to_edit(path) }.make_folder(folders.inbox)
+}
+
+pub fn open(path: Path) -> Mailbox {
+  top = io.Folder.open_to_edit(path)
+  for directory in folder_directories {
+    if not top.exists(directory) { fail top.error(directory, :missing) }
+  }
+
+  Mailbox { path, top }
+}
+
+// Makes whatever the folder lacks. Several processes may do this at once.
+pub fn Mailbox.make_folder(self, folder: Folder) {
+  for directory in folder_directories { @top.make_folders(folder.path_to(directory)) }
+}
+
+// A name that no other process will choose. Names sort by the time at which they were made.
+pub fn unique_name() -> Text {
+  now = Clock.now()
+  micros = now.micros().floor_mod(1_000_000)
+  "{now.seconds()}.M{micros.zero_pad(6)}R{codec.hex(Random.bytes(8))}.mailfold"
+}
+
+// Writes a file in tmp, and returns its path once its contents are durable.
+fn Mailbox.write_draft(self, name: Str, fill: fn(io.File) fails io.Error) -> Text {
+  draft = "tmp/{name}"
+  file = @top.create_new(draft, replacing: none)
+  {
+    fill(file)
+    file.sync()
+  } catch failure {
+    @discard_draft(draft)
+    fail failure
+  }
+
+  draft
+}
+
+fn Mailbox.discard_draft(self, draft: Str) {
+  @top.remove(draft, durable: false) catch failure { Log.line("mailfold: left behind {failure}") }
+}
+
+// Stores the message that `fill` writes, and returns its id once it's durable.
+pub fn Mailbox.deliver(self, folder: Folder, fill: fn(io.File) fails io.Error) -> Text {
+  if folder != folders.inbox { @make_folder(folder) }
+  id = unique_name()
+  draft = @write_draft(id, fill)
+  @top.rename_new(draft, folder.path_to("new/{id}"), durable: false) catch failure {
+    @discard_draft(draft)
+    fail failure
+  }
+
+  // A reader may have moved the message on already, so this syncs the directory and not the name.
+  @top.sync(folder.path_to("new"))
+  id
+}

@@ -1,0 +1,53 @@
+// mailfold MAILBOX COMMAND
+//
+// Reads the command line, runs the command, and turns its outcome into an exit code.
+import cli
+import io
+import system
+import ./folders { Folder, FolderName }
+import ./mailbox
+
+// Delivers, lists, marks, files and expires mail in a Maildir that others are using too.
+data Options { mailbox: cli.File, command: Command }
+
+type Command =
+  | init              // make a mailbox
+  | deliver(Deliver)  // store the message on standard input, and print its id
+
+data Deliver {
+  to: FolderName = "INBOX",  // the folder to put it in
+}
+
+Options is cli.Cli { mailbox as "MAILBOX", command as "COMMAND" }
+Deliver is cli.Cli { to as "--to FOLDER" }
+
+// EX_TEMPFAIL, which tells a mail server to keep the message and try again.
+const try_again_later: u8 = 75
+
+fn deliver(path: Path, folder: Folder) {
+  id = mailbox.open(path).deliver(folder, file => {
+    while io.read_stdin_chunk() is some(chunk) { file.add(chunk) }
+  })
+
+  // The message is safe, and a failure now would make the sender deliver it twice.
+  io.write_stdout("{id}\n") catch failure {
+    system.ignore_failure(failure, "mailfold: delivered {id}, but couldn't print its id")
+  }
+}
+
+fn run(path: Path, command: Command) {
+  match command {
+    :init => mailbox.create(path)
+    :deliver(options) => deliver(path, Folder.named(options.to))
+  }
+}
+
+fn main() -> u8 {
+  options = cli.read<Options>("mailfold") catch e { return cli.report(e) }
+  run(options.mailbox.path(), options.command) catch failure {
+    code: u8 = if options.command is :deliver(_) { try_again_later } else { 1 }
+    return io.report(code, "mailfold: {failure}")
+  }
+
+  0
+}

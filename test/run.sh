@@ -1,0 +1,14 @@
+#!/bin/sh
+# Runs each command of the built program, $PROGRAM, on a real disk. It starts in an empty folder.
+set -eu
+
+expect_same() {
+  [ "$1" = "$2" ] || { echo "expected '$2', but got '$1'"; exit 1; }
+}
+
+printf 'From: Ann <ann@example.com>\nSubject: Lunch\n\nAt noon?\n' > letter
+"$PROGRAM" box init
+expect_same "$(stat -c %a box)" 700
+
+id=$("$PROGRAM" box deliver < letter)
+cmp letter "box/new/$id"
