@@ -1,0 +1,67 @@
+// A message's file name, as in `1800000000.M1R2.host:2,FS`. What's before the first colon is the
+// message's id, which never changes. Each letter after `:2,` is a mark. Names are bytes, since
+// other programs choose them too.
+
+pub table Mark | letter: u8 {
+  draft        | 'D'
+  flagged      | 'F'
+  passed       | 'P'
+  replied      | 'R'
+  read         | 'S'
+  trashed      | 'T'
+}
+
+pub type Id = List<u8>
+
+// The letters to add to a name, and those to take out of it.
+pub data MarkChange { set: List<u8>, clear: List<u8> }
+
+pub fn id_of(name: [u8]) -> [u8] {
+  claim name.starts_with(result) and not result.has(':')
+  claim result.size == name.size or name[result.size] == ':'
+
+  name[..name.find_or_end(':')]
+}
+
+// Returns every letter, including those that only other programs know.
+pub fn letters_of(name: [u8]) -> [u8] { name[id_of(name).size..].strip_prefix(":2,") else [] }
+
+pub fn has_mark(name: [u8], mark: Mark) -> Bool { letters_of(name).has(mark.letter) }
+
+// Maildir wants the letters in ASCII order.
+fn changed_letters(letters: [u8], change: MarkChange) -> List<u8> {
+  claim every letter: u8 {
+    result.has(letter)
+      == (change.set.has(letter) or (letters.has(letter) and not change.clear.has(letter)))
+  }
+
+  var kept = letters.filter(letter => not change.clear.has(letter))
+  for letter in change.set { kept.push_unique(letter) }
+  kept.sorted()
+}
+
+// Returns the name that a file has after the change.
+pub fn with_marks(name: [u8], change: MarkChange) -> List<u8> {
+  // The message keeps its identity.
+  claim id_of(result) == id_of(name)
+
+  // The marks that were asked for change, and no others.
+  claim every letter: u8 {
+    letters_of(result).has(letter)
+      == (change.set.has(letter) or (letters_of(name).has(letter) and not change.clear.has(letter)))
+  }
+
+  concat([id_of(name), ":2,", changed_letters(letters_of(name), change)])
+}
+
+// Whichever of two changes comes second, a mark that the first one set or cleared stays that way,
+// unless the second asks for the opposite.
+pub proof fn both_get_their_way(name: [u8], first: MarkChange, second: MarkChange, letter: u8) {
+  claim if second.set.has(letter) or (first.set.has(letter) and not second.clear.has(letter)) {
+    letters_of(with_marks(with_marks(name, first), second)).has(letter)
+  }
+
+  claim if first.clear.has(letter) and not first.set.has(letter) and not second.set.has(letter) {
+    not letters_of(with_marks(with_marks(name, first), second)).has(letter)
+  }
+}
