@@ -32,6 +32,17 @@ pub Folder is Shown {
   fn text(self) -> Text { printf.replace_control_chars(@name()) }
 }
 
+// A message is delivered to new, and moves to cur when it's first marked.
+pub type Shelf = new | cur
+
+// A directory that holds messages.
+pub data Place { folder: Folder, shelf: Shelf }
+
+pub fn Place.path(self) -> Text { @folder.path_to(@shelf.name) }
+
+// Where a message was last seen. Another process may have renamed it since.
+pub data MessageFile { place: Place, name: List<u8> }
+
 expect Folder.named("Inbox") == inbox
 expect inbox.path_to("cur") == "cur"
 expect Folder.named("Lists.Stet").path_to("cur") == ".Lists.Stet/cur"

@@ -1,0 +1,74 @@
+// What's known about where each message is, put together from directory reads and from the
+// kernel's reports of changes, applied in the order in which they were learned.
+import ./folders { MessageFile }
+import ./names { Id, id_of }
+
+pub type Event =
+  | seen(MessageFile)        // it was listed, created or renamed to this
+  | moved_away(MessageFile)  // it was renamed from this
+  | removed(MessageFile)     // there's no such file any more
+
+pub fn Event.file(self) -> read MessageFile {
+  match self {
+    :seen(file) | :moved_away(file) | :removed(file) => file
+  }
+}
+
+type Whereabouts {
+  // There's more than one after a copy, or while another program renames by link and unlink.
+  files: List<MessageFile> = [],
+  // The kernel reports a rename in two halves, and the second may not have been read yet. So a
+  // message keeps the name that it left until it's seen again, or someone finds that name missing.
+  left: MessageFile? = none,
+}
+
+fn Whereabouts.is_known(self) -> Bool { not @files.is_empty() or @left is not none }
+
+pub type Index { messages: Map<Id, Whereabouts> }
+
+pub fn Index.new() -> Index { Index { messages: Map() } }
+
+pub fn Index.has(self, id: [u8]) -> Bool {
+  @messages.get(id) is some(message) and message.is_known()
+}
+
+pub fn Index.ids(self) -> List<Id> {
+  claim every id: Id { result.has(id) == @has(id) }
+
+  @messages.keys().filter(id => @has(id))
+}
+
+// The files to try for this message.
+pub fn Index.files_of(self, id: [u8]) -> List<MessageFile> {
+  claim result.is_empty() == not @has(id)
+
+  message = @messages.get(id) else return []
+  if message.files.is_empty() and message.left is some(file) { [file] } else { message.files }
+}
+
+pub fn Index.apply(edit self, event: Event) {
+  // Nothing but the removal of one of its own files makes a message disappear.
+  claim every id: Id {
+    if (old self).has(id) and not @has(id) { event is :removed(file) and id_of(file.name) == id }
+  }
+
+  // A message that's being renamed is known from either half of the rename.
+  claim if event is not :removed(_) { @has(id_of(event.file().name)) }
+
+  file = event.file()
+  edit message = @messages.get_or_insert(id_of(file.name), Whereabouts {})
+  match event {
+    :seen(_) => {
+      message.files.push_unique(file)
+      message.left = none
+    }
+    :moved_away(_) => {
+      message.files.retain(other => other != file)
+      message.left = file
+    }
+    :removed(_) => {
+      message.files.retain(other => other != file)
+      if message.left == file { message.left = none }
+    }
+  }
+}
