@@ -21,6 +21,11 @@ pub fn Folder.named(name: FolderName) -> Folder {
   if name.equals_no_case_ascii("INBOX") { inbox } else { Folder { directory: ".{name}" } }
 }
 
+// Returns the folder that a directory at the top of the mailbox stands for, if any.
+pub fn Folder.of_directory(directory: Str) -> Folder? {
+  if directory.starts_with(".") { Folder { directory } } else { none }
+}
+
 pub fn Folder.name(self) -> Str { @directory.strip_prefix(".") else "INBOX" }
 
 // The path of something in this folder, from the top of the mailbox.
@@ -37,6 +42,8 @@ pub type Shelf = new | cur
 
 // A directory that holds messages.
 pub data Place { folder: Folder, shelf: Shelf }
+
+pub fn Folder.places(self) -> List<Place> { Shelf.all.map(shelf => Place { folder: self, shelf }) }
 
 pub fn Place.path(self) -> Text { @folder.path_to(@shelf.name) }
 

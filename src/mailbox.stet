@@ -29,6 +29,14 @@ pub fn Mailbox.make_folder(self, folder: Folder) {
   for directory in folder_directories { @top.make_folders(folder.path_to(directory)) }
 }
 
+pub fn Mailbox.has_folder(self, folder: Folder) -> Bool { @top.exists(folder.path_to("cur")) }
+
+// Returns INBOX, and then each directory that is a folder or may be about to become one.
+pub fn Mailbox.possible_folders(self) -> List<Folder> {
+  directories = @top.list().filter(entry => entry.stat.kind is :folder)
+  [folders.inbox] + directories.filter_map(entry => Folder.of_directory(entry.name))
+}
+
 // A name that no other process will choose. Names sort by the time at which they were made.
 pub fn unique_name() -> Text {
   now = Clock.now()

@@ -6,13 +6,15 @@ import io
 import system
 import ./folders { Folder, FolderName }
 import ./mailbox
+import ./reading
 
 // Delivers, lists, marks, files and expires mail in a Maildir that others are using too.
 data Options { mailbox: cli.File, command: Command }
 
 type Command =
-  | init              // make a mailbox
-  | deliver(Deliver)  // store the message on standard input, and print its id
+  | init                       // make a mailbox
+  | deliver(Deliver)           // store the message on standard input, and print its id
+  | list(folder: FolderName?)  // print a line for each message in a folder, or in INBOX
 
 data Deliver {
   to: FolderName = "INBOX",  // the folder to put it in
@@ -39,6 +41,7 @@ fn run(path: Path, command: Command) {
   match command {
     :init => mailbox.create(path)
     :deliver(options) => deliver(path, Folder.named(options.to))
+    :list(folder) => reading.list(mailbox.open(path), Folder.named(folder else "INBOX"))
   }
 }
 

@@ -1,6 +1,8 @@
 // A message's file name, as in `1800000000.M1R2.host:2,FS`. What's before the first colon is the
 // message's id, which never changes. Each letter after `:2,` is a mark. Names are bytes, since
 // other programs choose them too.
+import printf
+import system
 
 pub table Mark | letter: u8 {
   draft        | 'D'
@@ -16,6 +18,11 @@ pub type Id = List<u8>
 // The letters to add to a name, and those to take out of it.
 pub data MarkChange { set: List<u8>, clear: List<u8> }
 
+// Maildir has readers skip the names that start with a dot.
+pub fn is_message(name: [u8], is_directory: Bool) -> Bool {
+  not is_directory and not name.is_empty() and not name.starts_with(".")
+}
+
 pub fn id_of(name: [u8]) -> [u8] {
   claim name.starts_with(result) and not result.has(':')
   claim result.size == name.size or name[result.size] == ':'
@@ -27,6 +34,13 @@ pub fn id_of(name: [u8]) -> [u8] {
 pub fn letters_of(name: [u8]) -> [u8] { name[id_of(name).size..].strip_prefix(":2,") else [] }
 
 pub fn has_mark(name: [u8], mark: Mark) -> Bool { letters_of(name).has(mark.letter) }
+
+// Returns part of a name in a form that's safe in a terminal and in a column of the output.
+pub fn printable(part: [u8]) -> Text { printf.replace_control_chars(system.decode_file_name(part)) }
+
+pub fn printable_marks(letters: [u8]) -> Text {
+  if letters.is_empty() { "-" } else { printable(letters) }
+}
 
 // Maildir wants the letters in ASCII order.
 fn changed_letters(letters: [u8], change: MarkChange) -> List<u8> {
