@@ -1,9 +1,13 @@
 // A mailbox on disk, and the single steps that change it.
 import codec
 import io
-import ./folders { Folder }
+import system
+import ./folders { Folder, MessageFile }
 
 const folder_directories: List<Text> = ["tmp", "new", "cur"]
+
+// The message no longer has the name that it was last seen under.
+pub data Vanished {}
 
 pub type Mailbox { pub readonly path: Path, pub readonly top: io.Folder }
 
@@ -76,4 +80,10 @@ pub fn Mailbox.deliver(self, folder: Folder, fill: fn(io.File) fails io.Error) -
   // A reader may have moved the message on already, so this syncs the directory and not the name.
   @top.sync(folder.path_to("new"))
   id
+}
+
+fn path_of(file: MessageFile) -> Text { "{file.place.path()}/{system.decode_file_name(file.name)}" }
+
+pub fn Mailbox.open_message(self, file: MessageFile) -> io.File {
+  @top.open(path_of(file)) catch io.Error { reason: :missing, .. } { fail Vanished {} }
 }

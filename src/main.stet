@@ -6,6 +6,7 @@ import io
 import system
 import ./folders { Folder, FolderName }
 import ./mailbox
+import ./problems { Problems }
 import ./reading
 
 // Delivers, lists, marks, files and expires mail in a Maildir that others are using too.
@@ -15,6 +16,7 @@ type Command =
   | init                       // make a mailbox
   | deliver(Deliver)           // store the message on standard input, and print its id
   | list(folder: FolderName?)  // print a line for each message in a folder, or in INBOX
+  | show(id: Text)             // print a message
 
 data Deliver {
   to: FolderName = "INBOX",  // the folder to put it in
@@ -37,20 +39,23 @@ fn deliver(path: Path, folder: Folder) {
   }
 }
 
-fn run(path: Path, command: Command) {
+fn run(path: Path, command: Command, edit problems: Problems) {
   match command {
     :init => mailbox.create(path)
     :deliver(options) => deliver(path, Folder.named(options.to))
-    :list(folder) => reading.list(mailbox.open(path), Folder.named(folder else "INBOX"))
+    :list(folder) =>
+      reading.list(mailbox.open(path), Folder.named(folder else "INBOX"), edit problems)
+    :show(id) => reading.show(mailbox.open(path), system.raw_name_bytes(id), edit problems)
   }
 }
 
 fn main() -> u8 {
   options = cli.read<Options>("mailfold") catch e { return cli.report(e) }
-  run(options.mailbox.path(), options.command) catch failure {
+  var problems = Problems.new()
+  run(options.mailbox.path(), options.command, edit problems) catch failure {
     code: u8 = if options.command is :deliver(_) { try_again_later } else { 1 }
     return io.report(code, "mailfold: {failure}")
   }
 
-  0
+  if problems.any_reported { 1 } else { 0 }
 }

@@ -9,6 +9,9 @@ import server/scenarios {
 
 const letter = "From: Ann <ann@example.com>\nSubject: Lunch\n\nAt noon?\n"
 
+// The line that `list` prints for that letter.
+fn row(id: Str, marks: Str) -> Text { "{id}\t{marks}\tAnn <ann@example.com>\tLunch\n" }
+
 // Runs a scene on a machine that has an empty mailbox named box.
 fn with_mailbox(scene: fn()) {
   scenarios.run(main, autostart: false, () => {
@@ -91,15 +94,24 @@ test "whatever fails, deliveries are whole, and those that succeeded are kept" w
   })
 }
 
-// Renames a file in the mailbox, as another mail program would.
-fn rename_file(from: Str, to: Str) {
-  top: Path = "box"
-  source = top.inside(from) else panic("a path in the mailbox")
-  target = top.inside(to) else panic("a path in the mailbox")
-  main_host().run_function(() => io.rename(source, target, durable: false) catch e { panic("{e}") })
+// Does something to the disk, as another program would.
+fn on_disk(change: fn() fails io.Error) {
+  main_host().run_function(() => change() catch e { panic("{e}") })
 }
 
-const most_operations = 60
+fn in_mailbox(path: Str) -> Path {
+  top: Path = "box"
+  top.inside(path) else panic("the path is inside the mailbox")
+}
+
+fn rename_file(from: Str, to: Str) {
+  on_disk(() => {
+    io.make_folders(in_mailbox(to.cut_last('/').0), durable: false)
+    io.rename(in_mailbox(from), in_mailbox(to), durable: false)
+  })
+}
+
+const most_operations = 100
 
 // Runs a command once for each of its file operations, pausing it there while `meanwhile` runs.
 fn interrupted(command: Str, meanwhile: concurrent fn()) -> CommandResult {
@@ -119,14 +131,14 @@ fn interrupted(command: Str, meanwhile: concurrent fn()) -> CommandResult {
   outcome
 }
 
-test "a listing has each message's id and marks, and nothing else" with scenarios {
+test "a listing has the folder's messages, and no other files" with scenarios {
   with_mailbox(() => {
-    for path in ["cur/b:2,FS", "new/a", "cur/.hidden", "cur/sub/c", "tmp/d", ".Work/cur/e\t:2,"] {
+    for path in ["new/a", "cur/b:2,FS", "cur/.hidden", "cur/sub/c", "tmp/d", ".Work/cur/e\t:2,"] {
       write_file("box/{path}", letter)
     }
 
-    expect output_of("list") == "a\t-\nb\tFS\n"
-    expect output_of("list Work") == "e\u{fffd}\t-\n"
+    expect output_of("list") == row("a", "-") + row("b", "FS")
+    expect output_of("list Work") == row("e\u{fffd}", "-")
     expect run_command("box list Play")
       == CommandResult { exit_code: 1, stderr: "mailfold: no such folder: Play\n" }
   })
@@ -138,14 +150,55 @@ test "a message that's renamed during a listing is listed once" with scenarios {
     (from, to) = each(("cur/a:2,S", "new/a"), ("new/a", "cur/a:2,S"))
     write_file("box/{from}", letter)
     outcome = interrupted("list", () => rename_file(from, to))
-    expect outcome.exit_code == 0 and outcome.stdout is "a\t-\n" | "a\tS\n"
+    expect outcome.exit_code == 0 and [row("a", "-"), row("a", "S")].has(outcome.stdout)
   })
 }
 
 test "a mailbox that can't be written to can be listed" with scenarios {
   with_mailbox(() => {
     write_file("box/new/a", letter)
-    main_host().run_function(() => file_details.chmod("box/tmp", 0o500) catch e { panic("{e}") })
-    expect output_of("list") == "a\t-\n"
+    on_disk(() => file_details.chmod("box/tmp", 0o500))
+    expect output_of("list") == row("a", "-")
+  })
+}
+
+test "a listing decodes headers, and keeps each message to one line" with scenarios {
+  with_mailbox(() => {
+    padding = "X-Padding: {"x".repeat(each(0, 8177, 8178, 8179, 8180, 20_000))}\r\n"
+    write_file(
+      "box/new/a",
+      "{padding}subject: =?utf-8?Q?caf=C3=A9=0A?=\r\n\tnow\r\n\r\nFrom: no\r\n",
+    )
+    write_file("box/new/b", "From ann@example.com Wed Jan  6 09:00:00 2027\n{letter}")
+    write_file("box/new/c", "")
+    expect output_of("list") == "a\t-\t\tcafé\u{fffd} now\n{row("b", "-")}c\t-\t\t\n"
+  })
+}
+
+test "a listing goes on past a message that it can't read" with scenarios {
+  with_mailbox(() => {
+    write_file("box/new/a", letter)
+    write_file("box/new/b", letter)
+    on_disk(() => file_details.chmod("box/new/a", 0))
+    outcome = run_command("box list")
+    expect outcome.exit_code == 1 and outcome.stdout == row("b", "-")
+    expect outcome.stderr.contains("new/a")
+  })
+}
+
+test "show finds a message that's renamed meanwhile, even into a new folder" with scenarios {
+  with_mailbox(() => {
+    write_file("box/.Work/new/a", letter)
+    to = each("cur/a:2,S", ".Work/cur/a:2,S", ".Archive/new/a")
+    outcome = interrupted("show a", () => rename_file(".Work/new/a", to))
+    expect outcome == CommandResult { stdout: letter }
+  })
+}
+
+test "show says when there's no such message" with scenarios {
+  with_mailbox(() => {
+    write_file("box/new/ab", letter)
+    expect run_command("box show a")
+      == CommandResult { exit_code: 1, stderr: "mailfold: no such message: a\n" }
   })
 }

@@ -1,14 +1,53 @@
 // The commands that only look at mail.
-import ./folders { Folder }
+import io
+import printf
+import extra/mime
+import ./folders { Folder, MessageFile }
+import ./headers { read_header }
 import ./mailbox { Mailbox }
-import ./names { letters_of, printable, printable_marks }
+import ./names { id_of, letters_of, printable, printable_marks }
+import ./problems { Problems }
 import ./view { View }
 
-pub fn list(mailbox: Mailbox, folder: Folder) {
-  view = View.open(mailbox, :only(folder))
-  for id in view.index.ids().sorted() {
-    for file in view.index.files_of(id) {
-      Console.print("{printable(id)}\t{printable_marks(letters_of(file.name))}")
+type Row { delivered: Moment, line: Text }
+
+fn column(header: mime.Headers, name: Str) -> Text {
+  printf.replace_control_chars((header.get_text(name) else "").replace("\t", " "))
+}
+
+fn read_row(mailbox: Mailbox, file: MessageFile) -> Row {
+  opened = mailbox.open_message(file)
+  header = read_header(opened)
+  columns: List<Text> = [
+    printable(id_of(file.name)),
+    printable_marks(letters_of(file.name)),
+    column(header, "from"),
+    column(header, "subject"),
+  ]
+
+  Row { delivered: opened.stat().modified.moment(), line: columns.join("\t") }
+}
+
+pub fn list(mailbox: Mailbox, folder: Folder, edit problems: Problems) {
+  var view = View.open(mailbox, :only(folder)), rows = List<Row>()
+  for id in view.index.ids() {
+    match view.chase(id, file => read_row(mailbox, file)) {
+      :done(row) => rows.push(row)
+      :gone => {}
+      :failed(failure) => problems.report("{failure}")
     }
+  }
+
+  rows.sort_by(row => (row.delivered, row.line[..]))
+  for row in rows { Console.print(row.line) }
+}
+
+pub fn show(mailbox: Mailbox, id: [u8], edit problems: Problems) {
+  var view = View.open(mailbox, :whole_mailbox)
+  match view.chase(id, file => mailbox.open_message(file)) {
+    // Once the file is open, it doesn't matter what happens to its name.
+    :done(opened) => io.with_stdout(add => opened.read_with(chunk => add(chunk)))
+    :gone => problems.report_unknown(id)
+    :failed(failure) => problems.report("{failure}")
   }
 }

@@ -9,7 +9,7 @@ import unix { FileInfo }
 import ./feed { Feed, LostTrack }
 import ./folders { Folder, MessageFile, Place }
 import ./index { Index }
-import ./mailbox { Mailbox }
+import ./mailbox { Mailbox, Vanished }
 import ./names
 
 pub type Scope = whole_mailbox | only(Folder)
@@ -26,10 +26,17 @@ pub type View { mailbox: read Mailbox, scope: Scope, feed: Feed, pub readonly in
 // or goes meanwhile may be in it or not.
 pub fn View.open(mailbox: Mailbox, scope: Scope) -> View {
   if scope is :only(folder) and not mailbox.has_folder(folder) { fail NoSuchFolder { folder } }
+  var view = View { mailbox, scope, feed: Feed.open(mailbox.path), index: Index.new() }
+  view.scan() catch LostTrack(_) { view.start_over() }
+  view
+}
+
+fn View.start_over(edit self) {
   loop {
-    var view = View { mailbox, scope, feed: Feed.open(mailbox.path), index: Index.new() }
-    view.scan() catch LostTrack(_) { continue }
-    return view
+    @feed = Feed.open(@mailbox.path)
+    @index = Index.new()
+    @scan() catch LostTrack(_) { continue }
+    return
   }
 }
 
@@ -71,4 +78,37 @@ fn View.read_place(edit self, place: Place) {
 
 fn View.apply_reports(edit self) {
   for event in @feed.catch_up() { @index.apply(event) }
+}
+
+pub type Outcome<T> = done(T) | gone | failed(io.Error)
+
+// Calls `act` with the message's file. If another process has renamed that, this learns the new
+// name and calls `act` again, which so always decides from the name that it acts on. There's no
+// limit on the tries, since each one that's lost means that another process got its work done.
+//
+// If several files have the id, `act` is called with each, and the first one's result is returned.
+pub fn View.chase<T: Owned>(
+  edit self,
+  id: [u8],
+  act: fn(MessageFile) -> T fails Vanished | io.Error,
+) -> Outcome<T> {
+  loop {
+    var outcome: Outcome<T> = :gone, was_outrun = false
+    for file in @index.files_of(id) {
+      value = act(file) catch failure {
+        if failure is io.Error(error) { return :failed(error) }
+        @index.apply(:removed(file))
+        was_outrun = true
+        continue
+      }
+
+      if outcome is :gone { outcome = :done(value) }
+    }
+
+    if not was_outrun { return outcome }
+
+    // A rename is reported before its directory is unlocked, and so before anyone can find the old
+    // name missing. If these reports have no new name, the message has really gone.
+    @apply_reports() catch LostTrack(_) { @start_over() }
+  }
 }

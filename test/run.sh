@@ -13,3 +13,4 @@ expect_same "$(stat -c %a box)" 700
 id=$("$PROGRAM" box deliver < letter)
 cmp letter "box/new/$id"
 expect_same "$("$PROGRAM" box list | cut -f 1,2)" "$id	-"
+"$PROGRAM" box show "$id" | cmp letter -
