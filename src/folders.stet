@@ -47,6 +47,10 @@ pub fn Folder.places(self) -> List<Place> { Shelf.all.map(shelf => Place { folde
 
 pub fn Place.path(self) -> Text { @folder.path_to(@shelf.name) }
 
+pub fn Place.other_shelf(self) -> Place {
+  Place { folder: @folder, shelf: if @shelf is :new { :cur } else { :new } }
+}
+
 // Where a message was last seen. Another process may have renamed it since.
 pub data MessageFile { place: Place, name: List<u8> }
 

@@ -87,3 +87,41 @@ fn path_of(file: MessageFile) -> Text { "{file.place.path()}/{system.decode_file
 pub fn Mailbox.open_message(self, file: MessageFile) -> io.File {
   @top.open(path_of(file)) catch io.Error { reason: :missing, .. } { fail Vanished {} }
 }
+
+// Never replaces another file. The change isn't durable until both folders have been synced.
+//
+// A rename that was cut short can leave a message under both names, and then each is in the way of
+// the other. Removing one isn't safe, since another process could be removing the other. So both
+// are kept, one in new and one in cur.
+pub fn Mailbox.rename(self, from: MessageFile, to: MessageFile) {
+  claim before Mailbox.rename_if_free(_, source, target) {
+    source == from and target.name == to.name and target.place.folder == to.place.folder
+  }
+
+  claim if succeeds { Mailbox.rename_if_free returned _ }
+
+  @rename_if_free(from, to) catch io.Error { reason: :exists, .. } {
+    @rename_if_free(from, MessageFile { place: to.place.other_shelf(), name: to.name })
+  }
+}
+
+fn Mailbox.rename_if_free(self, from: MessageFile, to: MessageFile) {
+  if from == to {
+    if not @top.exists(path_of(from)) { fail Vanished {} }
+    return
+  }
+
+  @top.rename_new(path_of(from), path_of(to), durable: false) catch failure {
+    if failure.reason is not :missing { fail failure }
+
+    // The system gives the same answer if it's the destination that has gone.
+    if not @top.exists(to.place.path()) { fail @top.error(to.place.path(), :missing) }
+    fail Vanished {}
+  }
+}
+
+// Messages move from new to cur, so in this order a power cut can't leave one in neither.
+pub fn Mailbox.sync(self, folder: Folder) {
+  @top.sync(folder.path_to("cur"))
+  @top.sync(folder.path_to("new"))
+}

@@ -6,6 +6,8 @@ import io
 import system
 import ./folders { Folder, FolderName }
 import ./mailbox
+import ./marking
+import ./names { Id, Mark, MarkChange }
 import ./problems { Problems }
 import ./reading
 
@@ -17,13 +19,24 @@ type Command =
   | deliver(Deliver)           // store the message on standard input, and print its id
   | list(folder: FolderName?)  // print a line for each message in a folder, or in INBOX
   | show(id: Text)             // print a message
+  | mark(ids: Ids, Marks)      // set and clear marks
 
 data Deliver {
   to: FolderName = "INBOX",  // the folder to put it in
 }
 
+type Ids = List<Text> where it.size > 0
+
+data Marks {
+  set: List<Mark>,    // a mark to set
+  clear: List<Mark>,  // a mark to clear
+}
+  where set.size + clear.size > 0, "--set or --clear is needed",
+    not set.any(mark => clear.has(mark)), "a mark can't be both set and cleared"
+
 Options is cli.Cli { mailbox as "MAILBOX", command as "COMMAND" }
 Deliver is cli.Cli { to as "--to FOLDER" }
+Marks is cli.Cli { set as "-s --set", clear as "-c --clear" }
 
 // EX_TEMPFAIL, which tells a mail server to keep the message and try again.
 const try_again_later: u8 = 75
@@ -39,6 +52,12 @@ fn deliver(path: Path, folder: Folder) {
   }
 }
 
+fn raw_ids(ids: Ids) -> List<Id> { ids.map(id => system.raw_name_bytes(id)) }
+
+fn Marks.change(self) -> MarkChange {
+  MarkChange { set: @set.map(mark => mark.letter), clear: @clear.map(mark => mark.letter) }
+}
+
 fn run(path: Path, command: Command, edit problems: Problems) {
   match command {
     :init => mailbox.create(path)
@@ -46,6 +65,8 @@ fn run(path: Path, command: Command, edit problems: Problems) {
     :list(folder) =>
       reading.list(mailbox.open(path), Folder.named(folder else "INBOX"), edit problems)
     :show(id) => reading.show(mailbox.open(path), system.raw_name_bytes(id), edit problems)
+    :mark(ids, marks) =>
+      marking.mark(mailbox.open(path), raw_ids(ids), marks.change(), edit problems)
   }
 }
 

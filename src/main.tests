@@ -4,7 +4,7 @@ import io
 import sim
 import tasks
 import server/scenarios {
-  CommandResult, main_host, read_file, run_command, start_command, write_file,
+  CommandResult, check_all_or_nothing, main_host, read_file, run_command, start_command, write_file,
 }
 
 const letter = "From: Ann <ann@example.com>\nSubject: Lunch\n\nAt noon?\n"
@@ -200,5 +200,77 @@ test "show says when there's no such message" with scenarios {
     write_file("box/new/ab", letter)
     expect run_command("box show a")
       == CommandResult { exit_code: 1, stderr: "mailfold: no such message: a\n" }
+  })
+}
+
+test "marks go in the name, beside those of other programs" with scenarios {
+  with_mailbox(() => {
+    write_file("box/new/a", letter)
+    write_file("box/cur/b:2,Tx", letter)
+    expect output_of("mark a b a --set read --set flagged --clear trashed") == ""
+    expect stored_files() == ["cur/a:2,FS", "cur/b:2,FSx"]
+
+    expect run_command("box mark c a --clear flagged")
+      == CommandResult { exit_code: 1, stderr: "mailfold: no such message: c\n" }
+    expect stored_files() == ["cur/a:2,S", "cur/b:2,FSx"]
+    expect read_file("box/cur/a:2,S") == letter
+  })
+}
+
+test "a mark command that makes no sense is refused" with scenarios {
+  with_mailbox(() => {
+    arguments = each("a", "--set read", "a --set purple", "a --set read --clear read")
+    expect run_command("box mark {arguments}").exit_code == 2
+  })
+}
+
+test "two processes that set different marks both get their way" with scenarios {
+  with_mailbox(() => {
+    write_file("box/{each("new/a", "cur/a:2,")}", letter)
+    outcome = interrupted("mark a --set read", () => _ = output_of("mark a --set flagged"))
+    expect outcome == CommandResult {}
+    expect stored_files() == ["cur/a:2,FS"]
+  })
+}
+
+test "so do four, in any order" with scenarios {
+  with_mailbox(() => {
+    write_file("box/cur/a:2,T", letter)
+    changes: List<Text> = ["-s read", "-s flagged", "-s replied", "-c trashed"]
+    _ = simulate(only: [], () => tasks.map(changes, change => output_of("mark a {change}")))
+    expect stored_files() == ["cur/a:2,FRS"]
+  })
+}
+
+test "every copy of a message is marked, and none is overwritten" with scenarios {
+  with_mailbox(() => {
+    write_file("box/cur/a:2,", "first")
+    write_file("box/.Work/cur/a:2,S", "second")
+    expect output_of("mark a --set flagged") == ""
+    expect stored_files() == [".Work/cur/a:2,FS", "cur/a:2,F"]
+
+    write_file("box/cur/a:2,FS", "third")
+    expect output_of("mark a --set read") == ""
+    expect read_file("box/new/a:2,FS") == "first" and read_file("box/cur/a:2,FS") == "third"
+
+    write_file("box/cur/a:2,F", "fourth")
+    expect run_command("box mark a --set read").exit_code == 1
+    expect stored_files() == [".Work/cur/a:2,FS", "cur/a:2,F", "cur/a:2,FS", "new/a:2,FS"]
+  })
+}
+
+test "a message that a power cut left under two names can still be marked" with scenarios {
+  with_mailbox(() => {
+    write_file("box/new/a", letter)
+    on_disk(() => file_details.make_hard_link("box/new/a", "box/cur/a:2,F"))
+    expect output_of("mark a --set flagged") == "" and output_of("list") == row("a", "F")
+    expect output_of("mark a --clear flagged") == "" and output_of("list") == row("a", "-")
+  })
+}
+
+test "whatever fails, a message is marked or as it was" with scenarios {
+  with_mailbox(() => {
+    id = output_of("deliver", letter).trim()
+    check_all_or_nothing("box mark {id} --set flagged", reads: ["box list"])
   })
 }

@@ -14,3 +14,6 @@ id=$("$PROGRAM" box deliver < letter)
 cmp letter "box/new/$id"
 expect_same "$("$PROGRAM" box list | cut -f 1,2)" "$id	-"
 "$PROGRAM" box show "$id" | cmp letter -
+
+"$PROGRAM" box mark "$id" --set read --set flagged
+cmp letter "box/cur/$id:2,FS"

@@ -1,0 +1,39 @@
+// Setting and clearing marks.
+import ./folders { Folder, MessageFile, Place }
+import ./mailbox { Mailbox }
+import ./names { Id, MarkChange, with_marks }
+import ./problems { Problems }
+import ./view { View }
+
+// A rename only works if the old name is still there, so it's a compare-and-swap on the marks.
+// Whoever loses a race works the change out again from the winner's name.
+fn mark_file(mailbox: Mailbox, file: MessageFile, change: MarkChange) {
+  claim before Mailbox.rename(_, from, to) {
+    from == file
+      and to.name == with_marks(file.name, change)
+      and to.place.folder == file.place.folder
+  }
+
+  claim if succeeds { Mailbox.rename returned _ }
+
+  place = Place { folder: file.place.folder, shelf: :cur }
+  mailbox.rename(file, MessageFile { place, name: with_marks(file.name, change) })
+}
+
+pub fn mark(mailbox: Mailbox, ids: [Id], change: MarkChange, edit problems: Problems) {
+  var view = View.open(mailbox, :whole_mailbox), changed = Set<Folder>()
+  for id in ids {
+    outcome = view.chase(id, file => {
+      mark_file(mailbox, file, change)
+      changed.add(file.place.folder)
+    })
+
+    match outcome {
+      :done(_) => {}
+      :gone => problems.report_unknown(id)
+      :failed(failure) => problems.report("{failure}")
+    }
+  }
+
+  for folder in changed { mailbox.sync(folder) }
+}
