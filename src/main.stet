@@ -4,8 +4,9 @@
 import cli
 import io
 import system
+import ./filing
 import ./folders { Folder, FolderName }
-import ./mailbox
+import ./mailbox { Mailbox }
 import ./marking
 import ./names { Id, Mark, MarkChange }
 import ./problems { Problems }
@@ -15,11 +16,13 @@ import ./reading
 data Options { mailbox: cli.File, command: Command }
 
 type Command =
-  | init                       // make a mailbox
-  | deliver(Deliver)           // store the message on standard input, and print its id
-  | list(folder: FolderName?)  // print a line for each message in a folder, or in INBOX
-  | show(id: Text)             // print a message
-  | mark(ids: Ids, Marks)      // set and clear marks
+  | init                                // make a mailbox
+  | deliver(Deliver)                    // store the message on standard input, and print its id
+  | list(folder: FolderName?)           // print a line for each message in a folder, or in INBOX
+  | show(id: Text)                      // print a message
+  | mark(ids: Ids, Marks)               // set and clear marks
+  | move(folder: FolderName, ids: Ids)  // move messages to a folder
+  | folders                             // print the names of the folders
 
 data Deliver {
   to: FolderName = "INBOX",  // the folder to put it in
@@ -41,8 +44,8 @@ Marks is cli.Cli { set as "-s --set", clear as "-c --clear" }
 // EX_TEMPFAIL, which tells a mail server to keep the message and try again.
 const try_again_later: u8 = 75
 
-fn deliver(path: Path, folder: Folder) {
-  id = mailbox.open(path).deliver(folder, file => {
+fn deliver(mail: Mailbox, folder: Folder) {
+  id = mail.deliver(folder, file => {
     while io.read_stdin_chunk() is some(chunk) { file.add(chunk) }
   })
 
@@ -59,14 +62,16 @@ fn Marks.change(self) -> MarkChange {
 }
 
 fn run(path: Path, command: Command, edit problems: Problems) {
+  if command is :init { mailbox.create(path) }
+  mail = mailbox.open(path)
   match command {
-    :init => mailbox.create(path)
-    :deliver(options) => deliver(path, Folder.named(options.to))
-    :list(folder) =>
-      reading.list(mailbox.open(path), Folder.named(folder else "INBOX"), edit problems)
-    :show(id) => reading.show(mailbox.open(path), system.raw_name_bytes(id), edit problems)
-    :mark(ids, marks) =>
-      marking.mark(mailbox.open(path), raw_ids(ids), marks.change(), edit problems)
+    :init => {}
+    :deliver(options) => deliver(mail, Folder.named(options.to))
+    :list(folder) => reading.list(mail, Folder.named(folder else "INBOX"), edit problems)
+    :show(id) => reading.show(mail, system.raw_name_bytes(id), edit problems)
+    :mark(ids, marks) => marking.mark(mail, raw_ids(ids), marks.change(), edit problems)
+    :move(folder, ids) => filing.move(mail, raw_ids(ids), Folder.named(folder), edit problems)
+    :folders => reading.list_folders(mail)
   }
 }
 

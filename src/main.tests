@@ -274,3 +274,41 @@ test "whatever fails, a message is marked or as it was" with scenarios {
     check_all_or_nothing("box mark {id} --set flagged", reads: ["box list"])
   })
 }
+
+test "a moved message keeps its name" with scenarios {
+  with_mailbox(() => {
+    write_file("box/new/a", letter)
+    write_file("box/cur/b:2,S", letter)
+    write_file("box/.notmuch/database", "")
+    expect output_of("move Work a b") == "" and output_of("move Work a") == ""
+    expect stored_files() == [".Work/cur/b:2,S", ".Work/new/a", ".notmuch/database"]
+
+    expect output_of("move inbox b") == "" and read_file("box/cur/b:2,S") == letter
+    expect run_command("box move Play c").exit_code == 1
+    expect output_of("folders") == "INBOX\nWork\n"
+  })
+}
+
+test "a mark and a move of the same message both take effect" with scenarios {
+  with_mailbox(() => {
+    write_file("box/new/a", letter)
+    (first, second) = each(("mark a -s read", "move Work a"), ("move Work a", "mark a -s read"))
+    expect interrupted(first, () => _ = output_of(second)) == CommandResult {}
+    expect stored_files() == [".Work/cur/a:2,S"]
+  })
+}
+
+test "whatever fails during a move, the message isn't lost" with scenarios {
+  with_mailbox(() => {
+    id = output_of("deliver", letter).trim()
+    outcome = simulate(() => run_command("box move Work {id}"))
+    scenarios.power_loss()
+    expect output_of("show {id}") == letter
+    if outcome.exit_code == 0 {
+      expect output_of("list") == "" and output_of("list Work") == row(id, "-")
+    }
+
+    expect output_of("move Work {id}") == ""
+    expect output_of("list") == "" and output_of("list Work") == row(id, "-")
+  })
+}

@@ -51,3 +51,9 @@ pub fn show(mailbox: Mailbox, id: [u8], edit problems: Problems) {
     :failed(failure) => problems.report("{failure}")
   }
 }
+
+pub fn list_folders(mailbox: Mailbox) {
+  for folder in mailbox.possible_folders() {
+    if mailbox.has_folder(folder) { Console.print("{folder}") }
+  }
+}

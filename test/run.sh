@@ -17,3 +17,7 @@ expect_same "$("$PROGRAM" box list | cut -f 1,2)" "$id	-"
 
 "$PROGRAM" box mark "$id" --set read --set flagged
 cmp letter "box/cur/$id:2,FS"
+
+"$PROGRAM" box move Work "$id"
+cmp letter "box/.Work/cur/$id:2,FS"
+expect_same "$("$PROGRAM" box folders | paste -s)" "INBOX	Work"

@@ -1,0 +1,46 @@
+// Moving messages between folders.
+import ./folders { Folder, MessageFile, Place }
+import ./mailbox { Mailbox }
+import ./names { Id }
+import ./problems { Problems }
+import ./view { View }
+
+// The folders that a command has touched, so that each is made and synced only once.
+type Moves { targets: Set<Folder> = Set(), sources: Set<Folder> = Set() }
+
+fn Moves.move(edit self, mailbox: Mailbox, file: MessageFile, target: Folder) {
+  // The whole name goes along, and so do the id and the marks.
+  claim before Mailbox.rename(_, from, to) {
+    from == file and to.name == file.name and to.place.folder == target
+  }
+
+  claim if succeeds { Mailbox.rename returned _ }
+
+  if not @targets.has(target) {
+    mailbox.make_folder(target)
+    @targets.add(target)
+  }
+
+  place = Place { folder: target, shelf: file.place.shelf }
+  mailbox.rename(file, MessageFile { place, name: file.name })
+  @sources.add(file.place.folder)
+}
+
+// The targets come first, so that a power cut can't leave a message in neither folder.
+fn Moves.sync(self, mailbox: Mailbox) {
+  for folder in @targets { mailbox.sync(folder) }
+  for folder in @sources { mailbox.sync(folder) }
+}
+
+pub fn move(mailbox: Mailbox, ids: [Id], target: Folder, edit problems: Problems) {
+  var view = View.open(mailbox, :whole_mailbox), moves = Moves {}
+  for id in ids {
+    match view.chase(id, file => moves.move(mailbox, file, target)) {
+      :done(_) => {}
+      :gone => problems.report_unknown(id)
+      :failed(failure) => problems.report("{failure}")
+    }
+  }
+
+  moves.sync(mailbox)
+}
