@@ -1,8 +1,10 @@
 // Moving messages between folders.
 import ./folders { Folder, MessageFile, Place }
+import ./headers { read_header }
 import ./mailbox { Mailbox }
-import ./names { Id }
+import ./names { Id, printable }
 import ./problems { Problems }
+import ./rules { Rule, target_for }
 import ./view { View }
 
 // The folders that a command has touched, so that each is made and synced only once.
@@ -38,6 +40,36 @@ pub fn move(mailbox: Mailbox, ids: [Id], target: Folder, edit problems: Problems
     match view.chase(id, file => moves.move(mailbox, file, target)) {
       :done(_) => {}
       :gone => problems.report_unknown(id)
+      :failed(failure) => problems.report("{failure}")
+    }
+  }
+
+  moves.sync(mailbox)
+}
+
+// The view only covers `source`, so a message that someone moves elsewhere meanwhile stays there.
+pub fn file_by_rules(
+  mailbox: Mailbox,
+  source: Folder,
+  rules: [Rule],
+  is_dry_run: Bool,
+  edit problems: Problems,
+) {
+  claim if is_dry_run {
+    Mailbox.rename never called and Mailbox.make_folder never called
+  }
+
+  var view = View.open(mailbox, :only(source)), moves = Moves {}
+  for id in view.index.ids().sorted() {
+    outcome = view.chase(id, file => {
+      target = target_for(rules, read_header(mailbox.open_message(file))) else source
+      if target != source and not is_dry_run { moves.move(mailbox, file, target) }
+      target
+    })
+
+    match outcome {
+      :done(target) => if target != source { Console.print("{printable(id)}\t{target}") }
+      :gone => {}
       :failed(failure) => problems.report("{failure}")
     }
   }

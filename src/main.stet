@@ -11,6 +11,7 @@ import ./marking
 import ./names { Id, Mark, MarkChange }
 import ./problems { Problems }
 import ./reading
+import ./rules
 
 // Delivers, lists, marks, files and expires mail in a Maildir that others are using too.
 data Options { mailbox: cli.File, command: Command }
@@ -22,6 +23,7 @@ type Command =
   | show(id: Text)                      // print a message
   | mark(ids: Ids, Marks)               // set and clear marks
   | move(folder: FolderName, ids: Ids)  // move messages to a folder
+  | file(rules: cli.File, Filing)       // move messages by header rules, and print where each went
   | folders                             // print the names of the folders
 
 data Deliver {
@@ -37,9 +39,15 @@ data Marks {
   where set.size + clear.size > 0, "--set or --clear is needed",
     not set.any(mark => clear.has(mark)), "a mark can't be both set and cleared"
 
+data Filing {
+  from: FolderName = "INBOX",  // the folder to file
+  dry_run: Bool,               // only print what would be moved
+}
+
 Options is cli.Cli { mailbox as "MAILBOX", command as "COMMAND" }
 Deliver is cli.Cli { to as "--to FOLDER" }
 Marks is cli.Cli { set as "-s --set", clear as "-c --clear" }
+Filing is cli.Cli { from as "--from FOLDER", dry_run as "-n --dry-run" }
 
 // EX_TEMPFAIL, which tells a mail server to keep the message and try again.
 const try_again_later: u8 = 75
@@ -71,6 +79,10 @@ fn run(path: Path, command: Command, edit problems: Problems) {
     :show(id) => reading.show(mail, system.raw_name_bytes(id), edit problems)
     :mark(ids, marks) => marking.mark(mail, raw_ids(ids), marks.change(), edit problems)
     :move(folder, ids) => filing.move(mail, raw_ids(ids), Folder.named(folder), edit problems)
+    :file(file, options) => {
+      parsed = rules.parse(io.read_text(file.path()))
+      filing.file_by_rules(mail, Folder.named(options.from), parsed, options.dry_run, edit problems)
+    }
     :folders => reading.list_folders(mail)
   }
 }

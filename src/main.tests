@@ -111,7 +111,7 @@ fn rename_file(from: Str, to: Str) {
   })
 }
 
-const most_operations = 100
+const most_operations = 150
 
 // Runs a command once for each of its file operations, pausing it there while `meanwhile` runs.
 fn interrupted(command: Str, meanwhile: concurrent fn()) -> CommandResult {
@@ -310,5 +310,60 @@ test "whatever fails during a move, the message isn't lost" with scenarios {
 
     expect output_of("move Work {id}") == ""
     expect output_of("list") == "" and output_of("list Work") == row(id, "-")
+  })
+}
+
+const lunch_rule = "Subject contains lunch -> Food\n"
+
+test "filing moves the messages that match, after a dry run that moves none" with scenarios {
+  with_mailbox(() => {
+    write_file("rules", "From is boss -> INBOX\n{lunch_rule}")
+    write_file("box/cur/a:2,S", letter)
+    write_file("box/new/b", "From: boss\nSubject: Lunch\n\n")
+    write_file("box/new/c", "Subject: Dinner\n\nLunch\n")
+    expect output_of("file rules --dry-run") == "a\tFood\n" and output_of("folders") == "INBOX\n"
+
+    expect output_of("file rules") == "a\tFood\n"
+    expect output_of("file rules --from Food") == ""
+    expect stored_files() == [".Food/cur/a:2,S", "new/b", "new/c"]
+  })
+}
+
+test "rules with a mistake move nothing" with scenarios {
+  with_mailbox(() => {
+    write_file("rules", "{lunch_rule}oops\n")
+    write_file("box/new/a", letter)
+    stderr = "mailfold: line 2 of the rules: expected HEADER TEST TEXT -> FOLDER\n"
+    expect run_command("box file rules") == CommandResult { exit_code: 1, stderr }
+    expect stored_files() == ["new/a"]
+  })
+}
+
+test "filing keeps a mark that's set meanwhile" with scenarios {
+  with_mailbox(() => {
+    write_file("rules", lunch_rule)
+    write_file("box/new/a", letter)
+    outcome = interrupted("file rules", () => _ = output_of("mark a --set flagged"))
+    expect outcome == CommandResult { stdout: "a\tFood\n" }
+    expect stored_files() == [".Food/cur/a:2,F"]
+  })
+}
+
+test "filing doesn't take back a message that someone moves meanwhile" with scenarios {
+  with_mailbox(() => {
+    write_file("rules", lunch_rule)
+    write_file("box/new/a", letter)
+    expect interrupted("file rules", () => _ = output_of("move Keep a")).exit_code == 0
+    expect stored_files() == [".Keep/new/a"]
+  })
+}
+
+test "when two processes file at once, one of them moves each message" with scenarios {
+  with_mailbox(() => {
+    write_file("rules", lunch_rule)
+    for id in ["a", "b"] { write_file("box/new/{id}", letter) }
+    printed = simulate(only: [], () => tasks.map_index(2, _ => output_of("file rules")))
+    expect printed.join("").lines().sorted() == ["a\tFood", "b\tFood"]
+    expect stored_files() == [".Food/new/a", ".Food/new/b"]
   })
 }

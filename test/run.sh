@@ -21,3 +21,7 @@ cmp letter "box/cur/$id:2,FS"
 "$PROGRAM" box move Work "$id"
 cmp letter "box/.Work/cur/$id:2,FS"
 expect_same "$("$PROGRAM" box folders | paste -s)" "INBOX	Work"
+
+echo 'From has-address ann@example.com -> Friends' > rules
+expect_same "$("$PROGRAM" box file rules --from Work)" "$id	Friends"
+cmp letter "box/.Friends/cur/$id:2,FS"
