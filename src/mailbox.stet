@@ -2,7 +2,9 @@
 import codec
 import io
 import system
+import unix { FileControl }
 import ./folders { Folder, MessageFile }
+import ./names { has_mark }
 
 const folder_directories: List<Text> = ["tmp", "new", "cur"]
 
@@ -56,15 +58,17 @@ fn Mailbox.write_draft(self, name: Str, fill: fn(io.File) fails io.Error) -> Tex
     fill(file)
     file.sync()
   } catch failure {
-    @discard_draft(draft)
+    @discard_draft(folders.inbox, name)
     fail failure
   }
 
   draft
 }
 
-fn Mailbox.discard_draft(self, draft: Str) {
-  @top.remove(draft, durable: false) catch failure { Log.line("mailfold: left behind {failure}") }
+pub fn Mailbox.discard_draft(self, folder: Folder, name: Str) {
+  @top.remove(folder.path_to("tmp/{name}"), durable: false) catch failure {
+    Log.line("mailfold: couldn't remove {failure}")
+  }
 }
 
 // Stores the message that `fill` writes, and returns its id once it's durable.
@@ -73,7 +77,7 @@ pub fn Mailbox.deliver(self, folder: Folder, fill: fn(io.File) fails io.Error) -
   id = unique_name()
   draft = @write_draft(id, fill)
   @top.rename_new(draft, folder.path_to("new/{id}"), durable: false) catch failure {
-    @discard_draft(draft)
+    @discard_draft(folders.inbox, id)
     fail failure
   }
 
@@ -86,6 +90,28 @@ fn path_of(file: MessageFile) -> Text { "{file.place.path()}/{system.decode_file
 
 pub fn Mailbox.open_message(self, file: MessageFile) -> io.File {
   @top.open(path_of(file)) catch io.Error { reason: :missing, .. } { fail Vanished {} }
+}
+
+// As in other Maildir programs, this is the file's modification time, which a rename keeps.
+pub fn Mailbox.delivery_time(self, file: MessageFile) -> Moment {
+  stat = @top.stat(path_of(file)) else fail Vanished {}
+  stat.modified.moment()
+}
+
+// Unlike io's removals, this tells a file that it removed from one that had gone already.
+pub fn Mailbox.remove_message(self, file: MessageFile) {
+  proved require not has_mark(file.name, :flagged)
+  claim before FileControl.remove_in(_, name) { not has_mark(name, :flagged) }
+
+  directory = @top.subfolder(file.place.path()) catch io.Error { reason: :missing, .. } {
+    fail Vanished {}
+  }
+
+  match FileControl.remove_in(directory.handle, file.name) {
+    :done => {}
+    :failed(:missing) => fail Vanished {}
+    :failed(reason) => fail @top.error(path_of(file), reason)
+  }
 }
 
 // Never replaces another file. The change isn't durable until both folders have been synced.

@@ -4,6 +4,7 @@
 import cli
 import io
 import system
+import ./expiry { Expiry }
 import ./filing
 import ./folders { Folder, FolderName }
 import ./mailbox { Mailbox }
@@ -24,7 +25,9 @@ type Command =
   | mark(ids: Ids, Marks)               // set and clear marks
   | move(folder: FolderName, ids: Ids)  // move messages to a folder
   | file(rules: cli.File, Filing)       // move messages by header rules, and print where each went
-  | folders                             // print the names of the folders
+  // remove old messages that aren't flagged, and print their ids
+  | expire(folder: FolderName, Expire)
+  | folders  // print the names of the folders
 
 data Deliver {
   to: FolderName = "INBOX",  // the folder to put it in
@@ -44,10 +47,16 @@ data Filing {
   dry_run: Bool,               // only print what would be moved
 }
 
+data Expire {
+  days: Size,     // remove what was delivered more than this many days ago
+  dry_run: Bool,  // only print what would be removed
+}
+
 Options is cli.Cli { mailbox as "MAILBOX", command as "COMMAND" }
 Deliver is cli.Cli { to as "--to FOLDER" }
 Marks is cli.Cli { set as "-s --set", clear as "-c --clear" }
 Filing is cli.Cli { from as "--from FOLDER", dry_run as "-n --dry-run" }
+Expire is cli.Cli { dry_run as "-n --dry-run" }
 
 // EX_TEMPFAIL, which tells a mail server to keep the message and try again.
 const try_again_later: u8 = 75
@@ -82,6 +91,10 @@ fn run(path: Path, command: Command, edit problems: Problems) {
     :file(file, options) => {
       parsed = rules.parse(io.read_text(file.path()))
       filing.file_by_rules(mail, Folder.named(options.from), parsed, options.dry_run, edit problems)
+    }
+    :expire(folder, options) => {
+      limit = Expiry { days: options.days, now: Clock.now(), is_dry_run: options.dry_run }
+      expiry.expire(mail, Folder.named(folder), limit, edit problems)
     }
     :folders => reading.list_folders(mail)
   }

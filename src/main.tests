@@ -2,9 +2,11 @@
 import file_details
 import io
 import sim
+import system { FileTime }
 import tasks
 import server/scenarios {
-  CommandResult, check_all_or_nothing, main_host, read_file, run_command, start_command, write_file,
+  CommandResult, check_all_or_nothing, main_host, read_file, run_command, start_command, wait,
+  write_file,
 }
 
 const letter = "From: Ann <ann@example.com>\nSubject: Lunch\n\nAt noon?\n"
@@ -113,22 +115,30 @@ fn rename_file(from: Str, to: Str) {
 
 const most_operations = 150
 
-// Runs a command once for each of its file operations, pausing it there while `meanwhile` runs.
-fn interrupted(command: Str, meanwhile: concurrent fn()) -> CommandResult {
+// Tries a command once for each of its file operations, pausing it there while `meanwhile` runs.
+fn race<T: Owned>(command: Str, meanwhile: concurrent fn() -> T) -> (CommandResult, T) {
   operation = each(1..=most_operations)
-  (outcome, paused) = sim.pause_at_file_operation(
+  (outcome, other) = sim.pause_at_file_operation(
     operation,
     1h,
     () => run_command("box {command}"),
     _ => {
-      meanwhile()
-      true
+      started = Clock.monotonic()
+      value = meanwhile()
+      expect Clock.monotonic() - started < 1m  // It didn't wait for the paused command.
+      value
     },
   )
 
-  if operation == most_operations { expect paused is none }  // So no operation was left out.
-  if paused is none { meanwhile() }
-  outcome
+  if operation == most_operations { expect other is none }  // So no operation was left out.
+  (outcome, other else meanwhile())
+}
+
+fn interrupted(command: Str, meanwhile: concurrent fn()) -> CommandResult {
+  race(command, () => {
+    meanwhile()
+    true
+  }).0
 }
 
 test "a listing has the folder's messages, and no other files" with scenarios {
@@ -365,5 +375,75 @@ test "when two processes file at once, one of them moves each message" with scen
     printed = simulate(only: [], () => tasks.map_index(2, _ => output_of("file rules")))
     expect printed.join("").lines().sorted() == ["a\tFood", "b\tFood"]
     expect stored_files() == [".Food/new/a", ".Food/new/b"]
+  })
+}
+
+test "expiry removes what's old and not flagged, from one folder" with scenarios {
+  with_mailbox(() => {
+    for path in ["new/a", "cur/b:2,S", "cur/c:2,FS", "new/c", ".Work/cur/d:2,"] {
+      write_file("box/{path}", letter)
+    }
+
+    wait(49h)
+    write_file("box/new/e", letter)
+    expect output_of("expire INBOX --days 3") == ""
+    expect output_of("expire INBOX --days 2 --dry-run") == "a\nb\n" and stored_files().size == 6
+    expect output_of("expire INBOX --days 2") == "a\nb\n"
+    expect stored_files() == [".Work/cur/d:2,", "cur/c:2,FS", "new/c", "new/e"]
+    expect run_command("box expire INBOX --days -1").exit_code == 2
+  })
+}
+
+test "expiry clears away abandoned deliveries, but not one that's under way" with scenarios {
+  with_mailbox(() => {
+    write_file("box/tmp/abandoned", "From")
+    wait(37h)
+    write_file("box/tmp/backdated", "From")
+    long_ago = FileTime.from_seconds(0)
+    on_disk(() => file_details.set_times("box/tmp/backdated", long_ago, long_ago))
+    expect output_of("expire INBOX --days 0") == ""
+    expect stored_files() == ["tmp/backdated"]
+  })
+}
+
+test "a message is either flagged or expired, and each process is told which" with scenarios {
+  with_mailbox(() => {
+    write_file("box/cur/a:2,S", letter)
+    wait(1h)
+    (flag, expire) = ("mark a --set flagged", "expire INBOX --days 0")
+    (flagging, expiring) = if each(true, false) {
+      race(flag, () => run_command("box {expire}"))
+    } else {
+      (first, second) = race(expire, () => run_command("box {flag}"))
+      (second, first)
+    }
+
+    if flagging.exit_code == 0 {
+      expect stored_files() == ["cur/a:2,FS"] and expiring == CommandResult {}
+    } else {
+      expect stored_files() == [] and expiring == CommandResult { stdout: "a\n" }
+      expect flagging.stderr == "mailfold: no such message: a\n"
+    }
+  })
+}
+
+test "expiry chases a message that's only marked as read meanwhile" with scenarios {
+  with_mailbox(() => {
+    write_file("box/new/a", letter)
+    wait(1h)
+    outcome = interrupted("expire INBOX --days 0", () => _ = run_command("box mark a --set read"))
+    expect outcome == CommandResult { stdout: "a\n" } and stored_files() == []
+  })
+}
+
+test "whatever fails, a message whose flag was confirmed outlives expiry" with scenarios {
+  with_mailbox(() => {
+    id = output_of("deliver", letter).trim()
+    wait(1h)
+    commands: List<Text> = ["box mark {id} --set flagged", "box expire INBOX --days 0"]
+    outcomes = simulate(() => tasks.map(commands, command => run_command(command)))
+    scenarios.power_loss()
+    _ = output_of("expire INBOX --days 0")
+    if outcomes[0].exit_code == 0 { expect output_of("show {id}") == letter }
   })
 }

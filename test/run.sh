@@ -25,3 +25,10 @@ expect_same "$("$PROGRAM" box folders | paste -s)" "INBOX	Work"
 echo 'From has-address ann@example.com -> Friends' > rules
 expect_same "$("$PROGRAM" box file rules --from Work)" "$id	Friends"
 cmp letter "box/.Friends/cur/$id:2,FS"
+
+touch -d '40 days ago' "box/.Friends/cur/$id:2,FS"
+expect_same "$("$PROGRAM" box expire Friends --days 30)" ""
+"$PROGRAM" box mark "$id" --clear flagged
+expect_same "$("$PROGRAM" box expire Friends --days 50)" ""
+expect_same "$("$PROGRAM" box expire Friends --days 30)" "$id"
+expect_same "$(ls box/.Friends/cur)" ""
