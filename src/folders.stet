@@ -1,9 +1,12 @@
 // The layout of a mailbox, which is Maildir++. The top directory is the folder INBOX, and the
 // folder Work is the directory .Work inside it. Each folder has the directories tmp, new and cur.
+import bytes { Bytes }
 import printf
 
 // `directory` is relative to the top of the mailbox, and is empty for INBOX.
 pub type Folder { pub readonly directory: Text }
+
+pub Folder is Bytes
 
 pub const inbox = Folder { directory: "" }
 

@@ -86,6 +86,18 @@ pub fn Mailbox.deliver(self, folder: Folder, fill: fn(io.File) fails io.Error) -
   id
 }
 
+// Saves a file at the top of the mailbox, whole or not at all. The last of several saves wins.
+pub fn Mailbox.replace_file(self, name: Str, contents: [u8]) {
+  draft_name = unique_name()
+  draft = @write_draft(draft_name, file => file.add(contents))
+  @top.rename(draft, name, durable: false) catch failure {
+    @discard_draft(folders.inbox, draft_name)
+    fail failure
+  }
+
+  @top.sync()
+}
+
 fn path_of(file: MessageFile) -> Text { "{file.place.path()}/{system.decode_file_name(file.name)}" }
 
 pub fn Mailbox.open_message(self, file: MessageFile) -> io.File {

@@ -11,6 +11,7 @@ import ./mailbox { Mailbox }
 import ./marking
 import ./names { Id, Mark, MarkChange }
 import ./problems { Problems }
+import ./readers { ReaderName }
 import ./reading
 import ./rules
 
@@ -27,7 +28,8 @@ type Command =
   | file(rules: cli.File, Filing)       // move messages by header rules, and print where each went
   // remove old messages that aren't flagged, and print their ids
   | expire(folder: FolderName, Expire)
-  | folders  // print the names of the folders
+  | changes(reader: ReaderName, Changes)  // print what has changed since this reader last asked
+  | folders                               // print the names of the folders
 
 data Deliver {
   to: FolderName = "INBOX",  // the folder to put it in
@@ -50,6 +52,10 @@ data Filing {
 data Expire {
   days: Size,     // remove what was delivered more than this many days ago
   dry_run: Bool,  // only print what would be removed
+}
+
+data Changes {
+  peek: Bool,  // don't count this as a look
 }
 
 Options is cli.Cli { mailbox as "MAILBOX", command as "COMMAND" }
@@ -96,6 +102,7 @@ fn run(path: Path, command: Command, edit problems: Problems) {
       limit = Expiry { days: options.days, now: Clock.now(), is_dry_run: options.dry_run }
       expiry.expire(mail, Folder.named(folder), limit, edit problems)
     }
+    :changes(reader, options) => readers.report_changes(mail, reader, options.peek)
     :folders => reading.list_folders(mail)
   }
 }

@@ -447,3 +447,86 @@ test "whatever fails, a message whose flag was confirmed outlives expiry" with s
     if outcomes[0].exit_code == 0 { expect output_of("show {id}") == letter }
   })
 }
+
+test "each reader is told what has changed since it last looked" with scenarios {
+  with_mailbox(() => {
+    for id in ["a", "b", "c", "d"] { write_file("box/new/{id}", letter) }
+    expect output_of("changes ann").lines().size == 4 and output_of("changes ann") == ""
+
+    _ = output_of("mark a b --set read") + output_of("move Work b")
+    scenarios.remove_file("box/new/c")
+    rename_file("new/d", "cur/d:2,")
+    write_file("box/.Work/new/e", letter)
+    report = "marked\ta\tINBOX\tS\nmoved\tb\tWork\tS\ndeleted\tc\tINBOX\t-\nnew\te\tWork\t-\n"
+    expect output_of("changes ann --peek") == report
+    expect output_of("changes ann") == report and output_of("changes ann") == ""
+    expect output_of("changes bob").count("new\t") == 4
+  })
+}
+
+test "a message that's renamed during a look is never reported deleted" with scenarios {
+  with_mailbox(() => {
+    write_file("box/.Work/cur/a:2,", letter)
+    _ = output_of("changes ann")
+    (to, change) = each(
+      (".Work/new/a:2,S", "marked\ta\tWork\tS\n"),
+      ("cur/a:2,", "moved\ta\tINBOX\t-\n"),
+      (".Archive/cur/a:2,", "moved\ta\tArchive\t-\n"),
+    )
+
+    outcome = interrupted("changes ann", () => rename_file(".Work/cur/a:2,", to))
+    expect outcome.exit_code == 0 and outcome.stdout + output_of("changes ann") == change
+  })
+}
+
+test "nor is one whose whole folder is renamed" with scenarios {
+  with_mailbox(() => {
+    write_file("box/.Work/cur/a:2,", letter)
+    _ = output_of("changes ann")
+    outcome = interrupted("changes ann", () => on_disk(() => io.rename("box/.Work", "box/.Old")))
+    expect outcome.exit_code == 0
+    expect outcome.stdout + output_of("changes ann") == "moved\ta\tOld\t-\n"
+  })
+}
+
+test "nor is one that a second run for the same reader saw first" with scenarios {
+  with_mailbox(() => {
+    outcome = interrupted("changes ann", () => {
+      write_file("box/new/a", letter)
+      expect output_of("changes ann") == "new\ta\tINBOX\t-\n"
+    })
+
+    expect outcome.exit_code == 0 and outcome.stdout is "" | "new\ta\tINBOX\t-\n"
+  })
+}
+
+test "nor is one in a folder that can't be read" with scenarios {
+  with_mailbox(() => {
+    write_file("box/.Work/cur/a:2,", letter)
+    _ = output_of("changes ann")
+    on_disk(() => file_details.chmod("box/.Work/cur", 0))
+    outcome = run_command("box changes ann")
+    expect outcome.exit_code == 1 and outcome.stdout == ""
+  })
+}
+
+test "whatever fails, a change is reported at least once" with scenarios {
+  with_mailbox(() => {
+    _ = output_of("deliver", letter) + output_of("changes ann")
+    change = "new\t{output_of("deliver", letter).trim()}\tINBOX\t-\n"
+    outcome = simulate(() => run_command("box changes ann"))
+    scenarios.power_loss()
+    again = output_of("changes ann")
+    expect again == change or (again == "" and outcome.stdout == change)
+    if outcome.exit_code == 0 { expect again == "" }
+  })
+}
+
+test "a damaged snapshot is reported and left alone" with scenarios {
+  with_mailbox(() => {
+    write_file("box/mailfold-reader.ann", "junk")
+    outcome = run_command("box changes ann")
+    expect outcome.exit_code == 1 and outcome.stderr.contains("is damaged")
+    expect read_file("box/mailfold-reader.ann") == "junk"
+  })
+}

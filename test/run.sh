@@ -25,6 +25,7 @@ expect_same "$("$PROGRAM" box folders | paste -s)" "INBOX	Work"
 echo 'From has-address ann@example.com -> Friends' > rules
 expect_same "$("$PROGRAM" box file rules --from Work)" "$id	Friends"
 cmp letter "box/.Friends/cur/$id:2,FS"
+expect_same "$("$PROGRAM" box changes ann)" "new	$id	Friends	FS"
 
 touch -d '40 days ago' "box/.Friends/cur/$id:2,FS"
 expect_same "$("$PROGRAM" box expire Friends --days 30)" ""
@@ -32,3 +33,5 @@ expect_same "$("$PROGRAM" box expire Friends --days 30)" ""
 expect_same "$("$PROGRAM" box expire Friends --days 50)" ""
 expect_same "$("$PROGRAM" box expire Friends --days 30)" "$id"
 expect_same "$(ls box/.Friends/cur)" ""
+expect_same "$("$PROGRAM" box changes ann)" "deleted	$id	Friends	FS"
+expect_same "$(ls box/tmp)" ""
