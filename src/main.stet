@@ -3,8 +3,10 @@
 // Reads the command line, runs the command, and turns its outcome into an exit code.
 import cli
 import io
-import system
+import system { Disk, Fs }
+import unix { FileControl }
 import ./expiry { Expiry }
+import ./feed { Feed }
 import ./filing
 import ./folders { Folder, FolderName }
 import ./mailbox { Mailbox }
@@ -14,6 +16,19 @@ import ./problems { Problems }
 import ./readers { ReaderName }
 import ./reading
 import ./rules
+
+// No command takes a lock.
+claim never uses FileControl.flock
+claim never uses Disk.lock
+
+// A message is only ever removed by `remove_message`, which refuses one that's flagged. The other
+// two remove drafts and markers, which are never in new or cur.
+claim never uses Fs.remove except [Mailbox.remove_message, Mailbox.discard_draft, Feed.drop_marker]
+claim never uses Mailbox.remove_message except [expiry.expire_file]
+
+// Nothing is renamed over another file, except for a reader's snapshot.
+claim never uses io.Folder.rename except [Mailbox.replace_file]
+claim never uses io.rename
 
 // Delivers, lists, marks, files and expires mail in a Maildir that others are using too.
 data Options { mailbox: cli.File, command: Command }
