@@ -1,0 +1,149 @@
+#!/usr/bin/env python3
+"""Races the built program, $PROGRAM, against itself and other renamers, on the real kernel."""
+import multiprocessing
+import os
+import random
+import signal
+import subprocess
+import time
+from contextlib import contextmanager
+
+PROGRAM = os.environ["PROGRAM"]
+
+
+def start(box, *words):
+    return subprocess.Popen(
+        [PROGRAM, box, *words], stdout=subprocess.PIPE, stderr=subprocess.PIPE, text=True
+    )
+
+
+def finish(process):
+    output, errors = process.communicate()
+    assert process.returncode == 0 and not errors, (process.args[:4], process.returncode, errors)
+    return output.splitlines()
+
+
+def run(box, *words):
+    return finish(start(box, *words))
+
+
+def fill(box, count):
+    """Makes a mailbox with unmarked messages in cur, and returns their ids."""
+    run(box, "init")
+    ids = [f"m{number:06}" for number in range(count)]
+    for id in ids:
+        with open(f"{box}/cur/{id}:2,", "w") as file:
+            file.write(f"Subject: {id}\n\n")
+    return ids
+
+
+def keep_renaming(box, ids, directories, stop):
+    paths = {id: f"{box}/cur/{id}:2," for id in ids}
+    deadline = time.monotonic() + 300
+    while not stop.is_set() and time.monotonic() < deadline:
+        for id in random.choices(ids, k=200):
+            marks = random.choice(["", "R", "S", "RS"])
+            path = f"{box}/{random.choice(directories)}/{id}:2,{marks}"
+            os.rename(paths[id], path)
+            paths[id] = path
+
+
+@contextmanager
+def renamer(box, ids, directories):
+    stop = multiprocessing.Event()
+    process = multiprocessing.get_context("fork").Process(
+        target=keep_renaming, args=(box, ids, directories, stop)
+    )
+    process.start()
+    try:
+        yield
+    finally:
+        stop.set()
+        process.join()
+    assert process.exitcode == 0
+
+
+def listings_miss_nothing():
+    ids = fill("listing", 5000)
+    with renamer("listing", ids, ["new", "cur"]):
+        for _ in range(10):
+            assert sorted(line.split("\t")[0] for line in run("listing", "list")) == ids
+
+
+def renames_are_not_deletions():
+    ids = fill("changes", 5000)
+    for shelf in ["tmp", "new", "cur"]:
+        os.makedirs(f"changes/.Work/{shelf}")
+    assert len(run("changes", "changes", "ann")) == len(ids)
+    with renamer("changes", ids, ["new", "cur", ".Work/new", ".Work/cur"]):
+        for _ in range(20):
+            kinds = {line.split("\t")[0] for line in run("changes", "changes", "ann")}
+            assert kinds <= {"moved", "marked"}, kinds
+
+
+def a_stopped_reader_recovers():
+    """While a reader is stopped, the kernel's queue of reports overflows."""
+    ids = fill("stopped", 20000)
+    reader = start("stopped", "list")
+    while reader.poll() is None and not has_watcher(reader.pid):
+        pass
+    reader.send_signal(signal.SIGSTOP)
+    try:
+        run("stopped", "mark", "--set", "read", *ids)
+    finally:
+        reader.send_signal(signal.SIGCONT)
+    assert sorted(line.split("\t")[0] for line in finish(reader)) == ids
+
+
+def has_watcher(pid):
+    try:
+        descriptors = os.listdir(f"/proc/{pid}/fd")
+        return any("inotify wd:" in open(f"/proc/{pid}/fdinfo/{fd}").read() for fd in descriptors)
+    except OSError:
+        return False
+
+
+def every_marker_gets_its_way():
+    ids = fill("marks", 2000)
+    marks = ["draft", "flagged", "passed", "replied", "read", "trashed"]
+    processes = [start("marks", "mark", "--set", mark, *ids) for mark in marks]
+    processes.append(start("marks", "move", "Work", *ids))
+    for process in processes:
+        finish(process)
+    assert sorted(os.listdir("marks/.Work/cur")) == [f"{id}:2,DFPRST" for id in ids]
+    assert os.listdir("marks/cur") == []
+
+
+def expiry_spares_what_was_flagged():
+    ids = fill("expiry", 5000)
+    for id in ids:
+        os.utime(f"expiry/cur/{id}:2,", (0, 0))
+    with open("expired", "w") as output:
+        expiry = subprocess.Popen([PROGRAM, "expiry", "expire", "INBOX", "--days", "1"], stdout=output)
+
+    # Once expiry has its listing and has begun to remove, this flags from the other end.
+    while expiry.poll() is None and os.path.exists(f"expiry/cur/{ids[0]}:2,"):
+        pass
+    flagged = set()
+    for id in reversed(ids):
+        try:
+            os.rename(f"expiry/cur/{id}:2,", f"expiry/cur/{id}:2,F")
+            flagged.add(id)
+        except FileNotFoundError:
+            pass
+
+    assert expiry.wait() == 0
+    assert set(os.listdir("expiry/cur")) == {f"{id}:2,F" for id in flagged}
+    assert open("expired").read().split() == sorted(set(ids) - flagged)
+
+
+for check in [
+    listings_miss_nothing,
+    renames_are_not_deletions,
+    a_stopped_reader_recovers,
+    every_marker_gets_its_way,
+    expiry_spares_what_was_flagged,
+]:
+    started = time.monotonic()
+    check()
+    print(f"{check.__name__}: {time.monotonic() - started:.1f} s")
