@@ -35,6 +35,13 @@ pub fn letters_of(name: [u8]) -> [u8] { name[id_of(name).size..].strip_prefix(":
 
 pub fn has_mark(name: [u8], mark: Mark) -> Bool { letters_of(name).has(mark.letter) }
 
+// The other claims speak through these functions, so this ties them to Maildir's own format.
+pub proof fn reads_maildir_names(name: [u8], id: [u8], letters: [u8]) {
+  require not id.has(':') and name == id + ":2,".bytes + letters
+  claim id_of(name) == id and letters_of(name) == letters
+  claim has_mark(name, :flagged) == letters.has('F')
+}
+
 // Returns part of a name in a form that's safe in a terminal and in a column of the output.
 pub fn printable(part: [u8]) -> Text { printf.replace_control_chars(system.decode_file_name(part)) }
 
