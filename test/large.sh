@@ -1,0 +1,33 @@
+#!/bin/sh
+# Runs each command of the built program, $PROGRAM, on 50,000 messages and one of 100 MB.
+set -eu
+
+expect_lines() {
+  expected=$1
+  shift
+  "$PROGRAM" box "$@" > out
+  [ "$(wc -l < out)" = "$expected" ] || { echo "$*: $(wc -l < out) lines, not $expected"; exit 1; }
+}
+
+"$PROGRAM" box init
+awk 'BEGIN {
+  for (n = 0; n < 50000; n++) {
+    path = "box/cur/m" n ":2," (n % 10 == 0 ? "F" : "S")
+    print "Subject: " (n % 5 == 0 ? "keep" : "other") "\n" > path
+    close(path)
+  }
+}'
+
+{ printf 'Subject: large\n\n'; head -c 100000000 /dev/urandom; } > large
+id=$("$PROGRAM" box deliver < large)
+"$PROGRAM" box show "$id" | cmp large -
+
+echo 'Subject is keep -> Kept' > rules
+expect_lines 50001 list
+expect_lines 50001 changes ann
+expect_lines 10000 file rules
+expect_lines 0 mark "$id" --set flagged
+expect_lines 0 move Kept "$id"
+expect_lines 5000 expire Kept --days 0
+expect_lines 10001 changes ann
+expect_lines 5001 list Kept
