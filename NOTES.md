@@ -14,3 +14,28 @@
 4. A message appears whole or not at all, and once its delivery has succeeded, no crash loses it.
 5. Marking and filing keep a message's id and contents, and never overwrite another message.
 6. Nothing takes a lock, so a process that's stopped or killed never holds up another.
+
+## Other rules
+- A message that enters or leaves the folders during a listing may be in it or not. If `changes`
+  misses that, its next run reports it.
+- A message's age is its file's modification time, and not its Date header. A day is 24 hours.
+- `expire` also removes files that have lain unchanged for 36 hours in its folder's tmp or INBOX's.
+- `deliver`, `move` and `file` make a folder that's missing. Only `init` makes a mailbox.
+- A new mailbox's top directory has mode 0700, and what's inside follows the umask.
+- `deliver` stores any bytes, even none. It succeeds once they're durable, even if it can't print the id.
+- `mark` moves a message from new to cur, and keeps letters that it doesn't know. A move keeps it in
+  new or cur. `changes` doesn't report a step from new to cur by itself.
+- `changes` reports a message that was both moved and marked once, as moved. A reader's first look
+  reports everything as new. After a crash, or two runs at once for one reader, a change may be repeated.
+- A reader's last look is in the file `mailfold-reader.NAME`, at the top of the mailbox.
+- Files with the same id are one message, as after a copy or a rename that was cut short. It's listed
+  once, all of them are marked or moved, and a flag on one protects those in its folder. If a copy
+  already has the name that's wanted in cur, the other takes that name in new, and vice versa.
+- Names in new and cur that start with a dot aren't messages. A symbolic link isn't a folder, and one
+  that stands for a message isn't followed.
+- If a folder can't be read, a command that covers the whole mailbox fails, and doesn't guess.
+- A listing briefly makes empty files in the mailbox's tmp, or else in $TMPDIR or /tmp. If the user
+  has no inotify instance free, it waits for up to 10 seconds and then fails.
+- A rules file with a mistake moves nothing. A rule that names the folder being filed keeps the message there.
+- INBOX may be written in any case. Control characters in ids and headers are printed as U+FFFD, and
+  a tab in a header as a space.
