@@ -3,7 +3,7 @@ import io
 import system
 import tasks
 import unix { Change, Watch, Watcher }
-import ./folders { Folder, MessageFile, Place }
+import ./folders { Folder, MessageFile, Place, Scope, Shelf }
 import ./index { Event }
 import ./mailbox { unique_name }
 import ./names
@@ -19,10 +19,13 @@ pub NoWatcher is Shown {
   }
 }
 
-// What a watched directory holds.
-type Contents = directories | messages(Place)
+// What a watched directory holds. INBOX's directories include the other folders.
+type Contents = directories(Folder) | messages(Place)
 
-pub type Feed { top: Path, watcher: Watcher, watched: Map<Int, Contents> }
+pub type Feed { top: Path, scope: Scope, watcher: Watcher, watched: Map<Int, Contents> }
+
+// `arrivals` are the folders that have a new directory, which has yet to be watched and read.
+pub data News { events: List<Event> = [], arrivals: List<Folder> = [] }
 
 // A user may only have so many watchers, and a burst of commands can use them all for a moment.
 fn open_watcher() -> Watcher {
@@ -39,9 +42,9 @@ fn open_watcher() -> Watcher {
 }
 
 // Starts with the top directory, where folders come and go.
-pub fn Feed.open(top: Path) -> Feed {
-  var feed = Feed { top, watcher: open_watcher(), watched: Map() }
-  feed.watched[feed.add_watch(top)] = :directories
+pub fn Feed.open(top: Path, scope: Scope) -> Feed {
+  var feed = Feed { top, scope, watcher: open_watcher(), watched: Map() }
+  feed.watched[feed.add_watch(top)] = :directories(folders.inbox)
   feed
 }
 
@@ -55,14 +58,23 @@ fn Feed.add_watch(self, path: Path) -> Int {
 // A directory is watched before those inside it. So one that's missing can be skipped, since the
 // one above will report its arrival.
 pub fn Feed.watch(edit self, folder: Folder) {
-  if folder != folders.inbox { @watch_if_present(folder.directory, :directories) }
-  for place in folder.places() { @watch_if_present(place.path(), :messages(place)) }
+  if folder != folders.inbox {
+    _ = @watch_if_present(folder.directory, :directories(folder))
+  }
+
+  for place in folder.places() { _ = @watch_place(place) }
 }
 
-fn Feed.watch_if_present(edit self, directory: Str, take contents: Contents) {
+// Returns false if the directory is missing. Watching one a second time changes nothing.
+pub fn Feed.watch_place(edit self, place: Place) -> Bool {
+  @watch_if_present(place.path(), :messages(place))
+}
+
+fn Feed.watch_if_present(edit self, directory: Str, take contents: Contents) -> Bool {
   path = @top.inside(directory) else panic("a folder's directory is inside the mailbox")
-  id = @add_watch(path) catch io.Error { reason: :missing, .. } { return }
+  id = @add_watch(path) catch io.Error { reason: :missing, .. } { return false }
   @watched[id] = contents
+  true
 }
 
 // Makes and removes an empty file, so that its name shows up among the reports.
@@ -78,20 +90,24 @@ fn Feed.drop_marker(self, directory: Path, name: Str) {
 // Waiting for the reports to go quiet wouldn't do, as a busy folder never does, and a timeout can
 // pass while this process isn't running. But the kernel queues them in order, so this makes a
 // change of its own, and reads until that comes by.
-pub fn Feed.catch_up(self) -> List<Event> {
+pub fn Feed.catch_up(self) -> News {
   marker = "{unique_name()}.marker"
   @drop_marker("{@top}/tmp", marker) catch _ {
     @drop_marker(io.temp_folder(), marker)  // The mailbox may be read-only or full.
   }
 
-  var events = List<Event>()
+  var news = News {}
   loop {
     changes = @read_changes()
     for change in changes {
-      if @event_for(change) is some(event) { events.push(event) }
+      if @has_lost_track(change) { fail LostTrack {} }
+      if @event_for(change) is some(event) { news.events.push(event) }
+      if change.kind is :created | :moved_here and @folder_changed_by(change) is some(folder) {
+        news.arrivals.push(folder)
+      }
     }
 
-    if changes.any(change => change.name == marker.bytes) { return events }
+    if changes.any(change => change.name == marker.bytes) { return news }
   }
 }
 
@@ -104,14 +120,33 @@ fn Feed.read_changes(self) -> List<Change> {
   }
 }
 
-fn Feed.event_for(self, change: Change) -> Event? {
-  if change.kind is :events_lost | :watch_ended { fail LostTrack {} }
-  contents = try @watched.get(change.id)
-  :messages(place) = contents else {
-    if change.is_folder and change.kind is not :metadata_changed { fail LostTrack {} }
-    return none
+fn Feed.has_lost_track(self, change: Change) -> Bool {
+  match change.kind {
+    :events_lost => true
+    // A directory that's renamed takes its messages along, with no report for each. One that's
+    // removed was empty, so it doesn't matter.
+    :moved_away => @folder_changed_by(change) is not none
+    // The directory above reports what became of any but the top and those that hold markers.
+    :watch_ended => @watched.get(change.id) is none or @is_top(change.id)
+    else => false
   }
+}
 
+fn Feed.is_top(self, id: Int) -> Bool { @watched.get(id) == :directories(folders.inbox) }
+
+// If the change is to a folder that's in scope, or to its new or cur, this returns that folder.
+fn Feed.folder_changed_by(self, change: Change) -> Folder? {
+  if not change.is_folder { return none }
+  :directories(parent) = try @watched.get(change.id) else return none
+  name = system.decode_file_name(change.name)
+  is_shelf = Shelf.from_name(name) is not none
+  if not is_shelf and not @is_top(change.id) { return none }
+  folder = if is_shelf { parent } else { try Folder.of_directory(name) }
+  if @scope.covers(folder) { folder } else { none }
+}
+
+fn Feed.event_for(self, change: Change) -> Event? {
+  :messages(place) = try @watched.get(change.id) else return none
   if not names.is_message(change.name, change.is_folder) { return none }
   file = MessageFile { place, name: change.name }
   match change.kind {

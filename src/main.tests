@@ -489,6 +489,23 @@ test "nor is one whose whole folder is renamed" with scenarios {
   })
 }
 
+test "nor is one that leaves a folder which is then removed, or made again" with scenarios {
+  with_mailbox(() => {
+    write_file("box/.Work/cur/a:2,", letter)
+    _ = output_of("changes ann")
+    is_remade = each(false, true)
+    outcome = interrupted("changes ann", () => {
+      rename_file(".Work/cur/a:2,", "new/a")
+      on_disk(() => io.remove_tree("box/.Work"))
+      if is_remade { rename_file("new/a", ".Work/cur/a:2,S") }
+    })
+
+    expect outcome.exit_code == 0
+    expect outcome.stdout + output_of("changes ann")
+      == if is_remade { "marked\ta\tWork\tS\n" } else { "moved\ta\tINBOX\t-\n" }
+  })
+}
+
 test "nor is one that a second run for the same reader saw first" with scenarios {
   with_mailbox(() => {
     outcome = interrupted("changes ann", () => {

@@ -3,16 +3,15 @@
 // Reading a directory isn't atomic. A file that's renamed can slip behind the reader, or into a
 // directory that has been read already, and it can do so again on a second try. So a view watches
 // all of its directories before it reads any. A message that isn't renamed is then found by the
-// read, and one that is renamed is reported by the kernel.
+// read, and one that is renamed is reported by the kernel. A folder that's made meanwhile is
+// watched and then read in the same way.
 import io
 import unix { FileInfo }
 import ./feed { Feed, LostTrack }
-import ./folders { Folder, MessageFile, Place }
+import ./folders { Folder, MessageFile, Place, Scope }
 import ./index { Index }
 import ./mailbox { Mailbox, Vanished }
 import ./names
-
-pub type Scope = whole_mailbox | only(Folder)
 
 pub data NoSuchFolder { folder: Folder }
 
@@ -20,35 +19,57 @@ pub NoSuchFolder is Shown {
   fn text(self) -> LogLine { "no such folder: {@folder}" }
 }
 
-pub type View { mailbox: read Mailbox, scope: Scope, feed: Feed, pub readonly index: Index }
+pub type View {
+  mailbox: read Mailbox,
+  scope: Scope,
+  feed: Feed,
+  pub readonly index: Index,
+  unread: Set<Folder> = Set(),  // the folders that have gained a directory since they were read
+}
 
 // The view has every message that stays within `scope` for the whole of this call. One that comes
 // or goes meanwhile may be in it or not.
 pub fn View.open(mailbox: Mailbox, scope: Scope) -> View {
   if scope is :only(folder) and not mailbox.has_folder(folder) { fail NoSuchFolder { folder } }
-  var view = View { mailbox, scope, feed: Feed.open(mailbox.path), index: Index.new() }
+  var view = View { mailbox, scope, feed: Feed.open(mailbox.path, scope), index: Index.new() }
   view.scan() catch LostTrack(_) { view.start_over() }
   view
 }
 
 fn View.start_over(edit self) {
   loop {
-    @feed = Feed.open(@mailbox.path)
+    @feed = Feed.open(@mailbox.path, @scope)
     @index = Index.new()
+    @unread = Set()
     @scan() catch LostTrack(_) { continue }
     return
   }
 }
 
 fn View.scan(edit self) {
-  watched: List<Folder> = match @scope {
+  in_scope: List<Folder> = match @scope {
     :whole_mailbox => @mailbox.possible_folders()
     :only(folder) => [folder]
   }
 
-  for folder in watched { @feed.watch(folder) }
-  for place in watched.flat_map(folder => folder.places()) { @read_place(place) }
-  @apply_reports()
+  @read_folders(in_scope)
+  @settle()
+}
+
+// Applies the reports, and reads the folders that they announce, until there's no such folder.
+fn View.settle(edit self) {
+  loop {
+    @apply_reports()
+    if @unread.is_empty() { return }
+    @read_folders(replace(edit @unread, Set()).keys())
+  }
+}
+
+fn View.read_folders(edit self, wanted: [Folder]) {
+  for folder in wanted { @feed.watch(folder) }
+  for folder in wanted {
+    for place in folder.places() { @read_place(place) }
+  }
 }
 
 fn View.read_place(edit self, place: Place) {
@@ -56,10 +77,14 @@ fn View.read_place(edit self, place: Place) {
     return
   }
 
+  // The directory that's now open may have been made since its folder was watched.
+  if not @feed.watch_place(place) { return }
+
   var is_first = true
   loop {
     entries = match FileInfo.read_names(directory.handle, is_first) {
       :ok(entries) => entries
+      :failed(:missing) => return  // It has been removed, so it was empty.
       :failed(reason) => fail directory.error("", reason)
     }
 
@@ -77,7 +102,9 @@ fn View.read_place(edit self, place: Place) {
 }
 
 fn View.apply_reports(edit self) {
-  for event in @feed.catch_up() { @index.apply(event) }
+  news = @feed.catch_up()
+  for event in news.events { @index.apply(event) }
+  @unread.extend(news.arrivals)
 }
 
 pub type Outcome<T> = done(T) | gone | failed(io.Error)
@@ -109,6 +136,6 @@ pub fn View.chase<T: Owned>(
 
     // A rename is reported before its directory is unlocked, and so before anyone can find the old
     // name missing. If these reports have no new name, the message has really gone.
-    @apply_reports() catch LostTrack(_) { @start_over() }
+    @settle() catch LostTrack(_) { @start_over() }
   }
 }

@@ -3,6 +3,7 @@
 import multiprocessing
 import os
 import random
+import shutil
 import signal
 import subprocess
 import time
@@ -49,11 +50,10 @@ def keep_renaming(box, ids, directories, stop):
 
 
 @contextmanager
-def renamer(box, ids, directories):
+def meanwhile(work, *arguments):
+    """Runs `work` in another process, and passes it an event that tells it to stop."""
     stop = multiprocessing.Event()
-    process = multiprocessing.get_context("fork").Process(
-        target=keep_renaming, args=(box, ids, directories, stop)
-    )
+    process = multiprocessing.get_context("fork").Process(target=work, args=(*arguments, stop))
     process.start()
     try:
         yield
@@ -65,7 +65,7 @@ def renamer(box, ids, directories):
 
 def listings_miss_nothing():
     ids = fill("listing", 5000)
-    with renamer("listing", ids, ["new", "cur"]):
+    with meanwhile(keep_renaming, "listing", ids, ["new", "cur"]):
         for _ in range(10):
             assert sorted(line.split("\t")[0] for line in run("listing", "list")) == ids
 
@@ -75,10 +75,33 @@ def renames_are_not_deletions():
     for shelf in ["tmp", "new", "cur"]:
         os.makedirs(f"changes/.Work/{shelf}")
     assert len(run("changes", "changes", "ann")) == len(ids)
-    with renamer("changes", ids, ["new", "cur", ".Work/new", ".Work/cur"]):
+    with meanwhile(keep_renaming, "changes", ids, ["new", "cur", ".Work/new", ".Work/cur"]):
         for _ in range(20):
             kinds = {line.split("\t")[0] for line in run("changes", "changes", "ann")}
             assert kinds <= {"moved", "marked"}, kinds
+
+
+def keep_making_folders(box, id, stop):
+    """Moves a message on to a new folder every 10 ms, and removes the one that it leaves."""
+    folder = box
+    for number in range(6000):
+        if stop.wait(0.01):
+            return
+        previous, folder = folder, f"{box}/.F{number}"
+        os.makedirs(f"{folder}/cur")
+        os.rename(f"{previous}/cur/{id}:2,", f"{folder}/cur/{id}:2,")
+        if previous != box:
+            shutil.rmtree(previous)
+    raise AssertionError("the listings hadn't ended after a minute")
+
+
+def new_folders_hold_up_no_listing():
+    ids = fill("folders", 50000)
+    assert len(run("folders", "changes", "ann")) == len(ids)
+    with meanwhile(keep_making_folders, "folders", ids[0]):
+        for _ in range(5):
+            changes = [line.split("\t")[:2] for line in run("folders", "changes", "ann")]
+            assert changes in ([], [["moved", ids[0]]]), changes
 
 
 def a_stopped_reader_recovers():
@@ -140,6 +163,7 @@ def expiry_spares_what_was_flagged():
 for check in [
     listings_miss_nothing,
     renames_are_not_deletions,
+    new_folders_hold_up_no_listing,
     a_stopped_reader_recovers,
     every_marker_gets_its_way,
     expiry_spares_what_was_flagged,

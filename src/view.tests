@@ -1,0 +1,64 @@
+import system { Disks, FakeDisk }
+import unix { FakeWatch, Watch }
+import ./mailbox
+
+with Fs, Disk, FileInfo, FileControl, Disks = FakeDisk.new(), Watch = FakeWatch.new()
+
+const work = Folder.named("Work")
+
+// Its one message is a, in Work.
+fn small_mailbox() -> Mailbox {
+  mailbox.create("box")
+  mail = mailbox.open("box")
+  mail.make_folder(work)
+  mail.top.save(".Work/new/a", "")
+  mail
+}
+
+// Chases the message a, and returns the directory that it's found in.
+fn View.locate(edit self, mail: Mailbox) -> Text {
+  outcome = @chase("a", file => {
+    _ = mail.delivery_time(file)
+    file.place.path()
+  })
+
+  if outcome is :done(path) { path } else { "nowhere" }
+}
+
+test "folders that are made or removed don't start a listing over" {
+  mail = small_mailbox()
+  var view = View.open(mail, :whole_mailbox)
+  mail.make_folder(Folder.named("Play"))
+  mail.top.rename(".Work/new/a", ".Play/new/a")
+  mail.top.remove_tree(".Work")
+  expect view.locate(mail) == ".Play/new" and Watch.open.calls.size == 1
+
+  // The new folder is watched from then on.
+  mail.top.rename(".Play/new/a", ".Play/cur/a:2,")
+  expect view.locate(mail) == ".Play/cur" and Watch.open.calls.size == 1
+}
+
+test "a folder's cur is followed when it's made again" {
+  mail = small_mailbox()
+  var view = View.open(mail, each(Scope.whole_mailbox, :only(work)))
+  mail.top.remove(".Work/cur")
+  mail.make_folder(work)
+  mail.top.rename(".Work/new/a", ".Work/cur/a:2,")
+  expect view.locate(mail) == ".Work/cur" and Watch.open.calls.size == 1
+}
+
+test "a listing of one folder takes no notice of the others" {
+  mail = small_mailbox()
+  var view = View.open(mail, :only(work))
+  mail.make_folder(Folder.named("Play"))
+  mail.top.rename(".Play", ".Old")
+  mail.top.rename(".Work/new/a", ".Old/new/a")
+  expect view.locate(mail) == "nowhere" and Watch.open.calls.size == 1
+}
+
+test "a folder that's renamed starts a listing over" {
+  mail = small_mailbox()
+  var view = View.open(mail, :whole_mailbox)
+  mail.top.rename(".Work", ".Old")
+  expect view.locate(mail) == ".Old/new" and Watch.open.calls.size == 2
+}
