@@ -19,6 +19,16 @@ pub NoSuchFolder is Shown {
   fn text(self) -> LogLine { "no such folder: {@folder}" }
 }
 
+// Another process can spoil a listing again and again, so these limits bring it to an end.
+const most_restarts = 100
+const most_rounds = 1000  // of reading the folders that were made during the round before
+
+pub data NeverSettled {}
+
+pub NeverSettled is Shown {
+  fn text(self) -> LogLine { "the mailbox is changing too fast to be listed; try again" }
+}
+
 pub type View {
   mailbox: read Mailbox,
   scope: Scope,
@@ -37,13 +47,15 @@ pub fn View.open(mailbox: Mailbox, scope: Scope) -> View {
 }
 
 fn View.start_over(edit self) {
-  loop {
+  for _ in 0..most_restarts {
     @feed = Feed.open(@mailbox.path, @scope)
     @index = Index.new()
     @unread = Set()
     @scan() catch LostTrack(_) { continue }
     return
   }
+
+  fail NeverSettled {}
 }
 
 fn View.scan(edit self) {
@@ -58,11 +70,13 @@ fn View.scan(edit self) {
 
 // Applies the reports, and reads the folders that they announce, until there's no such folder.
 fn View.settle(edit self) {
-  loop {
+  for _ in 0..most_rounds {
     @apply_reports()
     if @unread.is_empty() { return }
     @read_folders(replace(edit @unread, Set()).keys())
   }
+
+  fail NeverSettled {}
 }
 
 fn View.read_folders(edit self, wanted: [Folder]) {

@@ -1,5 +1,5 @@
 import system { Disks, FakeDisk }
-import unix { FakeWatch, Watch }
+import unix { Change, FakeWatch, Watch, Watcher }
 import ./mailbox
 
 with Fs, Disk, FileInfo, FileControl, Disks = FakeDisk.new(), Watch = FakeWatch.new()
@@ -61,4 +61,43 @@ test "a folder that's renamed starts a listing over" {
   var view = View.open(mail, :whole_mailbox)
   mail.top.rename(".Work", ".Old")
   expect view.locate(mail) == ".Old/new" and Watch.open.calls.size == 2
+}
+
+test "a listing starts over 100 times, and then gives up" {
+  mail = small_mailbox()
+  overflows = each(100, 101)
+  for _ in 0..overflows {
+    Watch.read.answer_next(:ok([Change { id: -1, kind: :events_lost }]))
+  }
+
+  if overflows == 100 {
+    expect View.open(mail, :whole_mailbox).index.has("a")
+  } else {
+    expect View.open(mail, :whole_mailbox) fails NeverSettled {}
+  }
+
+  expect Watch.open.calls.size == 101
+}
+
+// Makes a folder whenever the reports are read.
+type FolderMaker {}
+
+FolderMaker is Watch {
+  forward open, add, add_tree, remove, close
+
+  fn read(self, watcher: Watcher) -> Watch.read {
+    {
+      io.remove("box/.New")
+      io.make_folders("box/.New")
+    } catch e {
+      panic("{e}")
+    }
+
+    Watch.read(watcher)
+  }
+}
+
+test "a listing gives up if there's always another new folder" {
+  mail = small_mailbox()
+  with Watch = FolderMaker {} { expect View.open(mail, :whole_mailbox) fails NeverSettled {} }
 }

@@ -104,6 +104,29 @@ def new_folders_hold_up_no_listing():
             assert changes in ([], [["moved", ids[0]]]), changes
 
 
+def keep_renaming_folder(box, stop):
+    deadline = time.monotonic() + 120
+    while not stop.is_set():
+        assert time.monotonic() < deadline, "the listing hadn't ended after two minutes"
+        os.rename(f"{box}/.Work", f"{box}/.Play")
+        os.rename(f"{box}/.Play", f"{box}/.Work")
+
+
+def a_restless_folder_is_never_guessed_at():
+    """The listing may find a lull, if the renamer isn't scheduled. Otherwise it has to give up."""
+    ids = fill("restless", 20000)
+    run("restless", "move", "Work", ids[0])
+    run("restless", "changes", "ann")
+    with meanwhile(keep_renaming_folder, "restless"):
+        reader = start("restless", "changes", "ann", "--peek")
+        output, errors = reader.communicate()
+    assert (reader.returncode, output, errors) in [
+        (1, "", "mailfold: the mailbox is changing too fast to be listed; try again\n"),
+        (0, "", ""),
+        (0, f"moved\t{ids[0]}\tPlay\t-\n", ""),
+    ], (reader.returncode, output, errors)
+
+
 def a_stopped_reader_recovers():
     """While a reader is stopped, the kernel's queue of reports overflows."""
     ids = fill("stopped", 20000)
@@ -164,6 +187,7 @@ for check in [
     listings_miss_nothing,
     renames_are_not_deletions,
     new_folders_hold_up_no_listing,
+    a_restless_folder_is_never_guessed_at,
     a_stopped_reader_recovers,
     every_marker_gets_its_way,
     expiry_spares_what_was_flagged,
