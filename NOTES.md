@@ -29,8 +29,10 @@
   reports everything as new. After a crash, or two runs at once for one reader, a change may be repeated.
 - A reader's last look is in the file `mailfold-reader.NAME`, at the top of the mailbox.
 - Files with the same id are one message, as after a copy or a rename that was cut short. It's listed
-  once, all of them are marked or moved, and a flag on one protects those in its folder. If a copy
-  already has the name that's wanted in cur, the other takes that name in new, and vice versa.
+  once, and all of them are marked or moved. If a copy already has the name that's wanted in cur,
+  the other takes that name in new, and vice versa.
+- One file that's flagged or too young protects all of the message's files in its folder. They're
+  removed one by one, so a flag that's set at the last moment may only save the file that it's on.
 - Names in new and cur that start with a dot aren't messages. A symbolic link isn't a folder, and one
   that stands for a message isn't followed.
 - If a folder can't be read, a command that covers the whole mailbox fails, and doesn't guess.

@@ -19,21 +19,40 @@ fn is_older_than(days: Size, delivered: Moment, now: Moment) -> Bool {
 
 pub data Expiry { days: Size, now: Moment, is_dry_run: Bool }
 
-// Returns whether the message has expired. The flag is part of the name that's removed, so if
-// someone flags the message first, however narrowly, the removal finds nothing.
-fn expire_file(mailbox: Mailbox, file: MessageFile, expiry: Expiry) -> Bool {
-  claim before Mailbox.remove_message(_, removed) {
-    removed == file
-      and last Mailbox.delivery_time(_, file) returned delivered
-      and expiry.now.micros() - delivered.micros() > expiry.days * 86_400_000_000
+// A flag on one of a message's files protects them all, and so does one that's too young.
+fn is_due(mailbox: Mailbox, files: [MessageFile], expiry: Expiry) -> Bool {
+  if files.any(file => has_mark(file.name, :flagged)) { return false }
+  for file in files {
+    if not is_older_than(expiry.days, mailbox.delivery_time(file), expiry.now) { return false }
   }
 
-  claim if succeeds and result and not expiry.is_dry_run { Mailbox.remove_message returned _ }
-
-  if has_mark(file.name, :flagged) { return false }
-  if not is_older_than(expiry.days, mailbox.delivery_time(file), expiry.now) { return false }
-  if not expiry.is_dry_run { mailbox.remove_message(file) }
   true
+}
+
+// Returns whether the message has expired. The flag is part of the name that's removed, so if
+// someone flags that file first, however narrowly, the removal finds nothing.
+fn expire_files(mailbox: Mailbox, files: [MessageFile], expiry: Expiry) -> Bool {
+  claim before Mailbox.remove_message(_, removed) {
+    files.has(removed) and every file in files { is_unflagged_and_old(file, expiry) }
+  }
+
+  claim if succeeds and result and not expiry.is_dry_run {
+    every file in files { Mailbox.remove_message(_, file) returned _ }
+  }
+
+  if not is_due(mailbox, files, expiry) { return false }
+  if not expiry.is_dry_run {
+    for file in files { mailbox.remove_message(file) }
+  }
+
+  true
+}
+
+spec fn is_unflagged_and_old(file: MessageFile, expiry: Expiry) -> Bool {
+  not has_mark(file.name, :flagged)
+    and any Mailbox.delivery_time(_, dated) returned delivered {
+      dated == file and expiry.now.micros() - delivered.micros() > expiry.days * 86_400_000_000
+    }
 }
 
 pub fn expire(mailbox: Mailbox, folder: Folder, expiry: Expiry, edit problems: Problems) {
@@ -43,9 +62,7 @@ pub fn expire(mailbox: Mailbox, folder: Folder, expiry: Expiry, edit problems: P
 
   var view = View.open(mailbox, :only(folder))
   for id in view.index.ids().sorted() {
-    // A flag on one of a message's files protects the others too.
-    if view.index.files_of(id).any(file => has_mark(file.name, :flagged)) { continue }
-    match view.chase(id, file => expire_file(mailbox, file, expiry)) {
+    match view.chase_all(id, files => expire_files(mailbox, files, expiry)) {
       :done(true) => Console.print(printable(id))
       :done(false) | :gone => {}
       :failed(failure) => problems.report("{failure}")

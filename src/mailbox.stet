@@ -9,7 +9,7 @@ import ./names { has_mark }
 const folder_directories: List<Text> = ["tmp", "new", "cur"]
 
 // The message no longer has the name that it was last seen under.
-pub data Vanished {}
+pub data Vanished { file: MessageFile }
 
 pub type Mailbox { pub readonly path: Path, pub readonly top: io.Folder }
 
@@ -101,12 +101,12 @@ pub fn Mailbox.replace_file(self, name: Str, contents: [u8]) {
 fn path_of(file: MessageFile) -> Text { "{file.place.path()}/{system.decode_file_name(file.name)}" }
 
 pub fn Mailbox.open_message(self, file: MessageFile) -> io.File {
-  @top.open(path_of(file)) catch io.Error { reason: :missing, .. } { fail Vanished {} }
+  @top.open(path_of(file)) catch io.Error { reason: :missing, .. } { fail Vanished { file } }
 }
 
 // As in other Maildir programs, this is the file's modification time, which a rename keeps.
 pub fn Mailbox.delivery_time(self, file: MessageFile) -> Moment {
-  stat = @top.stat(path_of(file)) else fail Vanished {}
+  stat = @top.stat(path_of(file)) else fail Vanished { file }
   stat.modified.moment()
 }
 
@@ -116,12 +116,12 @@ pub fn Mailbox.remove_message(self, file: MessageFile) {
   claim before FileControl.remove_in(_, name) { not has_mark(name, :flagged) }
 
   directory = @top.subfolder(file.place.path()) catch io.Error { reason: :missing, .. } {
-    fail Vanished {}
+    fail Vanished { file }
   }
 
   match FileControl.remove_in(directory.handle, file.name) {
     :done => {}
-    :failed(:missing) => fail Vanished {}
+    :failed(:missing) => fail Vanished { file }
     :failed(reason) => fail @top.error(path_of(file), reason)
   }
 }
@@ -145,7 +145,7 @@ pub fn Mailbox.rename(self, from: MessageFile, to: MessageFile) {
 
 fn Mailbox.rename_if_free(self, from: MessageFile, to: MessageFile) {
   if from == to {
-    if not @top.exists(path_of(from)) { fail Vanished {} }
+    if not @top.exists(path_of(from)) { fail Vanished { file: from } }
     return
   }
 
@@ -154,7 +154,7 @@ fn Mailbox.rename_if_free(self, from: MessageFile, to: MessageFile) {
 
     // The system gives the same answer if it's the destination that has gone.
     if not @top.exists(to.place.path()) { fail @top.error(to.place.path(), :missing) }
-    fail Vanished {}
+    fail Vanished { file: from }
   }
 }
 

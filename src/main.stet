@@ -24,7 +24,7 @@ claim never uses Disk.lock
 // A message is only ever removed by `remove_message`, which refuses one that's flagged. The other
 // two remove drafts and markers, which are never in new or cur.
 claim never uses Fs.remove except [Mailbox.remove_message, Mailbox.discard_draft, Feed.drop_marker]
-claim never uses Mailbox.remove_message except [expiry.expire_file]
+claim never uses Mailbox.remove_message except [expiry.expire_files]
 
 // Nothing is renamed over another file, except for a reader's snapshot.
 claim never uses io.Folder.rename except [Mailbox.replace_file]

@@ -368,6 +368,18 @@ test "filing doesn't take back a message that someone moves meanwhile" with scen
   })
 }
 
+test "filing reports a message whose second file is unlinked meanwhile" with scenarios {
+  with_mailbox(() => {
+    write_file("rules", lunch_rule)
+    write_file("box/new/a", letter)
+    write_file("box/cur/a:2,S", letter)
+    unlinked = each("new/a", "cur/a:2,S")
+    outcome = interrupted("file rules", () => on_disk(() => io.remove(in_mailbox(unlinked))))
+    expect outcome == CommandResult { stdout: "a\tFood\n" }
+    expect output_of("list") == "" and output_of("show a") == letter
+  })
+}
+
 test "when two processes file at once, one of them moves each message" with scenarios {
   with_mailbox(() => {
     write_file("rules", lunch_rule)
@@ -391,6 +403,42 @@ test "expiry removes what's old and not flagged, from one folder" with scenarios
     expect output_of("expire INBOX --days 2") == "a\nb\n"
     expect stored_files() == [".Work/cur/d:2,", "cur/c:2,FS", "new/c", "new/e"]
     expect run_command("box expire INBOX --days -1").exit_code == 2
+  })
+}
+
+test "a message with two files only expires once both are old" with scenarios {
+  with_mailbox(() => {
+    (older, younger) = each(("new/y", "cur/y:2,S"), ("cur/y:2,S", "new/y"))
+    write_file("box/{older}", letter)
+    wait(144h)
+    write_file("box/{younger}", letter)
+    expect output_of("expire INBOX --days 5 --dry-run") == ""
+    expect output_of("expire INBOX --days 5") == "" and stored_files().size == 2
+
+    wait(144h)
+    expect output_of("expire INBOX --days 5") == "y\n" and stored_files() == []
+  })
+}
+
+// Returns false if `from` has gone.
+fn try_renaming(from: Str, to: Str) -> Bool {
+  is_there = stored_files().has(from)
+  if is_there { rename_file(from, to) }
+  is_there
+}
+
+test "a message isn't expired if either of its files is flagged meanwhile" with scenarios {
+  with_mailbox(() => {
+    (flagged, other) = each(("new/y", "cur/y:2,S"), ("cur/y:2,S", "new/y"))
+    write_file("box/{flagged}", "flagged")
+    write_file("box/{other}", "other")
+    wait(1h)
+    (outcome, was_flagged) = race("expire INBOX --days 0", () => try_renaming(flagged, "cur/y:2,F"))
+    if was_flagged {
+      expect outcome == CommandResult {} and read_file("box/cur/y:2,F") == "flagged"
+    } else {
+      expect outcome == CommandResult { stdout: "y\n" } and stored_files() == []
+    }
   })
 }
 

@@ -46,6 +46,11 @@ pub fn View.open(mailbox: Mailbox, scope: Scope) -> View {
   view
 }
 
+// Brings the view up to date, with the same promise as `View.open`.
+pub fn View.catch_up(edit self) {
+  @settle() catch LostTrack(_) { @start_over() }
+}
+
 fn View.start_over(edit self) {
   for _ in 0..most_restarts {
     @feed = Feed.open(@mailbox.path, @scope)
@@ -123,33 +128,48 @@ fn View.apply_reports(edit self) {
 
 pub type Outcome<T> = done(T) | gone | failed(io.Error)
 
-// Calls `act` with the message's file. If another process has renamed that, this learns the new
-// name and calls `act` again, which so always decides from the name that it acts on. There's no
+// Calls `act` with the message's files. If another process has renamed one, this learns the new
+// name and calls `act` again, which so always decides from the names that it acts on. There's no
 // limit on the tries, since each one that's lost means that another process got its work done.
-//
-// If several files have the id, `act` is called with each, and the first one's result is returned.
+pub fn View.chase_all<T: Owned>(
+  edit self,
+  id: [u8],
+  act: fn([MessageFile]) -> T fails Vanished | io.Error,
+) -> Outcome<T> {
+  loop {
+    files = @index.files_of(id)
+    if files.is_empty() { return :gone }
+    value = act(files) catch failure {
+      match failure {
+        io.Error(error) => return :failed(error)
+        Vanished(vanished) => @index.apply(:removed(vanished.file))
+      }
+
+      // A rename is reported before its directory is unlocked, and so before anyone can find the
+      // old name missing. If these reports have no new name, the message has really gone.
+      @catch_up()
+      continue
+    }
+
+    return :done(value)
+  }
+}
+
+// Like `chase_all`, but calls `act` with one file at a time, and returns its first result. That
+// still counts if another of the files then turns out to have gone.
 pub fn View.chase<T: Owned>(
   edit self,
   id: [u8],
   act: fn(MessageFile) -> T fails Vanished | io.Error,
 ) -> Outcome<T> {
-  loop {
-    var outcome: Outcome<T> = :gone, was_outrun = false
-    for file in @index.files_of(id) {
-      value = act(file) catch failure {
-        if failure is io.Error(error) { return :failed(error) }
-        @index.apply(:removed(file))
-        was_outrun = true
-        continue
-      }
+  var first: Outcome<T> = :gone
+  outcome = @chase_all(
+    id,
+    files => for file in files {
+      value = act(file)
+      if first is :gone { first = :done(value) }
+    },
+  )
 
-      if outcome is :gone { outcome = :done(value) }
-    }
-
-    if not was_outrun { return outcome }
-
-    // A rename is reported before its directory is unlocked, and so before anyone can find the old
-    // name missing. If these reports have no new name, the message has really gone.
-    @settle() catch LostTrack(_) { @start_over() }
-  }
+  if outcome is :failed(error) { :failed(error) } else { first }
 }
