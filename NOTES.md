@@ -19,6 +19,8 @@
 - A message that enters or leaves the folders during a listing may be in it or not. If `changes`
   misses that, its next run reports it.
 - A message's age is its file's modification time, and not its Date header. A day is 24 hours.
+- `expire` prints an id once it has removed one of its files and the folder has none left. A copy in
+  another folder is left alone.
 - `expire` also removes files that have lain unchanged for 36 hours in its folder's tmp or INBOX's.
 - `deliver`, `move` and `file` make a folder that's missing. Only `init` makes a mailbox.
 - A new mailbox's top directory has mode 0700, and what's inside follows the umask.

@@ -2,12 +2,16 @@
 import file_details
 import ./folders { Folder, MessageFile }
 import ./mailbox { Mailbox }
-import ./names { has_mark, printable }
+import ./names { Id, has_mark, printable }
 import ./problems { Problems }
 import ./view { View }
 
 // Maildir's time after which a file in tmp counts as abandoned.
 const draft_lifetime = 36h
+
+// Expiry catches up with the kernel's reports after this many messages. Doing so for each would
+// cost as much as the removal.
+const batch_size = 1000
 
 fn is_older_than(days: Size, delivered: Moment, now: Moment) -> Bool {
   // Nothing is too old before its time is up, even if it's dated in the future.
@@ -29,23 +33,26 @@ fn is_due(mailbox: Mailbox, files: [MessageFile], expiry: Expiry) -> Bool {
   true
 }
 
-// Returns whether the message has expired. The flag is part of the name that's removed, so if
-// someone flags that file first, however narrowly, the removal finds nothing.
-fn expire_files(mailbox: Mailbox, files: [MessageFile], expiry: Expiry) -> Bool {
+// The flag is part of the name that's removed, so if someone flags that file first, however
+// narrowly, the removal finds nothing. `has_expired` is set as soon as one of the files has gone.
+fn expire_files(mailbox: Mailbox, files: [MessageFile], expiry: Expiry, edit has_expired: Bool) {
   claim before Mailbox.remove_message(_, removed) {
     files.has(removed) and every file in files { is_unflagged_and_old(file, expiry) }
   }
 
-  claim if succeeds and result and not expiry.is_dry_run {
+  claim if has_expired and not old has_expired and not expiry.is_dry_run {
+    Mailbox.remove_message returned _
+  }
+
+  claim if succeeds and has_expired and not old has_expired and not expiry.is_dry_run {
     every file in files { Mailbox.remove_message(_, file) returned _ }
   }
 
-  if not is_due(mailbox, files, expiry) { return false }
-  if not expiry.is_dry_run {
-    for file in files { mailbox.remove_message(file) }
+  if not is_due(mailbox, files, expiry) { return }
+  for file in files {
+    if not expiry.is_dry_run { mailbox.remove_message(file) }
+    has_expired = true
   }
-
-  true
 }
 
 spec fn is_unflagged_and_old(file: MessageFile, expiry: Expiry) -> Bool {
@@ -55,18 +62,59 @@ spec fn is_unflagged_and_old(file: MessageFile, expiry: Expiry) -> Bool {
     }
 }
 
+// Returns whether it removed any of the message's files, or in a dry run whether it would.
+fn expire_message(
+  mailbox: Mailbox,
+  edit view: View,
+  id: Id,
+  expiry: Expiry,
+  edit problems: Problems,
+) -> Bool {
+  var has_expired = false
+  outcome = view.chase_all(id, files => expire_files(mailbox, files, expiry, edit has_expired))
+  :failed(failure) = outcome else return has_expired
+  problems.report("{failure}")
+  false
+}
+
+// A removal doesn't show that a message has gone, since another program may have linked it to a new
+// name by then. So an id is only printed once the reports agree, and otherwise it's tried again.
+fn expire_batch(
+  mailbox: Mailbox,
+  edit view: View,
+  ids: [Id],
+  expiry: Expiry,
+  edit problems: Problems,
+) {
+  var pending = copy ids
+  while not pending.is_empty() {
+    var expired = List<Id>()
+    for id in replace(edit pending, []) {
+      if expire_message(mailbox, edit view, id, expiry, edit problems) { expired.push(id) }
+    }
+
+    view.catch_up()
+    for id in expired {
+      if expiry.is_dry_run or not view.index.has(id) {
+        report_expired(id)
+      } else {
+        pending.push(id)
+      }
+    }
+  }
+}
+
+fn report_expired(id: Id) { Console.print(printable(id)) }
+
 pub fn expire(mailbox: Mailbox, folder: Folder, expiry: Expiry, edit problems: Problems) {
   claim if expiry.is_dry_run {
     Mailbox.remove_message never called and Mailbox.discard_draft never called
   }
 
   var view = View.open(mailbox, :only(folder))
-  for id in view.index.ids().sorted() {
-    match view.chase_all(id, files => expire_files(mailbox, files, expiry)) {
-      :done(true) => Console.print(printable(id))
-      :done(false) | :gone => {}
-      :failed(failure) => problems.report("{failure}")
-    }
+  ids = view.index.ids().sorted()
+  for batch in ids.chunks(batch_size) {
+    expire_batch(mailbox, edit view, batch, expiry, edit problems)
   }
 
   if expiry.is_dry_run { return }

@@ -442,6 +442,68 @@ test "a message isn't expired if either of its files is flagged meanwhile" with 
   })
 }
 
+// The first half of a rename by link and unlink. Returns false if `from` has gone.
+fn try_linking(from: Str, to: Str) -> Bool {
+  is_there = stored_files().has(from)
+  if is_there {
+    on_disk(() => file_details.make_hard_link(in_mailbox(from), in_mailbox(to)))
+  }
+
+  is_there
+}
+
+// The names in a directory. Unlike `stored_files`, this has every name of a linked file.
+fn names_in(directory: Str) -> List<Text> {
+  main_host().run_function(() => io.list_names(in_mailbox(directory)) catch e { panic("{e}") })
+}
+
+test "expiry doesn't print a message that's flagged by a link meanwhile" with scenarios {
+  with_mailbox(() => {
+    write_file("box/new/a", letter)
+    wait(1h)
+    (outcome, was_linked) = race("expire INBOX --days 0", () => try_linking("new/a", "cur/a:2,F"))
+    if was_linked {
+      expect outcome == CommandResult {} and names_in("cur") == ["a:2,F"]
+    } else {
+      expect outcome == CommandResult { stdout: "a\n" } and stored_files() == []
+    }
+  })
+}
+
+test "expiry follows a link to a name that isn't flagged" with scenarios {
+  with_mailbox(() => {
+    write_file("box/new/a", letter)
+    wait(1h)
+    outcome = interrupted("expire INBOX --days 0", () => _ = try_linking("new/a", "cur/a:2,S"))
+    expect outcome == CommandResult { stdout: "a\n" } and stored_files() == []
+  })
+}
+
+test "expiry prints a message whose second file is unlinked meanwhile" with scenarios {
+  with_mailbox(() => {
+    write_file("box/new/a", letter)
+    expect try_linking("new/a", "cur/a:2,S")
+    wait(1h)
+    unlinked = each("new/a", "cur/a:2,S")
+    outcome =
+      interrupted("expire INBOX --days 0", () => { on_disk(() => io.remove(in_mailbox(unlinked))) })
+
+    expect outcome == CommandResult { stdout: "a\n" } and stored_files() == []
+  })
+}
+
+test "expiry doesn't print a message that it could only partly remove" with scenarios {
+  with_mailbox(() => {
+    write_file("box/new/a", letter)
+    write_file("box/cur/a:2,S", letter)
+    wait(1h)
+    on_disk(() => file_details.chmod("box/cur", 0o500))
+    outcome = run_command("box expire INBOX --days 0")
+    expect outcome.exit_code == 1 and outcome.stdout == "" and outcome.stderr.lines().size == 1
+    expect stored_files() == ["cur/a:2,S"]
+  })
+}
+
 test "expiry clears away abandoned deliveries, but not one that's under way" with scenarios {
   with_mailbox(() => {
     write_file("box/tmp/abandoned", "From")
