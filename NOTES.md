@@ -29,6 +29,8 @@
   new or cur. `changes` doesn't report a step from new to cur by itself.
 - `changes` reports a message that was both moved and marked once, as moved. A reader's first look
   reports everything as new. After a crash, or two runs at once for one reader, a change may be repeated.
+- `changes` prints one line for a message with several files, with the folder and marks of one that
+  changed, or else of one that's left. If it has gained or lost a folder, it counts as moved.
 - A reader's last look is in the file `mailfold-reader.NAME`, at the top of the mailbox.
 - Files with the same id are one message, as after a copy or a rename that was cut short. It's listed
   once, and all of them are marked or moved. If a copy already has the name that's wanted in cur,

@@ -574,6 +574,18 @@ test "each reader is told what has changed since it last looked" with scenarios 
   })
 }
 
+test "a flag on either of a message's files is reported" with scenarios {
+  with_mailbox(() => {
+    write_file("box/cur/z:2,", letter)
+    write_file("box/.Work/cur/z:2,", letter)
+    expect output_of("changes ann") == "new\tz\tINBOX\t-\n"
+    rename_file(".Work/cur/z:2,", ".Work/cur/z:2,F")
+    expect output_of("changes ann") == "marked\tz\tWork\tF\n"
+    rename_file("cur/z:2,", "cur/z:2,F")
+    expect output_of("changes ann") == "marked\tz\tINBOX\tF\n" and output_of("changes ann") == ""
+  })
+}
+
 test "a message that's renamed during a look is never reported deleted" with scenarios {
   with_mailbox(() => {
     write_file("box/.Work/cur/a:2,", letter)
