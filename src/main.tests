@@ -4,6 +4,7 @@ import io
 import sim
 import system { FileTime }
 import tasks
+import unix { Change, Watch, Watcher }
 import server/scenarios {
   CommandResult, check_all_or_nothing, main_host, read_file, run_command, start_command, wait,
   write_file,
@@ -667,5 +668,122 @@ test "a damaged snapshot is reported and left alone" with scenarios {
     outcome = run_command("box changes ann")
     expect outcome.exit_code == 1 and outcome.stderr.contains("is damaged")
     expect read_file("box/mailfold-reader.ann") == "junk"
+  })
+}
+
+// A kernel whose queue of reports overflows when a file named overflow is made.
+type SmallQueue {}
+
+SmallQueue is Watch {
+  forward open, add, add_tree, remove, close
+
+  fn read(self, watcher: Watcher) -> Watch.read {
+    answer = Watch.read(watcher)
+    if answer is :ok(changes)
+        and changes.find_where(change => change.name == "overflow".bytes) is some(at) {
+      return :ok(changes[..at] + [Change { id: -1, kind: :events_lost }])
+    }
+
+    answer
+  }
+}
+
+fn main_with_small_queue() -> u8 {
+  with Watch = SmallQueue {} { main() }
+}
+
+// Ways of renaming that a command isn't simply told of.
+type Renaming = unreported | link_and_unlink
+
+// Like `with_mailbox`, but with that kernel, and an empty folder named Work.
+fn with_small_queue(scene: fn()) {
+  scenarios.run(main_with_small_queue, autostart: false, () => {
+    _ = output_of("init")
+    on_disk(() => mailbox.open("box").make_folder(Folder.named("Work")))
+    scene()
+  })
+}
+
+// Renames a file, and returns false if it has gone.
+fn sneak(renaming: Renaming, from: Str, to: Str) -> Bool {
+  match renaming {
+    :unreported => {
+      on_disk(() => io.create_new("box/overflow", replacing: none).close())
+      on_disk(() => io.remove("box/overflow"))
+      try_renaming(from, to)
+    }
+    :link_and_unlink => {
+      was_linked = try_linking(from, to)
+      on_disk(() => io.remove(in_mailbox(from)))
+      was_linked
+    }
+  }
+}
+
+test "neither an overflow nor a link hides a message from changes" with scenarios {
+  with_small_queue(() => {
+    write_file("box/.Work/cur/a:2,", letter)
+    _ = output_of("changes ann")
+    renaming = each(Renaming.all)
+    outcome = interrupted("changes ann", () => _ = sneak(renaming, ".Work/cur/a:2,", "new/a:2,S"))
+    expect outcome.exit_code == 0
+    expect outcome.stdout + output_of("changes ann") == "moved\ta\tINBOX\tS\n"
+  })
+}
+
+test "nor from mark" with scenarios {
+  with_small_queue(() => {
+    write_file("box/.Work/cur/a:2,", letter)
+    renaming = each(Renaming.all)
+    outcome = interrupted("mark a --set flagged", () => {
+      was_first = sneak(renaming, ".Work/cur/a:2,", "new/a:2,S")
+      if not was_first { expect sneak(renaming, ".Work/cur/a:2,F", "cur/a:2,FS") }
+    })
+
+    expect outcome == CommandResult {}
+    expect stored_files() == ["cur/a:2,FS"]
+  })
+}
+
+test "nor from expiry, which spares it if it's been flagged" with scenarios {
+  with_small_queue(() => {
+    write_file("box/cur/a:2,", letter)
+    wait(1h)
+    (renaming, name) = (each(Renaming.all), each("a:2,S", "a:2,F"))
+    (outcome, was_renamed) =
+      race("expire INBOX --days 0", () => sneak(renaming, "cur/a:2,", "new/{name}"))
+    if was_renamed and name == "a:2,F" {
+      expect outcome == CommandResult {} and output_of("list") == row("a", "F")
+    } else {
+      expect outcome == CommandResult { stdout: "a\n" } and output_of("list") == ""
+    }
+  })
+}
+
+test "a look between a link and its unlink reports the move, and no deletion" with scenarios {
+  with_small_queue(() => {
+    write_file("box/cur/a:2,", letter)
+    _ = output_of("changes ann")
+    moved = "moved\ta\tWork\t-\n"
+    linking = interrupted("changes ann", () => _ = try_linking("cur/a:2,", ".Work/cur/a:2,"))
+    expect linking.exit_code == 0 and linking.stdout + output_of("changes ann") == moved
+
+    on_disk(() => io.remove("box/cur/a:2,"))
+    expect output_of("changes ann") == moved
+  })
+}
+
+test "a mark between a link and its unlink isn't lost" with scenarios {
+  with_mailbox(() => {
+    write_file("box/new/a", letter)
+    expect try_linking("new/a", "cur/a:2,S")
+    (outcome, was_unlinked) = race("mark a --set flagged", () => {
+      is_there = names_in("new") == ["a"]
+      on_disk(() => io.remove("box/new/a"))
+      is_there
+    })
+
+    expect outcome == CommandResult {} and names_in("new") == []
+    expect names_in("cur") == if was_unlinked { ["a:2,FS"] } else { ["a:2,F", "a:2,FS"] }
   })
 }

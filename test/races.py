@@ -38,14 +38,20 @@ def fill(box, count):
     return ids
 
 
-def keep_renaming(box, ids, directories, stop):
+def link_and_unlink(source, target):
+    if source != target:
+        os.link(source, target)
+        os.unlink(source)
+
+
+def keep_renaming(box, ids, directories, rename, stop):
     paths = {id: f"{box}/cur/{id}:2," for id in ids}
     deadline = time.monotonic() + 300
     while not stop.is_set() and time.monotonic() < deadline:
         for id in random.choices(ids, k=200):
             marks = random.choice(["", "R", "S", "RS"])
             path = f"{box}/{random.choice(directories)}/{id}:2,{marks}"
-            os.rename(paths[id], path)
+            rename(paths[id], path)
             paths[id] = path
 
 
@@ -65,20 +71,28 @@ def meanwhile(work, *arguments):
 
 def listings_miss_nothing():
     ids = fill("listing", 5000)
-    with meanwhile(keep_renaming, "listing", ids, ["new", "cur"]):
+    with meanwhile(keep_renaming, "listing", ids, ["new", "cur"], os.rename):
         for _ in range(10):
             assert sorted(line.split("\t")[0] for line in run("listing", "list")) == ids
 
 
-def renames_are_not_deletions():
-    ids = fill("changes", 5000)
+def changes_has_no_deletion(box, rename):
+    ids = fill(box, 5000)
     for shelf in ["tmp", "new", "cur"]:
-        os.makedirs(f"changes/.Work/{shelf}")
-    assert len(run("changes", "changes", "ann")) == len(ids)
-    with meanwhile(keep_renaming, "changes", ids, ["new", "cur", ".Work/new", ".Work/cur"]):
+        os.makedirs(f"{box}/.Work/{shelf}")
+    assert len(run(box, "changes", "ann")) == len(ids)
+    with meanwhile(keep_renaming, box, ids, ["new", "cur", ".Work/new", ".Work/cur"], rename):
         for _ in range(20):
-            kinds = {line.split("\t")[0] for line in run("changes", "changes", "ann")}
+            kinds = {line.split("\t")[0] for line in run(box, "changes", "ann")}
             assert kinds <= {"moved", "marked"}, kinds
+
+
+def renames_are_not_deletions():
+    changes_has_no_deletion("changes", os.rename)
+
+
+def links_are_not_deletions():
+    changes_has_no_deletion("links", link_and_unlink)
 
 
 def keep_making_folders(box, id, stop):
@@ -141,6 +155,71 @@ def a_stopped_reader_recovers():
     assert sorted(line.split("\t")[0] for line in finish(reader)) == ids
 
 
+def run_past_overflow(box, words, has_begun, work):
+    """Stops a command once it has begun, and fills its queue, so that `work` goes unreported."""
+    with open(f"{box}.out", "w") as output:
+        process = subprocess.Popen([PROGRAM, box, *words], stdout=output)
+    while process.poll() is None and not has_begun(process.pid):
+        pass
+    process.send_signal(signal.SIGSTOP)
+    try:
+        if process.returncode is None:
+            os.waitid(os.P_PID, process.pid, os.WSTOPPED | os.WEXITED | os.WNOWAIT)
+        open(f"{box}/noise", "w").close()
+        for _ in range(int(open("/proc/sys/fs/inotify/max_queued_events").read()) // 4 + 1):
+            os.rename(f"{box}/noise", f"{box}/more-noise")
+            os.rename(f"{box}/more-noise", f"{box}/noise")
+        work()
+    finally:
+        process.send_signal(signal.SIGCONT)
+    assert process.wait() == 0
+    return open(f"{box}.out").read().splitlines()
+
+
+def an_overflow_is_no_deletion():
+    ids = fill("lost", 20000)
+    run("lost", "changes", "ann")
+
+    def move_all():
+        run("lost", "move", "Work", *ids)
+
+    lines = run_past_overflow("lost", ["changes", "ann"], has_watcher, move_all)
+    assert lines + run("lost", "changes", "ann") == [f"moved\t{id}\tWork\t-" for id in ids]
+
+
+def an_overflow_loses_no_mark():
+    ids = fill("unmarked", 10000)
+    run_past_overflow(
+        "unmarked",
+        ["mark", "--set", "flagged", *ids],
+        lambda _: not os.path.exists(f"unmarked/cur/{ids[0]}:2,"),
+        lambda: run("unmarked", "mark", "--set", "read", *ids),
+    )
+    assert sorted(os.listdir("unmarked/cur")) == [f"{id}:2,FS" for id in ids]
+
+
+def an_overflow_expires_nothing_flagged():
+    ids = fill("unexpired", 10000)
+    flagged = set()
+
+    def flag_half():
+        for number, id in enumerate(ids):
+            path = f"unexpired/cur/{id}:2,"
+            if os.path.exists(path):
+                os.rename(path, path + "FS"[number % 2])
+                if number % 2 == 0:
+                    flagged.add(id)
+
+    printed = run_past_overflow(
+        "unexpired",
+        ["expire", "INBOX", "--days", "0"],
+        lambda _: not os.path.exists(f"unexpired/cur/{ids[0]}:2,"),
+        flag_half,
+    )
+    assert set(os.listdir("unexpired/cur")) == {f"{id}:2,F" for id in flagged}
+    assert printed == sorted(set(ids) - flagged)
+
+
 def has_watcher(pid):
     try:
         descriptors = os.listdir(f"/proc/{pid}/fd")
@@ -186,9 +265,13 @@ def expiry_spares_what_was_flagged():
 for check in [
     listings_miss_nothing,
     renames_are_not_deletions,
+    links_are_not_deletions,
     new_folders_hold_up_no_listing,
     a_restless_folder_is_never_guessed_at,
     a_stopped_reader_recovers,
+    an_overflow_is_no_deletion,
+    an_overflow_loses_no_mark,
+    an_overflow_expires_nothing_flagged,
     every_marker_gets_its_way,
     expiry_spares_what_was_flagged,
 ]:
