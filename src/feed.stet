@@ -43,12 +43,16 @@ fn open_watcher() -> Watcher {
 
 // Starts with the top directory, where folders come and go.
 pub fn Feed.open(top: Path, scope: Scope) -> Feed {
+  claim if succeeds { result.scope == scope and Feed.add_watch(_, top) returned _ }
+
   var feed = Feed { top, scope, watcher: open_watcher(), watched: Map() }
   feed.watched[feed.add_watch(top)] = :directories(folders.inbox)
   feed
 }
 
 fn Feed.add_watch(self, path: Path) -> Int {
+  claim if succeeds { last Watch.add(_, path) returned :ok(id) and id == result }
+
   match Watch.add(@watcher, path) {
     :ok(id) => id
     :failed(reason) => fail io.error(path, reason)
@@ -58,6 +62,14 @@ fn Feed.add_watch(self, path: Path) -> Int {
 // A directory is watched before those inside it. So one that's missing can be skipped, since the
 // one above will report its arrival.
 pub fn Feed.watch(edit self, folder: Folder) {
+  claim before Feed.watch_place(_, _) {
+    folder == folders.inbox or Feed.watch_if_present(_, folder.directory) returned _
+  }
+
+  claim if succeeds {
+    every shelf: Shelf { Feed.watch_place(_, Place { folder, shelf }) returned _ }
+  }
+
   if folder != folders.inbox {
     _ = @watch_if_present(folder.directory, :directories(folder))
   }
@@ -67,6 +79,15 @@ pub fn Feed.watch(edit self, folder: Folder) {
 
 // Returns false if the directory is missing. Watching one a second time changes nothing.
 pub fn Feed.watch_place(edit self, place: Place) -> Bool {
+  claim if succeeds {
+    any Watch.add(_, path) returned answer {
+      path == @top.inside(place.path()) and match answer {
+        :ok(id) => result and @watched.get(id) == :messages(place)
+        :failed(reason) => not result and reason is :missing
+      }
+    }
+  }
+
   @watch_if_present(place.path(), :messages(place))
 }
 
@@ -91,6 +112,30 @@ fn Feed.drop_marker(self, directory: Path, name: Str) {
 // pass while this process isn't running. But the kernel queues them in order, so this makes a
 // change of its own, and reads until that comes by.
 pub fn Feed.catch_up(self) -> News {
+  // It only returns once the marker that it has just made has come by.
+  claim before Watch.read(_) { Feed.drop_marker returned _ }
+  claim if succeeds {
+    last Feed.read_changes returned changes
+      and any Feed.drop_marker(_, _, marker) returned _ {
+        changes.any(change => change.name == marker.bytes)
+      }
+  }
+
+  // It passes on every report about a message, and about a new folder, and never carries on after
+  // an overflow or the rename of a folder.
+  claim if succeeds {
+    every Feed.read_changes returned changes {
+      every change in changes { @is_passed_on(change, result) }
+    }
+  }
+
+  // It makes none up.
+  claim if succeeds {
+    every event in result.events {
+      any Feed.read_changes returned changes { changes.any(change => @event_for(change) == event) }
+    }
+  }
+
   marker = "{unique_name()}.marker"
   @drop_marker("{@top}/tmp", marker) catch _ {
     @drop_marker(io.temp_folder(), marker)  // The mailbox may be read-only or full.
@@ -98,17 +143,42 @@ pub fn Feed.catch_up(self) -> News {
 
   var news = News {}
   loop {
-    changes = @read_changes()
-    for change in changes {
-      if @has_lost_track(change) { fail LostTrack {} }
-      if @event_for(change) is some(event) { news.events.push(event) }
-      if change.kind is :created | :moved_here and @folder_changed_by(change) is some(folder) {
-        news.arrivals.push(folder)
-      }
+    invariant every Feed.read_changes returned changes {
+      every change in changes { @is_passed_on(change, news) }
     }
 
+    changes = @read_changes()
+    @add_news(changes, edit news)
     if changes.any(change => change.name == marker.bytes) { return news }
   }
+}
+
+fn Feed.add_news(self, changes: [Change], edit news: News) {
+  claim if succeeds {
+    every change in changes { @is_passed_on(change, news) }
+  }
+
+  claim every event in old news.events { news.events.has(event) }
+  claim every folder in old news.arrivals { news.arrivals.has(folder) }
+
+  for at, change in changes {
+    invariant every done in changes[..at] { @is_passed_on(done, news) }
+
+    if @has_lost_track(change) { fail LostTrack {} }
+    if @event_for(change) is some(event) { news.events.push(event) }
+    if change.kind is :created | :moved_here and @folder_changed_by(change) is some(folder) {
+      news.arrivals.push(folder)
+    }
+  }
+}
+
+spec fn Feed.is_passed_on(self, change: Change, news: News) -> Bool {
+  change.kind is not :events_lost
+    and not (change.kind is :moved_away and @folder_changed_by(change) is not none)
+    and (if @event_for(change) is some(event) { news.events.has(event) })
+    and (if change.kind is :created | :moved_here and @folder_changed_by(change) is some(folder) {
+      news.arrivals.has(folder)
+    })
 }
 
 fn Feed.read_changes(self) -> List<Change> {
@@ -146,6 +216,16 @@ fn Feed.folder_changed_by(self, change: Change) -> Folder? {
 }
 
 fn Feed.event_for(self, change: Change) -> Event? {
+  // Neither half of a rename is ever taken for a removal.
+  claim if result is some(event) { (event is :removed(_)) == (change.kind is :removed) }
+
+  // Whatever happens to a message's name in a watched directory is passed on, with that name.
+  claim if @watched.get(change.id) is some(:messages(place))
+      and names.is_message(change.name, change.is_folder)
+      and change.kind is :created | :moved_here | :moved_away | :removed {
+    result is some(event) and event.file().place == place and event.file().name == change.name
+  }
+
   :messages(place) = try @watched.get(change.id) else return none
   if not names.is_message(change.name, change.is_folder) { return none }
   file = MessageFile { place, name: change.name }

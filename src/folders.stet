@@ -53,7 +53,11 @@ pub type Shelf = new | cur
 // A directory that holds messages.
 pub data Place { folder: Folder, shelf: Shelf }
 
-pub fn Folder.places(self) -> List<Place> { Shelf.all.map(shelf => Place { folder: self, shelf }) }
+pub fn Folder.places(self) -> List<Place> {
+  claim every place: Place { result.has(place) == (place.folder == self) }
+
+  [Place { folder: self, shelf: :new }, Place { folder: self, shelf: :cur }]
+}
 
 pub fn Place.path(self) -> Text { @folder.path_to(@shelf.name) }
 

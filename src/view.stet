@@ -8,7 +8,7 @@
 import io
 import unix { FileInfo }
 import ./feed { Feed, LostTrack }
-import ./folders { Folder, MessageFile, Place, Scope }
+import ./folders { Folder, MessageFile, Place, Scope, Shelf }
 import ./index { Index }
 import ./mailbox { Mailbox, Vanished }
 import ./names
@@ -40,6 +40,16 @@ pub type View {
 // The view has every message that stays within `scope` for the whole of this call. One that comes
 // or goes meanwhile may be in it or not.
 pub fn View.open(mailbox: Mailbox, scope: Scope) -> View {
+  // A folder that's made or renamed while the top directory is being read is reported.
+  claim before Mailbox.possible_folders(_) { Feed.open(mailbox.path, scope) returned _ }
+
+  // What's returned is the index of a scan that ran to its end.
+  claim if succeeds {
+    any View.scan(scanned) returned _ {
+      scanned.scope == scope and identical(scanned.index, result.index)
+    }
+  }
+
   if scope is :only(folder) and not mailbox.has_folder(folder) { fail NoSuchFolder { folder } }
   var view = View { mailbox, scope, feed: Feed.open(mailbox.path, scope), index: Index.new() }
   view.scan() catch LostTrack(_) { view.start_over() }
@@ -64,6 +74,19 @@ fn View.start_over(edit self) {
 }
 
 fn View.scan(edit self) {
+  claim if succeeds {
+    match old @scope {
+      :whole_mailbox => any Mailbox.possible_folders returned found {
+        View.read_folders(_, found) returned _
+      }
+      :only(folder) => any View.read_folders(_, wanted) returned _ { wanted.has(folder) }
+    }
+  }
+
+  claim if succeeds {
+    after View.read_folders returned _ { Feed.catch_up returned _ }
+  }
+
   in_scope: List<Folder> = match @scope {
     :whole_mailbox => @mailbox.possible_folders()
     :only(folder) => [folder]
@@ -75,6 +98,11 @@ fn View.scan(edit self) {
 
 // Applies the reports, and reads the folders that they announce, until there's no such folder.
 fn View.settle(edit self) {
+  claim if succeeds { Feed.catch_up returned _ and @unread.is_empty() }
+  claim if succeeds {
+    after View.read_folders returned _ { Feed.catch_up returned _ }
+  }
+
   for _ in 0..most_rounds {
     @apply_reports()
     if @unread.is_empty() { return }
@@ -85,6 +113,17 @@ fn View.settle(edit self) {
 }
 
 fn View.read_folders(edit self, wanted: [Folder]) {
+  // Every directory is watched before any is read.
+  claim before FileInfo.read_names(_, _) {
+    every folder in wanted { Feed.watch(_, folder) returned _ }
+  }
+
+  claim if succeeds {
+    every folder in wanted {
+      every shelf: Shelf { View.read_place(_, Place { folder, shelf }) returned _ }
+    }
+  }
+
   for folder in wanted { @feed.watch(folder) }
   for folder in wanted {
     for place in folder.places() { @read_place(place) }
@@ -92,6 +131,16 @@ fn View.read_folders(edit self, wanted: [Folder]) {
 }
 
 fn View.read_place(edit self, place: Place) {
+  claim before FileInfo.read_names(_, _) { Feed.watch_place(_, place) returned true }
+
+  // It reads to the end, unless the directory has gone.
+  claim if succeeds {
+    io.Folder.subfolder failed io.Error { reason: :missing, .. }
+      or Feed.watch_place returned false
+      or FileInfo.read_names returned :failed(:missing)
+      or (last FileInfo.read_names returned :ok(entries) and entries.is_empty())
+  }
+
   directory = @mailbox.top.subfolder(place.path()) catch io.Error { reason: :missing, .. } {
     return
   }
@@ -121,6 +170,10 @@ fn View.read_place(edit self, place: Place) {
 }
 
 fn View.apply_reports(edit self) {
+  claim if succeeds {
+    last Feed.catch_up returned news and every folder in news.arrivals { @unread.has(folder) }
+  }
+
   news = @feed.catch_up()
   for event in news.events { @index.apply(event) }
   @unread.extend(news.arrivals)
