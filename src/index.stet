@@ -14,6 +14,10 @@ pub fn Event.file(self) -> read MessageFile {
   }
 }
 
+pub spec fn Event.removes(self, id: Id) -> Bool {
+  self is :removed(file) and id_of(file.name) == id
+}
+
 type Whereabouts {
   // There's more than one after a copy, or while another program renames by link and unlink.
   files: List<MessageFile> = [],
@@ -49,7 +53,7 @@ pub fn Index.files_of(self, id: [u8]) -> List<MessageFile> {
 pub fn Index.apply(edit self, event: Event) {
   // Nothing but the removal of one of its own files makes a message disappear.
   claim every id: Id {
-    if (old self).has(id) and not @has(id) { event is :removed(file) and id_of(file.name) == id }
+    if (old self).has(id) and not @has(id) { event.removes(id) }
   }
 
   // A message that's being renamed is known from either half of the rename.
@@ -70,5 +74,24 @@ pub fn Index.apply(edit self, event: Event) {
       message.files.retain(other => other != file)
       if message.left == file { message.left = none }
     }
+  }
+}
+
+pub fn Index.apply_all(edit self, events: [Event]) {
+  // However often a message is renamed, it stays known unless one of its files is removed.
+  claim every id: Id {
+    if (old self).has(id) or events.any(event => id_of(event.file().name) == id) {
+      @has(id) or events.any(event => event.removes(id))
+    }
+  }
+
+  for at, event in events {
+    invariant every id: Id {
+      if (old self).has(id) or events[..at].any(done => id_of(done.file().name) == id) {
+        @has(id) or events[..at].any(done => done.removes(id))
+      }
+    }
+
+    @apply(event)
   }
 }

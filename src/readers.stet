@@ -3,7 +3,7 @@ import bytes
 import io
 import ./changes { Change, Snapshot }
 import ./mailbox { Mailbox }
-import ./names { printable, printable_marks }
+import ./names { Id, printable, printable_marks }
 import ./view { View }
 
 pub type ReaderName = Text
@@ -33,14 +33,40 @@ fn line_for(change: Change) -> Text {
   "{change.kind}\t{printable(change.id)}\t{change.sighting.folder}\t{marks}\n"
 }
 
+fn print_report(report: [Change]) { io.write_stdout(report.map(line_for).join("")) }
+
 pub fn report_changes(mailbox: Mailbox, reader: ReaderName, is_peek: Bool) {
   // A report that wasn't printed is made again next time.
   claim before Mailbox.replace_file(_, _, _) { io.write_stdout returned _ and not is_peek }
 
-  // This comes before the listing. Otherwise another run could save a later snapshot in between,
-  // and the messages that had arrived by then would seem to have been deleted.
+  // It lists the whole mailbox, and only after it has loaded the snapshot. Otherwise another run
+  // could save a later one in between, whose new messages would seem to have been deleted.
+  claim before View.open(_, scope) { scope is :whole_mailbox and load(_, reader) returned _ }
+
+  // A message is called deleted just when that listing has no file for it.
+  claim before print_report(report) {
+    any View.open returned view {
+      every change in report { (change.kind is :deleted) == not view.index.has(change.id) }
+    }
+  }
+
+  // What's printed is every difference between the last look and this one.
+  claim if succeeds {
+    any load returned before {
+      any View.open returned view {
+        any Snapshot.of(index) returned now {
+          identical(index, view.index) and any print_report(report) returned _ {
+            every id: Id {
+              report.any(change => change.id == id) == changes.differs(id, before, now)
+            }
+          }
+        }
+      }
+    }
+  }
+
   before = load(mailbox, reader)
   now = Snapshot.of(View.open(mailbox, :whole_mailbox).index)
-  io.write_stdout(changes.between(before, now).map(line_for).join(""))
+  print_report(changes.between(before, now))
   if not is_peek and now != before { mailbox.replace_file(file_of(reader), bytes.encode(now)) }
 }

@@ -6,12 +6,12 @@
 // read, and one that is renamed is reported by the kernel. A folder that's made meanwhile is
 // watched and then read in the same way.
 import io
-import unix { FileInfo }
+import unix { Entry, FileInfo }
 import ./feed { Feed, LostTrack }
 import ./folders { Folder, MessageFile, Place, Scope, Shelf }
 import ./index { Index }
 import ./mailbox { Mailbox, Vanished }
-import ./names
+import ./names { Id, id_of }
 
 pub data NoSuchFolder { folder: Folder }
 
@@ -37,6 +37,29 @@ pub type View {
   unread: Set<Folder> = Set(),  // the folders that have gained a directory since they were read
 }
 
+spec fn has_file_of(id: Id, entries: [Entry]) -> Bool {
+  any entry in entries {
+    names.is_message(entry.name, entry.kind is :folder) and id_of(entry.name) == id
+  }
+}
+
+// Whether a directory read or a report has named a file of this message, under any name.
+spec fn was_found(id: Id) -> Bool {
+  (any FileInfo.read_names returned :ok(entries) { has_file_of(id, entries) })
+    or any Feed.catch_up returned news { news.events.any(event => id_of(event.file().name) == id) }
+}
+
+// Whether the kernel has reported that one of its files was removed, as opposed to renamed.
+spec fn was_removed(id: Id) -> Bool {
+  any Feed.catch_up returned news { news.events.any(event => event.removes(id)) }
+}
+
+spec fn loses_nothing(before: Index, now: Index) -> Bool {
+  every id: Id {
+    not (before.has(id) or was_found(id)) or now.has(id) or was_removed(id)
+  }
+}
+
 // The view has every message that stays within `scope` for the whole of this call. One that comes
 // or goes meanwhile may be in it or not.
 pub fn View.open(mailbox: Mailbox, scope: Scope) -> View {
@@ -58,6 +81,10 @@ pub fn View.open(mailbox: Mailbox, scope: Scope) -> View {
 
 // Brings the view up to date, with the same promise as `View.open`.
 pub fn View.catch_up(edit self) {
+  claim if succeeds {
+    any View.settle(settled) returned _ { identical(settled.index, @index) }
+  }
+
   @settle() catch LostTrack(_) { @start_over() }
 }
 
@@ -74,6 +101,8 @@ fn View.start_over(edit self) {
 }
 
 fn View.scan(edit self) {
+  claim if succeeds { loses_nothing(old @index, @index) }
+
   claim if succeeds {
     match old @scope {
       :whole_mailbox => any Mailbox.possible_folders returned found {
@@ -98,6 +127,8 @@ fn View.scan(edit self) {
 
 // Applies the reports, and reads the folders that they announce, until there's no such folder.
 fn View.settle(edit self) {
+  claim if succeeds { loses_nothing(old @index, @index) }
+
   claim if succeeds { Feed.catch_up returned _ and @unread.is_empty() }
   claim if succeeds {
     after View.read_folders returned _ { Feed.catch_up returned _ }
@@ -113,6 +144,8 @@ fn View.settle(edit self) {
 }
 
 fn View.read_folders(edit self, wanted: [Folder]) {
+  claim if succeeds { loses_nothing(old @index, @index) }
+
   // Every directory is watched before any is read.
   claim before FileInfo.read_names(_, _) {
     every folder in wanted { Feed.watch(_, folder) returned _ }
@@ -131,6 +164,8 @@ fn View.read_folders(edit self, wanted: [Folder]) {
 }
 
 fn View.read_place(edit self, place: Place) {
+  claim if succeeds { loses_nothing(old @index, @index) }
+
   claim before FileInfo.read_names(_, _) { Feed.watch_place(_, place) returned true }
 
   // It reads to the end, unless the directory has gone.
@@ -150,6 +185,8 @@ fn View.read_place(edit self, place: Place) {
 
   var is_first = true
   loop {
+    invariant loses_nothing(old @index, @index)
+
     entries = match FileInfo.read_names(directory.handle, is_first) {
       :ok(entries) => entries
       :failed(:missing) => return  // It has been removed, so it was empty.
@@ -157,11 +194,7 @@ fn View.read_place(edit self, place: Place) {
     }
 
     if entries.is_empty() { return }
-    for entry in entries {
-      if names.is_message(entry.name, entry.kind is :folder) {
-        @index.apply(:seen(MessageFile { place, name: entry.name }))
-      }
-    }
+    @note_entries(place, entries)
 
     // The kernel's queue is limited, and would overflow during a long read of a busy folder.
     @apply_reports()
@@ -169,13 +202,31 @@ fn View.read_place(edit self, place: Place) {
   }
 }
 
+fn View.note_entries(edit self, place: Place, entries: [Entry]) {
+  claim every id: Id {
+    if (old self).index.has(id) or has_file_of(id, entries) { @index.has(id) }
+  }
+
+  for at, entry in entries {
+    invariant every id: Id {
+      if (old self).index.has(id) or has_file_of(id, entries[..at]) { @index.has(id) }
+    }
+
+    if names.is_message(entry.name, entry.kind is :folder) {
+      @index.apply(:seen(MessageFile { place, name: entry.name }))
+    }
+  }
+}
+
 fn View.apply_reports(edit self) {
+  claim if succeeds { loses_nothing(old @index, @index) }
+
   claim if succeeds {
     last Feed.catch_up returned news and every folder in news.arrivals { @unread.has(folder) }
   }
 
   news = @feed.catch_up()
-  for event in news.events { @index.apply(event) }
+  @index.apply_all(news.events)
   @unread.extend(news.arrivals)
 }
 
@@ -189,13 +240,21 @@ pub fn View.chase_all<T: Owned>(
   id: [u8],
   act: fn([MessageFile]) -> T fails Vanished | io.Error,
 ) -> Outcome<T> {
+  // A name that's missing proves nothing. A message has only gone if the view has caught up with
+  // the kernel since then, and still has no name for it.
+  claim if succeeds and result is :gone {
+    not @index.has(id) and after View.forget returned _ { View.catch_up returned _ }
+  }
+
+  claim never uses Index.apply except [View.forget, View.catch_up]
+
   loop {
     files = @index.files_of(id)
     if files.is_empty() { return :gone }
     value = act(files) catch failure {
       match failure {
         io.Error(error) => return :failed(error)
-        Vanished(vanished) => @index.apply(:removed(vanished.file))
+        Vanished(vanished) => @forget(vanished.file)
       }
 
       // A rename is reported before its directory is unlocked, and so before anyone can find the
@@ -208,6 +267,8 @@ pub fn View.chase_all<T: Owned>(
   }
 }
 
+fn View.forget(edit self, file: MessageFile) { @index.apply(:removed(file)) }
+
 // Like `chase_all`, but calls `act` with one file at a time, and returns its first result. That
 // still counts if another of the files then turns out to have gone.
 pub fn View.chase<T: Owned>(
@@ -215,6 +276,10 @@ pub fn View.chase<T: Owned>(
   id: [u8],
   act: fn(MessageFile) -> T fails Vanished | io.Error,
 ) -> Outcome<T> {
+  claim if succeeds and result is :gone {
+    not @index.has(id) and after View.forget returned _ { View.catch_up returned _ }
+  }
+
   var first: Outcome<T> = :gone
   outcome = @chase_all(
     id,
