@@ -1,6 +1,7 @@
 // Removing old mail.
 import file_details
 import ./folders { Folder, MessageFile }
+import ./index { Index }
 import ./mailbox { Mailbox }
 import ./names { Id, has_mark, printable }
 import ./problems { Problems }
@@ -25,6 +26,14 @@ pub data Expiry { days: Size, now: Moment, is_dry_run: Bool }
 
 // A flag on one of a message's files protects them all, and so does one that's too young.
 fn is_due(mailbox: Mailbox, files: [MessageFile], expiry: Expiry) -> Bool {
+  // It's only spared for one of those reasons.
+  claim if succeeds and not result {
+    files.any(file => has_mark(file.name, :flagged))
+      or any Mailbox.delivery_time(_, dated) returned delivered {
+        files.has(dated) and not is_older_than(expiry.days, delivered, expiry.now)
+      }
+  }
+
   if files.any(file => has_mark(file.name, :flagged)) { return false }
   for file in files {
     if not is_older_than(expiry.days, mailbox.delivery_time(file), expiry.now) { return false }
@@ -70,6 +79,14 @@ fn expire_message(
   expiry: Expiry,
   edit problems: Problems,
 ) -> Bool {
+  // Each try is decided by all the files that the view has for the message just then.
+  claim before expire_files(_, files, terms) {
+    terms == expiry
+      and last Index.files_of(_, wanted) returned known
+      and wanted == id
+      and known == files
+  }
+
   var has_expired = false
   outcome = view.chase_all(id, files => expire_files(mailbox, files, expiry, edit has_expired))
   :failed(failure) = outcome else return has_expired
@@ -86,6 +103,15 @@ fn expire_batch(
   expiry: Expiry,
   edit problems: Problems,
 ) {
+  claim before report_expired(id) {
+    expiry.is_dry_run or (last View.catch_up(latest) returned _ and not latest.index.has(id))
+  }
+
+  claim before report_expired(id) {
+    expire_message(id: id) returned true
+      and after expire_message returned _ { View.catch_up returned _ }
+  }
+
   var pending = copy ids
   while not pending.is_empty() {
     var expired = List<Id>()
@@ -107,6 +133,9 @@ fn expire_batch(
 fn report_expired(id: Id) { Console.print(printable(id)) }
 
 pub fn expire(mailbox: Mailbox, folder: Folder, expiry: Expiry, edit problems: Problems) {
+  claim never uses Console.print except [report_expired]
+  claim never uses report_expired except [expire_batch]
+  claim before View.open(_, scope) { scope == :only(folder) }
   claim if expiry.is_dry_run {
     Mailbox.remove_message never called and Mailbox.discard_draft never called
   }

@@ -39,6 +39,16 @@ pub fn Mailbox.has_folder(self, folder: Folder) -> Bool { @top.exists(folder.pat
 
 // Returns INBOX, and then each directory that is a folder or may be about to become one.
 pub fn Mailbox.possible_folders(self) -> List<Folder> {
+  claim if succeeds {
+    result.has(folders.inbox) and any io.Folder.list returned entries {
+      every entry in entries {
+        if entry.stat.kind is :folder and Folder.of_directory(entry.name) is some(folder) {
+          result.has(folder)
+        }
+      }
+    }
+  }
+
   directories = @top.list().filter(entry => entry.stat.kind is :folder)
   [folders.inbox] + directories.filter_map(entry => Folder.of_directory(entry.name))
 }

@@ -60,6 +60,20 @@ spec fn loses_nothing(before: Index, now: Index) -> Bool {
   }
 }
 
+spec fn was_announced(folder: Folder) -> Bool {
+  any Feed.catch_up returned news { news.arrivals.has(folder) }
+}
+
+spec fn was_read(folder: Folder) -> Bool {
+  any View.read_folders(_, wanted) returned _ { wanted.has(folder) }
+}
+
+spec fn keeps_arrivals(before: Set<Folder>, now: Set<Folder>) -> Bool {
+  every folder: Folder {
+    now.has(folder) or not (before.has(folder) or was_announced(folder))
+  }
+}
+
 // The view has every message that stays within `scope` for the whole of this call. One that comes
 // or goes meanwhile may be in it or not.
 pub fn View.open(mailbox: Mailbox, scope: Scope) -> View {
@@ -108,7 +122,7 @@ fn View.scan(edit self) {
       :whole_mailbox => any Mailbox.possible_folders returned found {
         View.read_folders(_, found) returned _
       }
-      :only(folder) => any View.read_folders(_, wanted) returned _ { wanted.has(folder) }
+      :only(folder) => was_read(folder)
     }
   }
 
@@ -127,6 +141,12 @@ fn View.scan(edit self) {
 
 // Applies the reports, and reads the folders that they announce, until there's no such folder.
 fn View.settle(edit self) {
+  claim if succeeds {
+    every folder: Folder {
+      was_read(folder) or not ((old @unread).has(folder) or was_announced(folder))
+    }
+  }
+
   claim if succeeds { loses_nothing(old @index, @index) }
 
   claim if succeeds { Feed.catch_up returned _ and @unread.is_empty() }
@@ -135,6 +155,13 @@ fn View.settle(edit self) {
   }
 
   for _ in 0..most_rounds {
+    invariant loses_nothing(old @index, @index)
+    invariant every folder: Folder {
+      @unread.has(folder)
+        or was_read(folder)
+        or not ((old @unread).has(folder) or was_announced(folder))
+    }
+
     @apply_reports()
     if @unread.is_empty() { return }
     @read_folders(replace(edit @unread, Set()).keys())
@@ -144,6 +171,7 @@ fn View.settle(edit self) {
 }
 
 fn View.read_folders(edit self, wanted: [Folder]) {
+  claim if succeeds { keeps_arrivals(old @unread, @unread) }
   claim if succeeds { loses_nothing(old @index, @index) }
 
   // Every directory is watched before any is read.
@@ -164,6 +192,7 @@ fn View.read_folders(edit self, wanted: [Folder]) {
 }
 
 fn View.read_place(edit self, place: Place) {
+  claim if succeeds { keeps_arrivals(old @unread, @unread) }
   claim if succeeds { loses_nothing(old @index, @index) }
 
   claim before FileInfo.read_names(_, _) { Feed.watch_place(_, place) returned true }
@@ -219,11 +248,8 @@ fn View.note_entries(edit self, place: Place, entries: [Entry]) {
 }
 
 fn View.apply_reports(edit self) {
+  claim if succeeds { keeps_arrivals(old @unread, @unread) }
   claim if succeeds { loses_nothing(old @index, @index) }
-
-  claim if succeeds {
-    last Feed.catch_up returned news and every folder in news.arrivals { @unread.has(folder) }
-  }
 
   news = @feed.catch_up()
   @index.apply_all(news.events)
