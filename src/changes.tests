@@ -7,7 +7,7 @@ fn snapshot_of(files: Str) -> Snapshot {
   for file in files.words() {
     (name, marks) = file.cut(':')
     place = Place { folder: Folder.named(name), shelf: :cur }
-    index.apply(:seen(MessageFile { place, name: "z:2,{marks else ""}".bytes }))
+    index.apply(:seen(MessageFile(place, "z:2,{marks else ""}".bytes)))
   }
 
   Snapshot.of(index)

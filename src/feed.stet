@@ -228,7 +228,7 @@ fn Feed.event_for(self, change: Change) -> Event? {
 
   :messages(place) = try @watched.get(change.id) else return none
   if not names.is_message(change.name, change.is_folder) { return none }
-  file = MessageFile { place, name: change.name }
+  file = MessageFile(place, change.name)
   match change.kind {
     :created | :moved_here => :seen(file)
     :moved_away => :moved_away(file)

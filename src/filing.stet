@@ -24,7 +24,7 @@ fn Moves.move(edit self, mailbox: Mailbox, file: MessageFile, target: Folder) {
   }
 
   place = Place { folder: target, shelf: file.place.shelf }
-  mailbox.rename(file, MessageFile { place, name: file.name })
+  mailbox.rename(file, MessageFile(place, file.name))
   @sources.add(file.place.folder)
 }
 

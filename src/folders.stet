@@ -2,9 +2,16 @@
 // folder Work is the directory .Work inside it. Each folder has the directories tmp, new and cur.
 import bytes { Bytes }
 import printf
+import ./names { is_file_name }
 
 // `directory` is relative to the top of the mailbox, and is empty for INBOX.
 pub type Folder { pub readonly directory: Text }
+  // It's the top, or a directory right inside the top.
+  claim @directory.is_empty()
+    or (@directory.starts_with(".")
+      and not @directory.has('/')
+      and @directory != "."
+      and @directory != "..")
 
 pub Folder is Bytes
 
@@ -26,6 +33,14 @@ pub fn Folder.named(name: FolderName) -> Folder {
 
 // Returns the folder that a directory at the top of the mailbox stands for, if any.
 pub fn Folder.of_directory(directory: Str) -> Folder? {
+  claim if directory.starts_with(".")
+      and directory.size > 1
+      and directory != ".."
+      and not directory.has('/') {
+    result is some(folder) and folder.directory == directory
+  }
+
+  if directory is "." | ".." or directory.has('/') { return none }
   if directory.starts_with(".") { Folder { directory } } else { none }
 }
 
@@ -59,14 +74,28 @@ pub fn Folder.places(self) -> List<Place> {
   [Place { folder: self, shelf: :new }, Place { folder: self, shelf: :cur }]
 }
 
-pub fn Place.path(self) -> Text { @folder.path_to(@shelf.name) }
+pub fn Place.path(self) -> Text {
+  claim result.bytes
+    == (if @folder == inbox { "".bytes } else { @folder.directory.bytes + "/".bytes })
+      + if @shelf is :new { "new".bytes } else { "cur".bytes }
+
+  @folder.path_to(@shelf.name)
+}
 
 pub fn Place.other_shelf(self) -> Place {
   Place { folder: @folder, shelf: if @shelf is :new { :cur } else { :new } }
 }
 
 // Where a message was last seen. Another process may have renamed it since.
-pub data MessageFile { place: Place, name: List<u8> }
+pub type MessageFile { pub readonly place: Place, pub readonly name: List<u8> }
+  // So its path can't lead out of that place.
+  claim not @name.is_empty() and not @name.has('/') and @name[0] != '.'
+
+pub fn MessageFile.new(take place: Place, take name: List<u8>) -> MessageFile {
+  proved require is_file_name(name)
+
+  MessageFile { place, name }
+}
 
 expect Folder.named("Inbox") == inbox
 expect inbox.path_to("cur") == "cur"
@@ -74,4 +103,9 @@ expect Folder.named("Lists.Stet").path_to("cur") == ".Lists.Stet/cur"
 
 test "a folder's name can't leave the mailbox or break a line" {
   expect FolderName.of(each("", ".", "..", "./x", "a/b", "/a", "a\nb", "a\tb")) is none
+}
+
+test "nor can a directory's" {
+  expect Folder.of_directory(each("", "cur", ".", "..", "../x", ".a/..")) is none
+  expect Folder.of_directory("..a")?.directory == "..a"
 }

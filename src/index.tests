@@ -1,7 +1,7 @@
 import ./folders { Place }
 
 fn file_named(name: Str) -> MessageFile {
-  MessageFile { place: Place { folder: folders.inbox, shelf: :cur }, name: name.bytes }
+  MessageFile(Place { folder: folders.inbox, shelf: :cur }, name.bytes)
 }
 
 fn names_after(events: [Event]) -> List<Text> {

@@ -108,14 +108,26 @@ pub fn Mailbox.replace_file(self, name: Str, contents: [u8]) {
   @top.sync()
 }
 
-fn path_of(file: MessageFile) -> Text { "{file.place.path()}/{system.decode_file_name(file.name)}" }
+fn path_of(file: MessageFile) -> Text {
+  claim result.bytes == file.place.path().bytes + "/".bytes + system.escaped_name(file.name)
+
+  "{file.place.path()}/{system.decode_file_name(file.name)}"
+}
 
 pub fn Mailbox.open_message(self, file: MessageFile) -> io.File {
+  claim before io.Folder.open(_, path) { path == path_of(file) }
+
   @top.open(path_of(file)) catch io.Error { reason: :missing, .. } { fail Vanished { file } }
 }
 
 // As in other Maildir programs, this is the file's modification time, which a rename keeps.
 pub fn Mailbox.delivery_time(self, file: MessageFile) -> Moment {
+  claim if succeeds {
+    last io.Folder.stat(_, path) returned some(stat)
+      and path == path_of(file)
+      and result == stat.modified.moment()
+  }
+
   stat = @top.stat(path_of(file)) else fail Vanished { file }
   stat.modified.moment()
 }
@@ -123,7 +135,9 @@ pub fn Mailbox.delivery_time(self, file: MessageFile) -> Moment {
 // Unlike io's removals, this tells a file that it removed from one that had gone already.
 pub fn Mailbox.remove_message(self, file: MessageFile) {
   proved require not has_mark(file.name, :flagged)
-  claim before FileControl.remove_in(_, name) { not has_mark(name, :flagged) }
+  claim before FileControl.remove_in(_, name) { not has_mark(name, :flagged) and name == file.name }
+  claim before io.Folder.subfolder(_, path) { path == file.place.path() }
+  claim if succeeds { FileControl.remove_in returned :done }
 
   directory = @top.subfolder(file.place.path()) catch io.Error { reason: :missing, .. } {
     fail Vanished { file }
@@ -149,11 +163,17 @@ pub fn Mailbox.rename(self, from: MessageFile, to: MessageFile) {
   claim if succeeds { Mailbox.rename_if_free returned _ }
 
   @rename_if_free(from, to) catch io.Error { reason: :exists, .. } {
-    @rename_if_free(from, MessageFile { place: to.place.other_shelf(), name: to.name })
+    @rename_if_free(from, MessageFile(to.place.other_shelf(), to.name))
   }
 }
 
 fn Mailbox.rename_if_free(self, from: MessageFile, to: MessageFile) {
+  claim before io.Folder.rename_new(_, source, target) {
+    source == path_of(from) and target == path_of(to)
+  }
+
+  claim if succeeds and from != to { io.Folder.rename_new returned _ }
+
   if from == to {
     if not @top.exists(path_of(from)) { fail Vanished { file: from } }
     return

@@ -17,7 +17,7 @@ fn mark_file(mailbox: Mailbox, file: MessageFile, change: MarkChange) {
   claim if succeeds { Mailbox.rename returned _ }
 
   place = Place { folder: file.place.folder, shelf: :cur }
-  mailbox.rename(file, MessageFile { place, name: with_marks(file.name, change) })
+  mailbox.rename(file, MessageFile(place, with_marks(file.name, change)))
 }
 
 pub fn mark(mailbox: Mailbox, ids: [Id], change: MarkChange, edit problems: Problems) {

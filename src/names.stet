@@ -16,11 +16,15 @@ pub table Mark | letter: u8 {
 pub type Id = List<u8>
 
 // The letters to add to a name, and those to take out of it.
-pub data MarkChange { set: List<u8>, clear: List<u8> }
+pub data MarkChange { set: List<u8>, clear: List<u8> } where not set.has('/')
 
 // Maildir has readers skip the names that start with a dot.
+pub fn is_file_name(name: [u8]) -> Bool {
+  not name.is_empty() and not name.starts_with(".") and not name.has('/')
+}
+
 pub fn is_message(name: [u8], is_directory: Bool) -> Bool {
-  not is_directory and not name.is_empty() and not name.starts_with(".")
+  not is_directory and is_file_name(name)
 }
 
 pub fn id_of(name: [u8]) -> [u8] {
@@ -65,6 +69,8 @@ fn changed_letters(letters: [u8], change: MarkChange) -> List<u8> {
 pub fn with_marks(name: [u8], change: MarkChange) -> List<u8> {
   // The message keeps its identity.
   claim id_of(result) == id_of(name)
+
+  claim if is_file_name(name) { is_file_name(result) }
 
   // The marks that were asked for change, and no others.
   claim every letter: u8 {

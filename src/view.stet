@@ -242,7 +242,7 @@ fn View.note_entries(edit self, place: Place, entries: [Entry]) {
     }
 
     if names.is_message(entry.name, entry.kind is :folder) {
-      @index.apply(:seen(MessageFile { place, name: entry.name }))
+      @index.apply(:seen(MessageFile(place, entry.name)))
     }
   }
 }

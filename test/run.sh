@@ -35,3 +35,12 @@ expect_same "$("$PROGRAM" box expire Friends --days 30)" "$id"
 expect_same "$(ls box/.Friends/cur)" ""
 expect_same "$("$PROGRAM" box changes ann)" "deleted	$id	Friends	FS"
 expect_same "$(ls box/tmp)" ""
+
+# Names that aren't UTF-8, or that look like a way out, stay in their folder.
+odd=$(printf 'a..\\..\377')
+cp letter "box/new/$odd"
+"$PROGRAM" box mark "$odd" --set read
+"$PROGRAM" box move a.. "$odd"
+cmp letter "box/.a../cur/$odd:2,S"
+"$PROGRAM" box show ../../letter > shown 2> /dev/null || expect_same "$?" 1
+expect_same "$(cat shown)" ""
