@@ -55,6 +55,18 @@ pub fn file_by_rules(
   is_dry_run: Bool,
   edit problems: Problems,
 ) {
+  // A file only goes where the rules send the header that has just been read from it.
+  claim before Moves.move(_, _, file, target) {
+    last Mailbox.open_message(_, opened) returned _
+      and opened == file
+      and last read_header returned header
+      and last target_for(applied, matched) returned some(chosen)
+      and applied == rules
+      and identical(matched, header)
+      and chosen == target
+  }
+
+  claim never uses Mailbox.rename except [Moves.move]
   claim if is_dry_run {
     Mailbox.rename never called and Mailbox.make_folder never called
   }

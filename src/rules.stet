@@ -75,5 +75,12 @@ fn Rule.matches(self, header: mime.Headers) -> Bool {
 
 // The first rule that matches decides.
 pub fn target_for(rules: [Rule], header: mime.Headers) -> Folder? {
+  claim (result is none) == every rule in rules { not rule.matches(header) }
+  claim every at, rule in rules {
+    if rule.matches(header) and every earlier in rules[..at] { not earlier.matches(header) } {
+      result == rule.target
+    }
+  }
+
   rules.first_where(rule => rule.matches(header))?.target
 }

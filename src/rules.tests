@@ -37,3 +37,12 @@ test "no rule or header causes a panic" (rule: Text, value: List<u8>, test: Test
   rules = parse("To {test.word} a -> A\n{rule}") catch _ { parse("To {test.word} a -> A") }
   _ = target_for(rules, mime.Headers.parse(concat(["To: ", value])))
 }
+
+type Word = red | green | blue
+
+test "rules count in the order of their lines" (words: List<Word>, subject: List<Word>) {
+  lines = List.filled_by(words.size, at => "Subject contains {words[at]} -> F{at}\n")
+  expected = words.find_where(word => subject.has(word)).map(at => "F{at}") else "nowhere"
+  expect filed_to(lines.join(""), "Subject: {subject.map(word => word.name).join(" ")}\n\n")
+    == expected
+}
