@@ -62,10 +62,14 @@ pub fn unique_name() -> Text {
 
 // Writes a file in tmp, and returns its path once its contents are durable.
 fn Mailbox.write_draft(self, name: Str, fill: fn(io.File) fails io.Error) -> Text {
+  claim if succeeds {
+    fill_draft returned _ and after fill_draft returned _ { io.File.sync returned _ }
+  }
+
   draft = "tmp/{name}"
   file = @top.create_new(draft, replacing: none)
   {
-    fill(file)
+    fill_draft(file, fill)
     file.sync()
   } catch failure {
     @discard_draft(folders.inbox, name)
@@ -75,6 +79,9 @@ fn Mailbox.write_draft(self, name: Str, fill: fn(io.File) fails io.Error) -> Tex
   draft
 }
 
+// A claim can't name a closure's call, but it can name this one.
+fn fill_draft(file: io.File, fill: fn(io.File) fails io.Error) { fill(file) }
+
 pub fn Mailbox.discard_draft(self, folder: Folder, name: Str) {
   @top.remove(folder.path_to("tmp/{name}"), durable: false) catch failure {
     Log.line("mailfold: couldn't remove {failure}")
@@ -83,6 +90,19 @@ pub fn Mailbox.discard_draft(self, folder: Folder, name: Str) {
 
 // Stores the message that `fill` writes, and returns its id once it's durable.
 pub fn Mailbox.deliver(self, folder: Folder, fill: fn(io.File) fails io.Error) -> Text {
+  // The message only appears once all of it is durable.
+  claim before io.Folder.rename_new(_, from, _) {
+    last Mailbox.write_draft returned draft and draft == from
+  }
+
+  // It only succeeds once the new name is durable too.
+  claim if succeeds {
+    io.Folder.rename_new(to: folder.path_to("new/{result}")) returned _
+      and after io.Folder.rename_new returned _ {
+        io.Folder.sync(_, folder.path_to("new")) returned _
+      }
+  }
+
   if folder != folders.inbox { @make_folder(folder) }
   id = unique_name()
   draft = @write_draft(id, fill)
