@@ -35,6 +35,8 @@ fn Moves.sync(self, mailbox: Mailbox) {
 }
 
 pub fn move(mailbox: Mailbox, ids: [Id], target: Folder, edit problems: Problems) {
+  claim before Problems.report_unknown(_, id) { last View.chase<()>(_, id) returned :gone }
+
   var view = View.open(mailbox, :whole_mailbox), moves = Moves {}
   for id in ids {
     match view.chase(id, file => moves.move(mailbox, file, target)) {

@@ -16,6 +16,7 @@ import ./problems { Problems }
 import ./readers { ReaderName }
 import ./reading
 import ./rules
+import ./view { View }
 
 // No command takes a lock.
 claim never uses FileControl.flock
@@ -25,6 +26,11 @@ claim never uses Disk.lock
 // two remove drafts and markers, which are never in new or cur.
 claim never uses Fs.remove except [Mailbox.remove_message, Mailbox.discard_draft, Feed.drop_marker]
 claim never uses Mailbox.remove_message except [expiry.expire_files]
+
+// Nobody is told that there's no such message unless the whole mailbox has been listed.
+claim before Problems.report_unknown(_, _) {
+  last View.open(_, scope) returned _ and scope is :whole_mailbox
+}
 
 // Nothing is renamed over another file, except for a reader's snapshot.
 claim never uses io.Folder.rename except [Mailbox.replace_file]

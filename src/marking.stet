@@ -21,11 +21,14 @@ fn mark_file(mailbox: Mailbox, file: MessageFile, change: MarkChange) {
 }
 
 pub fn mark(mailbox: Mailbox, ids: [Id], change: MarkChange, edit problems: Problems) {
+  claim before mark_file(_, _, applied) { applied == change }
+  claim before Problems.report_unknown(_, id) { last View.chase<()>(_, id) returned :gone }
+
   var view = View.open(mailbox, :whole_mailbox), changed = Set<Folder>()
   for id in ids {
     outcome = view.chase(id, file => {
       mark_file(mailbox, file, change)
-      changed.add(file.place.folder)
+      _ = changed.add(file.place.folder)
     })
 
     match outcome {
