@@ -29,6 +29,9 @@ type Whereabouts {
 fn Whereabouts.is_known(self) -> Bool { not @files.is_empty() or @left is not none }
 
 pub type Index { messages: Map<Id, Whereabouts> }
+  claim every id, message in @messages {
+    every file in message.files { id_of(file.name) == id }
+  }
 
 pub fn Index.new() -> Index { Index { messages: Map() } }
 
@@ -42,9 +45,22 @@ pub fn Index.ids(self) -> List<Id> {
   @messages.keys().filter(id => @has(id))
 }
 
+// Whether the latest news of this very name is that it exists.
+pub spec fn Index.lists(self, file: MessageFile) -> Bool {
+  @messages.get(id_of(file.name)) is some(message) and message.files.has(file)
+}
+
 // The files to try for this message.
 pub fn Index.files_of(self, id: [u8]) -> List<MessageFile> {
   claim result.is_empty() == not @has(id)
+  claim every file: MessageFile {
+    if @lists(file) and id_of(file.name) == id { result.has(file) }
+  }
+
+  // A name that it has left is only given when there's no other.
+  claim if any file: MessageFile { @lists(file) and id_of(file.name) == id } {
+    every file in result { @lists(file) }
+  }
 
   message = @messages.get(id) else return []
   if message.files.is_empty() and message.left is some(file) { [file] } else { message.files }
@@ -54,6 +70,11 @@ pub fn Index.apply(edit self, event: Event) {
   // Nothing but the removal of one of its own files makes a message disappear.
   claim every id: Id {
     if (old self).has(id) and not @has(id) { event.removes(id) }
+  }
+
+  // An event only speaks for its own name, so a link outlives the unlink of the old name.
+  claim every file: MessageFile {
+    @lists(file) == if file == event.file() { event is :seen(_) } else { (old self).lists(file) }
   }
 
   // A message that's being renamed is known from either half of the rename.

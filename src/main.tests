@@ -731,7 +731,21 @@ test "neither an overflow nor a link hides a message from changes" with scenario
   })
 }
 
-test "nor from mark" with scenarios {
+test "nor does a link into a folder that's made meanwhile" with scenarios {
+  with_mailbox(() => {
+    write_file("box/cur/a:2,", letter)
+    _ = output_of("changes ann")
+    outcome = interrupted("changes ann", () => {
+      on_disk(() => io.make_folders("box/.New/cur"))
+      expect sneak(:link_and_unlink, "cur/a:2,", ".New/cur/a:2,")
+    })
+
+    expect outcome.exit_code == 0
+    expect outcome.stdout + output_of("changes ann") == "moved\ta\tNew\t-\n"
+  })
+}
+
+test "neither an overflow nor a link hides a message from mark" with scenarios {
   with_small_queue(() => {
     write_file("box/.Work/cur/a:2,", letter)
     renaming = each(Renaming.all)

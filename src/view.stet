@@ -54,6 +54,7 @@ spec fn was_removed(id: Id) -> Bool {
   any Feed.catch_up returned news { news.events.any(event => event.removes(id)) }
 }
 
+// Each message that was known or has been found is in the index, unless a file of it was removed.
 spec fn loses_nothing(before: Index, now: Index) -> Bool {
   every id: Id {
     not (before.has(id) or was_found(id)) or now.has(id) or was_removed(id)
@@ -68,6 +69,7 @@ spec fn was_read(folder: Folder) -> Bool {
   any View.read_folders(_, wanted) returned _ { wanted.has(folder) }
 }
 
+// Each folder that was waiting to be read still is, and so is each that has been announced.
 spec fn keeps_arrivals(before: Set<Folder>, now: Set<Folder>) -> Bool {
   every folder: Folder {
     now.has(folder) or not (before.has(folder) or was_announced(folder))
@@ -141,6 +143,7 @@ fn View.scan(edit self) {
 
 // Applies the reports, and reads the folders that they announce, until there's no such folder.
 fn View.settle(edit self) {
+  // No folder is left unread.
   claim if succeeds {
     every folder: Folder {
       was_read(folder) or not ((old @unread).has(folder) or was_announced(folder))
@@ -186,7 +189,11 @@ fn View.read_folders(edit self, wanted: [Folder]) {
   }
 
   for folder in wanted { @feed.watch(folder) }
-  for folder in wanted {
+  for at, folder in wanted {
+    invariant every done in wanted[..at] {
+      every shelf: Shelf { View.read_place(_, Place { folder: done, shelf }) returned _ }
+    }
+
     for place in folder.places() { @read_place(place) }
   }
 }
@@ -195,6 +202,7 @@ fn View.read_place(edit self, place: Place) {
   claim if succeeds { keeps_arrivals(old @unread, @unread) }
   claim if succeeds { loses_nothing(old @index, @index) }
 
+  claim before Feed.watch_place(_, _) { io.Folder.subfolder(_, place.path()) returned _ }
   claim before FileInfo.read_names(_, _) { Feed.watch_place(_, place) returned true }
 
   // It reads to the end, unless the directory has gone.
