@@ -194,7 +194,8 @@ fn View.read_folders(edit self, wanted: [Folder]) {
       every shelf: Shelf { View.read_place(_, Place { folder: done, shelf }) returned _ }
     }
 
-    for place in folder.places() { @read_place(place) }
+    @read_place(Place { folder, shelf: :new })
+    @read_place(Place { folder, shelf: :cur })
   }
 }
 
