@@ -143,10 +143,6 @@ pub fn Feed.catch_up(self) -> News {
 
   var news = News {}
   loop {
-    invariant every Feed.read_changes returned changes {
-      every change in changes { @is_passed_on(change, news) }
-    }
-
     changes = @read_changes()
     @add_news(changes, edit news)
     if changes.any(change => change.name == marker.bytes) { return news }

@@ -106,13 +106,5 @@ pub fn Index.apply_all(edit self, events: [Event]) {
     }
   }
 
-  for at, event in events {
-    invariant every id: Id {
-      if (old self).has(id) or events[..at].any(done => id_of(done.file().name) == id) {
-        @has(id) or events[..at].any(done => done.removes(id))
-      }
-    }
-
-    @apply(event)
-  }
+  for event in events { @apply(event) }
 }

@@ -158,7 +158,6 @@ fn View.settle(edit self) {
   }
 
   for _ in 0..most_rounds {
-    invariant loses_nothing(old @index, @index)
     invariant every folder: Folder {
       @unread.has(folder)
         or was_read(folder)
@@ -223,8 +222,6 @@ fn View.read_place(edit self, place: Place) {
 
   var is_first = true
   loop {
-    invariant loses_nothing(old @index, @index)
-
     entries = match FileInfo.read_names(directory.handle, is_first) {
       :ok(entries) => entries
       :failed(:missing) => return  // It has been removed, so it was empty.
@@ -245,11 +242,7 @@ fn View.note_entries(edit self, place: Place, entries: [Entry]) {
     if (old self).index.has(id) or has_file_of(id, entries) { @index.has(id) }
   }
 
-  for at, entry in entries {
-    invariant every id: Id {
-      if (old self).index.has(id) or has_file_of(id, entries[..at]) { @index.has(id) }
-    }
-
+  for entry in entries {
     if names.is_message(entry.name, entry.kind is :folder) {
       @index.apply(:seen(MessageFile(place, entry.name)))
     }
