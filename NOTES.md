@@ -6,6 +6,7 @@
 - Is a message that was filed into another folder "deleted" from the first? Here it isn't: an id
   holds across the whole mailbox, and the message is reported as moved.
 - Should expiry spare unread mail? The spec only protects flagged mail, so old unread mail goes.
+- Does a message with an old file and a young one expire? Here it's spared until both are old.
 
 ## Rules that must always hold
 1. When two processes set different marks on one message, both get their way.
@@ -35,8 +36,10 @@
 - Files with the same id are one message, as after a copy or a rename that was cut short. It's listed
   once, and all of them are marked or moved. If a copy already has the name that's wanted in cur,
   the other takes that name in new, and vice versa.
+- A copy or a link that another program makes while `mark` or `move` is at work may be left as it is.
+  If a folder has several files for a message, `list` shows the marks of one of them.
 - One file that's flagged or too young protects all of the message's files in its folder. They're
-  removed one by one, so a flag that's set at the last moment may only save the file that it's on.
+  removed one by one, so a flag that's set or linked during `expire` may only save the file it's on.
 - Names in new and cur that start with a dot aren't messages. A symbolic link isn't a folder, and one
   that stands for a message isn't followed.
 - If a folder can't be read, a command that covers the whole mailbox fails, and doesn't guess.
