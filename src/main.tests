@@ -801,3 +801,23 @@ test "a mark between a link and its unlink isn't lost" with scenarios {
     expect names_in("cur") == if was_unlinked { ["a:2,FS"] } else { ["a:2,F", "a:2,FS"] }
   })
 }
+
+test "no message is reported deleted when the way to its mailbox is moved" with scenarios {
+  with_mailbox(() => {
+    write_file("box/cur/a:2,", letter)
+    _ = output_of("changes ann")
+    reach_mailbox_through_home()
+    outcome = interrupted("changes ann", () => on_disk(() => io.rename("home", "old-home")))
+    expect outcome.stdout == ""
+    expect run_command("old-home/box changes ann") == CommandResult {}
+  })
+}
+
+// Moves the mailbox to home/box, and leaves a symbolic link to it.
+fn reach_mailbox_through_home() {
+  on_disk(() => {
+    io.make_folders("home")
+    io.rename("box", "home/box")
+    file_details.make_symlink("home/box", "box")
+  })
+}
