@@ -79,6 +79,9 @@ pub fn Feed.watch(edit self, folder: Folder) {
 
 // Returns false if the directory is missing. Watching one a second time changes nothing.
 pub fn Feed.watch_place(edit self, place: Place) -> Bool {
+  // Only the open mailbox can say that it's missing, since the path may lead somewhere else by now.
+  claim if succeeds and not result { last io.Folder.stat(_, place.path()) returned none }
+
   claim if succeeds {
     any Watch.add(_, path) returned answer {
       path == @top.inside(place.path()) and match answer {

@@ -821,3 +821,32 @@ fn reach_mailbox_through_home() {
     file_details.make_symlink("home/box", "box")
   })
 }
+
+test "nor when it's moved or replaced in any other way, as a message is renamed" with scenarios {
+  with_mailbox(() => {
+    write_file("box/.Work/cur/a:2,", letter)
+    _ = output_of("changes ann")
+    reach_mailbox_through_home()
+    (renamed, real) = each(("home", "old/box"), ("home/box", "old"), ("box", "home/box"))
+    replacement = each("none", "empty", "with the same folders")
+    outcome = interrupted("changes ann", () => {
+      rename_file(".Work/cur/a:2,", "new/a")
+      on_disk(() => {
+        io.rename(on_machine(renamed), "old")
+        path = on_machine(if renamed == "box" { "box" } else { "home/box" })
+        if replacement != "none" { mailbox.create(path) }
+        if replacement == "with the same folders" {
+          mailbox.open(path).make_folder(Folder.named("Work"))
+        }
+      })
+    })
+
+    expect outcome.exit_code == 0 or (outcome.exit_code == 1 and outcome.stdout == "")
+    expect outcome.stdout + run_command("{real} changes ann").stdout == "moved\ta\tINBOX\t-\n"
+  })
+}
+
+fn on_machine(path: Str) -> Path {
+  here: Path = "."
+  here.inside(path) else panic("the path is relative")
+}
