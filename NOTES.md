@@ -43,6 +43,8 @@
 - Names in new and cur that start with a dot aren't messages. A symbolic link isn't a folder, and one
   that stands for a message isn't followed.
 - If a folder can't be read, a command that covers the whole mailbox fails, and doesn't guess.
+- If the mailbox's path stops leading to it, a command either goes on with the mailbox that it opened,
+  or fails.
 - A listing starts over if one of its folders is renamed, or the kernel drops reports. After 100
   restarts in a row, or 1,000 rounds of finding yet another new folder, the command fails.
 - A listing briefly makes empty files in the mailbox's tmp, or else in $TMPDIR or /tmp. If the user

@@ -5,7 +5,7 @@ import tasks
 import unix { Change, Watch, Watcher }
 import ./folders { Folder, MessageFile, Place, Scope, Shelf }
 import ./index { Event }
-import ./mailbox { unique_name }
+import ./mailbox { Mailbox, unique_name }
 import ./names
 
 // Some changes can't have been reported, so the directories have to be read again.
@@ -19,10 +19,18 @@ pub NoWatcher is Shown {
   }
 }
 
+pub data MailboxMoved {}
+
+pub MailboxMoved is Shown {
+  fn text(self) -> LogLine {
+    "the mailbox was moved or replaced while it was being listed"
+  }
+}
+
 // What a watched directory holds. INBOX's directories include the other folders.
 type Contents = directories(Folder) | messages(Place)
 
-pub type Feed { top: Path, scope: Scope, watcher: Watcher, watched: Map<Int, Contents> }
+pub type Feed { mailbox: read Mailbox, scope: Scope, watcher: Watcher, watched: Map<Int, Contents> }
 
 // `arrivals` are the folders that have a new directory, which has yet to be watched and read.
 pub data News { events: List<Event> = [], arrivals: List<Folder> = [] }
@@ -42,19 +50,30 @@ fn open_watcher() -> Watcher {
 }
 
 // Starts with the top directory, where folders come and go.
-pub fn Feed.open(top: Path, scope: Scope) -> Feed {
-  claim if succeeds { result.scope == scope and Feed.add_watch(_, top) returned _ }
+pub fn Feed.open(mailbox: Mailbox, scope: Scope) -> Feed {
+  from mailbox
+  claim if succeeds {
+    result.scope == scope and Feed.add_watch(_, mailbox.path) returned some(_)
+  }
 
-  var feed = Feed { top, scope, watcher: open_watcher(), watched: Map() }
-  feed.watched[feed.add_watch(top)] = :directories(folders.inbox)
+  var feed = Feed { mailbox, scope, watcher: open_watcher(), watched: Map() }
+  top = mailbox.top.stat() else fail MailboxMoved {}
+  id = feed.add_watch(mailbox.path, top) else fail MailboxMoved {}
+  feed.watched[id] = :directories(folders.inbox)
   feed
 }
 
-fn Feed.add_watch(self, path: Path) -> Int {
-  claim if succeeds { last Watch.add(_, path) returned :ok(id) and id == result }
+// The kernel takes a path, which may have stopped leading to `directory`. Then this returns none.
+fn Feed.add_watch(self, path: Path, directory: io.Stat) -> Int? {
+  claim if succeeds and result is some(id) {
+    last Watch.add(_, path) returned :ok(id)
+      and last io.stat(path) returned some(found)
+      and found.is_same_file(directory)
+  }
 
   match Watch.add(@watcher, path) {
-    :ok(id) => id
+    :ok(id) => if (try io.stat(path)).is_same_file(directory) { id } else { none }
+    :failed(:missing) => none
     :failed(reason) => fail io.error(path, reason)
   }
 }
@@ -82,12 +101,11 @@ pub fn Feed.watch_place(edit self, place: Place) -> Bool {
   // Only the open mailbox can say that it's missing, since the path may lead somewhere else by now.
   claim if succeeds and not result { last io.Folder.stat(_, place.path()) returned none }
 
-  claim if succeeds {
-    any Watch.add(_, path) returned answer {
-      path == @top.inside(place.path()) and match answer {
-        :ok(id) => result and @watched.get(id) == :messages(place)
-        :failed(reason) => not result and reason is :missing
-      }
+  claim if succeeds and result {
+    any Feed.add_watch(_, path, directory) returned some(id) {
+      path == @mailbox.path.inside(place.path())
+        and io.Folder.stat(_, place.path()) returned some(directory)
+        and @watched.get(id) == :messages(place)
     }
   }
 
@@ -95,18 +113,24 @@ pub fn Feed.watch_place(edit self, place: Place) -> Bool {
 }
 
 fn Feed.watch_if_present(edit self, directory: Str, take contents: Contents) -> Bool {
-  path = @top.inside(directory) else panic("a folder's directory is inside the mailbox")
-  id = @add_watch(path) catch io.Error { reason: :missing, .. } { return false }
+  path = @mailbox.path.inside(directory) else panic("a folder's directory is inside the mailbox")
+  present = @mailbox.top.stat(directory) else return false
+  id = @add_watch(path, present) else {
+    if @mailbox.top.stat(directory) is none { return false }  // It has just been removed.
+    fail LostTrack {}
+  }
+
   @watched[id] = contents
   true
 }
 
 // Makes and removes an empty file, so that its name shows up among the reports.
-fn Feed.drop_marker(self, directory: Path, name: Str) {
-  _ = @add_watch(directory)
-  marker: Path = "{directory}/{name}"
-  io.create_new(marker, replacing: none).close()
-  io.remove(marker, durable: false)
+fn Feed.drop_marker(self, path: Path, name: Str) {
+  directory = io.Folder.open_to_edit(path)
+  present = directory.stat() else fail LostTrack {}
+  if @add_watch(path, present) is none { fail LostTrack {} }
+  directory.create_new(name, replacing: none).close()
+  directory.remove(name, durable: false)
 }
 
 // Returns every change that was made before this call, and that it hasn't returned yet.
@@ -140,7 +164,7 @@ pub fn Feed.catch_up(self) -> News {
   }
 
   marker = "{unique_name()}.marker"
-  @drop_marker("{@top}/tmp", marker) catch _ {
+  @drop_marker("{@mailbox.path}/tmp", marker) catch _ {
     @drop_marker(io.temp_folder(), marker)  // The mailbox may be read-only or full.
   }
 
@@ -183,9 +207,9 @@ spec fn Feed.is_passed_on(self, change: Change, news: News) -> Bool {
 fn Feed.read_changes(self) -> List<Change> {
   match Watch.read(@watcher) {
     :ok(changes) => changes
-    :failed(reason) => fail io.error(@top, reason)
-    :canceled | :timed_out => fail io.error(@top, :canceled)
-    :malformed => fail io.error(@top, :other)
+    :failed(reason) => fail io.error(@mailbox.path, reason)
+    :canceled | :timed_out => fail io.error(@mailbox.path, :canceled)
+    :malformed => fail io.error(@mailbox.path, :other)
   }
 }
 

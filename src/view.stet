@@ -80,7 +80,7 @@ spec fn keeps_arrivals(before: Set<Folder>, now: Set<Folder>) -> Bool {
 // or goes meanwhile may be in it or not.
 pub fn View.open(mailbox: Mailbox, scope: Scope) -> View {
   // A folder that's made or renamed while the top directory is being read is reported.
-  claim before Mailbox.possible_folders(_) { Feed.open(mailbox.path, scope) returned _ }
+  claim before Mailbox.possible_folders(_) { Feed.open(_, scope) returned _ }
 
   // What's returned is the index of a scan that ran to its end.
   claim if succeeds {
@@ -90,7 +90,7 @@ pub fn View.open(mailbox: Mailbox, scope: Scope) -> View {
   }
 
   if scope is :only(folder) and not mailbox.has_folder(folder) { fail NoSuchFolder { folder } }
-  var view = View { mailbox, scope, feed: Feed.open(mailbox.path, scope), index: Index.new() }
+  var view = View { mailbox, scope, feed: Feed.open(mailbox, scope), index: Index.new() }
   view.scan() catch LostTrack(_) { view.start_over() }
   view
 }
@@ -106,7 +106,7 @@ pub fn View.catch_up(edit self) {
 
 fn View.start_over(edit self) {
   for _ in 0..most_restarts {
-    @feed = Feed.open(@mailbox.path, @scope)
+    @feed = Feed.open(@mailbox, @scope)
     @index = Index.new()
     @unread = Set()
     @scan() catch LostTrack(_) { continue }
