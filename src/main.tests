@@ -493,6 +493,17 @@ test "expiry prints a message whose second file is unlinked meanwhile" with scen
   })
 }
 
+test "expiry prints a message whose second file is moved out meanwhile" with scenarios {
+  with_mailbox(() => {
+    write_file("box/new/a", letter)
+    write_file("box/cur/a:2,S", letter)
+    wait(1h)
+    moved = each("new/a", "cur/a:2,S")
+    outcome = interrupted("expire INBOX --days 0", () => _ = try_renaming(moved, ".Work/{moved}"))
+    expect outcome == CommandResult { stdout: "a\n" } and output_of("list") == ""
+  })
+}
+
 test "expiry doesn't print a message that it could only partly remove" with scenarios {
   with_mailbox(() => {
     write_file("box/new/a", letter)
