@@ -112,6 +112,13 @@ fn expire_batch(
       and after expire_message returned _ { View.catch_up returned _ }
   }
 
+  // Nothing goes in silence. An id is printed unless a later try has left one of its files.
+  claim if succeeds {
+    every id: Id {
+      not was_removed(id) or report_expired(id) called or was_kept(id)
+    }
+  }
+
   var pending = copy ids
   while not pending.is_empty() {
     var expired = List<Id>()
@@ -128,6 +135,12 @@ fn expire_batch(
       }
     }
   }
+}
+
+spec fn was_removed(id: Id) -> Bool { expire_message(id: id) returned true }
+
+spec fn was_kept(id: Id) -> Bool {
+  any expire_message(_, view, tried) returned false { tried == id and view.index.has(id) }
 }
 
 fn report_expired(id: Id) { Console.print(printable(id)) }
