@@ -114,27 +114,50 @@ fn expire_batch(
 
   // Nothing goes in silence. An id is printed unless a later try has left one of its files.
   claim if succeeds {
-    every id: Id {
-      not was_removed(id) or report_expired(id) called or was_kept(id)
-    }
+    every id: Id { is_accounted_for(id) }
   }
 
-  var pending = copy ids
-  while not pending.is_empty() {
-    var expired = List<Id>()
-    for id in replace(edit pending, []) {
-      if expire_message(mailbox, edit view, id, expiry, edit problems) { expired.push(id) }
-    }
+  var expired = List<Id>()
+  for id in ids {
+    invariant every known: Id { was_removed(known) == expired.has(known) }
+
+    if expire_message(mailbox, edit view, id, expiry, edit problems) { expired.push(id) }
+  }
+
+  while not expired.is_empty() {
+    invariant every id in expired { was_removed(id) }
+    invariant every id: Id { is_accounted_for(id) or expired.has(id) }
 
     view.catch_up()
-    for id in expired {
+    var lingering = List<Id>()
+    for at, id in expired {
+      invariant every known in lingering { was_removed(known) }
+      invariant every known: Id {
+        is_accounted_for(known) or lingering.has(known) or expired[at..].has(known)
+      }
+
       if expiry.is_dry_run or not view.index.has(id) {
         report_expired(id)
       } else {
-        pending.push(id)
+        lingering.push(id)
       }
     }
+
+    expired.clear()
+    for at, id in lingering {
+      invariant every known in expired { was_removed(known) }
+      invariant every known: Id {
+        is_accounted_for(known) or expired.has(known) or lingering[at..].has(known)
+      }
+
+      has_removed_more = expire_message(mailbox, edit view, id, expiry, edit problems)
+      if has_removed_more or not view.index.has(id) { expired.push(id) }
+    }
   }
+}
+
+spec fn is_accounted_for(id: Id) -> Bool {
+  not was_removed(id) or report_expired(id) called or was_kept(id)
 }
 
 spec fn was_removed(id: Id) -> Bool { expire_message(id: id) returned true }
