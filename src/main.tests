@@ -861,3 +861,11 @@ fn on_machine(path: Str) -> Path {
   here: Path = "."
   here.inside(path) else panic("the path is relative")
 }
+
+test "mark chases a message whose folder is renamed meanwhile" with scenarios {
+  with_mailbox(() => {
+    write_file("box/.Work/cur/a:2,", letter)
+    outcome = interrupted("mark a -s read", () => on_disk(() => io.rename("box/.Work", "box/.Old")))
+    expect outcome == CommandResult {} and stored_files() == [".Old/cur/a:2,S"]
+  })
+}
