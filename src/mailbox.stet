@@ -194,6 +194,12 @@ fn Mailbox.rename_if_free(self, from: MessageFile, to: MessageFile) {
 
   claim if succeeds and from != to { io.Folder.rename_new returned _ }
 
+  // A look at the file itself decides whether it's chased, whatever became of the destination.
+  claim if fails Vanished { .. } { last io.Folder.exists(_, path_of(from)) returned false }
+  claim if fails io.Error { reason: :missing, .. } {
+    last io.Folder.exists(_, path_of(from)) returned true or io.Folder.exists failed _
+  }
+
   if from == to {
     if not @top.exists(path_of(from)) { fail Vanished { file: from } }
     return

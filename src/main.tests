@@ -869,3 +869,41 @@ test "mark chases a message whose folder is renamed meanwhile" with scenarios {
     expect outcome == CommandResult {} and stored_files() == [".Old/cur/a:2,S"]
   })
 }
+
+type Upheaval = renamed | renamed_and_made_again | emptied_and_removed
+
+// Does something to the folder Work that leaves its messages in Old.
+fn disturb_work(upheaval: Upheaval) {
+  on_disk(() => {
+    if upheaval is :emptied_and_removed {
+      for shelf in ["new", "cur"] {
+        io.make_folders("box/.Old/{shelf}")
+        for name in io.list_names("box/.Work/{shelf}") {
+          io.rename("box/.Work/{shelf}/{name}", "box/.Old/{shelf}/{name}")
+        }
+      }
+
+      io.remove_tree("box/.Work")
+    } else {
+      io.rename("box/.Work", "box/.Old")
+    }
+
+    if upheaval is :renamed_and_made_again { mailbox.open("box").make_folder(Folder.named("Work")) }
+  })
+}
+
+test "whatever becomes of its folder, a message is shown, marked and moved" with scenarios {
+  with_mailbox(() => {
+    on_disk(() => mailbox.open("box").make_folder(Folder.named("Work")))
+    write_file("box/.Work/new/a", letter)
+    (command, stdout, path) = each(
+      ("show a", letter, ".Old/new/a"),
+      ("mark a --set read", "", ".Old/cur/a:2,S"),
+      ("move INBOX a", "", "new/a"),
+    )
+
+    upheaval = each(Upheaval.all)
+    expect interrupted(command, () => disturb_work(upheaval)) == CommandResult { stdout }
+    expect stored_files() == [path]
+  })
+}
