@@ -3,7 +3,7 @@ import codec
 import io
 import system
 import unix { FileControl }
-import ./folders { Folder, MessageFile }
+import ./folders { Folder, MessageFile, Place }
 import ./names { has_mark }
 
 const folder_directories: List<Text> = ["tmp", "new", "cur"]
@@ -128,10 +128,12 @@ pub fn Mailbox.replace_file(self, name: Str, contents: [u8]) {
   @top.sync()
 }
 
+fn name_of(file: MessageFile) -> Text { system.decode_file_name(file.name) }
+
 fn path_of(file: MessageFile) -> Text {
   claim result.bytes == file.place.path().bytes + "/".bytes + system.escaped_name(file.name)
 
-  "{file.place.path()}/{system.decode_file_name(file.name)}"
+  "{file.place.path()}/{name_of(file)}"
 }
 
 pub fn Mailbox.open_message(self, file: MessageFile) -> io.File {
@@ -188,11 +190,8 @@ pub fn Mailbox.rename(self, from: MessageFile, to: MessageFile) {
 }
 
 fn Mailbox.rename_if_free(self, from: MessageFile, to: MessageFile) {
-  claim before io.Folder.rename_new(_, source, target) {
-    source == path_of(from) and target == path_of(to)
-  }
-
-  claim if succeeds and from != to { io.Folder.rename_new returned _ }
+  claim before Mailbox.try_rename(_, source, target) { source == from and target == to }
+  claim if succeeds and from != to { Mailbox.try_rename returned _ }
 
   // A look at the file itself decides whether it's chased, whatever became of the destination.
   claim if fails Vanished { .. } { last io.Folder.exists(_, path_of(from)) returned false }
@@ -205,12 +204,42 @@ fn Mailbox.rename_if_free(self, from: MessageFile, to: MessageFile) {
     return
   }
 
-  @top.rename_new(path_of(from), path_of(to), durable: false) catch failure {
-    if failure.reason is not :missing { fail failure }
+  loop {
+    @try_rename(from, to) catch failure {
+      if failure.reason is not :missing { fail failure }
 
-    // The system gives the same answer if it's the destination that has gone.
-    if not @top.exists(to.place.path()) { fail @top.error(to.place.path(), :missing) }
-    fail Vanished { file: from }
+      // The system gives the same answer whether the file or its destination has gone, or both.
+      has_destination = @top.exists(to.place.path())
+      if not @top.exists(path_of(from)) { fail Vanished { file: from } }
+      if not has_destination { fail @top.error(to.place.path(), :missing) }
+      continue  // Whichever it was has come back.
+    }
+
+    return
+  }
+}
+
+fn Mailbox.try_rename(self, from: MessageFile, to: MessageFile) {
+  claim before io.Folder.rename_new(source, old_name, new_name, _, into) {
+    old_name == name_of(from)
+      and new_name == name_of(to)
+      and has_opened(from.place, source)
+      and into is some(target)
+      and has_opened(to.place, target)
+  }
+
+  claim if succeeds { io.Folder.rename_new returned _ }
+
+  // If the folder is renamed and made again between these, the file is missing from the second. In
+  // the other order, a mark would carry it into the new folder.
+  target = @top.subfolder(to.place.path())
+  source = @top.subfolder(from.place.path())
+  source.rename_new(name_of(from), name_of(to), durable: false, into: target)
+}
+
+spec fn has_opened(place: Place, directory: io.Folder) -> Bool {
+  any io.Folder.subfolder(_, path) returned opened {
+    path == place.path() and identical(opened, directory)
   }
 }
 
