@@ -907,3 +907,16 @@ test "whatever becomes of its folder, a message is shown, marked and moved" with
     expect stored_files() == [path]
   })
 }
+
+test "a delivery outlives a power cut though its folder is renamed meanwhile" with scenarios {
+  with_mailbox(() => {
+    on_disk(() => mailbox.open("box").make_folder(Folder.named("Work")))
+    outcome = interrupted("deliver --to Work", () => disturb_work(:renamed))
+    scenarios.power_loss()
+    if outcome.exit_code == 0 {
+      expect run_command("box show {outcome.stdout.trim()}") == CommandResult {}
+    } else {
+      expect outcome.exit_code == 75 and stored_files().all(path => path.starts_with("tmp/"))
+    }
+  })
+}
