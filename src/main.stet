@@ -36,6 +36,10 @@ claim before Problems.report_unknown(_, _) {
 claim never uses io.Folder.rename except [Mailbox.replace_file]
 claim never uses io.rename
 
+// A directory is only synced while it's held open. Its path may lead to another by then, or to
+// none, and then a sync does nothing and succeeds.
+claim before io.Folder.sync(_, path) { path == "" }
+
 // Delivers, lists, marks, files and expires mail in a Maildir that others are using too.
 data Options { mailbox: cli.File, command: Command }
 

@@ -920,3 +920,29 @@ test "a delivery outlives a power cut though its folder is renamed meanwhile" wi
     }
   })
 }
+
+test "so does every other change" with scenarios {
+  with_mailbox(() => {
+    write_file("rules", "Subject is lunch -> Work\n")
+    on_disk(() => mailbox.open("box").make_folder(Folder.named("Work")))
+    (folder, words) = each(
+      ("Work", "mark ID --set flagged"),
+      ("Work", "move INBOX ID"),
+      ("INBOX", "move Work ID"),
+      ("INBOX", "file rules"),
+      ("Work", "expire Work --days 0"),
+    )
+
+    id = output_of("deliver --to {folder}", letter).trim()
+    wait(1h)
+    upheaval = each(Upheaval.renamed, :renamed_and_made_again)
+    outcome = interrupted(words.replace("ID", id), () => disturb_work(upheaval))
+    before = stored_files().filter(path => not path.starts_with("tmp/"))
+    scenarios.power_loss()
+    if outcome.exit_code == 0 {
+      expect stored_files().filter(path => not path.starts_with("tmp/")) == before
+    } else {
+      expect output_of("show {id}") == letter
+    }
+  })
+}
