@@ -1,10 +1,12 @@
 // Removing old mail.
 import file_details
+import io
 import ./folders { Folder, MessageFile }
 import ./index { Index }
 import ./mailbox { Mailbox }
 import ./names { Id, has_mark, printable }
 import ./problems { Problems }
+import ./unsynced { Unsynced }
 import ./view { View }
 
 // Maildir's time after which a file in tmp counts as abandoned.
@@ -44,8 +46,14 @@ fn is_due(mailbox: Mailbox, files: [MessageFile], expiry: Expiry) -> Bool {
 
 // The flag is part of the name that's removed, so if someone flags that file first, however
 // narrowly, the removal finds nothing. `has_expired` is set as soon as one of the files has gone.
-fn expire_files(mailbox: Mailbox, files: [MessageFile], expiry: Expiry, edit has_expired: Bool) {
-  claim before Mailbox.remove_message(_, removed) {
+fn expire_files(
+  mailbox: Mailbox,
+  files: [MessageFile],
+  expiry: Expiry,
+  edit unsynced: Unsynced,
+  edit has_expired: Bool,
+) {
+  claim before Mailbox.remove_message(_, removed, _) {
     files.has(removed) and every file in files { is_unflagged_and_old(file, expiry) }
   }
 
@@ -59,7 +67,7 @@ fn expire_files(mailbox: Mailbox, files: [MessageFile], expiry: Expiry, edit has
 
   if not is_due(mailbox, files, expiry) { return }
   for file in files {
-    if not expiry.is_dry_run { mailbox.remove_message(file) }
+    if not expiry.is_dry_run { mailbox.remove_message(file, edit unsynced) }
     has_expired = true
   }
 }
@@ -77,6 +85,7 @@ fn expire_message(
   edit view: View,
   id: Id,
   expiry: Expiry,
+  edit unsynced: Unsynced,
   edit problems: Problems,
 ) -> Bool {
   // Each try is decided by all the files that the view has for the message just then.
@@ -88,7 +97,10 @@ fn expire_message(
   }
 
   var has_expired = false
-  outcome = view.chase_all(id, files => expire_files(mailbox, files, expiry, edit has_expired))
+  outcome = view.chase_all(
+    id,
+    files => expire_files(mailbox, files, expiry, edit unsynced, edit has_expired),
+  )
   :failed(failure) = outcome else return has_expired
   problems.report("{failure}")
   false
@@ -101,6 +113,7 @@ fn expire_batch(
   edit view: View,
   ids: [Id],
   expiry: Expiry,
+  edit unsynced: Unsynced,
   edit problems: Problems,
 ) {
   claim before report_expired(id) {
@@ -112,6 +125,8 @@ fn expire_batch(
       and after expire_message returned _ { View.catch_up returned _ }
   }
 
+  claim if expiry.is_dry_run { Mailbox.remove_message never called }
+
   // Nothing goes in silence. An id is printed unless a later try has left one of its files.
   claim if succeeds {
     every id: Id { is_accounted_for(id) }
@@ -121,7 +136,9 @@ fn expire_batch(
   for id in ids {
     invariant every known: Id { was_removed(known) == expired.has(known) }
 
-    if expire_message(mailbox, edit view, id, expiry, edit problems) { expired.push(id) }
+    if expire_message(mailbox, edit view, id, expiry, edit unsynced, edit problems) {
+      expired.push(id)
+    }
   }
 
   while not expired.is_empty() {
@@ -150,7 +167,8 @@ fn expire_batch(
         is_accounted_for(known) or expired.has(known) or lingering[at..].has(known)
       }
 
-      has_removed_more = expire_message(mailbox, edit view, id, expiry, edit problems)
+      has_removed_more =
+        expire_message(mailbox, edit view, id, expiry, edit unsynced, edit problems)
       if has_removed_more or not view.index.has(id) { expired.push(id) }
     }
   }
@@ -176,22 +194,25 @@ pub fn expire(mailbox: Mailbox, folder: Folder, expiry: Expiry, edit problems: P
     Mailbox.remove_message never called and Mailbox.discard_draft never called
   }
 
-  var view = View.open(mailbox, :only(folder))
+  var view = View.open(mailbox, :only(folder)), unsynced = Unsynced.new()
   ids = view.index.ids().sorted()
   for batch in ids.chunks(batch_size) {
-    expire_batch(mailbox, edit view, batch, expiry, edit problems)
+    expire_batch(mailbox, edit view, batch, expiry, edit unsynced, edit problems)
   }
 
   if expiry.is_dry_run { return }
-  mailbox.sync(folder)
+  unsynced.sync()
   discard_abandoned_drafts(mailbox, folder, expiry.now)
   if folder != folders.inbox { discard_abandoned_drafts(mailbox, folders.inbox, expiry.now) }
 }
 
 // This goes by when a file last changed, since some programs backdate a draft's modification time.
 fn discard_abandoned_drafts(mailbox: Mailbox, folder: Folder, now: Moment) {
-  if not mailbox.top.exists(folder.path_to("tmp")) { return }
-  for name in mailbox.top.list_names(folder.path_to("tmp")) {
+  drafts = mailbox.top.list_names(folder.path_to("tmp")) catch io.Error { reason: :missing, .. } {
+    return
+  }
+
+  for name in drafts {
     details = file_details.metadata_in(mailbox.top, folder.path_to("tmp/{name}")) else continue
     if details.kind is :file and now - details.changed.moment() > draft_lifetime {
       mailbox.discard_draft(folder, name)

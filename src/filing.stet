@@ -5,14 +5,15 @@ import ./mailbox { Mailbox }
 import ./names { Id, printable }
 import ./problems { Problems }
 import ./rules { Rule, target_for }
+import ./unsynced { Unsynced }
 import ./view { View }
 
-// The folders that a command has touched, so that each is made and synced only once.
-type Moves { targets: Set<Folder> = Set(), sources: Set<Folder> = Set() }
+// `targets` are the folders that have been made, so that each is made only once.
+type Moves { targets: Set<Folder> = Set(), unsynced: Unsynced = Unsynced.new() }
 
 fn Moves.move(edit self, mailbox: Mailbox, file: MessageFile, target: Folder) {
   // The whole name goes along, and so do the id and the marks.
-  claim before Mailbox.rename(_, from, to) {
+  claim before Mailbox.rename(_, from, to, _) {
     from == file and to.name == file.name and to.place.folder == target
   }
 
@@ -24,14 +25,7 @@ fn Moves.move(edit self, mailbox: Mailbox, file: MessageFile, target: Folder) {
   }
 
   place = Place { folder: target, shelf: file.place.shelf }
-  mailbox.rename(file, MessageFile(place, file.name))
-  @sources.add(file.place.folder)
-}
-
-// The targets come first, so that a power cut can't leave a message in neither folder.
-fn Moves.sync(self, mailbox: Mailbox) {
-  for folder in @targets { mailbox.sync(folder) }
-  for folder in @sources { mailbox.sync(folder) }
+  mailbox.rename(file, MessageFile(place, file.name), edit @unsynced)
 }
 
 pub fn move(mailbox: Mailbox, ids: [Id], target: Folder, edit problems: Problems) {
@@ -46,7 +40,7 @@ pub fn move(mailbox: Mailbox, ids: [Id], target: Folder, edit problems: Problems
     }
   }
 
-  moves.sync(mailbox)
+  moves.unsynced.sync()
 }
 
 // The view only covers `source`, so a message that someone moves elsewhere meanwhile stays there.
@@ -88,5 +82,5 @@ pub fn file_by_rules(
     }
   }
 
-  moves.sync(mailbox)
+  moves.unsynced.sync()
 }

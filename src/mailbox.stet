@@ -5,6 +5,7 @@ import system
 import unix { FileControl }
 import ./folders { Folder, MessageFile, Place }
 import ./names { has_mark }
+import ./unsynced { Unsynced }
 
 const folder_directories: List<Text> = ["tmp", "new", "cur"]
 
@@ -95,25 +96,35 @@ pub fn Mailbox.deliver(self, folder: Folder, fill: fn(io.File) fails io.Error) -
     last Mailbox.write_draft returned draft and draft == from
   }
 
-  // It only succeeds once the new name is durable too.
+  // It only succeeds once the directory that it went into is durable too.
   claim if succeeds {
-    io.Folder.rename_new(to: folder.path_to("new/{result}")) returned _
-      and after io.Folder.rename_new returned _ {
-        io.Folder.sync(_, folder.path_to("new")) returned _
-      }
+    any io.Folder.rename_new(_, _, name, _, into) returned _ {
+      name == result
+        and into is some(directory)
+        and has_opened(Place { folder, shelf: :new }, directory)
+        and after io.Folder.rename_new returned _ { was_synced(directory) }
+    }
   }
 
   if folder != folders.inbox { @make_folder(folder) }
   id = unique_name()
   draft = @write_draft(id, fill)
-  @top.rename_new(draft, folder.path_to("new/{id}"), durable: false) catch failure {
+  directory = {
+    new = @top.subfolder(Place { folder, shelf: :new }.path())
+    @top.rename_new(draft, id, durable: false, into: new)
+    new
+  } catch failure {
     @discard_draft(folders.inbox, id)
     fail failure
   }
 
   // A reader may have moved the message on already, so this syncs the directory and not the name.
-  @top.sync(folder.path_to("new"))
+  directory.sync()
   id
+}
+
+spec fn was_synced(directory: io.Folder) -> Bool {
+  any io.Folder.sync(synced, _) returned _ { identical(synced, directory) }
 }
 
 // Saves a file at the top of the mailbox, whole or not at all. The last of several saves wins.
@@ -155,7 +166,7 @@ pub fn Mailbox.delivery_time(self, file: MessageFile) -> Moment {
 }
 
 // Unlike io's removals, this tells a file that it removed from one that had gone already.
-pub fn Mailbox.remove_message(self, file: MessageFile) {
+pub fn Mailbox.remove_message(self, file: MessageFile, edit unsynced: Unsynced) {
   proved require not has_mark(file.name, :flagged)
   claim before FileControl.remove_in(_, name) { not has_mark(name, :flagged) and name == file.name }
   claim before io.Folder.subfolder(_, path) { path == file.place.path() }
@@ -166,32 +177,32 @@ pub fn Mailbox.remove_message(self, file: MessageFile) {
   }
 
   match FileControl.remove_in(directory.handle, file.name) {
-    :done => {}
+    :done => unsynced.add_source(directory)
     :failed(:missing) => fail Vanished { file }
     :failed(reason) => fail @top.error(path_of(file), reason)
   }
 }
 
-// Never replaces another file. The change isn't durable until both folders have been synced.
+// Never replaces another file. The change isn't durable until `unsynced` has been synced.
 //
 // A rename that was cut short can leave a message under both names, and then each is in the way of
 // the other. Removing one isn't safe, since another process could be removing the other. So both
 // are kept, one in new and one in cur.
-pub fn Mailbox.rename(self, from: MessageFile, to: MessageFile) {
-  claim before Mailbox.rename_if_free(_, source, target) {
+pub fn Mailbox.rename(self, from: MessageFile, to: MessageFile, edit unsynced: Unsynced) {
+  claim before Mailbox.rename_if_free(_, source, target, _) {
     source == from and target.name == to.name and target.place.folder == to.place.folder
   }
 
   claim if succeeds { Mailbox.rename_if_free returned _ }
 
-  @rename_if_free(from, to) catch io.Error { reason: :exists, .. } {
-    @rename_if_free(from, MessageFile(to.place.other_shelf(), to.name))
+  @rename_if_free(from, to, edit unsynced) catch io.Error { reason: :exists, .. } {
+    @rename_if_free(from, MessageFile(to.place.other_shelf(), to.name), edit unsynced)
   }
 }
 
-fn Mailbox.rename_if_free(self, from: MessageFile, to: MessageFile) {
-  claim before Mailbox.try_rename(_, source, target) { source == from and target == to }
-  claim if succeeds and from != to { Mailbox.try_rename returned _ }
+fn Mailbox.rename_if_free(self, from: MessageFile, to: MessageFile, edit unsynced: Unsynced) {
+  claim before Mailbox.try_rename(_, source, target, _) { source == from and target == to }
+  claim if succeeds { Mailbox.try_rename returned _ }
 
   // A look at the file itself decides whether it's chased, whatever became of the destination.
   claim if fails Vanished { .. } { last io.Folder.exists(_, path_of(from)) returned false }
@@ -199,13 +210,8 @@ fn Mailbox.rename_if_free(self, from: MessageFile, to: MessageFile) {
     last io.Folder.exists(_, path_of(from)) returned true or io.Folder.exists failed _
   }
 
-  if from == to {
-    if not @top.exists(path_of(from)) { fail Vanished { file: from } }
-    return
-  }
-
   loop {
-    @try_rename(from, to) catch failure {
+    @try_rename(from, to, edit unsynced) catch failure {
       if failure.reason is not :missing { fail failure }
 
       // The system gives the same answer whether the file or its destination has gone, or both.
@@ -219,7 +225,7 @@ fn Mailbox.rename_if_free(self, from: MessageFile, to: MessageFile) {
   }
 }
 
-fn Mailbox.try_rename(self, from: MessageFile, to: MessageFile) {
+fn Mailbox.try_rename(self, from: MessageFile, to: MessageFile, edit unsynced: Unsynced) {
   claim before io.Folder.rename_new(source, old_name, new_name, _, into) {
     old_name == name_of(from)
       and new_name == name_of(to)
@@ -228,23 +234,31 @@ fn Mailbox.try_rename(self, from: MessageFile, to: MessageFile) {
       and has_opened(to.place, target)
   }
 
-  claim if succeeds { io.Folder.rename_new returned _ }
+  claim if succeeds and from != to { io.Folder.rename_new returned _ }
 
   // If the folder is renamed and made again between these, the file is missing from the second. In
   // the other order, a mark would carry it into the new folder.
   target = @top.subfolder(to.place.path())
   source = @top.subfolder(from.place.path())
-  source.rename_new(name_of(from), name_of(to), durable: false, into: target)
+  if from != to {
+    source.rename_new(name_of(from), name_of(to), durable: false, into: target)
+  } else if not target.exists(name_of(to)) {
+    fail target.error(name_of(to), :missing)
+  }
+
+  unsynced.add_target(target)
+  unsynced.add_source(source)
+
+  // A run that was cut short may have brought the file from the other shelf, and not synced that.
+  other = @top.subfolder(from.place.other_shelf().path()) catch io.Error { reason: :missing, .. } {
+    return
+  }
+
+  unsynced.add_source(other)
 }
 
 spec fn has_opened(place: Place, directory: io.Folder) -> Bool {
   any io.Folder.subfolder(_, path) returned opened {
     path == place.path() and identical(opened, directory)
   }
-}
-
-// Messages move from new to cur, so in this order a power cut can't leave one in neither.
-pub fn Mailbox.sync(self, folder: Folder) {
-  @top.sync(folder.path_to("cur"))
-  @top.sync(folder.path_to("new"))
 }

@@ -1,14 +1,15 @@
 // Setting and clearing marks.
-import ./folders { Folder, MessageFile, Place }
+import ./folders { MessageFile, Place }
 import ./mailbox { Mailbox }
 import ./names { Id, MarkChange, with_marks }
 import ./problems { Problems }
+import ./unsynced { Unsynced }
 import ./view { View }
 
 // A rename only works if the old name is still there, so it's a compare-and-swap on the marks.
 // Whoever loses a race works the change out again from the winner's name.
-fn mark_file(mailbox: Mailbox, file: MessageFile, change: MarkChange) {
-  claim before Mailbox.rename(_, from, to) {
+fn mark_file(mailbox: Mailbox, file: MessageFile, change: MarkChange, edit unsynced: Unsynced) {
+  claim before Mailbox.rename(_, from, to, _) {
     from == file
       and to.name == with_marks(file.name, change)
       and to.place.folder == file.place.folder
@@ -17,26 +18,21 @@ fn mark_file(mailbox: Mailbox, file: MessageFile, change: MarkChange) {
   claim if succeeds { Mailbox.rename returned _ }
 
   place = Place { folder: file.place.folder, shelf: :cur }
-  mailbox.rename(file, MessageFile(place, with_marks(file.name, change)))
+  mailbox.rename(file, MessageFile(place, with_marks(file.name, change)), edit unsynced)
 }
 
 pub fn mark(mailbox: Mailbox, ids: [Id], change: MarkChange, edit problems: Problems) {
-  claim before mark_file(_, _, applied) { applied == change }
+  claim before mark_file(_, _, applied, _) { applied == change }
   claim before Problems.report_unknown(_, id) { last View.chase<()>(_, id) returned :gone }
 
-  var view = View.open(mailbox, :whole_mailbox), changed = Set<Folder>()
+  var view = View.open(mailbox, :whole_mailbox), unsynced = Unsynced.new()
   for id in ids {
-    outcome = view.chase(id, file => {
-      mark_file(mailbox, file, change)
-      _ = changed.add(file.place.folder)
-    })
-
-    match outcome {
+    match view.chase(id, file => mark_file(mailbox, file, change, edit unsynced)) {
       :done(_) => {}
       :gone => problems.report_unknown(id)
       :failed(failure) => problems.report("{failure}")
     }
   }
 
-  for folder in changed { mailbox.sync(folder) }
+  unsynced.sync()
 }

@@ -31,3 +31,9 @@ expect_lines 0 move Kept "$id"
 expect_lines 5000 expire Kept --days 0
 expect_lines 10001 changes ann
 expect_lines 5001 list Kept
+
+# Marking across more folders than it may hold open at once.
+mkdir $(seq -f 'box/.F%g' 1200) $(seq -f 'box/.F%g/new' 1200) $(seq -f 'box/.F%g/cur' 1200)
+for n in $(seq 1200); do : > "box/.F$n/new/f$n"; done
+(ulimit -n 1024; expect_lines 0 mark --set read $(seq -f 'f%g' 1200))
+[ "$(ls box/.F*/cur | grep -c ':2,S$')" = 1200 ]

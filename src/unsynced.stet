@@ -1,0 +1,45 @@
+// The directories that a command has changed, and has yet to make durable. They're held open, since
+// their folder may have another name by the time that they're synced.
+import io
+
+// This stays well inside the usual limit of 1,024 open files.
+const most_held = 500
+
+// A directory's device and inode.
+type Identity = (Int, Int)
+
+pub type Unsynced {
+  targets: Map<Identity, io.Folder> = Map(),  // those that have gained a name
+  sources: Map<Identity, io.Folder> = Map(),  // those that have lost one
+}
+
+pub fn Unsynced.new() -> Unsynced { Unsynced {} }
+
+fn identity_of(directory: io.Folder) -> Identity {
+  stat = directory.stat() else fail directory.error("", :missing)
+  (stat.device, stat.inode)
+}
+
+pub fn Unsynced.add_target(edit self, take directory: io.Folder) {
+  identity = identity_of(directory)
+  @targets[identity] = directory
+  @sync_if_full()
+}
+
+// After a rename, its target has to be added first.
+pub fn Unsynced.add_source(edit self, take directory: io.Folder) {
+  identity = identity_of(directory)
+  @sources[identity] = directory
+  @sync_if_full()
+}
+
+fn Unsynced.sync_if_full(edit self) {
+  if @targets.size + @sources.size >= most_held { @sync() }
+}
+
+// The targets come first, so that a power cut can't leave a message in neither place.
+pub fn Unsynced.sync(edit self) {
+  for _, directory in @targets { directory.sync() }
+  for _, directory in @sources { directory.sync() }
+  self = Unsynced.new()
+}
