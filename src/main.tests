@@ -946,3 +946,12 @@ test "so does every other change" with scenarios {
     }
   })
 }
+
+test "a mark reaches a link that another program makes meanwhile" with scenarios {
+  with_mailbox(() => {
+    write_file("box/cur/a:2,", letter)
+    (outcome, was_linked) = race("mark a -s flagged", () => try_linking("cur/a:2,", "cur/a:2,S"))
+    expect outcome == CommandResult {}
+    expect names_in("cur") == if was_linked { ["a:2,F", "a:2,FS"] } else { ["a:2,F"] }
+  })
+}
