@@ -715,12 +715,16 @@ fn with_small_queue(scene: fn()) {
   })
 }
 
+fn overflow() {
+  on_disk(() => io.create_new("box/overflow", replacing: none).close())
+  on_disk(() => io.remove("box/overflow"))
+}
+
 // Renames a file, and returns false if it has gone.
 fn sneak(renaming: Renaming, from: Str, to: Str) -> Bool {
   match renaming {
     :unreported => {
-      on_disk(() => io.create_new("box/overflow", replacing: none).close())
-      on_disk(() => io.remove("box/overflow"))
+      overflow()
       try_renaming(from, to)
     }
     :link_and_unlink => {
@@ -953,5 +957,34 @@ test "a mark reaches a link that another program makes meanwhile" with scenarios
     (outcome, was_linked) = race("mark a -s flagged", () => try_linking("cur/a:2,", "cur/a:2,S"))
     expect outcome == CommandResult {}
     expect names_in("cur") == if was_linked { ["a:2,F", "a:2,FS"] } else { ["a:2,F"] }
+  })
+}
+
+test "wherever that link is, every file ends up marked or moved" with scenarios {
+  with_small_queue(() => {
+    write_file("box/cur/a:2,T", letter)
+    (command, ending) = each(
+      ("mark a --set flagged", "FT"),
+      ("mark a --clear trashed", "2,"),
+      ("move Play a", "Play"),
+    )
+
+    link = each("new/a:2,T", ".Work/cur/a:2,T", ".New/cur/a:2,T")
+    is_reported = each(true, false)
+    (outcome, was_linked) = race(command, () => {
+      if not is_reported { overflow() }
+      on_disk(() => io.make_folders("box/.New/cur"))
+      try_linking("cur/a:2,T", link)
+    })
+
+    var files = List<Text>()
+    for place in ["new", "cur", ".Work/cur", ".New/cur", ".Play/new", ".Play/cur"] {
+      if ending == "Play" or not place.starts_with(".Play") {
+        files.append(names_in(place).map(name => "{place}/{name}"))
+      }
+    }
+
+    expect outcome == CommandResult {} and files.size == if was_linked { 2 } else { 1 }
+    expect files.all(file => file.ends_with(ending) or file.starts_with(".{ending}/"))
   })
 }

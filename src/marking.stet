@@ -25,6 +25,11 @@ pub fn mark(mailbox: Mailbox, ids: [Id], change: MarkChange, edit problems: Prob
   claim before mark_file(_, _, applied, _) { applied == change }
   claim before Problems.report_unknown(_, id) { last View.chase<()>(_, id) returned :gone }
 
+  // It looks for new links after its last rename, and then syncs.
+  claim if succeeds {
+    after Mailbox.rename returned _ { View.catch_up returned _ and Unsynced.sync returned _ }
+  }
+
   var view = View.open(mailbox, :whole_mailbox), unsynced = Unsynced.new()
   for id in ids {
     match view.chase(id, file => mark_file(mailbox, file, change, edit unsynced)) {
