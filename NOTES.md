@@ -36,7 +36,8 @@
 - Files with the same id are one message, as after a copy or a rename that was cut short. It's listed
   once, and all of them are marked or moved. If a copy already has the name that's wanted in cur,
   the other takes that name in new, and vice versa.
-- A copy or a link that another program makes while `mark` or `move` is at work may be left as it is.
+- `mark` and `move` look again after their renames, and also handle a link or a copy that has appeared.
+  One that appears after that look is left as it is. `file` leaves such a link for its next run.
   If a folder has several files for a message, `list` shows the marks of one of them.
 - One file that's flagged or too young protects all of the message's files in its folder. They're
   removed one by one, so a flag that's set or linked during `expire` may only save the file it's on.

@@ -29,22 +29,13 @@ fn Moves.move(edit self, mailbox: Mailbox, file: MessageFile, target: Folder) {
 }
 
 pub fn move(mailbox: Mailbox, ids: [Id], target: Folder, edit problems: Problems) {
-  claim before Problems.report_unknown(_, id) { last View.chase<()>(_, id) returned :gone }
-
   // It looks for new links after its last rename, and then syncs.
   claim if succeeds {
     after Mailbox.rename returned _ { View.catch_up returned _ and Unsynced.sync returned _ }
   }
 
   var view = View.open(mailbox, :whole_mailbox), moves = Moves {}
-  for id in ids {
-    match view.chase(id, file => moves.move(mailbox, file, target)) {
-      :done(_) => {}
-      :gone => problems.report_unknown(id)
-      :failed(failure) => problems.report("{failure}")
-    }
-  }
-
+  view.rename_all(ids, edit problems, file => moves.move(mailbox, file, target))
   moves.unsynced.sync()
 }
 

@@ -23,7 +23,6 @@ fn mark_file(mailbox: Mailbox, file: MessageFile, change: MarkChange, edit unsyn
 
 pub fn mark(mailbox: Mailbox, ids: [Id], change: MarkChange, edit problems: Problems) {
   claim before mark_file(_, _, applied, _) { applied == change }
-  claim before Problems.report_unknown(_, id) { last View.chase<()>(_, id) returned :gone }
 
   // It looks for new links after its last rename, and then syncs.
   claim if succeeds {
@@ -31,13 +30,6 @@ pub fn mark(mailbox: Mailbox, ids: [Id], change: MarkChange, edit problems: Prob
   }
 
   var view = View.open(mailbox, :whole_mailbox), unsynced = Unsynced.new()
-  for id in ids {
-    match view.chase(id, file => mark_file(mailbox, file, change, edit unsynced)) {
-      :done(_) => {}
-      :gone => problems.report_unknown(id)
-      :failed(failure) => problems.report("{failure}")
-    }
-  }
-
+  view.rename_all(ids, edit problems, file => mark_file(mailbox, file, change, edit unsynced))
   unsynced.sync()
 }

@@ -12,6 +12,7 @@ import ./folders { Folder, MessageFile, Place, Scope, Shelf }
 import ./index { Index }
 import ./mailbox { Mailbox, Vanished }
 import ./names { Id, id_of }
+import ./problems { Problems }
 
 pub data NoSuchFolder { folder: Folder }
 
@@ -318,4 +319,31 @@ pub fn View.chase<T: Owned>(
   )
 
   if outcome is :failed(error) { :failed(error) } else { first }
+}
+
+// Chases each message, and reports those that it can't handle. Another program may link a file to a
+// new name just before `rename` gets to it, so a message that has gained a file gets another turn.
+pub inline fn View.rename_all(
+  edit self,
+  ids: [Id],
+  edit problems: Problems,
+  rename: fn(MessageFile) fails Vanished | io.Error,
+) {
+  claim before Problems.report_unknown(_, id) { last View.chase<()>(_, id) returned :gone }
+
+  var pending = copy ids
+  loop {
+    var file_counts = Map<Id, Int>()
+    for id in pending {
+      match @chase(id, rename) {
+        :done(_) => file_counts[id] = @index.files_of(id).size
+        :gone => problems.report_unknown(id)
+        :failed(failure) => problems.report("{failure}")
+      }
+    }
+
+    @catch_up()
+    pending = file_counts.keys().filter(id => @index.files_of(id).size > file_counts[id])
+    if pending.is_empty() { return }
+  }
 }
