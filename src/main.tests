@@ -988,3 +988,12 @@ test "wherever that link is, every file ends up marked or moved" with scenarios 
     expect files.all(file => file.ends_with(ending) or file.starts_with(".{ending}/"))
   })
 }
+
+test "list shows the marks of both processes when one of them marks by a link" with scenarios {
+  with_mailbox(() => {
+    write_file("box/cur/a:2,", letter)
+    expect try_linking("cur/a:2,", "cur/a:2,S")
+    expect output_of("mark a --set flagged") == ""
+    expect output_of("list") == row("a", "FS")
+  })
+}
