@@ -997,3 +997,22 @@ test "list shows the marks of both processes when one of them marks by a link" w
     expect output_of("list") == row("a", "FS")
   })
 }
+
+test "list shows every mark on any of a message's files" (a: [Bool; 6], b: [Bool; 6])
+    with scenarios {
+  with_mailbox(() => {
+    write_file("box/new/a:2,{letters_where(at => a[at])}", letter)
+    write_file("box/cur/a:2,{letters_where(at => b[at])}", letter)
+    marks = letters_where(at => a[at] or b[at])
+    expect output_of("list") == row("a", if marks == "" { "-" } else { marks })
+  })
+}
+
+fn letters_where(is_set: fn(Int) -> Bool) -> Text {
+  var letters = ""
+  for at, byte in "DFPRST".bytes {
+    if is_set(at) { letters.push_char(Char(byte)) }
+  }
+
+  letters
+}
