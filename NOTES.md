@@ -38,7 +38,7 @@
   the other takes that name in new, and vice versa.
 - `mark` and `move` look again after their renames, and also handle a link or a copy that has appeared.
   One that appears after that look is left as it is. `file` leaves such a link for its next run.
-  If a folder has several files for a message, `list` shows the marks of one of them.
+  If a folder has several files for a message, `list` shows every mark that's on any of them.
 - One file that's flagged or too young protects all of the message's files in its folder. They're
   removed one by one, so a flag that's set or linked during `expire` may only save the file it's on.
 - Names in new and cur that start with a dot aren't messages. A symbolic link isn't a folder, and one

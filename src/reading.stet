@@ -5,7 +5,7 @@ import extra/mime
 import ./folders { Folder, MessageFile }
 import ./headers { read_header }
 import ./mailbox { Mailbox }
-import ./names { id_of, letters_of, printable, printable_marks }
+import ./names { letters_of, printable, printable_marks }
 import ./problems { Problems }
 import ./view { View }
 
@@ -15,12 +15,21 @@ fn column(header: mime.Headers, name: Str) -> Text {
   printf.replace_control_chars((header.get_text(name) else "").replace("\t", " "))
 }
 
-fn read_row(mailbox: Mailbox, file: MessageFile) -> Row {
-  opened = mailbox.open_message(file)
+// Two programs that mark a message at once can leave it with a file for each one's marks.
+fn letters_on_any(files: [MessageFile]) -> List<u8> {
+  Set.of(files.flat_map(file => copy letters_of(file.name))).keys().sorted()
+}
+
+fn read_row(mailbox: Mailbox, id: [u8], files: [MessageFile]) -> Row {
+  opened = mailbox.open_message(files[0])
+
+  // Marks only count if their file is still there.
+  for file in files[1..] { _ = mailbox.open_message(file) }
+
   header = read_header(opened)
   columns: List<Text> = [
-    printable(id_of(file.name)),
-    printable_marks(letters_of(file.name)),
+    printable(id),
+    printable_marks(letters_on_any(files)),
     column(header, "from"),
     column(header, "subject"),
   ]
@@ -31,7 +40,7 @@ fn read_row(mailbox: Mailbox, file: MessageFile) -> Row {
 pub fn list(mailbox: Mailbox, folder: Folder, edit problems: Problems) {
   var view = View.open(mailbox, :only(folder)), rows = List<Row>()
   for id in view.index.ids() {
-    match view.chase(id, file => read_row(mailbox, file)) {
+    match view.chase_all(id, files => read_row(mailbox, id, files)) {
       :done(row) => rows.push(row)
       :gone => {}
       :failed(failure) => problems.report("{failure}")
