@@ -46,3 +46,9 @@ test "rules count in the order of their lines" (words: List<Word>, subject: List
   expect filed_to(lines.join(""), "Subject: {subject.map(word => word.name).join(" ")}\n\n")
     == expected
 }
+
+test "case doesn't count where a letter has more than one small form" {
+  expect filed_to("Subject contains ΛΟΓΑΡΙΑΣ -> Bills", "Subject: ΛΟΓΑΡΙΑΣΜΟΣ\n\n") == "Bills"
+  expect filed_to("Subject is straße -> Roads", "Subject: STRASSE\n\n") == "Roads"
+  expect filed_to("To has-address a@strasse.de -> A", "To: a@straße.de\n\n") == "nowhere"
+}
