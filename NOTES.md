@@ -51,5 +51,6 @@
 - A listing briefly makes empty files in the mailbox's tmp, or else in $TMPDIR or /tmp. If the user
   has no inotify instance free, it waits for up to 10 seconds and then fails.
 - A rules file with a mistake moves nothing. A rule that names the folder being filed keeps the message there.
+- In a rule, ß matches ss, except in an address.
 - INBOX may be written in any case. Control characters in ids and headers are printed as U+FFFD, and
   a tab in a header as a space.

@@ -9,7 +9,12 @@ table Test    | word: Str {
   has_address | "has-address"
 }
 
-// `text` is in lower case.
+// Removes differences of case. In an address, ß and ss are different names.
+fn Test.fold(self, text: Str) -> Text {
+  if self is :has_address { unicode.fold_simple(text) } else { unicode.fold_full(text) }
+}
+
+// `text` has been folded.
 pub type Rule { header: Text, test: Test, text: Text, target: Folder }
 
 table Mistake | message: LogLine {
@@ -43,7 +48,7 @@ fn parse_rule(line: Str) -> Rule {
 
   test = Test.all.first_where(test => test.word == word) else fail Mistake.bad_test
   folder = FolderName.of(folder_text.trim()) else fail Mistake.bad_folder
-  Rule { header, test, text: unicode.lower(text), target: Folder.named(folder) }
+  Rule { header, test, text: test.fold(text), target: Folder.named(folder) }
 }
 
 pub fn parse(text: Str) -> List<Rule> {
@@ -59,12 +64,12 @@ pub fn parse(text: Str) -> List<Rule> {
 
 fn Rule.matches_value(self, value: [u8]) -> Bool {
   match @test {
-    :contains => unicode.lower(mime.decode_header_text(value)).contains(@text)
-    :equals => unicode.lower(mime.decode_header_text(value)).trim() == @text
+    :contains => @test.fold(mime.decode_header_text(value)).contains(@text)
+    :equals => @test.fold(mime.decode_header_text(value)).trim() == @text
     :has_address => {
       // A field that's malformed has no address that can be trusted.
       mailboxes = mime.parse_mailboxes_strict(value) catch _ { return false }
-      mailboxes.any(mailbox => unicode.lower(mailbox.address) == @text)
+      mailboxes.any(mailbox => @test.fold(mailbox.address) == @text)
     }
   }
 }
