@@ -1016,3 +1016,13 @@ fn letters_where(is_set: fn(Int) -> Bool) -> Text {
 
   letters
 }
+
+test "a subfolder isn't shown under a name that means INBOX" with scenarios {
+  with_mailbox(() => {
+    write_file("box/new/a", letter)
+    write_file("box/.Inbox/cur/b:2,", letter)
+    expect output_of("folders") == "INBOX\n.Inbox\n"
+    expect output_of("changes ann") == "new\ta\tINBOX\t-\nnew\tb\t.Inbox\t-\n"
+    expect run_command("box expire .Inbox --days 0").exit_code == 2
+  })
+}
