@@ -44,7 +44,12 @@ pub fn Folder.of_directory(directory: Str) -> Folder? {
   if directory.starts_with(".") { Folder { directory } } else { none }
 }
 
-pub fn Folder.name(self) -> Str { @directory.strip_prefix(".") else "INBOX" }
+pub fn Folder.name(self) -> Str {
+  // Given back to a command, it selects this folder or is refused, and never selects another.
+  claim if FolderName.of(result) is some(name) { Folder.named(name) == self }
+
+  @directory.strip_prefix(".") else "INBOX"
+}
 
 // The path of something in this folder, from the top of the mailbox.
 pub fn Folder.path_to(self, name: Str) -> Text {
