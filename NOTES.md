@@ -52,5 +52,6 @@
   has no inotify instance free, it waits for up to 10 seconds and then fails.
 - A rules file with a mistake moves nothing. A rule that names the folder being filed keeps the message there.
 - In a rule, ß matches ss, except in an address.
-- INBOX may be written in any case. Control characters in ids and headers are printed as U+FFFD, and
-  a tab in a header as a space.
+- INBOX may be written in any case. So a subfolder such as `.Inbox` is shown with its dot, and can't
+  be named in a command.
+- Control characters in ids and headers are printed as U+FFFD, and a tab in a header as a space.

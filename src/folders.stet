@@ -46,9 +46,10 @@ pub fn Folder.of_directory(directory: Str) -> Folder? {
 
 pub fn Folder.name(self) -> Str {
   // Given back to a command, it selects this folder or is refused, and never selects another.
-  claim if FolderName.of(result) is some(name) { Folder.named(name) == self }
+  claim if FolderName.of(result) is some(given) { Folder.named(given) == self }
 
-  @directory.strip_prefix(".") else "INBOX"
+  name = @directory.strip_prefix(".") else return "INBOX"
+  if name.equals_no_case_ascii("INBOX") { @directory } else { name }
 }
 
 // The path of something in this folder, from the top of the mailbox.
