@@ -57,6 +57,8 @@ fn expire_files(
     files.has(removed) and every file in files { is_unflagged_and_old(file, expiry) }
   }
 
+  claim has_expired or not (old has_expired or Mailbox.remove_message returned _)
+
   claim if has_expired and not old has_expired and not expiry.is_dry_run {
     Mailbox.remove_message returned _
   }
@@ -94,6 +96,10 @@ fn expire_message(
       and last Index.files_of(_, wanted) returned known
       and wanted == id
       and known == files
+  }
+
+  claim if succeeds and not result {
+    not Mailbox.remove_message returned _ or Problems.report called
   }
 
   var has_expired = false
