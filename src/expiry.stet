@@ -68,7 +68,11 @@ fn expire_files(
   }
 
   if not is_due(mailbox, files, expiry) { return }
-  for file in files {
+  for at, file in files {
+    invariant every done in files[..at] {
+      expiry.is_dry_run or Mailbox.remove_message(_, done) returned _
+    }
+
     if not expiry.is_dry_run { mailbox.remove_message(file, edit unsynced) }
     has_expired = true
   }
