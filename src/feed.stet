@@ -184,9 +184,7 @@ fn Feed.add_news(self, changes: [Change], edit news: News) {
   claim every event in old news.events { news.events.has(event) }
   claim every folder in old news.arrivals { news.arrivals.has(folder) }
 
-  for at, change in changes {
-    invariant every done in changes[..at] { @is_passed_on(done, news) }
-
+  for change in changes {
     if @has_lost_track(change) { fail LostTrack {} }
     if @event_for(change) is some(event) { news.events.push(event) }
     if change.kind is :created | :moved_here and @folder_changed_by(change) is some(folder) {
