@@ -7,6 +7,16 @@
   holds across the whole mailbox, and the message is reported as moved.
 - Should expiry spare unread mail? The spec only protects flagged mail, so old unread mail goes.
 - Does a message with an old file and a young one expire? Here it's spared until both are old.
+- Is it enough that a flag set during `expire` saves only the file that it's on? The message survives,
+  but its other file may go. Saving both would take a lock.
+- Must a reader be told of every change after a crash, or when two runs for it overlap? Here it can be
+  told of a new message and never of its deletion. The alternative is a journal that it acknowledges.
+- Is `a:b:2,F` or `a:1,F` flagged? Here marks only follow a `:2,` at the first colon, as in Maildir. So
+  `expire` removes those, and `mark` drops what follows the colon. The alternative is to refuse them.
+- Should a rule's space match a tab, as in a folded Subject? Here it doesn't, though `list` shows a
+  space. Nor does é match an e with a combining accent.
+- Should ids be printed so that they can always be given back? Here one with a control character or a
+  byte that isn't UTF-8 can't be. The alternative is an escape.
 
 ## Rules that must always hold
 1. When two processes set different marks on one message, both get their way.
@@ -23,13 +33,15 @@
 - `expire` prints an id once it has removed one of its files and the folder has none left. A copy in
   another folder is left alone.
 - `expire` also removes files that have lain unchanged for 36 hours in its folder's tmp or INBOX's.
-- `deliver`, `move` and `file` make a folder that's missing. Only `init` makes a mailbox.
+- `deliver`, `move` and `file` make a folder that's missing, but may fail if it's then renamed or
+  removed. Only `init` makes a mailbox.
 - A new mailbox's top directory has mode 0700, and what's inside follows the umask.
 - `deliver` stores any bytes, even none. It succeeds once they're durable, even if it can't print the id.
 - `mark` moves a message from new to cur, and keeps letters that it doesn't know. A move keeps it in
   new or cur. `changes` doesn't report a step from new to cur by itself.
 - `changes` reports a message that was both moved and marked once, as moved. A reader's first look
-  reports everything as new. After a crash, or two runs at once for one reader, a change may be repeated.
+  reports everything as new. After a crash, or two runs at once for one reader, a change may be
+  repeated, and one that undoes it before the next look may go unreported.
 - `changes` prints one line for a message with several files, with the folder and marks of one that
   changed, or else of one that's left. If it has gained or lost a folder, it counts as moved.
 - A reader's last look is in the file `mailfold-reader.NAME`, at the top of the mailbox.
@@ -54,4 +66,5 @@
 - In a rule, ß matches ss, except in an address.
 - INBOX may be written in any case. So a subfolder such as `.Inbox` is shown with its dot, and can't
   be named in a command.
-- Control characters in ids and headers are printed as U+FFFD, and a tab in a header as a space.
+- Control characters in ids and headers are printed as U+FFFD, as are an id's bytes that aren't UTF-8.
+  A tab in a header is printed as a space.
