@@ -81,7 +81,9 @@ spec fn keeps_arrivals(before: Set<Folder>, now: Set<Folder>) -> Bool {
 // or goes meanwhile may be in it or not.
 pub fn View.open(mailbox: Mailbox, scope: Scope) -> View {
   // A folder that's made or renamed while the top directory is being read is reported.
-  claim before Mailbox.possible_folders(_) { Feed.open(_, scope) returned _ }
+  claim before Mailbox.possible_folders(_) {
+    any Feed.open(watched, covered) returned _ { watched.path == mailbox.path and covered == scope }
+  }
 
   // What's returned is the index of a scan that ran to its end.
   claim if succeeds {
