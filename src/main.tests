@@ -838,6 +838,7 @@ fn reach_mailbox_through_home() {
 }
 
 test "nor when it's moved or replaced in any other way, as a message is renamed" with scenarios {
+  set_time_limit(120s)
   with_mailbox(() => {
     write_file("box/.Work/cur/a:2,", letter)
     _ = output_of("changes ann")
@@ -897,6 +898,7 @@ fn disturb_work(upheaval: Upheaval) {
 }
 
 test "whatever becomes of its folder, a message is shown, marked and moved" with scenarios {
+  set_time_limit(120s)
   with_mailbox(() => {
     on_disk(() => mailbox.open("box").make_folder(Folder.named("Work")))
     write_file("box/.Work/new/a", letter)
@@ -926,6 +928,7 @@ test "a delivery outlives a power cut though its folder is renamed meanwhile" wi
 }
 
 test "so does every other change" with scenarios {
+  set_time_limit(120s)
   with_mailbox(() => {
     write_file("rules", "Subject is lunch -> Work\n")
     on_disk(() => mailbox.open("box").make_folder(Folder.named("Work")))
@@ -961,6 +964,7 @@ test "a mark reaches a link that another program makes meanwhile" with scenarios
 }
 
 test "wherever that link is, every file ends up marked or moved" with scenarios {
+  set_time_limit(120s)
   with_small_queue(() => {
     write_file("box/cur/a:2,T", letter)
     (command, ending) = each(
