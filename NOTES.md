@@ -1,22 +1,10 @@
 # Notes
 
 ## Open questions
-- The spec gives no layout. This uses Maildir, with Maildir++ subfolders, so that other mail
-  programs can share the folders.
-- Is a message that was filed into another folder "deleted" from the first? Here it isn't: an id
-  holds across the whole mailbox, and the message is reported as moved.
-- Should expiry spare unread mail? The spec only protects flagged mail, so old unread mail goes.
-- Does a message with an old file and a young one expire? Here it's spared until both are old.
-- Is it enough that a flag set during `expire` saves only the file that it's on? The message survives,
-  but its other file may go. Saving both would take a lock.
-- Must a reader be told of every change after a crash, or when two runs for it overlap? Here it can be
-  told of a new message and never of its deletion. The alternative is a journal that it acknowledges.
 - Is `a:b:2,F` or `a:1,F` flagged? Here marks only follow a `:2,` at the first colon, as in Maildir. So
   `expire` removes those, and `mark` drops what follows the colon. The alternative is to refuse them.
 - Should a rule's space match a tab, as in a folded Subject? Here it doesn't, though `list` shows a
   space. Nor does é match an e with a combining accent.
-- Should ids be printed so that they can always be given back? Here one with a control character or a
-  byte that isn't UTF-8 can't be. The alternative is an escape.
 
 ## Rules that must always hold
 1. When two processes set different marks on one message, both get their way.
@@ -27,9 +15,12 @@
 6. Nothing takes a lock, so a process that's stopped or killed never holds up another.
 
 ## Other rules
+- The layout is Maildir, with Maildir++ subfolders, so that other mail programs can share the folders.
+- An id holds across the whole mailbox, so a message that's filed is reported as moved, not deleted.
 - A message that enters or leaves the folders during a listing may be in it or not. If `changes`
   misses that, its next run reports it.
 - A message's age is its file's modification time, and not its Date header. A day is 24 hours.
+- Old unread mail expires. A message with an old file and a young one is spared until both are old.
 - `expire` prints an id once it has removed one of its files and the folder has none left. A copy in
   another folder is left alone.
 - `expire` also removes files that have lain unchanged for 36 hours in its folder's tmp or INBOX's.
@@ -40,7 +31,8 @@
 - `mark` moves a message from new to cur, and keeps letters that it doesn't know. A move keeps it in
   new or cur. `changes` doesn't report a step from new to cur by itself.
 - `changes` reports a message that was both moved and marked once, as moved. A reader's first look
-  reports everything as new. After a crash, or two runs at once for one reader, a change may be
+  reports everything as new.
+- `changes` keeps no journal. After a crash, or two runs at once for one reader, a change may be
   repeated, and one that undoes it before the next look may go unreported.
 - `changes` prints one line for a message with several files, with the folder and marks of one that
   changed, or else of one that's left. If it has gained or lost a folder, it counts as moved.
@@ -67,4 +59,4 @@
 - INBOX may be written in any case. So a subfolder such as `.Inbox` is shown with its dot, and can't
   be named in a command.
 - Control characters in ids and headers are printed as U+FFFD, as are an id's bytes that aren't UTF-8.
-  A tab in a header is printed as a space.
+  Ids have no escapes. A tab in a header is printed as a space.
