@@ -1030,3 +1030,37 @@ test "a subfolder isn't shown under a name that means INBOX" with scenarios {
     expect run_command("box expire .Inbox --days 0").exit_code == 2
   })
 }
+
+fn letter_about(subject: Str) -> Text { "From: ann@example.com\nSubject: {subject}\n\nHello\n" }
+
+test "a rule finds a subject however it's folded, and however its accents are spelled"
+    with scenarios {
+  with_mailbox(() => {
+    write_file("box/new/a", letter_about("Your invoice for\n\tMarch is ready"))
+    write_file("box/new/b", letter_about("Your invoice for\n        March is ready"))
+    write_file("box/new/c", letter_about("Your invoice forMarch is ready"))
+    write_file("box/new/d", letter_about("Cafe\u{301} at noon"))
+    write_file("box/new/e", letter_about("Caf\u{e9} at noon"))
+    write_file("box/new/f", letter_about("Cafe at noon"))
+    write_file("box/new/g", letter_about("=?utf-8?Q?Weekly=09_report?="))
+    write_file(
+      "rules",
+      """
+        Subject contains invoice for March -> Bills
+        Subject contains cafe -> Plain
+        Subject contains caf\u{e9} -> Food
+        Subject is weekly   report -> Reports
+        """,
+    )
+
+    expect output_of("file rules") == "a\tBills\nb\tBills\nd\tFood\ne\tFood\nf\tPlain\ng\tReports\n"
+  })
+}
+
+test "list prints a run of blanks as one space, and accents as they come" with scenarios {
+  with_mailbox(() => {
+    from = "From: Ann\n\t Lee <ann@example.com>\n"
+    write_file("box/new/a", "{from}Subject: Cafe\u{301}  bill for\n        March\n\nHello\n")
+    expect output_of("list") == "a\t-\tAnn Lee <ann@example.com>\tCafe\u{301} bill for March\n"
+  })
+}
