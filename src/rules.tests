@@ -1,3 +1,5 @@
+import codec
+
 fn filed_to(rules: Str, message: Str) -> Text {
   target = target_for(parse(rules), mime.Headers.parse(message)) else return "nowhere"
   target.name()
@@ -51,4 +53,77 @@ test "case doesn't count where a letter has more than one small form" {
   expect filed_to("Subject contains ΛΟΓΑΡΙΑΣ -> Bills", "Subject: ΛΟΓΑΡΙΑΣΜΟΣ\n\n") == "Bills"
   expect filed_to("Subject is straße -> Roads", "Subject: STRASSE\n\n") == "Roads"
   expect filed_to("To has-address a@strasse.de -> A", "To: a@straße.de\n\n") == "nowhere"
+}
+
+// What a person sees in a header, and the ways in which it may be written.
+type Sign = gap | e | e_acute | e_two_accents | a_ring | alpha_with_iota | ha | han
+type Spelling = Int where 0 <= it < 4
+type Written = List<(Sign, Spelling)>
+
+table spellings(sign: Sign) -> [Str; 4] {
+  :gap             => [" ", "\t", "        ", " \t "]
+  :e               => ["e", "E", "e", "E"]
+  :e_acute         => ["\u{e9}", "e\u{301}", "\u{c9}", "E\u{341}"]
+  :e_two_accents   => ["\u{1ec7}", "e\u{323}\u{302}", "e\u{302}\u{323}", "\u{ca}\u{323}"]
+  :a_ring          => ["\u{e5}", "a\u{30a}", "\u{c5}", "\u{212b}"]
+  :alpha_with_iota => ["\u{1fb4}", "α\u{301}\u{345}", "α\u{345}\u{301}", "\u{1fb3}\u{301}"]
+  :ha              => ["\u{d558}", "\u{1112}\u{1161}", "\u{d558}", "\u{1112}\u{1161}"]
+  :han             => ["\u{d55c}", "\u{1112}\u{1161}\u{11ab}", "\u{d558}\u{11ab}", "\u{d55c}"]
+}
+
+// `fold` goes before each gap.
+fn spelled(written: Written, fold: Str = "") -> Text {
+  written
+    .map(((sign, way)) => "{if sign is :gap { fold } else { "" }}{spellings(sign)[way]}")
+    .join("")
+}
+
+// The signs, with one gap for a run of them, and none at either end.
+fn as_seen(written: Written) -> List<Sign> {
+  var seen = List<Sign>()
+  for (sign, _) in written {
+    if sign is not :gap or (seen.last() is some(last) and last is not :gap) { seen.push(sign) }
+  }
+
+  if seen.last() is some(:gap) { _ = seen.pop() }
+  seen
+}
+
+fn expect_filed_as_seen(wanted: Written, subject: Written) {
+  (text, seen) = (as_seen(wanted), as_seen(subject))
+  if text.is_empty() { return }  // That isn't a rule.
+
+  var is_inside = false
+  for at in 0..seen.size {
+    is_inside = is_inside or seen[at..].first_items(text.size) == text
+  }
+
+  expected = if seen == text { "Same" } else if is_inside { "Inside" } else { "nowhere" }
+
+  rules = "Subject is {spelled(wanted)} -> Same\nSubject contains {spelled(wanted)} -> Inside"
+  encoded = "=?utf-8?B?{codec.base64(spelled(subject))}?="
+  for value in [spelled(subject), spelled(subject, "\n"), spelled(subject, "\r\n"), encoded] {
+    expect filed_to(rules, "Subject:{value}\nTo: ann\n\n") == expected
+  }
+}
+
+test "a rule matches just where a person sees its text" (wanted: Written, subject: Written) {
+  expect_filed_as_seen(wanted.first_items(3), subject)
+}
+
+test "that's so however each of them is written" (
+  before: Written,
+  shared: List<(Sign, Spelling, Spelling)>,
+  after: Written,
+) {
+  wanted = shared.map(((sign, way, _)) => (sign, way))
+  respelled = shared.map(((sign, _, way)) => (sign, way))
+  expect_filed_as_seen(wanted, respelled)
+  expect_filed_as_seen(wanted, before + respelled + after)
+}
+
+test "how addresses are folded doesn't change where they're filed" (fold: Written) {
+  gap = spelled([(:gap, 0)] + fold.map(((_, way)) => (Sign.gap, way)), each("", "\n", "\r\n"))
+  value = each("Ann Lee <ann@a.b>", "\"Ann Lee\" <ann@a.b>", "bob@a.b, ann@a.b (Ann Lee)")
+  expect filed_to("To has-address ann@a.b -> Ann", "To: {value.replace(" ", gap)}\n\n") == "Ann"
 }
