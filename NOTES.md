@@ -3,8 +3,8 @@
 ## Open questions
 - Is `a:b:2,F` or `a:1,F` flagged? Here marks only follow a `:2,` at the first colon, as in Maildir. So
   `expire` removes those, and `mark` drops what follows the colon. The alternative is to refuse them.
-- Should a rule's space match a tab, as in a folded Subject? Here it doesn't, though `list` shows a
-  space. Nor does é match an e with a combining accent.
+- Should rule 7 cover a space inside an address, as in `"ann lee"@example.com`? `has-address` was to
+  stay unchanged, so it misses that address if it's folded there with a tab or with more spaces.
 
 ## Rules that must always hold
 1. When two processes set different marks on one message, both get their way.
@@ -13,6 +13,7 @@
 4. A message appears whole or not at all, and once its delivery has succeeded, no crash loses it.
 5. Marking and filing keep a message's id and contents, and never overwrite another message.
 6. Nothing takes a lock, so a process that's stopped or killed never holds up another.
+7. How a header is folded at its spaces never changes where it's filed.
 
 ## Other rules
 - The layout is Maildir, with Maildir++ subfolders, so that other mail programs can share the folders.
@@ -55,8 +56,10 @@
 - A listing briefly makes empty files in the mailbox's tmp, or else in $TMPDIR or /tmp. If the user
   has no inotify instance free, it waits for up to 10 seconds and then fails.
 - A rules file with a mistake moves nothing. A rule that names the folder being filed keeps the message there.
-- In a rule, ß matches ss, except in an address.
+- In a rule, ß matches ss, except in an address. `contains` doesn't match a bare letter to an accented
+  one, unless Unicode has no single character for the two, as with q and an acute accent.
 - INBOX may be written in any case. So a subfolder such as `.Inbox` is shown with its dot, and can't
   be named in a command.
 - Control characters in ids and headers are printed as U+FFFD, as are an id's bytes that aren't UTF-8.
-  Ids have no escapes. A tab in a header is printed as a space.
+  Ids have no escapes.
+- `list` prints each run of spaces and tabs in From and Subject as one space, and accents as they come.

@@ -22,3 +22,18 @@ fn without_envelope(message: [u8]) -> [u8] {
     message
   }
 }
+
+pub const blank = ascii_set(" \t")
+
+// Makes each run of spaces and tabs one space, since a folded header may have any such run.
+pub fn single_spaced(text: Str) -> Text {
+  var spaced = ""
+  for at, word in text.split_in(blank) {
+    if at > 0 and not spaced.ends_with(" ") { spaced.push(' ') }
+    spaced.add(word)
+  }
+
+  spaced
+}
+
+expect single_spaced("\t a \t b\tc\n\u{a0}d  ") == " a b c\n\u{a0}d "

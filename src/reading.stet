@@ -3,7 +3,7 @@ import io
 import printf
 import extra/mime
 import ./folders { Folder, MessageFile }
-import ./headers { read_header }
+import ./headers { read_header, single_spaced }
 import ./mailbox { Mailbox }
 import ./names { letters_of, printable, printable_marks }
 import ./problems { Problems }
@@ -12,7 +12,7 @@ import ./view { View }
 type Row { delivered: Moment, line: Text }
 
 fn column(header: mime.Headers, name: Str) -> Text {
-  printf.replace_control_chars((header.get_text(name) else "").replace("\t", " "))
+  printf.replace_control_chars(single_spaced(header.get_text(name) else ""))
 }
 
 // Two programs that mark a message at once can leave it with a file for each one's marks.

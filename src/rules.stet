@@ -2,6 +2,7 @@
 import unicode
 import extra/mime
 import ./folders { Folder, FolderName }
+import ./headers { blank, single_spaced }
 
 table Test    | word: Str {
   contains    | "contains"
@@ -9,9 +10,13 @@ table Test    | word: Str {
   has_address | "has-address"
 }
 
-// Removes differences of case. In an address, ß and ss are different names.
+// Removes the differences that don't count. In an address that's only case, and ß isn't ss.
 fn Test.fold(self, text: Str) -> Text {
-  if self is :has_address { unicode.fold_simple(text) } else { unicode.fold_full(text) }
+  if self is :has_address { return unicode.fold_simple(text) }
+
+  // Folding case can turn an accent into a letter, so the accents are put in order first. They're
+  // composed afterwards, so that cafe isn't found in café.
+  unicode.nfc(unicode.fold_full(unicode.nfd(single_spaced(text))))
 }
 
 // `text` has been folded.
@@ -29,8 +34,6 @@ pub data BadRule { line_number: Int, mistake: Mistake }
 pub BadRule is Shown {
   fn text(self) -> LogLine { "line {@line_number} of the rules: {@mistake.message}" }
 }
-
-const blank = ascii_set(" \t")
 
 fn cut_word(text: Str) -> (Str, Str) {
   end = text.find_in(blank) else text.size
