@@ -1064,3 +1064,36 @@ test "list prints a run of blanks as one space, and accents as they come" with s
     expect output_of("list") == "a\t-\tAnn Lee <ann@example.com>\tCafe\u{301} bill for March\n"
   })
 }
+
+// What `mark` and `expire` say of a message that they refuse.
+fn refusal(id: Str) -> Text { "mailfold: can't read the marks of message {id}\n" }
+
+test "expire and mark refuse a message whose marks can't be read, and go on" with scenarios {
+  with_mailbox(() => {
+    kept: List<Text> = ["cur/a:b:2,F", "cur/b:1,F", "cur/f:2,F", "cur/g:2,", "new/g:1,"]
+    for path in kept + ["cur/c:2,S", "cur/d:2,", "new/e"] { write_file("box/{path}", letter) }
+    wait(1h)
+    stderr = refusal("a") + refusal("b") + refusal("g")
+    expired = CommandResult { exit_code: 1, stdout: "c\nd\ne\n", stderr }
+    expect run_command("box expire INBOX --days 0 --dry-run") == expired
+    expect run_command("box expire INBOX --days 0") == expired and stored_files() == kept
+
+    expect run_command("box mark a f --set read")
+      == CommandResult { exit_code: 1, stderr: refusal("a") }
+    expect output_of("changes me")
+      == "new\ta\tINBOX\t-\nnew\tb\tINBOX\t-\nnew\tf\tINBOX\tFS\nnew\tg\tINBOX\t-\n"
+  })
+}
+
+test "mark leaves such a name whole, and the other commands handle it" with scenarios {
+  with_mailbox(() => {
+    write_file("rules", lunch_rule)
+    write_file("box/cur/a:b:2,F", letter)
+    expect run_command("box mark a --set read")
+      == CommandResult { exit_code: 1, stderr: refusal("a") }
+
+    expect output_of("list") == row("a", "-") and output_of("show a") == letter
+    expect output_of("file rules") == "a\tFood\n" and output_of("move Work a") == ""
+    expect stored_files() == [".Work/cur/a:b:2,F"]
+  })
+}
