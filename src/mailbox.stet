@@ -4,7 +4,7 @@ import io
 import system
 import unix { FileControl }
 import ./folders { Folder, MessageFile, Place }
-import ./names { has_mark }
+import ./names { has_mark, has_readable_marks }
 import ./unsynced { Unsynced }
 
 const folder_directories: List<Text> = ["tmp", "new", "cur"]
@@ -167,8 +167,9 @@ pub fn Mailbox.delivery_time(self, file: MessageFile) -> Moment {
 
 // Unlike io's removals, this tells a file that it removed from one that had gone already.
 pub fn Mailbox.remove_message(self, file: MessageFile, edit unsynced: Unsynced) {
-  proved require not has_mark(file.name, :flagged)
+  proved require has_readable_marks(file.name) and not has_mark(file.name, :flagged)
   claim before FileControl.remove_in(_, name) { not has_mark(name, :flagged) and name == file.name }
+  claim before FileControl.remove_in(_, name) { not names.may_look_flagged(name) }
   claim before io.Folder.subfolder(_, path) { path == file.place.path() }
   claim if succeeds { FileControl.remove_in returned :done }
 

@@ -1097,3 +1097,65 @@ test "mark leaves such a name whole, and the other commands handle it" with scen
     expect stored_files() == [".Work/cur/a:b:2,F"]
   })
 }
+
+// What may follow the id in a file's name, and what follows it once the file is marked as read.
+table Ending  | text: Str | once_read: Str? {
+  bare        | ""        | ":2,S"
+  trashed     | ":2,T"    | ":2,ST"
+  flagged     | ":2,F"    | ":2,FS"
+  colon       | ":"       | none
+  no_comma    | ":2"      | none
+  version_one | ":1,F"    | none
+  two_colons  | ":b:2,F"  | none
+}
+
+test "a message is refused just when marks that matter can't be read" with scenarios {
+  with_mailbox(() => {
+    (first, second) = (each(Ending.all), each(Ending.all))
+    (place, is_young) = each(("new", false), ("new", true), (".Work/cur", false))
+    write_file("box/cur/a{first.text}", letter)
+    if is_young { wait(48h) }
+    write_file("box/{place}/a{second.text}", letter)
+    if not is_young { wait(48h) }
+
+    before = stored_files()
+    refused = CommandResult { exit_code: 1, stderr: refusal("a") }
+    if each("mark", "expire") == "mark" {
+      outcome = run_command("box mark a --set read")
+      if (first.once_read, second.once_read) is (some(one), some(other)) {
+        endings = stored_files().filter_map(path => path.cut('a').1)
+        expect outcome == CommandResult {} and endings.sorted() == [one, other].sorted()
+      } else {
+        expect outcome == refused and stored_files() == before
+      }
+    } else {
+      outcome = run_command("box expire INBOX --days 1")
+      in_folder: List<Ending> = if place == "new" { [first, second] } else { [first] }
+      if is_young or in_folder.has(:flagged) {
+        expect outcome == CommandResult {} and stored_files() == before
+      } else if in_folder.any(ending => ending.once_read is none) {
+        expect outcome == refused and stored_files() == before
+      } else {
+        expect outcome == CommandResult { stdout: "a\n" }
+        expect stored_files() == before.filter(path => path.starts_with(".Work"))
+      }
+    }
+  })
+}
+
+test "neither mark nor expire touches a file that's given such a name meanwhile" with scenarios {
+  with_mailbox(() => {
+    write_file("box/cur/a:2,", letter)
+    wait(1h)
+    (command, stdout) = each(("mark a --set read", ""), ("expire INBOX --days 0", "a\n"))
+    (from, to, is_link) = ("cur/a:2,", "new/a:b:2,F", each(false, true))
+    (outcome, was_first) =
+      race(command, () => if is_link { try_linking(from, to) } else { try_renaming(from, to) })
+    if was_first {
+      expect outcome == CommandResult { exit_code: 1, stderr: refusal("a") }
+      expect names_in("new") == ["a:b:2,F"]
+    } else {
+      expect outcome == CommandResult { stdout }
+    }
+  })
+}

@@ -39,6 +39,20 @@ pub fn letters_of(name: [u8]) -> [u8] { name[id_of(name).size..].strip_prefix(":
 
 pub fn has_mark(name: [u8], mark: Mark) -> Bool { letters_of(name).has(mark.letter) }
 
+// Programs disagree about the marks of any other name, such as `a:b:2,F` or `a:1,F`.
+pub fn has_readable_marks(name: [u8]) -> Bool {
+  // The id and the letters are all that there is to such a name.
+  claim result == (name == id_of(name) or name == id_of(name) + ":2,".bytes + letters_of(name))
+
+  rest = name[id_of(name).size..]
+  rest.is_empty() or rest.starts_with(":2,")
+}
+
+// Whether any program could take the name for flagged, whichever of its colons it goes by.
+pub spec fn may_look_flagged(name: [u8]) -> Bool {
+  any at in 0..name.size { name[at] == 'F' and name[..at].has(':') }
+}
+
 // The other claims speak through these functions, so this ties them to Maildir's own format.
 pub proof fn reads_maildir_names(name: [u8], id: [u8], letters: [u8]) {
   require not id.has(':') and name == id + ":2,".bytes + letters
@@ -67,10 +81,14 @@ fn changed_letters(letters: [u8], change: MarkChange) -> List<u8> {
 
 // Returns the name that a file has after the change.
 pub fn with_marks(name: [u8], change: MarkChange) -> List<u8> {
+  // The rest of any other name would be lost.
+  proved require has_readable_marks(name)
+
   // The message keeps its identity.
   claim id_of(result) == id_of(name)
 
   claim if is_file_name(name) { is_file_name(result) }
+  claim has_readable_marks(result)
 
   // The marks that were asked for change, and no others.
   claim every letter: u8 {
@@ -84,6 +102,7 @@ pub fn with_marks(name: [u8], change: MarkChange) -> List<u8> {
 // Whichever of two changes comes second, a mark that the first one set or cleared stays that way,
 // unless the second asks for the opposite.
 pub proof fn both_get_their_way(name: [u8], first: MarkChange, second: MarkChange, letter: u8) {
+  require has_readable_marks(name)
   claim if second.set.has(letter) or (first.set.has(letter) and not second.clear.has(letter)) {
     letters_of(with_marks(with_marks(name, first), second)).has(letter)
   }
