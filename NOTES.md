@@ -1,10 +1,12 @@
 # Notes
 
 ## Open questions
-- Is `a:b:2,F` or `a:1,F` flagged? Here marks only follow a `:2,` at the first colon, as in Maildir. So
-  `expire` removes those, and `mark` drops what follows the colon. The alternative is to refuse them.
 - Should rule 7 cover a space inside an address, as in `"ann lee"@example.com`? `has-address` was to
   stay unchanged, so it misses that address if it's folded there with a tab or with more spaces.
+- Should rule 8 cover tmp? Here a file there isn't a message and has no marks, so `expire` still clears
+  away an abandoned one whatever its name.
+- Should `mark` refuse `a:2,S:2,F` too? Its first colon is followed by `2,`, so here all the rest are
+  letters. `mark` keeps them but sorts them, and a program that reads the last colon then sees no flag.
 
 ## Rules that must always hold
 1. When two processes set different marks on one message, both get their way.
@@ -14,6 +16,7 @@
 5. Marking and filing keep a message's id and contents, and never overwrite another message.
 6. Nothing takes a lock, so a process that's stopped or killed never holds up another.
 7. How a header is folded at its spaces never changes where it's filed.
+8. Neither `expire` nor `mark` touches a file whose marks it can't read.
 
 ## Other rules
 - The layout is Maildir, with Maildir++ subfolders, so that other mail programs can share the folders.
@@ -46,6 +49,8 @@
   If a folder has several files for a message, `list` shows every mark that's on any of them.
 - One file that's flagged or too young protects all of the message's files in its folder. They're
   removed one by one, so a flag that's set or linked during `expire` may only save the file it's on.
+- If a link or a copy whose marks can't be read appears during `mark` or `expire`, the message's other
+  files may have been changed by the time that it's refused.
 - Names in new and cur that start with a dot aren't messages. A symbolic link isn't a folder, and one
   that stands for a message isn't followed.
 - If a folder can't be read, a command that covers the whole mailbox fails, and doesn't guess.

@@ -3,8 +3,8 @@ import file_details
 import io
 import ./folders { Folder, MessageFile }
 import ./index { Index }
-import ./mailbox { Mailbox }
-import ./names { Id, has_mark, printable }
+import ./mailbox { Mailbox, refuse_unreadable_marks }
+import ./names { Id, has_mark, has_readable_marks, printable }
 import ./problems { Problems }
 import ./unsynced { Unsynced }
 import ./view { View }
@@ -57,6 +57,11 @@ fn expire_files(
     files.has(removed) and every file in files { is_unflagged_and_old(file, expiry) }
   }
 
+  // One file whose marks can't be read keeps them all, even in a dry run.
+  claim if files.any(file => not has_readable_marks(file.name)) {
+    Mailbox.remove_message never called and has_expired == old has_expired
+  }
+
   claim has_expired or not (old has_expired or Mailbox.remove_message returned _)
 
   claim if has_expired and not old has_expired and not expiry.is_dry_run {
@@ -68,6 +73,7 @@ fn expire_files(
   }
 
   if not is_due(mailbox, files, expiry) { return }
+  refuse_unreadable_marks(files)
   for at, file in files {
     invariant every done in files[..at] {
       expiry.is_dry_run or Mailbox.remove_message(_, done) returned _
@@ -112,7 +118,7 @@ fn expire_message(
     files => expire_files(mailbox, files, expiry, edit unsynced, edit has_expired),
   )
   :failed(failure) = outcome else return has_expired
-  problems.report("{failure}")
+  problems.report(failure)
   false
 }
 

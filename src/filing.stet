@@ -35,7 +35,7 @@ pub fn move(mailbox: Mailbox, ids: [Id], target: Folder, edit problems: Problems
   }
 
   var view = View.open(mailbox, :whole_mailbox), moves = Moves {}
-  view.rename_all(ids, edit problems, file => moves.move(mailbox, file, target))
+  view.rename_all(ids, edit problems, (file, _) => moves.move(mailbox, file, target))
   moves.unsynced.sync()
 }
 
@@ -65,7 +65,7 @@ pub fn file_by_rules(
 
   var view = View.open(mailbox, :only(source)), moves = Moves {}
   for id in view.index.ids().sorted() {
-    outcome = view.chase(id, file => {
+    outcome = view.chase(id, (file, _) => {
       target = target_for(rules, read_header(mailbox.open_message(file))) else source
       if target != source and not is_dry_run { moves.move(mailbox, file, target) }
       target
@@ -74,7 +74,7 @@ pub fn file_by_rules(
     match outcome {
       :done(target) => if target != source { Console.print("{printable(id)}\t{target}") }
       :gone => {}
-      :failed(failure) => problems.report("{failure}")
+      :failed(failure) => problems.report(failure)
     }
   }
 

@@ -22,8 +22,8 @@ import ./view { View }
 claim never uses FileControl.flock
 claim never uses Disk.lock
 
-// A message is only ever removed by `remove_message`, which refuses one that's flagged. The other
-// two remove drafts and markers, which are never in new or cur.
+// A message is only ever removed by `remove_message`, which refuses one that may be flagged. The
+// other two remove drafts and markers, which are never in new or cur.
 claim never uses Fs.remove except [Mailbox.remove_message, Mailbox.discard_draft, Feed.drop_marker]
 claim never uses Mailbox.remove_message except [expiry.expire_files]
 

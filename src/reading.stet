@@ -43,7 +43,7 @@ pub fn list(mailbox: Mailbox, folder: Folder, edit problems: Problems) {
     match view.chase_all(id, files => read_row(mailbox, id, files)) {
       :done(row) => rows.push(row)
       :gone => {}
-      :failed(failure) => problems.report("{failure}")
+      :failed(failure) => problems.report(failure)
     }
   }
 
@@ -53,11 +53,11 @@ pub fn list(mailbox: Mailbox, folder: Folder, edit problems: Problems) {
 
 pub fn show(mailbox: Mailbox, id: [u8], edit problems: Problems) {
   var view = View.open(mailbox, :whole_mailbox)
-  match view.chase(id, file => mailbox.open_message(file)) {
+  match view.chase(id, (file, _) => mailbox.open_message(file)) {
     // Once the file is open, it doesn't matter what happens to its name.
     :done(opened) => io.with_stdout(add => opened.read_with(chunk => add(chunk)))
     :gone => problems.report_unknown(id)
-    :failed(failure) => problems.report("{failure}")
+    :failed(failure) => problems.report(failure)
   }
 }
 

@@ -10,7 +10,7 @@ import unix { Entry, FileInfo }
 import ./feed { Feed, LostTrack }
 import ./folders { Folder, MessageFile, Place, Scope, Shelf }
 import ./index { Index }
-import ./mailbox { Mailbox, Vanished }
+import ./mailbox { Mailbox, UnreadableMarks, Vanished }
 import ./names { Id, id_of }
 import ./problems { Problems }
 
@@ -261,7 +261,7 @@ fn View.apply_reports(edit self) {
   @unread.extend(news.arrivals)
 }
 
-pub type Outcome<T> = done(T) | gone | failed(io.Error)
+pub type Outcome<T> = done(T) | gone | failed(LogLine)
 
 // Calls `act` with the message's files. If another process has renamed one, this learns the new
 // name and calls `act` again, which so always decides from the names that it acts on. There's no
@@ -269,7 +269,7 @@ pub type Outcome<T> = done(T) | gone | failed(io.Error)
 pub fn View.chase_all<T: Owned>(
   edit self,
   id: [u8],
-  act: fn([MessageFile]) -> T fails Vanished | io.Error,
+  act: fn([MessageFile]) -> T fails Vanished | UnreadableMarks | io.Error,
 ) -> Outcome<T> {
   // A name that's missing proves nothing. A message has only gone if the view has caught up with
   // the kernel since then, and still has no name for it.
@@ -284,7 +284,8 @@ pub fn View.chase_all<T: Owned>(
     if files.is_empty() { return :gone }
     value = act(files) catch failure {
       match failure {
-        io.Error(error) => return :failed(error)
+        io.Error(error) => return :failed("{error}")
+        UnreadableMarks(refusal) => return :failed("{refusal}")
         Vanished(vanished) => @forget(vanished.file)
       }
 
@@ -300,12 +301,12 @@ pub fn View.chase_all<T: Owned>(
 
 fn View.forget(edit self, file: MessageFile) { @index.apply(:removed(file)) }
 
-// Like `chase_all`, but calls `act` with one file at a time, and returns its first result. That
-// still counts if another of the files then turns out to have gone.
+// Like `chase_all`, but calls `act` for one file at a time, which it passes along with them all. It
+// returns the first result, which still counts if another of the files turns out to have gone.
 pub fn View.chase<T: Owned>(
   edit self,
   id: [u8],
-  act: fn(MessageFile) -> T fails Vanished | io.Error,
+  act: fn(MessageFile, [MessageFile]) -> T fails Vanished | UnreadableMarks | io.Error,
 ) -> Outcome<T> {
   claim if succeeds and result is :gone {
     not @index.has(id) and after View.forget returned _ { View.catch_up returned _ }
@@ -315,12 +316,12 @@ pub fn View.chase<T: Owned>(
   outcome = @chase_all(
     id,
     files => for file in files {
-      value = act(file)
+      value = act(file, files)
       if first is :gone { first = :done(value) }
     },
   )
 
-  if outcome is :failed(error) { :failed(error) } else { first }
+  if outcome is :failed(problem) { :failed(problem) } else { first }
 }
 
 // Chases each message, and reports those that it can't handle. Another program may link a file to a
@@ -329,7 +330,7 @@ pub inline fn View.rename_all(
   edit self,
   ids: [Id],
   edit problems: Problems,
-  rename: fn(MessageFile) fails Vanished | io.Error,
+  rename: fn(MessageFile, [MessageFile]) fails Vanished | UnreadableMarks | io.Error,
 ) {
   claim before Problems.report_unknown(_, id) { last View.chase<()>(_, id) returned :gone }
 
@@ -340,7 +341,7 @@ pub inline fn View.rename_all(
       match @chase(id, rename) {
         :done(_) => file_counts[id] = @index.files_of(id).size
         :gone => problems.report_unknown(id)
-        :failed(failure) => problems.report("{failure}")
+        :failed(failure) => problems.report(failure)
       }
     }
 

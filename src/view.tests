@@ -17,7 +17,7 @@ fn small_mailbox() -> Mailbox {
 
 // Chases the message a, and returns the directory that it's found in.
 fn View.locate(edit self, mail: Mailbox) -> Text {
-  outcome = @chase("a", file => {
+  outcome = @chase("a", (file, _) => {
     _ = mail.delivery_time(file)
     file.place.path()
   })
