@@ -1159,3 +1159,21 @@ test "neither mark nor expire touches a file that's given such a name meanwhile"
     }
   })
 }
+
+test "a plain file called new or cur in a dot directory counts as missing" with scenarios {
+  with_mailbox(() => {
+    for path in ["new/a", ".Work/cur/b:2,S"] { write_file("box/{path}", letter) }
+    for path in [".notes/new", ".notes/cur", ".Work/new"] { write_file("box/{path}", "stray\n") }
+    expect output_of("changes me") == "new\ta\tINBOX\t-\nnew\tb\tWork\tS\n"
+    expect output_of("folders") == "INBOX\nWork\n"
+  })
+}
+
+test "a new that's a link to nowhere is named in the error" with scenarios {
+  with_mailbox(() => {
+    write_file("box/.Work/cur/a:2,", letter)
+    on_disk(() => file_details.make_symlink("nowhere", "box/.Work/new"))
+    outcome = run_command("box show a")
+    expect outcome.exit_code == 1 and outcome.stderr.contains("box/.Work/new")
+  })
+}
