@@ -54,6 +54,10 @@
 - Names in new and cur that start with a dot aren't messages. A symbolic link isn't a folder, and one
   that stands for a message isn't followed.
 - If a folder can't be read, a command that covers the whole mailbox fails, and doesn't guess.
+- A new or cur that's a symbolic link, a pipe or an unreadable directory fails each command that lists
+  its messages, and the error names it. `folders` reads no mail, and still prints that folder.
+- In a dot directory, a plain file called new or cur counts as missing when mail or folders are read,
+  and is left alone. Putting mail into that folder fails, as does `mark` if its cur is the file.
 - If the mailbox's path stops leading to it, a command either goes on with the mailbox that it opened,
   or fails.
 - A listing starts over if one of its folders is renamed, or the kernel drops reports. After 100

@@ -5,7 +5,7 @@ import tasks
 import unix { Change, Watch, Watcher }
 import ./folders { Folder, MessageFile, Place, Scope, Shelf }
 import ./index { Event }
-import ./mailbox { Mailbox, unique_name }
+import ./mailbox { Mailbox, unique_name, was_found_missing }
 import ./names
 
 // Some changes can't have been reported, so the directories have to be read again.
@@ -99,7 +99,7 @@ pub fn Feed.watch(edit self, folder: Folder) {
 // Returns false if the directory is missing. Watching one a second time changes nothing.
 pub fn Feed.watch_place(edit self, place: Place) -> Bool {
   // Only the open mailbox can say that it's missing, since the path may lead somewhere else by now.
-  claim if succeeds and not result { last io.Folder.stat(_, place.path()) returned none }
+  claim if succeeds and not result { was_found_missing(place) }
 
   claim if succeeds and result {
     any Feed.add_watch(_, path, directory) returned some(id) {
@@ -114,14 +114,21 @@ pub fn Feed.watch_place(edit self, place: Place) -> Bool {
 
 fn Feed.watch_if_present(edit self, directory: Str, take contents: Contents) -> Bool {
   path = @mailbox.path.inside(directory) else panic("a folder's directory is inside the mailbox")
-  present = @mailbox.top.stat(directory) else return false
+  present = @stat_of(contents) else return false
   id = @add_watch(path, present) else {
-    if @mailbox.top.stat(directory) is none { return false }  // It has just been removed.
+    if @stat_of(contents) is none { return false }  // It has just been removed.
     fail LostTrack {}
   }
 
   @watched[id] = contents
   true
+}
+
+fn Feed.stat_of(self, contents: Contents) -> io.Stat? {
+  match contents {
+    :directories(folder) => @mailbox.top.stat(folder.directory)
+    :messages(place) => @mailbox.stat_place(place)
+  }
 }
 
 // Makes and removes an empty file, so that its name shows up among the reports.

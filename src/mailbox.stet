@@ -51,7 +51,47 @@ pub fn Mailbox.make_folder(self, folder: Folder) {
   for directory in folder_directories { @top.make_folders(folder.path_to(directory)) }
 }
 
-pub fn Mailbox.has_folder(self, folder: Folder) -> Bool { @top.exists(folder.path_to("cur")) }
+// Other programs keep files in dot directories too, and one may happen to be called new or cur.
+fn is_stray(place: Place, stat: io.Stat) -> Bool {
+  stat.kind is :file and place.folder != folders.inbox
+}
+
+pub fn Mailbox.has_folder(self, folder: Folder) -> Bool {
+  cur = Place { folder, shelf: :cur }
+  @top.stat(cur.path()) is some(stat) and not is_stray(cur, stat)
+}
+
+// Whether the latest look at the place found nothing there, or a plain file that isn't INBOX's.
+pub spec fn was_found_missing(place: Place) -> Bool {
+  last io.Folder.stat(_, place.path()) returned found
+    and (if found is some(stat) { stat.kind is :file and place.folder != folders.inbox })
+}
+
+// Returns none if the directory is missing or a stray file has its name. Anything else there, such
+// as a symbolic link, may stand for mail that can't be seen, so then it fails.
+pub fn Mailbox.stat_place(self, place: Place) -> io.Stat? {
+  claim if succeeds and result is none { was_found_missing(place) }
+
+  stat = try @top.stat(place.path())
+  if is_stray(place, stat) { return none }
+  match stat.kind {
+    :folder => stat
+    :link => fail @top.error(place.path(), :link)
+    else => fail @top.error(place.path(), :not_folder)
+  }
+}
+
+// Like `stat_place`, but opens the directory.
+pub fn Mailbox.open_place(self, place: Place) -> io.Folder? {
+  loop {
+    return @top.subfolder(place.path()) catch failure {
+      if failure.reason is :missing { return none }
+      if failure.reason is not :not_folder { fail failure }
+      if @stat_place(place) is none { return none }
+      continue  // It has just become a directory.
+    }
+  }
+}
 
 // Returns INBOX, and then each directory that is a folder or may be about to become one.
 pub fn Mailbox.possible_folders(self) -> List<Folder> {
@@ -165,7 +205,9 @@ fn path_of(file: MessageFile) -> Text {
 pub fn Mailbox.open_message(self, file: MessageFile) -> io.File {
   claim before io.Folder.open(_, path) { path == path_of(file) }
 
-  @top.open(path_of(file)) catch io.Error { reason: :missing, .. } { fail Vanished { file } }
+  @top.open(path_of(file)) catch io.Error { reason: :missing | :not_folder, .. } {
+    fail Vanished { file }
+  }
 }
 
 // As in other Maildir programs, this is the file's modification time, which a rename keeps.
@@ -188,10 +230,7 @@ pub fn Mailbox.remove_message(self, file: MessageFile, edit unsynced: Unsynced) 
   claim before io.Folder.subfolder(_, path) { path == file.place.path() }
   claim if succeeds { FileControl.remove_in returned :done }
 
-  directory = @top.subfolder(file.place.path()) catch io.Error { reason: :missing, .. } {
-    fail Vanished { file }
-  }
-
+  directory = @open_place(file.place) else fail Vanished { file }
   match FileControl.remove_in(directory.handle, file.name) {
     :done => unsynced.add_source(directory)
     :failed(:missing) => fail Vanished { file }
@@ -228,11 +267,12 @@ fn Mailbox.rename_if_free(self, from: MessageFile, to: MessageFile, edit unsynce
 
   loop {
     @try_rename(from, to, edit unsynced) catch failure {
-      if failure.reason is not :missing { fail failure }
+      if failure.reason is not :missing | :not_folder { fail failure }
 
       // The system gives the same answer whether the file or its destination has gone, or both.
       has_destination = @top.exists(to.place.path())
       if not @top.exists(path_of(from)) { fail Vanished { file: from } }
+      if failure.reason is :not_folder { fail failure }
       if not has_destination { fail @top.error(to.place.path(), :missing) }
       continue  // Whichever it was has come back.
     }
@@ -266,10 +306,7 @@ fn Mailbox.try_rename(self, from: MessageFile, to: MessageFile, edit unsynced: U
   unsynced.add_source(source)
 
   // A run that was cut short may have brought the file from the other shelf, and not synced that.
-  other = @top.subfolder(from.place.other_shelf().path()) catch io.Error { reason: :missing, .. } {
-    return
-  }
-
+  other = @open_place(from.place.other_shelf()) else return
   unsynced.add_source(other)
 }
 

@@ -1276,21 +1276,24 @@ test "and into a directory that replaces a stray file" with scenarios {
   })
 }
 
-type Obstacle = link_to_nowhere | link_to_itself | link_to_directory | link_to_file | unreadable
+type Obstacle = link_to_nowhere | link_to_loop | link_to_directory | link_to_file | unreadable
 
 test "a new or cur that's a link, or can't be read, fails the command by name" with scenarios {
   with_mailbox(() => {
     start_with_work_lacking([])
     (folder, prefix) = each(("INBOX", ""), ("Work", ".Work/"))
+    top: Path = if folder == "INBOX" { "../box" } else { ".." }
     (place, obstacle) = ("{prefix}{each("new", "cur")}", each(Obstacle.all))
     on_disk(() => {
       path = in_mailbox(place)
-      if obstacle is not :unreadable { io.rename(path, "elsewhere") }
+      if obstacle is not :unreadable { io.rename(path, "box/elsewhere") }
+      io.save("box/notes", "")
+      file_details.make_symlink("loop", "box/loop")
       match obstacle {
         :link_to_nowhere => file_details.make_symlink("nowhere", path)
-        :link_to_itself => file_details.make_symlink("/here/box/{place}", path)
-        :link_to_directory => file_details.make_symlink("/here/elsewhere", path)
-        :link_to_file => file_details.make_symlink("/here/rules", path)
+        :link_to_loop => file_details.make_symlink("{top}/loop", path)
+        :link_to_directory => file_details.make_symlink("{top}/elsewhere", path)
+        :link_to_file => file_details.make_symlink("{top}/notes", path)
         :unreadable => file_details.chmod(path, 0)
       }
     })

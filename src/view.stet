@@ -10,7 +10,7 @@ import unix { Entry, FileInfo }
 import ./feed { Feed, LostTrack }
 import ./folders { Folder, MessageFile, Place, Scope, Shelf }
 import ./index { Index }
-import ./mailbox { Mailbox, UnreadableMarks, Vanished }
+import ./mailbox { Mailbox, UnreadableMarks, Vanished, was_found_missing }
 import ./names { Id, id_of }
 import ./problems { Problems }
 
@@ -211,14 +211,13 @@ fn View.read_place(edit self, place: Place) {
   // It reads to the end, unless the directory has gone.
   claim if succeeds {
     io.Folder.subfolder failed io.Error { reason: :missing, .. }
+      or was_found_missing(place)
       or Feed.watch_place returned false
       or FileInfo.read_names returned :failed(:missing)
       or (last FileInfo.read_names returned :ok(entries) and entries.is_empty())
   }
 
-  directory = @mailbox.top.subfolder(place.path()) catch io.Error { reason: :missing, .. } {
-    return
-  }
+  directory = @mailbox.open_place(place) else return
 
   // The directory that's now open may have been made since its folder was watched.
   if not @feed.watch_place(place) { return }
