@@ -17,6 +17,7 @@
 6. Nothing takes a lock, so a process that's stopped or killed never holds up another.
 7. How a header is folded at its spaces never changes where it's filed.
 8. Neither `expire` nor `mark` touches a file whose marks it can't read.
+9. No power cut during a move loses the message.
 
 ## Other rules
 - The layout is Maildir, with Maildir++ subfolders, so that other mail programs can share the folders.

@@ -5,7 +5,7 @@ import system
 import unix { FileControl }
 import ./folders { Folder, MessageFile, Place }
 import ./names { Id, has_mark, has_readable_marks, id_of, printable }
-import ./unsynced { Unsynced }
+import ./unsynced { Unsynced, was_synced }
 
 const folder_directories: List<Text> = ["tmp", "new", "cur"]
 
@@ -176,10 +176,6 @@ pub fn Mailbox.deliver(self, folder: Folder, fill: fn(io.File) fails io.Error) -
   // A reader may have moved the message on already, so this syncs the directory and not the name.
   directory.sync()
   id
-}
-
-spec fn was_synced(directory: io.Folder) -> Bool {
-  any io.Folder.sync(synced, _) returned _ { identical(synced, directory) }
 }
 
 // Saves a file at the top of the mailbox, whole or not at all. The last of several saves wins.

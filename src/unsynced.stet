@@ -20,6 +20,14 @@ fn identity_of(directory: io.Folder) -> Identity {
   (stat.device, stat.inode)
 }
 
+pub spec fn was_synced(directory: io.Folder) -> Bool {
+  any io.Folder.sync(synced, _) returned _ { identical(synced, directory) }
+}
+
+spec fn were_synced(directories: Map<Identity, io.Folder>) -> Bool {
+  every _, directory in directories { was_synced(directory) }
+}
+
 pub fn Unsynced.add_target(edit self, take directory: io.Folder) {
   identity = identity_of(directory)
   @targets[identity] = directory
@@ -39,6 +47,10 @@ fn Unsynced.sync_if_full(edit self) {
 
 // The targets come first, so that a power cut can't leave a message in neither place.
 pub fn Unsynced.sync(edit self) {
+  claim before io.Folder.sync(directory, _) {
+    were_synced(old @targets) or any _, target in old @targets { identical(target, directory) }
+  }
+
   for _, directory in @targets { directory.sync() }
   for _, directory in @sources { directory.sync() }
   self = Unsynced.new()
