@@ -18,6 +18,7 @@
 7. How a header is folded at its spaces never changes where it's filed.
 8. Neither `expire` nor `mark` touches a file whose marks it can't read.
 9. No power cut during a move loses the message.
+10. A mark that succeeded survives a power cut.
 
 ## Other rules
 - The layout is Maildir, with Maildir++ subfolders, so that other mail programs can share the folders.

@@ -1324,3 +1324,16 @@ test "so does a plain file in place of one of INBOX's" with scenarios {
     expect run_command("box {each("list", "changes me")}") == CommandResult { exit_code: 1, stderr }
   })
 }
+
+test "marks across more directories than are held open all survive a power cut" with scenarios {
+  set_time_limit(120s)
+  with_mailbox(() => {
+    paths = List.filled_by(300, at => ".F{at + 1}/cur/f{at + 1}:2,").sorted()
+    for path in paths { write_file("box/{path}", "") }
+    on_disk(() => io.sync_tree("box"))
+    ids = List.filled_by(300, at => "f{at + 1}")
+    expect output_of("mark {ids.join(" ")} --set flagged") == ""
+    scenarios.power_loss()
+    expect stored_files() == paths.map(path => "{path}F")
+  })
+}
