@@ -3,7 +3,8 @@ import unix { FakeWatch, FileInfo, Watch }
 import ./filing
 import ./folders { Folder }
 import ./mailbox { Mailbox }
-import ./names { Id, id_of }
+import ./marking
+import ./names { Id, MarkChange, id_of }
 import ./problems { Problems }
 import ./rules
 
@@ -82,4 +83,20 @@ test "nor does one during a move from more directories than are held open" {
   }
 
   expect disk.lost == [] and disk.ids_in(mail, ".Work/new") == ids.sorted()
+}
+
+// Flags the messages a and b, and returns those that a power cut could have lost.
+fn lost_by_marking(paths: [Text]) -> List<Id> {
+  var disk = HarshDisk {}, problems = Problems.new()
+  mail = mailbox_with(paths, edit disk)
+  with Disk = edit disk {
+    marking.mark(mail, raw(["a", "b"]), MarkChange { set: ['F'], clear: [] }, edit problems)
+  }
+
+  expect not problems.any_reported
+  disk.lost
+}
+
+test "a mark that sends a copy to new doesn't put the next message at risk" {
+  expect lost_by_marking(["new/a", "cur/a:2,F", "new/b"]) == []
 }
