@@ -100,3 +100,23 @@ fn lost_by_marking(paths: [Text]) -> List<Id> {
 test "a mark that sends a copy to new doesn't put the next message at risk" {
   expect lost_by_marking(["new/a", "cur/a:2,F", "new/b"]) == []
 }
+
+test "wherever their files are, no power cut during a mark loses either message" {
+  var paths = List<Text>()
+  for id in ["a", "b"] {
+    files = each(
+      "new/ID",
+      "cur/ID:2,",
+      "cur/ID:2,F",
+      "new/ID cur/ID:2,",
+      "new/ID cur/ID:2,F",
+      "new/ID:2,F cur/ID:2,F",
+      "cur/ID:2, cur/ID:2,F",
+      "cur/ID:2,F cur/ID:2,",
+    )
+
+    for file in files.words() { paths.push(file.replace("ID", id)) }
+  }
+
+  expect lost_by_marking(paths) == []
+}
