@@ -298,7 +298,10 @@ fn Mailbox.try_rename(self, from: MessageFile, to: MessageFile, edit unsynced: U
     fail target.error(name_of(to), :missing)
   }
 
-  unsynced.add_target(target)
+  // A folder's new has to be synced after its cur, which other messages are leaving it for. A file
+  // only goes the other way if cur has a copy.
+  is_own_new = to.place == Place { folder: from.place.folder, shelf: :new }
+  if is_own_new { unsynced.add_source(target) } else { unsynced.add_target(target) }
   unsynced.add_source(source)
 
   // A run that was cut short may have brought the file from the other shelf, and not synced that.

@@ -10,7 +10,7 @@ type Identity = (Int, Int)
 
 pub type Unsynced {
   targets: Map<Identity, io.Folder> = Map(),  // those that have gained a name
-  sources: Map<Identity, io.Folder> = Map(),  // those that have lost one
+  sources: Map<Identity, io.Folder> = Map(),  // those that have lost one, or may yet
 }
 
 pub fn Unsynced.new() -> Unsynced { Unsynced {} }
