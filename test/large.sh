@@ -32,6 +32,17 @@ expect_lines 5000 expire Kept --days 0
 expect_lines 10001 changes ann
 expect_lines 5001 list Kept
 
+# A stray file stops nothing, and each name with a stray colon is refused.
+mkdir box/.notes box/.Odd box/.Odd/cur
+echo 'buy milk' > box/.notes/new
+(cd box/.Odd/cur; touch $(seq -f 'o%g:b:2,F' 5000))
+expect_lines 5000 changes ann
+for command in "expire Odd --days 0" "mark --set read $(seq -f 'o%g' 5000)"; do
+  "$PROGRAM" box $command 2> refused && exit 1
+  [ "$(grep -c marks refused)" = 5000 ]
+done
+[ "$(ls box/.Odd/cur | grep -c ':b:2,F$')" = 5000 ]
+
 # Marking across more folders than it may hold open at once.
 mkdir $(seq -f 'box/.F%g' 1200) $(seq -f 'box/.F%g/new' 1200) $(seq -f 'box/.F%g/cur' 1200)
 for n in $(seq 1200); do : > "box/.F$n/new/f$n"; done
