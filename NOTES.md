@@ -1,17 +1,19 @@
 # Notes
 
 ## Open questions
-- Should rule 7 cover a space inside an address, as in `"ann lee"@example.com`? `has-address` was to
-  stay unchanged, so it misses that address if it's folded there with a tab or with more spaces.
-- Should rule 8 cover tmp? Here a file there isn't a message and has no marks, so `expire` still clears
-  away an abandoned one whatever its name.
-- Should `mark` refuse `a:2,S:2,F` too? Its first colon is followed by `2,`, so here all the rest are
-  letters. `mark` keeps them but sorts them, and a program that reads the last colon then sees no flag.
+- Whose header counts if a message's files differ? Here a header test holds if it holds for any of
+  them. They're handled together, so `file` no longer sends each by its own header, even with no
+  conditions.
+- Should `file --unless trashed` refuse a message whose marks can't be read if no rule would match its
+  headers? Here it does, since messages are picked before any rule is tried.
+- Should `list` sort a message with several files by the youngest? Here it does, so that `--dates`
+  agrees with `older-than`. It used to go by whichever file it found first.
 
 ## Rules that must always hold
 1. When two processes set different marks on one message, both get their way.
 2. A message is never reported deleted, or left out of a listing, just because it was renamed.
-3. Expiry never removes a message that was flagged before the removal, nor one that's too young.
+3. Expiry never removes a message that was flagged before the removal, nor one that's too young,
+   whatever its conditions.
 4. A message appears whole or not at all, and once its delivery has succeeded, no crash loses it.
 5. Marking and filing keep a message's id and contents, and never overwrite another message.
 6. Nothing takes a lock, so a process that's stopped or killed never holds up another.
@@ -19,6 +21,10 @@
 8. Neither `expire` nor `mark` touches a file whose marks it can't read.
 9. No power cut during a move loses the message.
 10. A mark that succeeded survives a power cut.
+11. If another process changes a message's marks first, so that it's no longer picked, it isn't marked,
+    moved or removed. If it has several files, a change midway need only save the file that it's on.
+12. A message that stays in the folder, and stays picked, is never missed because it was renamed.
+13. No condition guesses at marks that can't be read.
 
 ## Other rules
 - The layout is Maildir, with Maildir++ subfolders, so that other mail programs can share the folders.
@@ -29,7 +35,8 @@
 - Old unread mail expires. A message with an old file and a young one is spared until both are old.
 - `expire` prints an id once it has removed one of its files and the folder has none left. A copy in
   another folder is left alone.
-- `expire` also removes files that have lain unchanged for 36 hours in its folder's tmp or INBOX's.
+- `expire` also removes files that have lain unchanged for 36 hours in its folder's tmp or INBOX's,
+  whatever their names or its conditions.
 - `deliver`, `move` and `file` make a folder that's missing, but may fail if it's then renamed or
   removed. Only `init` makes a mailbox.
 - A new mailbox's top directory has mode 0700, and what's inside follows the umask.
@@ -74,3 +81,13 @@
 - Control characters in ids and headers are printed as U+FFFD, as are an id's bytes that aren't UTF-8.
   Ids have no escapes.
 - `list` prints each run of spaces and tabs in From and Subject as one space, and accents as they come.
+- A name with a second colon has marks that can't be read. If a reader was once told of letters in
+  such a name, `changes` reports it once more, as marked, with none.
+- Ages are measured from when the command started.
+- `mark --from` leaves a message alone if its files have the wanted marks between them, even in new.
+- `mark --from` and `move --from` print an id if they changed any of its files, even if another failed.
+- If a file is renamed midway through a message, the files that were already handled still count, as
+  they were. But a mark that the renamed file has lost is gone, and a new link is judged without them.
+- For `expire`, `--days` is one of the ages that can rule out a message whose marks can't be read. If a
+  condition names a mark, a flag on another of its files doesn't stop the refusal.
+- A line of a rules file that's a whole rule is one, even if its header is called `if` or `unless`.
