@@ -1099,14 +1099,15 @@ test "mark leaves such a name whole, and the other commands handle it" with scen
 }
 
 // What may follow the id in a file's name, and what follows it once the file is marked as read.
-table Ending  | text: Str | once_read: Str? {
-  bare        | ""        | ":2,S"
-  trashed     | ":2,T"    | ":2,ST"
-  flagged     | ":2,F"    | ":2,FS"
-  colon       | ":"       | none
-  no_comma    | ":2"      | none
-  version_one | ":1,F"    | none
-  two_colons  | ":b:2,F"  | none
+table Ending  | text: Str  | once_read: Str? {
+  bare        | ""         | ":2,S"
+  trashed     | ":2,T"     | ":2,ST"
+  flagged     | ":2,F"     | ":2,FS"
+  colon       | ":"        | none
+  no_comma    | ":2"       | none
+  version_one | ":1,F"     | none
+  two_colons  | ":b:2,F"   | none
+  two_lists   | ":2,S:2,F" | none
 }
 
 test "a message is refused just when marks that matter can't be read" with scenarios {

@@ -16,7 +16,7 @@ pub table Mark | letter: u8 {
 pub type Id = List<u8>
 
 // The letters to add to a name, and those to take out of it.
-pub data MarkChange { set: List<u8>, clear: List<u8> } where not set.has('/')
+pub data MarkChange { set: List<u8>, clear: List<u8> } where not set.has('/'), not set.has(':')
 
 // Maildir has readers skip the names that start with a dot.
 pub fn is_file_name(name: [u8]) -> Bool {
@@ -34,18 +34,27 @@ pub fn id_of(name: [u8]) -> [u8] {
   name[..name.find_or_end(':')]
 }
 
-// Returns every letter, including those that only other programs know.
-pub fn letters_of(name: [u8]) -> [u8] { name[id_of(name).size..].strip_prefix(":2,") else [] }
+// Returns every letter, including those that only other programs know, or none if they can't be
+// read.
+pub fn letters_of(name: [u8]) -> [u8] {
+  letters = name[id_of(name).size..].strip_prefix(":2,") else return []
+  if letters.has(':') { [] } else { letters }
+}
 
 pub fn has_mark(name: [u8], mark: Mark) -> Bool { letters_of(name).has(mark.letter) }
 
-// Programs disagree about the marks of any other name, such as `a:b:2,F` or `a:1,F`.
+// Programs disagree about the marks of any other name, such as `a:b:2,F`, `a:1,F` or `a:2,S:2,F`.
 pub fn has_readable_marks(name: [u8]) -> Bool {
   // The id and the letters are all that there is to such a name.
   claim result == (name == id_of(name) or name == id_of(name) + ":2,".bytes + letters_of(name))
 
+  // It has no second colon.
+  claim if result {
+    every at in 0..name.size { name[at] != ':' or at == id_of(name).size }
+  }
+
   rest = name[id_of(name).size..]
-  rest.is_empty() or rest.starts_with(":2,")
+  rest.is_empty() or (rest.strip_prefix(":2,") is some(letters) and not letters.has(':'))
 }
 
 // Whether any program could take the name for flagged, whichever of its colons it goes by.
@@ -55,7 +64,7 @@ pub spec fn may_look_flagged(name: [u8]) -> Bool {
 
 // The other claims speak through these functions, so this ties them to Maildir's own format.
 pub proof fn reads_maildir_names(name: [u8], id: [u8], letters: [u8]) {
-  require not id.has(':') and name == id + ":2,".bytes + letters
+  require not id.has(':') and not letters.has(':') and name == id + ":2,".bytes + letters
   claim id_of(name) == id and letters_of(name) == letters
   claim has_mark(name, :flagged) == letters.has('F')
 }

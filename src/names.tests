@@ -5,7 +5,7 @@ fn renamed(name: Str, set: Str, clear: Str) -> Text {
 test "a name is an id and its marks" {
   expect id_of("1.a,S=12:2,FS") == "1.a,S=12".bytes and letters_of("1.a,S=12:2,FS") == "FS".bytes
   expect id_of("1.a") == "1.a".bytes and letters_of("1.a").is_empty()
-  expect letters_of(each("1.F", "1.a:", "1.a:2", "1.a:1,F")).is_empty()
+  expect letters_of(each("1.F", "1.a:", "1.a:2", "1.a:1,F", "1.a:2,S:2,F")).is_empty()
   expect has_mark("1.a:2,FS", :flagged) and not has_mark("1.F:2,Sf", :flagged)
 }
 
