@@ -10,9 +10,10 @@ table Test    | word: Str {
   has_address | "has-address"
 }
 
-// Removes the differences that don't count. In an address that's only case, and ß isn't ss.
+// Removes the differences that don't count. In an address that's only case and blanks, and ß isn't
+// ss.
 fn Test.fold(self, text: Str) -> Text {
-  if self is :has_address { return unicode.fold_simple(text) }
+  if self is :has_address { return unicode.fold_simple(single_spaced(text)) }
 
   // Folding case can turn an accent into a letter, so the accents are put in order first. They're
   // composed afterwards, so that cafe isn't found in café.

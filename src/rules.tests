@@ -127,3 +127,11 @@ test "how addresses are folded doesn't change where they're filed" (fold: Writte
   value = each("Ann Lee <ann@a.b>", "\"Ann Lee\" <ann@a.b>", "bob@a.b, ann@a.b (Ann Lee)")
   expect filed_to("To has-address ann@a.b -> Ann", "To: {value.replace(" ", gap)}\n\n") == "Ann"
 }
+
+test "nor does a fold inside an address" {
+  rule = "To has-address \"ann{each(" ", "\t ")}lee\"@a.b -> Ann"
+  gap = each(" ", "\t", "\n\t", " \r\n   ")
+  expect filed_to(rule, "To: \"ann{gap}lee\"@a.b\n\n") == "Ann"
+  expect filed_to(rule, "To: Ann <\"ann{gap}lee\"@a.b>\n\n") == "Ann"
+  expect filed_to(rule, "To: \"annlee\"@a.b\n\n") == "nowhere"
+}
