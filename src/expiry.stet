@@ -1,6 +1,7 @@
 // Removing old mail.
 import file_details
 import io
+import ./conditions { is_older_than }
 import ./folders { Folder, MessageFile }
 import ./index { Index }
 import ./mailbox { Mailbox, refuse_unreadable_marks }
@@ -15,14 +16,6 @@ const draft_lifetime = 36h
 // Expiry catches up with the kernel's reports after this many messages. Doing so for each would
 // cost as much as the removal.
 const batch_size = 1000
-
-fn is_older_than(days: Size, delivered: Moment, now: Moment) -> Bool {
-  // Nothing is too old before its time is up, even if it's dated in the future.
-  claim if result { now.micros() - delivered.micros() > days * 86_400_000_000 }
-  claim if now.micros() - delivered.micros() > days * 86_400_000_000 { result }
-
-  now - delivered > 24h * days
-}
 
 pub data Expiry { days: Size, now: Moment, is_dry_run: Bool }
 
@@ -234,10 +227,4 @@ fn discard_abandoned_drafts(mailbox: Mailbox, folder: Folder, now: Moment) {
       mailbox.discard_draft(folder, name)
     }
   }
-}
-
-test "a message is old once its days have fully passed" {
-  now = Moment.from_seconds(1_800_000_000)
-  expect is_older_than(2, now - 48h - 1us, now) and not is_older_than(2, now - 48h, now)
-  expect not is_older_than(0, now + 1h, now) and not is_older_than(1 << 50, Moment.epoch(), now)
 }

@@ -5,6 +5,7 @@ import cli
 import io
 import system { Disk, Fs }
 import unix { FileControl }
+import ./conditions { Condition, Conditions }
 import ./expiry { Expiry }
 import ./feed { Feed }
 import ./filing
@@ -46,7 +47,7 @@ data Options { mailbox: cli.File, command: Command }
 type Command =
   | init                                // make a mailbox
   | deliver(Deliver)                    // store the message on standard input, and print its id
-  | list(folder: FolderName?)           // print a line for each message in a folder, or in INBOX
+  | list(folder: FolderName?, Picking)  // print a line for each message in a folder, or in INBOX
   | show(id: Text)                      // print a message
   | mark(ids: Ids, Marks)               // set and clear marks
   | move(folder: FolderName, ids: Ids)  // move messages to a folder
@@ -58,6 +59,11 @@ type Command =
 
 data Deliver {
   to: FolderName = "INBOX",  // the folder to put it in
+}
+
+data Picking {
+  wanted: List<Condition>,  // only pick it if this holds: a mark, older-than N, or HEADER TEST TEXT
+  unwanted: List<Condition>,  // don't pick it if this holds
 }
 
 type Ids = List<Text> where it.size > 0
@@ -85,6 +91,7 @@ data Changes {
 
 Options is cli.Cli { mailbox as "MAILBOX", command as "COMMAND" }
 Deliver is cli.Cli { to as "--to FOLDER" }
+Picking is cli.Cli { wanted as "--if CONDITION", unwanted as "--unless CONDITION" }
 Marks is cli.Cli { set as "-s --set", clear as "-c --clear" }
 Filing is cli.Cli { from as "--from FOLDER", dry_run as "-n --dry-run" }
 Expire is cli.Cli { dry_run as "-n --dry-run" }
@@ -109,13 +116,17 @@ fn Marks.change(self) -> MarkChange {
   MarkChange { set: @set.map(mark => mark.letter), clear: @clear.map(mark => mark.letter) }
 }
 
+fn Picking.conditions(self) -> Conditions { Conditions { wanted: @wanted, unwanted: @unwanted } }
+
 fn run(path: Path, command: Command, edit problems: Problems) {
   if command is :init { mailbox.create(path) }
   mail = mailbox.open(path)
   match command {
     :init => {}
     :deliver(options) => deliver(mail, Folder.named(options.to))
-    :list(folder) => reading.list(mail, Folder.named(folder else "INBOX"), edit problems)
+    :list(folder, picking) => {
+      reading.list(mail, Folder.named(folder else "INBOX"), picking.conditions(), edit problems)
+    }
     :show(id) => reading.show(mail, system.raw_name_bytes(id), edit problems)
     :mark(ids, marks) => marking.mark(mail, raw_ids(ids), marks.change(), edit problems)
     :move(folder, ids) => filing.move(mail, raw_ids(ids), Folder.named(folder), edit problems)

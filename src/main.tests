@@ -1338,3 +1338,93 @@ test "marks across more directories than are held open all survive a power cut" 
     expect stored_files() == paths.map(path => "{path}F")
   })
 }
+
+fn shop_letter(subject: Str) -> Text {
+  "From: Shop <shop@example.com>\nSubject: {subject}\n\nHello\n"
+}
+
+// Six messages, which are an hour old.
+fn fill_inbox() {
+  write_file("box/new/a", letter_about("Lunch"))
+  write_file("box/cur/b:2,S", shop_letter("Your invoice\n\tfor March"))
+  write_file("box/cur/c:2,FS", shop_letter("Invoice for April"))
+  write_file("box/cur/d:2,ST", letter_about("Old news"))
+  write_file("box/cur/e:2,FT", "From: bob@example.com\nSubject: Keep this\n\nHello\n")
+  write_file("box/new/f", shop_letter("Sale"))
+  wait(1h)
+}
+
+// The first column of each line, sorted.
+fn ids_in(output: Str) -> Text {
+  output.lines().map(line => line.cut('\t').0).sorted().join(" ")
+}
+
+test "list prints only the messages that every --if picks, and no --unless" with scenarios {
+  with_mailbox(() => {
+    fill_inbox()
+    shop = "--if 'From has-address shop@example.com'"
+    expect output_of(
+      "list --unless read {shop} --unless 'older-than 1' --unless 'List-Id contains news'"
+    ) == "f\t-\tShop <shop@example.com>\tSale\n"
+
+    expect ids_in(output_of("list --if read --if flagged")) == "c"
+    expect ids_in(output_of("list --unless read --unless flagged")) == "a f"
+    expect ids_in(output_of("list INBOX --if 'older-than 0' {shop}")) == "b c f"
+    expect output_of("list --if 'List-Id contains news'") == ""
+    expect output_of("list --if read --unless read") == ""
+    expect run_command("box list Play --if read").exit_code == 1
+    expect run_command("box list --if unread").exit_code == 2
+  })
+}
+
+test "a message has all of its files' marks in the folder, and the youngest's age" with scenarios {
+  with_mailbox(() => {
+    (older, younger) = each(("new/a:2,F", "cur/a:2,S"), ("cur/a:2,S", "new/a:2,F"))
+    write_file("box/{older}", letter)
+    wait(48h)
+    write_file("box/{younger}", letter)
+    wait(25h)
+    write_file("box/.Work/cur/a:2,T", letter)
+    expect output_of("list --if read --if flagged --unless trashed") == row("a", "FS")
+    expect output_of("list --if 'older-than 1' --unless 'older-than 2'") == row("a", "FS")
+    expect output_of("list --unless {each("read", "flagged")}") == ""
+  })
+}
+
+test "list opens no message that its marks or age rule out" with scenarios {
+  with_mailbox(() => {
+    write_file("box/cur/a:2,S", letter)
+    wait(48h)
+    write_file("box/new/b", letter)
+    on_disk(() => file_details.chmod("box/cur/a:2,S", 0))
+    expect output_of("list --if 'Subject is lunch' --unless {each("read", "'older-than 1'")}")
+      == row("b", "-")
+  })
+}
+
+test "list refuses marks that it can't read, unless the age or headers decide" with scenarios {
+  with_mailbox(() => {
+    for path in ["cur/a:2,S:2,F", "cur/b:2,S", "new/b:1,", "new/c"] {
+      write_file("box/{path}", letter)
+    }
+
+    expect run_command("box list --unless read")
+      == CommandResult { exit_code: 1, stdout: row("c", "-"), stderr: refusal("b") + refusal("a") }
+    expect output_of("list --unless read --if {each("'older-than 1'", "'Subject is tea'")}") == ""
+    expect output_of("list --if 'Subject is lunch'")
+      == row("a", "-") + row("b", "S") + row("c", "-")
+  })
+}
+
+test "a listing has a message that's renamed and stays picked, with marks that fit" with scenarios {
+  with_mailbox(() => {
+    for id in ["a", "b"] { write_file("box/cur/{id}:2,", letter) }
+    outcome = interrupted("list --unless read --if 'Subject is lunch'", () => {
+      rename_file("cur/a:2,", "new/a:2,F")
+      rename_file("cur/b:2,", "new/b:2,S")
+    })
+
+    rest = outcome.stdout.replace(row("b", "-"), "")
+    expect outcome.exit_code == 0 and [row("a", "-"), row("a", "F")].has(rest)
+  })
+}

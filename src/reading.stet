@@ -2,10 +2,12 @@
 import io
 import printf
 import extra/mime
+import ./conditions { Conditions }
 import ./folders { Folder, MessageFile }
 import ./headers { read_header, single_spaced }
 import ./mailbox { Mailbox }
 import ./names { letters_of, printable, printable_marks }
+import ./picking { pick }
 import ./problems { Problems }
 import ./view { View }
 
@@ -37,14 +39,17 @@ fn read_row(mailbox: Mailbox, id: [u8], files: [MessageFile]) -> Row {
   Row { delivered: opened.stat().modified.moment(), line: columns.join("\t") }
 }
 
-pub fn list(mailbox: Mailbox, folder: Folder, edit problems: Problems) {
+pub fn list(mailbox: Mailbox, folder: Folder, conditions: Conditions, edit problems: Problems) {
+  now = Clock.now()
   var view = View.open(mailbox, :only(folder)), rows = List<Row>()
   for id in view.index.ids() {
-    match view.chase_all(id, files => read_row(mailbox, id, files)) {
-      :done(row) => rows.push(row)
-      :gone => {}
-      :failed(failure) => problems.report(failure)
-    }
+    outcome = view.chase_all(id, files => {
+      if pick(mailbox, files, conditions, now) is not none {
+        rows.push(read_row(mailbox, id, files))
+      }
+    })
+
+    if outcome is :failed(failure) { problems.report(failure) }
   }
 
   rows.sort_by(row => (row.delivered, row.line[..]))

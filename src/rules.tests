@@ -1,4 +1,5 @@
 import codec
+import ./conditions { Test }
 
 fn filed_to(rules: Str, message: Str) -> Text {
   target = target_for(parse(rules), mime.Headers.parse(message)) else return "nowhere"

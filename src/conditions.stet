@@ -1,0 +1,142 @@
+// Conditions on a message, such as `read`, `older-than 30` or `Subject contains invoice`.
+import unicode
+import extra/mime
+import ./headers { blank, single_spaced }
+import ./names { Mark }
+
+// What can be wrong with a condition, or with a filing rule.
+pub table Mistake | message: LogLine {
+  not_a_condition | "expected a mark, older-than N, or HEADER TEST TEXT"
+  not_a_rule      | "expected HEADER TEST TEXT -> FOLDER"
+  bad_header      | "a header's name is ASCII, and is written without its colon"
+  bad_test        | "the test has to be contains, is or has-address"
+  bad_folder      | "a folder's name can't start with a dot, or have a slash or a control character"
+}
+
+pub table Test | word: Str {
+  contains     | "contains"
+  equals       | "is"
+  has_address  | "has-address"
+}
+
+// Removes the differences that don't count. In an address that's only case and blanks, and ß isn't
+// ss.
+fn Test.fold(self, text: Str) -> Text {
+  if self is :has_address { return unicode.fold_simple(single_spaced(text)) }
+
+  // Folding case can turn an accent into a letter, so the accents are put in order first. They're
+  // composed afterwards, so that cafe isn't found in café.
+  unicode.nfc(unicode.fold_full(unicode.nfd(single_spaced(text))))
+}
+
+// `text` has been folded.
+pub type HeaderTest { header: Text, test: Test, text: Text }
+
+fn cut_word(text: Str) -> (Str, Str) {
+  end = text.find_in(blank) else text.size
+  (text[..end], text[end..].trim())
+}
+
+pub fn HeaderTest.parse(words: Str) -> HeaderTest {
+  (header, rest) = cut_word(words)
+  (word, text) = cut_word(rest)
+  if text.is_empty() { fail Mistake.not_a_condition }
+  if not header.bytes.all(byte => '!' <= byte <= '~' and byte != ':') { fail Mistake.bad_header }
+
+  test = Test.all.first_where(test => test.word == word) else fail Mistake.bad_test
+  HeaderTest { header, test, text: test.fold(text) }
+}
+
+fn HeaderTest.matches_value(self, value: [u8]) -> Bool {
+  match @test {
+    :contains => @test.fold(mime.decode_header_text(value)).contains(@text)
+    :equals => @test.fold(mime.decode_header_text(value)).trim() == @text
+    :has_address => {
+      // A field that's malformed has no address that can be trusted.
+      mailboxes = mime.parse_mailboxes_strict(value) catch _ { return false }
+      mailboxes.any(mailbox => @test.fold(mailbox.address) == @text)
+    }
+  }
+}
+
+pub fn HeaderTest.matches(self, header: mime.Headers) -> Bool {
+  header.get_all(@header).any(value => @matches_value(value))
+}
+
+pub fn is_older_than(days: Size, delivered: Moment, now: Moment) -> Bool {
+  // Nothing is too old before its time is up, even if it's dated in the future.
+  claim if result { now.micros() - delivered.micros() > days * 86_400_000_000 }
+  claim if now.micros() - delivered.micros() > days * 86_400_000_000 { result }
+
+  now - delivered > 24h * days
+}
+
+pub type Condition = marked(Mark) | older_than(days: Size) | header(HeaderTest)
+
+pub fn Condition.parse(words: Str) -> Condition {
+  if Mark.from_name(words) is some(mark) { return :marked(mark) }
+  (first, rest) = cut_word(words)
+  if first == "older-than" and rest.to_int() is some(days) {
+    return :older_than(Size.of(days) else fail Mistake.not_a_condition)
+  }
+
+  :header(HeaderTest.parse(words))
+}
+
+pub Condition is Shown {
+  fn text(self) -> Text {
+    match self {
+      :marked(mark) => mark.name
+      :older_than(days) => "older-than {days}"
+      :header(test) => "{test.header} {test.test.word} {test.text}"
+    }
+  }
+}
+
+pub Condition is FromText {
+  misfit = "has to be a mark, older-than N, or HEADER TEST TEXT"
+
+  fn read(text: Str) -> Condition? {
+    Condition.parse(text.trim()) catch _ { return none }
+  }
+}
+
+// What has been read of a message's files in one folder.
+pub data Facts {
+  letters: List<u8> = [],  // the marks that are on any of them
+  has_unreadable_marks: Bool = false,
+  times: List<Moment> = [],  // when each was delivered
+  headers: List<mime.Headers> = [],
+}
+
+fn Condition.holds(self, facts: Facts, now: Moment) -> Bool {
+  match self {
+    :marked(mark) => facts.letters.has(mark.letter)
+    :older_than(days) => facts.times.all(delivered => is_older_than(days, delivered, now))
+    :header(test) => facts.headers.any(header => test.matches(header))
+  }
+}
+
+// What a condition is about. Each of these costs more to read than the one before.
+pub type Topic = marks | age | headers
+
+table Condition.topic(self) -> Topic {
+  :marked(_)     => :marks
+  :older_than(_) => :age
+  :header(_)     => :headers
+}
+
+// These pick a message if all that are `wanted` hold, and none that's `unwanted` does.
+pub data Conditions { wanted: List<Condition> = [], unwanted: List<Condition> = [] }
+
+pub fn Conditions.ask_about(self, topic: Topic) -> Bool {
+  @wanted.any(condition => condition.topic() == topic)
+    or @unwanted.any(condition => condition.topic() == topic)
+}
+
+// This only looks at the facts on `topic`. Marks that can't be read rule nothing out.
+pub fn Conditions.rule_out(self, topic: Topic, facts: Facts, now: Moment) -> Bool {
+  if topic is :marks and facts.has_unreadable_marks { return false }
+  @wanted.any(condition => condition.topic() == topic and not condition.holds(facts, now))
+    or @unwanted.any(condition => condition.topic() == topic and condition.holds(facts, now))
+}
