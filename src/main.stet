@@ -45,9 +45,10 @@ claim before io.Folder.sync(_, path) { path == "" }
 data Options { mailbox: cli.File, command: Command }
 
 type Command =
-  | init                                // make a mailbox
-  | deliver(Deliver)                    // store the message on standard input, and print its id
-  | list(folder: FolderName?, Picking)  // print a line for each message in a folder, or in INBOX
+  | init              // make a mailbox
+  | deliver(Deliver)  // store the message on standard input, and print its id
+  // print a line for each message in a folder, or in INBOX
+  | list(folder: FolderName?, Picking, Listing)
   | show(id: Text)                      // print a message
   | mark(ids: Ids, Marks)               // set and clear marks
   | move(folder: FolderName, ids: Ids)  // move messages to a folder
@@ -64,6 +65,10 @@ data Deliver {
 data Picking {
   wanted: List<Condition>,  // only pick it if this holds: a mark, older-than N, or HEADER TEST TEXT
   unwanted: List<Condition>,  // don't pick it if this holds
+}
+
+data Listing {
+  dates: Bool,  // add a column with the time of delivery
 }
 
 type Ids = List<Text> where it.size > 0
@@ -124,8 +129,9 @@ fn run(path: Path, command: Command, edit problems: Problems) {
   match command {
     :init => {}
     :deliver(options) => deliver(mail, Folder.named(options.to))
-    :list(folder, picking) => {
-      reading.list(mail, Folder.named(folder else "INBOX"), picking.conditions(), edit problems)
+    :list(name, picking, options) => {
+      folder = Folder.named(name else "INBOX")
+      reading.list(mail, folder, picking.conditions(), options.dates, edit problems)
     }
     :show(id) => reading.show(mail, system.raw_name_bytes(id), edit problems)
     :mark(ids, marks) => marking.mark(mail, raw_ids(ids), marks.change(), edit problems)

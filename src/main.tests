@@ -4,6 +4,7 @@ import io
 import sim
 import system { FileTime }
 import tasks
+import time
 import unix { Change, Watch, Watcher }
 import server/scenarios {
   CommandResult, check_all_or_nothing, main_host, read_file, run_command, start_command, wait,
@@ -1426,5 +1427,27 @@ test "a listing has a message that's renamed and stays picked, with marks that f
 
     rest = outcome.stdout.replace(row("b", "-"), "")
     expect outcome.exit_code == 0 and [row("a", "-"), row("a", "F")].has(rest)
+  })
+}
+
+fn write_dated(path: Str, date: Str) {
+  write_file("box/{path}", letter)
+  delivered = FileTime.of(time.parse(date) else panic("it's a time"))
+  on_disk(() => file_details.set_times(in_mailbox(path), delivered, delivered))
+}
+
+test "list --dates adds the time that it sorts by, in whole seconds" with scenarios {
+  with_mailbox(() => {
+    (older, younger) = each(("new/a", "cur/a:2,"), ("cur/a:2,", "new/a"))
+    write_dated(older, "2001-01-01T00:00:00Z")
+    write_dated(younger, "2027-01-06T11:47:31.999Z")
+    write_dated("new/b", "2027-01-06T11:47:31.001Z")
+    write_dated("new/c", "1969-12-31T23:59:59.5Z")
+    expect output_of("list") == row("c", "-") + row("b", "-") + row("a", "-")
+    expect output_of("list --dates").lines() == [
+      "{row("c", "-").trim()}\t1969-12-31T23:59:59Z",
+      "{row("b", "-").trim()}\t2027-01-06T11:47:31Z",
+      "{row("a", "-").trim()}\t2027-01-06T11:47:31Z",
+    ]
   })
 }

@@ -1,6 +1,7 @@
 // The commands that only look at mail.
 import io
 import printf
+import time
 import extra/mime
 import ./conditions { Conditions }
 import ./folders { Folder, MessageFile }
@@ -25,8 +26,11 @@ fn letters_on_any(files: [MessageFile]) -> List<u8> {
 fn read_row(mailbox: Mailbox, id: [u8], files: [MessageFile]) -> Row {
   opened = mailbox.open_message(files[0])
 
-  // Marks only count if their file is still there.
-  for file in files[1..] { _ = mailbox.open_message(file) }
+  // A message is as young as its youngest file. Marks only count if their file is still there.
+  var delivered = opened.stat().modified.moment()
+  for file in files[1..] {
+    delivered = max(delivered, mailbox.open_message(file).stat().modified.moment())
+  }
 
   header = read_header(opened)
   columns: List<Text> = [
@@ -36,10 +40,16 @@ fn read_row(mailbox: Mailbox, id: [u8], files: [MessageFile]) -> Row {
     column(header, "subject"),
   ]
 
-  Row { delivered: opened.stat().modified.moment(), line: columns.join("\t") }
+  Row { delivered, line: columns.join("\t") }
 }
 
-pub fn list(mailbox: Mailbox, folder: Folder, conditions: Conditions, edit problems: Problems) {
+pub fn list(
+  mailbox: Mailbox,
+  folder: Folder,
+  conditions: Conditions,
+  has_dates: Bool,
+  edit problems: Problems,
+) {
   now = Clock.now()
   var view = View.open(mailbox, :only(folder)), rows = List<Row>()
   for id in view.index.ids() {
@@ -53,7 +63,13 @@ pub fn list(mailbox: Mailbox, folder: Folder, conditions: Conditions, edit probl
   }
 
   rows.sort_by(row => (row.delivered, row.line[..]))
-  for row in rows { Console.print(row.line) }
+  for row in rows {
+    if has_dates {
+      Console.print("{row.line}\t{time.Timestamp.of(row.delivered).format_fixed(0)}")
+    } else {
+      Console.print(row.line)
+    }
+  }
 }
 
 pub fn show(mailbox: Mailbox, id: [u8], edit problems: Problems) {
