@@ -6,6 +6,9 @@
   conditions.
 - Should `file --unless trashed` refuse a message whose marks can't be read if no rule would match its
   headers? Here it does, since messages are picked before any rule is tried.
+- Should `expire --if trashed` spare a message that has the mark on only some of its files? Here it
+  goes, as it has all their marks. So does one that a reader is restoring by link and unlink, if both
+  names are there from the listing until the removal.
 - Should `list` sort a message with several files by the youngest? Here it does, so that `--dates`
   agrees with `older-than`. It used to go by whichever file it found first.
 

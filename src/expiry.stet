@@ -1,11 +1,12 @@
 // Removing old mail.
 import file_details
 import io
-import ./conditions { is_older_than }
+import ./conditions { Conditions, is_older_than }
 import ./folders { Folder, MessageFile }
 import ./index { Index }
 import ./mailbox { Mailbox, refuse_unreadable_marks }
 import ./names { Id, has_mark, has_readable_marks, printable }
+import ./picking { pick }
 import ./problems { Problems }
 import ./unsynced { Unsynced }
 import ./view { View }
@@ -17,7 +18,7 @@ const draft_lifetime = 36h
 // cost as much as the removal.
 const batch_size = 1000
 
-pub data Expiry { days: Size, now: Moment, is_dry_run: Bool }
+pub data Expiry { days: Size, conditions: Conditions, now: Moment, is_dry_run: Bool }
 
 // A flag on one of a message's files protects them all, and so does one that's too young.
 fn is_due(mailbox: Mailbox, files: [MessageFile], expiry: Expiry) -> Bool {
@@ -29,7 +30,10 @@ fn is_due(mailbox: Mailbox, files: [MessageFile], expiry: Expiry) -> Bool {
       }
   }
 
-  if files.any(file => has_mark(file.name, :flagged)) { return false }
+  // If a condition needs marks that can't be read, only age and headers can head off the refusal.
+  is_in_doubt =
+    expiry.conditions.ask_about(:marks) and files.any(file => not has_readable_marks(file.name))
+  if files.any(file => has_mark(file.name, :flagged)) and not is_in_doubt { return false }
   for file in files {
     if not is_older_than(expiry.days, mailbox.delivery_time(file), expiry.now) { return false }
   }
@@ -66,6 +70,7 @@ fn expire_files(
   }
 
   if not is_due(mailbox, files, expiry) { return }
+  if pick(mailbox, files, expiry.conditions, expiry.now) is none { return }
   refuse_unreadable_marks(files)
   for at, file in files {
     invariant every done in files[..at] {

@@ -54,7 +54,7 @@ type Command =
   | move(folder: FolderName, ids: Ids)  // move messages to a folder
   | file(rules: cli.File, Filing)       // move messages by header rules, and print where each went
   // remove old messages that aren't flagged, and print their ids
-  | expire(folder: FolderName, Expire)
+  | expire(folder: FolderName, Expire, Picking)
   | changes(reader: ReaderName, Changes)  // print what has changed since this reader last asked
   | folders                               // print the names of the folders
 
@@ -140,8 +140,14 @@ fn run(path: Path, command: Command, edit problems: Problems) {
       parsed = rules.parse(io.read_text(file.path()))
       filing.file_by_rules(mail, Folder.named(options.from), parsed, options.dry_run, edit problems)
     }
-    :expire(folder, options) => {
-      limit = Expiry { days: options.days, now: Clock.now(), is_dry_run: options.dry_run }
+    :expire(folder, options, picking) => {
+      limit = Expiry {
+        days: options.days,
+        conditions: picking.conditions(),
+        now: Clock.now(),
+        is_dry_run: options.dry_run,
+      }
+
       expiry.expire(mail, Folder.named(folder), limit, edit problems)
     }
     :changes(reader, options) => readers.report_changes(mail, reader, options.peek)

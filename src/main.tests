@@ -1451,3 +1451,71 @@ test "list --dates adds the time that it sorts by, in whole seconds" with scenar
     ]
   })
 }
+
+test "conditions only narrow what expiry removes" with scenarios {
+  with_mailbox(() => {
+    fill_inbox()
+    write_file("box/tmp/abandoned:1,", "From")
+    wait(48h)
+    write_file("box/cur/g:2,T", letter)
+    wait(1h)
+    expect run_command("box expire INBOX --if trashed").exit_code == 2
+    expect run_command("box expire INBOX --days 0 --unless unread").exit_code == 2
+    expect output_of("expire INBOX --days 1 --unless read --dry-run") == "a\nf\n"
+    expect output_of("expire INBOX --days 1 --if flagged") == ""
+    expect not stored_files().has("tmp/abandoned:1,")
+
+    expect output_of("expire INBOX --days 1 --unless 'older-than 1'") == ""
+    expect output_of("expire INBOX --days 1 --if 'older-than 0' --if trashed") == "d\n"
+    expect output_of("expire INBOX --days 0 --unless 'From has-address shop@example.com'")
+      == "a\ng\n"
+    expect stored_files() == ["cur/b:2,S", "cur/c:2,FS", "cur/e:2,FT", "new/f"]
+  })
+}
+
+test "expiry refuses marks that it can't read, unless the age or headers decide" with scenarios {
+  with_mailbox(() => {
+    for path in ["cur/a:1,T", "cur/b:2,F", "new/b:1,T"] { write_file("box/{path}", letter) }
+    wait(1h)
+    expect run_command("box expire INBOX --days 0 --if trashed {each("", "--dry-run")}")
+      == CommandResult { exit_code: 1, stderr: refusal("a") + refusal("b") }
+    expect run_command("box expire INBOX --days 0 --if 'Subject is lunch'")
+      == CommandResult { exit_code: 1, stderr: refusal("a") }
+
+    expect output_of("expire INBOX --days 1 --if trashed") == ""
+    expect output_of("expire INBOX --days 0 --if trashed --if 'Subject is tea'") == ""
+    expect stored_files().size == 3
+  })
+}
+
+test "a message that's restored while the trash is emptied isn't lost" with scenarios {
+  with_small_queue(() => {
+    write_file("box/cur/a:2,T", letter)
+    wait(1h)
+    (renaming, name) = (each(Renaming.all), each("a:2,S", "a:2,ST"))
+    (outcome, was_first) =
+      race("expire INBOX --days 0 --if trashed", () => sneak(renaming, "cur/a:2,T", "cur/{name}"))
+    if was_first and name == "a:2,S" {
+      expect outcome == CommandResult {} and names_in("cur") == [name]
+    } else {
+      expect outcome == CommandResult { stdout: "a\n" } and names_in("cur") == []
+    }
+  })
+}
+
+// A link that's there when the folder is listed is a second file, and shares the first one's marks.
+test "nor is one that's restored by a link once expiry has begun" with scenarios {
+  with_mailbox(() => {
+    for id in ["a", "b"] { write_file("box/cur/{id}:2,T", letter) }
+    wait(1h)
+    (outcome, was_linked) = race("expire INBOX --days 0 --if trashed", () => {
+      not names_in("cur").has("a:2,T") and try_linking("cur/b:2,T", "cur/b:2,")
+    })
+
+    if was_linked {
+      expect outcome == CommandResult { stdout: "a\n" } and names_in("cur") == ["b:2,"]
+    } else {
+      expect outcome == CommandResult { stdout: "a\nb\n" } and names_in("cur") == []
+    }
+  })
+}
