@@ -8,6 +8,7 @@ import ./names { Mark }
 pub table Mistake | message: LogLine {
   not_a_condition | "expected a mark, older-than N, or HEADER TEST TEXT"
   not_a_rule      | "expected HEADER TEST TEXT -> FOLDER"
+  no_rule_above   | "a condition needs a rule above it"
   bad_header      | "a header's name is ASCII, and is written without its colon"
   bad_test        | "the test has to be contains, is or has-address"
   bad_folder      | "a folder's name can't start with a dot, or have a slash or a control character"
@@ -32,7 +33,7 @@ fn Test.fold(self, text: Str) -> Text {
 // `text` has been folded.
 pub type HeaderTest { header: Text, test: Test, text: Text }
 
-fn cut_word(text: Str) -> (Str, Str) {
+pub fn cut_word(text: Str) -> (Str, Str) {
   end = text.find_in(blank) else text.size
   (text[..end], text[end..].trim())
 }
@@ -59,7 +60,7 @@ fn HeaderTest.matches_value(self, value: [u8]) -> Bool {
   }
 }
 
-pub fn HeaderTest.matches(self, header: mime.Headers) -> Bool {
+fn HeaderTest.matches(self, header: mime.Headers) -> Bool {
   header.get_all(@header).any(value => @matches_value(value))
 }
 
@@ -139,4 +140,19 @@ pub fn Conditions.rule_out(self, topic: Topic, facts: Facts, now: Moment) -> Boo
   if topic is :marks and facts.has_unreadable_marks { return false }
   @wanted.any(condition => condition.topic() == topic and not condition.holds(facts, now))
     or @unwanted.any(condition => condition.topic() == topic and condition.holds(facts, now))
+}
+
+// `unknown` means that it depends on marks that can't be read.
+pub type Verdict = picked | passed_over | unknown
+
+pub fn Conditions.verdict(self, facts: Facts, now: Moment) -> Verdict {
+  if @rule_out(:marks, facts, now)
+      or @rule_out(:age, facts, now)
+      or @rule_out(:headers, facts, now) {
+    :passed_over
+  } else if facts.has_unreadable_marks and @ask_about(:marks) {
+    :unknown
+  } else {
+    :picked
+  }
 }

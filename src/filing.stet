@@ -1,8 +1,9 @@
 // Moving messages between folders.
+import ./conditions { Conditions }
 import ./folders { Folder, MessageFile, Place }
-import ./headers { read_header }
-import ./mailbox { Mailbox }
+import ./mailbox { Mailbox, UnreadableMarks }
 import ./names { Id, printable }
+import ./picking { pick, read_facts }
 import ./problems { Problems }
 import ./rules { Rule, target_for }
 import ./unsynced { Unsynced }
@@ -43,18 +44,18 @@ pub fn move(mailbox: Mailbox, ids: [Id], target: Folder, edit problems: Problems
 pub fn file_by_rules(
   mailbox: Mailbox,
   source: Folder,
+  conditions: Conditions,
   rules: [Rule],
   is_dry_run: Bool,
   edit problems: Problems,
 ) {
-  // A file only goes where the rules send the header that has just been read from it.
+  // A file only goes where the rules send what has just been read from its message's files.
   claim before Moves.move(_, _, file, target) {
-    last Mailbox.open_message(_, opened) returned _
-      and opened == file
-      and last read_header returned header
-      and last target_for(applied, matched) returned some(chosen)
+    last read_facts(_, files) returned facts
+      and files.has(file)
+      and last target_for(applied, matched, _) returned :folder(chosen)
       and applied == rules
-      and identical(matched, header)
+      and identical(matched, facts)
       and chosen == target
   }
 
@@ -63,18 +64,29 @@ pub fn file_by_rules(
     Mailbox.rename never called and Mailbox.make_folder never called
   }
 
+  now = Clock.now()
   var view = View.open(mailbox, :only(source)), moves = Moves {}
   for id in view.index.ids().sorted() {
-    outcome = view.chase(id, (file, _) => {
-      target = target_for(rules, read_header(mailbox.open_message(file))) else source
-      if target != source and not is_dry_run { moves.move(mailbox, file, target) }
-      target
+    var filed_to: Folder? = none
+    outcome = view.chase_all(id, files => {
+      if pick(mailbox, files, conditions, now) is none { return }
+      target = match target_for(rules, read_facts(mailbox, files), now) {
+        :folder(folder) => folder
+        :nowhere => return
+        :unknown => fail UnreadableMarks { id }
+      }
+
+      if target == source { return }
+      for file in files {
+        if not is_dry_run { moves.move(mailbox, file, target) }
+        if filed_to is none { filed_to = target }
+      }
     })
 
-    match outcome {
-      :done(target) => if target != source { Console.print("{printable(id)}\t{target}") }
-      :gone => {}
-      :failed(failure) => problems.report(failure)
+    if outcome is :failed(failure) {
+      problems.report(failure)
+    } else if filed_to is some(target) {
+      Console.print("{printable(id)}\t{target}")
     }
   }
 

@@ -52,7 +52,8 @@ type Command =
   | show(id: Text)                      // print a message
   | mark(ids: Ids, Marks)               // set and clear marks
   | move(folder: FolderName, ids: Ids)  // move messages to a folder
-  | file(rules: cli.File, Filing)       // move messages by header rules, and print where each went
+  // move messages by header rules, and print where each went
+  | file(rules: cli.File, Filing, Picking)
   // remove old messages that aren't flagged, and print their ids
   | expire(folder: FolderName, Expire, Picking)
   | changes(reader: ReaderName, Changes)  // print what has changed since this reader last asked
@@ -136,9 +137,10 @@ fn run(path: Path, command: Command, edit problems: Problems) {
     :show(id) => reading.show(mail, system.raw_name_bytes(id), edit problems)
     :mark(ids, marks) => marking.mark(mail, raw_ids(ids), marks.change(), edit problems)
     :move(folder, ids) => filing.move(mail, raw_ids(ids), Folder.named(folder), edit problems)
-    :file(file, options) => {
+    :file(file, options, picking) => {
       parsed = rules.parse(io.read_text(file.path()))
-      filing.file_by_rules(mail, Folder.named(options.from), parsed, options.dry_run, edit problems)
+      (source, conditions) = (Folder.named(options.from), picking.conditions())
+      filing.file_by_rules(mail, source, conditions, parsed, options.dry_run, edit problems)
     }
     :expire(folder, options, picking) => {
       limit = Expiry {

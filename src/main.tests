@@ -1519,3 +1519,55 @@ test "nor is one that's restored by a link once expiry has begun" with scenarios
     }
   })
 }
+
+test "file applies its rules and their conditions to the picked messages" with scenarios {
+  with_mailbox(() => {
+    fill_inbox()
+    write_file(
+      "rules",
+      """
+        From has-address shop@example.com -> Bills
+          if Subject contains invoice for
+          unless flagged
+        From has-address shop@example.com -> Offers
+        unless read
+        From has-address ann@example.com -> Friends
+        """,
+    )
+
+    expect output_of("file rules --unless trashed") == "a\tFriends\nb\tBills\nf\tOffers\n"
+    expect ids_in(output_of("list")) == "c d e"
+  })
+}
+
+test "file handles a message's files together, and refuses marks that it needs and can't read"
+    with scenarios {
+  with_mailbox(() => {
+    write_file("rules", "{lunch_rule}unless flagged\nSubject is tea -> Drink\n")
+    for path in ["new/a", "cur/a:2,F", "cur/b:1,", "new/c"] { write_file("box/{path}", letter) }
+    write_file("box/cur/c:2,S", "")
+    write_file("box/cur/d:1,", letter_about("Tea"))
+    expect run_command("box file rules --dry-run --unless read")
+      == CommandResult { exit_code: 1, stderr: refusal("b") + refusal("d") }
+    expect run_command("box file rules")
+      == CommandResult { exit_code: 1, stdout: "c\tFood\nd\tDrink\n", stderr: refusal("b") }
+    expect stored_files()
+      == [".Drink/cur/d:1,", ".Food/cur/c:2,S", ".Food/new/c", "cur/a:2,F", "cur/b:1,", "new/a"]
+  })
+}
+
+test "file leaves a message that's flagged first, if it's to be left when flagged" with scenarios {
+  with_mailbox(() => {
+    (line, option) = each(("unless flagged", ""), ("", "--unless flagged"))
+    write_file("rules", lunch_rule + line)
+    write_file("box/new/a", letter)
+    to = each("cur/a:2,F", "cur/a:2,S")
+    (outcome, was_first) = race("file rules {option}", () => try_renaming("new/a", to))
+    if was_first and to == "cur/a:2,F" {
+      expect outcome == CommandResult {} and stored_files() == [to]
+    } else {
+      expect outcome == CommandResult { stdout: "a\tFood\n" }
+      expect stored_files() == [".Food/{if was_first { to } else { "new/a" }}"]
+    }
+  })
+}

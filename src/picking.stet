@@ -16,6 +16,18 @@ fn facts_of(files: [MessageFile]) -> Facts {
   facts
 }
 
+// Reads all that any condition could ask about.
+pub fn read_facts(mailbox: Mailbox, files: [MessageFile]) -> Facts {
+  var facts = facts_of(files)
+  for file in files {
+    opened = mailbox.open_message(file)
+    facts.times.push(opened.stat().modified.moment())
+    facts.headers.push(read_header(opened))
+  }
+
+  facts
+}
+
 // Returns what it has read if the message is picked. Another process may have renamed a file since
 // it was listed, so the caller has to act on these very names, and ask again if one has vanished.
 pub fn pick(mailbox: Mailbox, files: [MessageFile], conditions: Conditions, now: Moment) -> Facts? {

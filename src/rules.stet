@@ -1,9 +1,10 @@
 // Filing rules. A rules file has one on each line, as in `List-Id contains stet.example -> Lists`.
-import extra/mime
-import ./conditions { HeaderTest, Mistake }
+// The lines `if CONDITION` and `unless CONDITION` narrow the rule above them.
+import ./conditions { Condition, Conditions, Facts, HeaderTest, Mistake, cut_word }
 import ./folders { Folder, FolderName }
 
-pub type Rule { test: HeaderTest, target: Folder }
+// The rule's own test is the first of its conditions.
+pub type Rule { conditions: Conditions, target: Folder }
 
 pub data BadRule { line_number: Int, mistake: Mistake }
 
@@ -21,7 +22,22 @@ fn parse_rule(line: Str) -> Rule {
   }
 
   folder = FolderName.of(folder_text.trim()) else fail Mistake.bad_folder
-  Rule { test, target: Folder.named(folder) }
+  Rule { conditions: Conditions { wanted: [:header(test)] }, target: Folder.named(folder) }
+}
+
+fn add_line(edit rules: List<Rule>, line: Str) {
+  // A header may be called if or unless, so a line is only a condition if it isn't a rule.
+  rule = parse_rule(line) catch mistake {
+    (word, rest) = cut_word(line)
+    if word is not "if" | "unless" { fail mistake }
+    condition = Condition.parse(rest)
+    if rules.is_empty() { fail Mistake.no_rule_above }
+    edit above = rules[rules.size - 1].conditions
+    if word == "if" { above.wanted.push(condition) } else { above.unwanted.push(condition) }
+    return
+  }
+
+  rules.push(rule)
 }
 
 pub fn parse(text: Str) -> List<Rule> {
@@ -29,22 +45,39 @@ pub fn parse(text: Str) -> List<Rule> {
   for index, untrimmed in text.lines() {
     line = untrimmed.trim()
     if line.is_empty() or line.starts_with("#") { continue }
-    rules.push(parse_rule(line) catch mistake { fail BadRule { line_number: index + 1, mistake } })
+    add_line(edit rules, line) catch mistake { fail BadRule { line_number: index + 1, mistake } }
   }
 
   rules
 }
 
-fn Rule.matches(self, header: mime.Headers) -> Bool { @test.matches(header) }
+// `unknown` means that a rule needs marks that can't be read.
+pub type Target = folder(Folder) | nowhere | unknown
 
-// The first rule that matches decides.
-pub fn target_for(rules: [Rule], header: mime.Headers) -> Folder? {
-  claim (result is none) == every rule in rules { not rule.matches(header) }
+spec fn Rule.passes_over(self, facts: Facts, now: Moment) -> Bool {
+  @conditions.verdict(facts, now) is :passed_over
+}
+
+// The first rule that doesn't pass the message over decides.
+pub fn target_for(rules: [Rule], facts: Facts, now: Moment) -> Target {
+  claim (result is :nowhere) == every rule in rules { rule.passes_over(facts, now) }
   claim every at, rule in rules {
-    if rule.matches(header) and every earlier in rules[..at] { not earlier.matches(header) } {
-      result == rule.target
+    if every earlier in rules[..at] { earlier.passes_over(facts, now) } {
+      match rule.conditions.verdict(facts, now) {
+        :picked => result == :folder(rule.target)
+        :unknown => result is :unknown
+        :passed_over => true
+      }
     }
   }
 
-  rules.first_where(rule => rule.matches(header))?.target
+  for rule in rules {
+    match rule.conditions.verdict(facts, now) {
+      :picked => return :folder(rule.target)
+      :unknown => return :unknown
+      :passed_over => {}
+    }
+  }
+
+  :nowhere
 }

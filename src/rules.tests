@@ -1,9 +1,21 @@
 import codec
+import extra/mime
 import ./conditions { Test }
 
-fn filed_to(rules: Str, message: Str) -> Text {
-  target = target_for(parse(rules), mime.Headers.parse(message)) else return "nowhere"
-  target.name()
+// The message is 36 hours old. `marks` is none if they can't be read.
+fn filed_to(rules: Str, message: [u8], marks: Str? = "") -> Text {
+  facts = Facts {
+    letters: (marks else "").bytes,
+    has_unreadable_marks: marks is none,
+    times: [Moment.epoch()],
+    headers: [mime.Headers.parse(message)],
+  }
+
+  match target_for(parse(rules), facts, Moment.epoch() + 36h) {
+    :folder(target) => target.name()
+    :nowhere => "nowhere"
+    :unknown => "refused"
+  }
 }
 
 test "the first rule that matches decides" {
@@ -38,7 +50,8 @@ test "a mistake is reported with its line" {
 
 test "no rule or header causes a panic" (rule: Text, value: List<u8>, test: Test) {
   rules = parse("To {test.word} a -> A\n{rule}") catch _ { parse("To {test.word} a -> A") }
-  _ = target_for(rules, mime.Headers.parse(concat(["To: ", value])))
+  facts = Facts { headers: [mime.Headers.parse(concat(["To: ", value]))] }
+  _ = target_for(rules, facts, Moment.epoch())
 }
 
 type Word = red | green | blue
@@ -135,4 +148,45 @@ test "nor does a fold inside an address" {
   expect filed_to(rule, "To: \"ann{gap}lee\"@a.b\n\n") == "Ann"
   expect filed_to(rule, "To: Ann <\"ann{gap}lee\"@a.b>\n\n") == "Ann"
   expect filed_to(rule, "To: \"annlee\"@a.b\n\n") == "nowhere"
+}
+
+test "conditions narrow the rule above them, and then the next is tried" {
+  rules = """
+    To is ann -> Bills
+    \tif Subject contains invoice
+
+    # Flagged bills need an answer.
+    unless flagged
+    To is ann -> Old
+      if older-than 2
+    To is ann -> Other
+      if older-than 1
+    """
+  expect filed_to(rules, "To: ann\nSubject: invoice\n\n", "S") == "Bills"
+  expect filed_to(rules, "To: ann\nSubject: invoice\n\n", "FS") == "Other"
+  expect filed_to(rules, "To: bob\nSubject: invoice\n\n") == "nowhere"
+
+  // Marks that can't be read only matter to a rule that nothing else rules out.
+  expect filed_to(rules, "To: ann\nSubject: invoice\n\n", none) == "refused"
+  expect filed_to(rules, "To: ann\n\n", none) == "Other"
+  expect filed_to("To is ann -> A\n{rules}", "To: ann\nSubject: invoice\n\n", none) == "A"
+}
+
+test "a rule about a header called if or unless is still a rule" {
+  word = each("if", "unless")
+  expect filed_to("To is ann -> A\n{word} contains is b -> B", "{word}: this is b\n\n") == "B"
+  expect filed_to("To is ann -> A\nif Subject is a -> b", "To: ann\nSubject: a -> b\n\n") == "A"
+}
+
+test "a bad condition is a mistake, and so is one with no rule above it" {
+  expect parse("# To is a -> A\n{each("if", "unless")} read\nTo is a -> A") fails BadRule {
+    line_number: 2,
+    mistake: :no_rule_above,
+  }
+
+  expect parse(
+    "To is a -> A\n{each("if", "if unread", "unless older-than -1", "if To is")}"
+  ) fails BadRule { line_number: 2, mistake: :not_a_condition }
+  expect parse("To is a -> A\nif To was a") fails BadRule { line_number: 2, mistake: :bad_test }
+  expect parse("To is a -> A\nIf read") fails BadRule { line_number: 2, mistake: :not_a_rule }
 }

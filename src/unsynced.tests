@@ -1,5 +1,6 @@
 import system { Disks, FakeDisk, OpenFile }
 import unix { FakeWatch, FileInfo, Watch }
+import ./conditions { Conditions }
 import ./filing
 import ./folders { Folder }
 import ./mailbox { Mailbox }
@@ -65,7 +66,14 @@ test "no power cut during a move loses the message" {
       filing.move(mail, raw(["a"]), Folder.named("Work"), edit problems)
     } else {
       to_work = rules.parse("Subject is hi -> Work")
-      filing.file_by_rules(mail, Folder.named("INBOX"), to_work, false, edit problems)
+      filing.file_by_rules(
+        mail,
+        Folder.named("INBOX"),
+        Conditions {},
+        to_work,
+        false,
+        edit problems,
+      )
     }
   }
 
