@@ -10,9 +10,9 @@ import ./unsynced { Unsynced }
 import ./view { View }
 
 // `targets` are the folders that have been made, so that each is made only once.
-type Moves { targets: Set<Folder> = Set(), unsynced: Unsynced = Unsynced.new() }
+pub data Moves { targets: Set<Folder> = Set(), unsynced: Unsynced = Unsynced.new() }
 
-fn Moves.move(edit self, mailbox: Mailbox, file: MessageFile, target: Folder) {
+pub fn Moves.move(edit self, mailbox: Mailbox, file: MessageFile, target: Folder) {
   // The whole name goes along, and so do the id and the marks.
   claim before Mailbox.rename(_, from, to, _) {
     from == file and to.name == file.name and to.place.folder == target

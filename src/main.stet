@@ -5,6 +5,7 @@ import cli
 import io
 import system { Disk, Fs }
 import unix { FileControl }
+import ./bulk { Action, Job }
 import ./conditions { Condition, Conditions }
 import ./expiry { Expiry }
 import ./feed { Feed }
@@ -49,9 +50,9 @@ type Command =
   | deliver(Deliver)  // store the message on standard input, and print its id
   // print a line for each message in a folder, or in INBOX
   | list(folder: FolderName?, Picking, Listing)
-  | show(id: Text)                      // print a message
-  | mark(ids: Ids, Marks)               // set and clear marks
-  | move(folder: FolderName, ids: Ids)  // move messages to a folder
+  | show(id: Text)                               // print a message
+  | mark(Messages, Marks, Picking)               // set and clear marks
+  | move(folder: FolderName, Messages, Picking)  // move messages to a folder
   // move messages by header rules, and print where each went
   | file(rules: cli.File, Filing, Picking)
   // remove old messages that aren't flagged, and print their ids
@@ -72,7 +73,13 @@ data Listing {
   dates: Bool,  // add a column with the time of delivery
 }
 
-type Ids = List<Text> where it.size > 0
+data Messages {
+  ids: List<Text>,
+  from: FolderName?,  // in place of ids, take the messages that are picked in this folder
+  dry_run: Bool,      // only print what would be changed
+}
+  where ids.is_empty() == (from is not none), "give either ids or --from",
+    ids.is_empty() or not dry_run, "--dry-run can't be used with ids"
 
 data Marks {
   set: List<Mark>,    // a mark to set
@@ -98,6 +105,11 @@ data Changes {
 Options is cli.Cli { mailbox as "MAILBOX", command as "COMMAND" }
 Deliver is cli.Cli { to as "--to FOLDER" }
 Picking is cli.Cli { wanted as "--if CONDITION", unwanted as "--unless CONDITION" }
+
+Messages is cli.Cli {
+  ids as "ID", from as "--from FOLDER", dry_run as "-n --dry-run"
+}
+
 Marks is cli.Cli { set as "-s --set", clear as "-c --clear" }
 Filing is cli.Cli { from as "--from FOLDER", dry_run as "-n --dry-run" }
 Expire is cli.Cli { dry_run as "-n --dry-run" }
@@ -116,13 +128,46 @@ fn deliver(mail: Mailbox, folder: Folder) {
   }
 }
 
-fn raw_ids(ids: Ids) -> List<Id> { ids.map(id => system.raw_name_bytes(id)) }
+fn raw_ids(ids: [Text]) -> List<Id> { ids.map(id => system.raw_name_bytes(id)) }
 
 fn Marks.change(self) -> MarkChange {
   MarkChange { set: @set.map(mark => mark.letter), clear: @clear.map(mark => mark.letter) }
 }
 
 fn Picking.conditions(self) -> Conditions { Conditions { wanted: @wanted, unwanted: @unwanted } }
+
+fn Command.has_ids_and_conditions(self) -> Bool {
+  match self {
+    :mark(messages, _, picking) | :move(_, messages, picking) => {
+      not messages.ids.is_empty() and picking.wanted.size + picking.unwanted.size > 0
+    }
+    else => false
+  }
+}
+
+fn mark_or_move(
+  mail: Mailbox,
+  action: Action,
+  messages: Messages,
+  picking: Picking,
+  edit problems: Problems,
+) {
+  if messages.from is some(source) {
+    job = Job {
+      action,
+      conditions: picking.conditions(),
+      now: Clock.now(),
+      is_dry_run: messages.dry_run,
+    }
+
+    return bulk.change_picked(mail, Folder.named(source), job, edit problems)
+  }
+
+  match action {
+    :mark(change) => marking.mark(mail, raw_ids(messages.ids), change, edit problems)
+    :move(target) => filing.move(mail, raw_ids(messages.ids), target, edit problems)
+  }
+}
 
 fn run(path: Path, command: Command, edit problems: Problems) {
   if command is :init { mailbox.create(path) }
@@ -135,8 +180,12 @@ fn run(path: Path, command: Command, edit problems: Problems) {
       reading.list(mail, folder, picking.conditions(), options.dates, edit problems)
     }
     :show(id) => reading.show(mail, system.raw_name_bytes(id), edit problems)
-    :mark(ids, marks) => marking.mark(mail, raw_ids(ids), marks.change(), edit problems)
-    :move(folder, ids) => filing.move(mail, raw_ids(ids), Folder.named(folder), edit problems)
+    :mark(messages, marks, picking) => {
+      mark_or_move(mail, :mark(marks.change()), messages, picking, edit problems)
+    }
+    :move(folder, messages, picking) => {
+      mark_or_move(mail, :move(Folder.named(folder)), messages, picking, edit problems)
+    }
     :file(file, options, picking) => {
       parsed = rules.parse(io.read_text(file.path()))
       (source, conditions) = (Folder.named(options.from), picking.conditions())
@@ -159,6 +208,10 @@ fn run(path: Path, command: Command, edit problems: Problems) {
 
 fn main() -> u8 {
   options = cli.read<Options>("mailfold") catch e { return cli.report(e) }
+  if options.command.has_ids_and_conditions() {
+    return cli.report(cli.invalid("mailfold", "--if and --unless can't be used with ids"))
+  }
+
   var problems = Problems.new()
   run(options.mailbox.path(), options.command, edit problems) catch failure {
     code: u8 = if options.command is :deliver(_) { try_again_later } else { 1 }

@@ -8,7 +8,7 @@ import ./view { View }
 
 // A rename only works if the old name is still there, so it's a compare-and-swap on the marks.
 // Whoever loses a race works the change out again from the winner's name.
-fn mark_file(
+pub fn mark_file(
   mailbox: Mailbox,
   file: MessageFile,
   all_files: [MessageFile],

@@ -1,5 +1,6 @@
 import system { Disks, FakeDisk, OpenFile }
 import unix { FakeWatch, FileInfo, Watch }
+import ./bulk { Job }
 import ./conditions { Conditions }
 import ./filing
 import ./folders { Folder }
@@ -57,13 +58,20 @@ fn HarshDisk.ids_in(self, mail: Mailbox, directory: Str) -> List<Text> {
 
 fn raw(ids: [Text]) -> List<Id> { ids.map(id => copy id.bytes) }
 
+fn job_to(action: bulk.Action) -> Job {
+  Job { action, conditions: Conditions {}, now: Clock.now(), is_dry_run: false }
+}
+
 test "no power cut during a move loses the message" {
   var disk = HarshDisk {}, problems = Problems.new()
   shelf = each("new", "cur")
   mail = mailbox_with(["{shelf}/a"], edit disk)
   with Disk = edit disk {
-    if each("move", "file") == "move" {
+    command = each("move", "move --from", "file")
+    if command == "move" {
       filing.move(mail, raw(["a"]), Folder.named("Work"), edit problems)
+    } else if command == "move --from" {
+      bulk.change_picked(mail, folders.inbox, job_to(:move(Folder.named("Work"))), edit problems)
     } else {
       to_work = rules.parse("Subject is hi -> Work")
       filing.file_by_rules(
@@ -98,7 +106,12 @@ fn lost_by_marking(paths: [Text]) -> List<Id> {
   var disk = HarshDisk {}, problems = Problems.new()
   mail = mailbox_with(paths, edit disk)
   with Disk = edit disk {
-    marking.mark(mail, raw(["a", "b"]), MarkChange { set: ['F'], clear: [] }, edit problems)
+    change = MarkChange { set: ['F'], clear: [] }
+    if each("by id", "--from") == "by id" {
+      marking.mark(mail, raw(["a", "b"]), change, edit problems)
+    } else {
+      bulk.change_picked(mail, folders.inbox, job_to(:mark(change)), edit problems)
+    }
   }
 
   expect not problems.any_reported
@@ -127,4 +140,20 @@ test "wherever their files are, no power cut during a mark loses either message"
   }
 
   expect lost_by_marking(paths) == []
+}
+
+test "mark --from makes a mark durable that an earlier run didn't sync" {
+  var disk = HarshDisk {}, problems = Problems.new()
+  mail = mailbox_with(["new/a"], edit disk)
+  mail.top.rename("new/a", "cur/a:2,F", durable: false)
+  with Disk = edit disk {
+    bulk.change_picked(
+      mail,
+      folders.inbox,
+      job_to(:mark(MarkChange { set: ['F'], clear: [] })),
+      edit problems,
+    )
+  }
+
+  expect disk.lost == [] and disk.ids_in(mail, "cur") == ["a"] and disk.ids_in(mail, "new") == []
 }

@@ -1,0 +1,107 @@
+// Marking or moving all the messages that are picked in a folder.
+import ./conditions { Conditions }
+import ./filing { Moves }
+import ./folders { Folder, MessageFile, Place }
+import ./mailbox { Mailbox, refuse_unreadable_marks }
+import ./marking { mark_file }
+import ./names { Id, MarkChange, has_readable_marks, letters_of, printable }
+import ./picking { pick }
+import ./problems { Problems }
+import ./view { View }
+
+pub type Action = mark(MarkChange) | move(Folder)
+
+pub data Job { action: Action, conditions: Conditions, now: Moment, is_dry_run: Bool }
+
+fn has_letter(files: [MessageFile], letter: u8) -> Bool {
+  files.any(file => letters_of(file.name).has(letter))
+}
+
+// Whether a message with these files already has the wanted marks, or folder.
+fn Action.is_done_for(self, files: [MessageFile]) -> Bool {
+  match self {
+    :mark(change) => files.all(file => has_readable_marks(file.name))
+      and change.set.all(letter => has_letter(files, letter))
+      and not change.clear.any(letter => has_letter(files, letter))
+    :move(target) => files.all(file => file.place.folder == target)
+  }
+}
+
+// Whether the folder has a file that the action on `handled` doesn't account for.
+fn Action.has_missed(self, handled: [MessageFile], files: [MessageFile]) -> Bool {
+  match self {
+    :mark(_) => files.size > handled.size
+    :move(_) => files.any(file => not handled.has(file))
+  }
+}
+
+// Each rename names the marks that the message was picked by, so it fails if they've changed.
+// `has_changed` is set as soon as one of the files has been renamed, or in a dry run would be.
+fn change_files(
+  mailbox: Mailbox,
+  files: [MessageFile],
+  job: Job,
+  edit moves: Moves,
+  edit has_changed: Bool,
+) {
+  // Two runs at once take the files in the same order, so that the first rename settles who wins.
+  var pending = files.filter(file => not job.action.is_done_for([file]))
+  pending.sort_by(file => (Int(file.place.shelf), file.name[..]))
+
+  // The marks that this run has set mustn't make it pass over the message's other files.
+  judged: [MessageFile] = if has_changed { pending } else { files }
+  if pick(mailbox, judged, job.conditions, job.now) is none { return }
+  if job.action.is_done_for(judged) { return }
+  if job.action is :mark(_) { refuse_unreadable_marks(files) }
+  for file in pending {
+    if not job.is_dry_run {
+      match job.action {
+        :mark(change) => mark_file(mailbox, file, files, change, edit moves.unsynced)
+        :move(target) => moves.move(mailbox, file, target)
+      }
+    }
+
+    has_changed = true
+  }
+}
+
+// The view only covers `source`, so copies in other folders don't count and are left alone.
+pub fn change_picked(mailbox: Mailbox, source: Folder, job: Job, edit problems: Problems) {
+  var view = View.open(mailbox, :only(source)), moves = Moves {}
+
+  // A mark that's there already may be from a run that was cut short before it synced.
+  if job.action is :mark(_) and not job.is_dry_run {
+    if mailbox.open_place(Place { folder: source, shelf: :cur }) is some(cur) {
+      moves.unsynced.add_target(cur)
+    }
+
+    if mailbox.open_place(Place { folder: source, shelf: :new }) is some(new) {
+      moves.unsynced.add_source(new)
+    }
+  }
+
+  // Another program may link a file to a new name just before it's renamed. So a message that has
+  // gained a file gets another turn, but isn't printed again.
+  var ids = view.index.ids().sorted(), is_first_turn = true
+  while not ids.is_empty() {
+    var handled = Map<Id, List<MessageFile>>()
+    for id in ids {
+      var has_changed = not is_first_turn
+      outcome =
+        view.chase_all(id, files => change_files(mailbox, files, job, edit moves, edit has_changed))
+      if has_changed and is_first_turn { Console.print(printable(id)) }
+      if outcome is :failed(failure) {
+        problems.report(failure)
+      } else if has_changed {
+        handled[id] = view.index.files_of(id)
+      }
+    }
+
+    if job.is_dry_run { return }
+    view.catch_up()
+    ids = handled.keys().filter(id => job.action.has_missed(handled[id], view.index.files_of(id)))
+    is_first_turn = false
+  }
+
+  moves.unsynced.sync()
+}
