@@ -4,18 +4,14 @@ import ./filing { Moves }
 import ./folders { Folder, MessageFile, Place }
 import ./mailbox { Mailbox, refuse_unreadable_marks }
 import ./marking { mark_file }
-import ./names { Id, MarkChange, has_readable_marks, letters_of, printable }
-import ./picking { pick }
+import ./names { Id, MarkChange, has_readable_marks, printable }
+import ./picking { Progress, has_letter, pick }
 import ./problems { Problems }
 import ./view { View }
 
 pub type Action = mark(MarkChange) | move(Folder)
 
 pub data Job { action: Action, conditions: Conditions, now: Moment, is_dry_run: Bool }
-
-fn has_letter(files: [MessageFile], letter: u8) -> Bool {
-  files.any(file => letters_of(file.name).has(letter))
-}
 
 // Whether a message with these files already has the wanted marks, or folder.
 fn Action.is_done_for(self, files: [MessageFile]) -> Bool {
@@ -42,6 +38,7 @@ fn change_files(
   files: [MessageFile],
   job: Job,
   edit moves: Moves,
+  edit progress: Progress,
   edit has_changed: Bool,
 ) {
   // Two runs at once take the files in the same order, so that the first rename settles who wins.
@@ -50,10 +47,10 @@ fn change_files(
 
   // The marks that this run has set mustn't make it pass over the message's other files.
   judged: [MessageFile] = if has_changed { pending } else { files }
-  if pick(mailbox, judged, job.conditions, job.now) is none { return }
+  facts = pick(mailbox, judged, job.conditions, job.now, progress) else return
   if job.action.is_done_for(judged) { return }
   if job.action is :mark(_) { refuse_unreadable_marks(files) }
-  for file in pending {
+  for at, file in pending {
     if not job.is_dry_run {
       match job.action {
         :mark(change) => mark_file(mailbox, file, files, change, edit moves.unsynced)
@@ -62,6 +59,7 @@ fn change_files(
     }
 
     has_changed = true
+    progress.note(facts, pending[at + 1..])
   }
 }
 
@@ -86,9 +84,11 @@ pub fn change_picked(mailbox: Mailbox, source: Folder, job: Job, edit problems: 
   while not ids.is_empty() {
     var handled = Map<Id, List<MessageFile>>()
     for id in ids {
-      var has_changed = not is_first_turn
-      outcome =
-        view.chase_all(id, files => change_files(mailbox, files, job, edit moves, edit has_changed))
+      var has_changed = not is_first_turn, progress = Progress.new()
+      outcome = view.chase_all(
+        id,
+        files => change_files(mailbox, files, job, edit moves, edit progress, edit has_changed),
+      )
       if has_changed and is_first_turn { Console.print(printable(id)) }
       if outcome is :failed(failure) {
         problems.report(failure)

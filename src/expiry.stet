@@ -6,7 +6,7 @@ import ./folders { Folder, MessageFile }
 import ./index { Index }
 import ./mailbox { Mailbox, refuse_unreadable_marks }
 import ./names { Id, has_mark, has_readable_marks, printable }
-import ./picking { pick }
+import ./picking { Progress, pick }
 import ./problems { Problems }
 import ./unsynced { Unsynced }
 import ./view { View }
@@ -48,6 +48,7 @@ fn expire_files(
   files: [MessageFile],
   expiry: Expiry,
   edit unsynced: Unsynced,
+  edit progress: Progress,
   edit has_expired: Bool,
 ) {
   claim before Mailbox.remove_message(_, removed, _) {
@@ -70,7 +71,7 @@ fn expire_files(
   }
 
   if not is_due(mailbox, files, expiry) { return }
-  if pick(mailbox, files, expiry.conditions, expiry.now) is none { return }
+  facts = pick(mailbox, files, expiry.conditions, expiry.now, progress) else return
   refuse_unreadable_marks(files)
   for at, file in files {
     invariant every done in files[..at] {
@@ -79,6 +80,7 @@ fn expire_files(
 
     if not expiry.is_dry_run { mailbox.remove_message(file, edit unsynced) }
     has_expired = true
+    progress.note(facts, files[at + 1..])
   }
 }
 
@@ -110,10 +112,10 @@ fn expire_message(
     not Mailbox.remove_message returned _ or Problems.report called
   }
 
-  var has_expired = false
+  var has_expired = false, progress = Progress.new()
   outcome = view.chase_all(
     id,
-    files => expire_files(mailbox, files, expiry, edit unsynced, edit has_expired),
+    files => expire_files(mailbox, files, expiry, edit unsynced, edit progress, edit has_expired),
   )
   :failed(failure) = outcome else return has_expired
   problems.report(failure)

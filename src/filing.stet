@@ -3,7 +3,7 @@ import ./conditions { Conditions }
 import ./folders { Folder, MessageFile, Place }
 import ./mailbox { Mailbox, UnreadableMarks }
 import ./names { Id, printable }
-import ./picking { pick, read_facts }
+import ./picking { Progress, pick, read_facts }
 import ./problems { Problems }
 import ./rules { Rule, target_for }
 import ./unsynced { Unsynced }
@@ -51,11 +51,11 @@ pub fn file_by_rules(
 ) {
   // A file only goes where the rules send what has just been read from its message's files.
   claim before Moves.move(_, _, file, target) {
-    last read_facts(_, files) returned facts
-      and files.has(file)
+    last read_facts(_, read) returned known
+      and read.has(file)
       and last target_for(applied, matched, _) returned :folder(chosen)
       and applied == rules
-      and identical(matched, facts)
+      and identical(matched, known)
       and chosen == target
   }
 
@@ -67,19 +67,21 @@ pub fn file_by_rules(
   now = Clock.now()
   var view = View.open(mailbox, :only(source)), moves = Moves {}
   for id in view.index.ids().sorted() {
-    var filed_to: Folder? = none
+    var filed_to: Folder? = none, progress = Progress.new()
     outcome = view.chase_all(id, files => {
-      if pick(mailbox, files, conditions, now) is none { return }
-      target = match target_for(rules, read_facts(mailbox, files), now) {
+      if pick(mailbox, files, conditions, now, progress) is none { return }
+      facts = read_facts(mailbox, files, progress)
+      target = match target_for(rules, facts, now) {
         :folder(folder) => folder
         :nowhere => return
         :unknown => fail UnreadableMarks { id }
       }
 
       if target == source { return }
-      for file in files {
+      for at, file in files {
         if not is_dry_run { moves.move(mailbox, file, target) }
         if filed_to is none { filed_to = target }
+        progress.note(facts, files[at + 1..])
       }
     })
 

@@ -1699,3 +1699,68 @@ test "whatever fails, a picked message isn't lost, and a run that succeeds is du
     if outcome.exit_code == 0 { expect output_of("list {folder}") == row(id, marks) }
   })
 }
+
+// The commands that change picked messages, and what each prints for the message a.
+table Handler | command: Str                    | stdout: Str {
+  mark        | "mark --from INBOX --set draft" | "a\n"
+  move        | "move Work --from INBOX"        | "a\n"
+  file        | "file rules"                    | "a\tFood\n"
+  expire      | "expire INBOX --days 0"         | "a\n"
+}
+
+// The files in INBOX that none of those commands has handled.
+fn unhandled_files() -> List<Text> {
+  stored_files().filter(path => not path.starts_with(".") and not path.contains(":2,D"))
+}
+
+test "a message's files are handled together, though one is renamed midway" with scenarios {
+  set_time_limit(120s)
+  with_mailbox(() => {
+    write_file("rules", lunch_rule)
+    write_file("box/cur/a:2,S", "")
+    wait(48h)
+    write_file("box/new/a:2,T", letter)
+    wait(1h)
+    change = each(Handler.all)
+    conditions =
+      "--if trashed --if read --unless draft --unless 'older-than 1' --if 'Subject is lunch'"
+    outcome = interrupted(
+      "{change.command} {conditions}",
+      () => _ = try_renaming("cur/a:2,S", "cur/a:2,RS"),
+    )
+    expect outcome == CommandResult { stdout: change.stdout } and unhandled_files() == []
+  })
+}
+
+test "a change of marks saves at least the file that it's on" with scenarios {
+  set_time_limit(120s)
+  with_mailbox(() => {
+    write_file("rules", lunch_rule)
+    for path in ["new/a:2,T", "cur/a:2,ST"] { write_file("box/{path}", letter) }
+    wait(1h)
+    change = each(Handler.all)
+    (outcome, was_first) = race("{change.command} --if trashed --unless replied", () => {
+      is_midway = not stored_files().has("new/a:2,T")
+      try_renaming("cur/a:2,ST", if is_midway { "cur/a:2,S" } else { "cur/a:2,RST" })
+    })
+
+    expect outcome.exit_code == 0
+    expect unhandled_files().count(path => path.starts_with("cur/"))
+      == if was_first { 1 } else { 0 }
+  })
+}
+
+test "a change to any of a message's files saves them all, until its turn comes" with scenarios {
+  set_time_limit(120s)
+  with_mailbox(() => {
+    write_file("rules", lunch_rule)
+    for path in ["new/a", "new/b", "cur/b:2,S"] { write_file("box/{path}", letter) }
+    wait(1h)
+    (outcome, was_first) = race("{each(Handler.all).command} --unless replied", () => {
+      stored_files().has("new/a") and try_renaming("cur/b:2,S", "cur/b:2,RS")
+    })
+
+    expect outcome.exit_code == 0
+    expect unhandled_files().join(" ") == if was_first { "cur/b:2,RS new/b" } else { "" }
+  })
+}

@@ -5,9 +5,32 @@ import ./headers { read_header }
 import ./mailbox { Mailbox, refuse_unreadable_marks }
 import ./names { has_readable_marks, letters_of }
 
-// What the names alone say.
-fn facts_of(files: [MessageFile]) -> Facts {
-  var facts = Facts {}
+// A message's files are changed one by one, and one may be renamed before its turn. The message
+// mustn't then be split because the file that got it picked has gone, so this keeps what was known.
+pub type Progress { facts: Facts = Facts {}, files_left: Size = 0 }
+
+pub fn Progress.new() -> Progress { Progress {} }
+
+// Notes that all but `rest` have been handled. A mark that's on one of those isn't kept, so that
+// clearing it there still saves that file.
+pub fn Progress.note(edit self, facts: Facts, rest: [MessageFile]) {
+  if rest.is_empty() {
+    self = Progress {}
+    return
+  }
+
+  letters = facts.letters.filter(letter => not has_letter(rest, letter))
+  self = Progress { facts: Facts { ..facts, letters }, files_left: rest.size }
+}
+
+pub fn has_letter(files: [MessageFile], letter: u8) -> Bool {
+  files.any(file => letters_of(file.name).has(letter))
+}
+
+// Adds what the names say. If there are more files than were left, one may be a handled file's new
+// link, which was made to change its marks. Then the old ones no longer count.
+fn Progress.facts_with(self, files: [MessageFile]) -> Facts {
+  var facts = if files.size <= @files_left { @facts } else { Facts {} }
   for file in files {
     facts.letters.extend(letters_of(file.name))
     if not has_readable_marks(file.name) { facts.has_unreadable_marks = true }
@@ -17,8 +40,8 @@ fn facts_of(files: [MessageFile]) -> Facts {
 }
 
 // Reads all that any condition could ask about.
-pub fn read_facts(mailbox: Mailbox, files: [MessageFile]) -> Facts {
-  var facts = facts_of(files)
+pub fn read_facts(mailbox: Mailbox, files: [MessageFile], progress: Progress) -> Facts {
+  var facts = progress.facts_with(files)
   for file in files {
     opened = mailbox.open_message(file)
     facts.times.push(opened.stat().modified.moment())
@@ -30,8 +53,14 @@ pub fn read_facts(mailbox: Mailbox, files: [MessageFile]) -> Facts {
 
 // Returns what it has read if the message is picked. Another process may have renamed a file since
 // it was listed, so the caller has to act on these very names, and ask again if one has vanished.
-pub fn pick(mailbox: Mailbox, files: [MessageFile], conditions: Conditions, now: Moment) -> Facts? {
-  var facts = facts_of(files)
+pub fn pick(
+  mailbox: Mailbox,
+  files: [MessageFile],
+  conditions: Conditions,
+  now: Moment,
+  progress: Progress = Progress {},
+) -> Facts? {
+  var facts = progress.facts_with(files)
   if conditions.rule_out(:marks, facts, now) { return none }
 
   // Looking at each of several files also shows that none has new marks, before any is changed.
