@@ -66,6 +66,13 @@ pub fn Index.files_of(self, id: [u8]) -> List<MessageFile> {
   if message.files.is_empty() and message.left is some(file) { [file] } else { message.files }
 }
 
+// A name that the message has left, if `files_of` doesn't give it. That file may be halfway through
+// a rename, and so be missing from the list.
+pub fn Index.name_in_transit(self, id: [u8]) -> MessageFile? {
+  message = try @messages.get(id)
+  if message.files.is_empty() { none } else { message.left }
+}
+
 pub fn Index.apply(edit self, event: Event) {
   // Nothing but the removal of one of its own files makes a message disappear.
   claim every id: Id {

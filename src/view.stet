@@ -281,7 +281,10 @@ pub fn View.chase_all<T: Owned>(
   loop {
     files = @index.files_of(id)
     if files.is_empty() { return :gone }
-    value = act(files) catch failure {
+    value = {
+      @check_none_in_transit(id)
+      act(files)
+    } catch failure {
       match failure {
         io.Error(error) => return :failed("{error}")
         UnreadableMarks(refusal) => return :failed("{refusal}")
@@ -296,6 +299,13 @@ pub fn View.chase_all<T: Owned>(
 
     return :done(value)
   }
+}
+
+// A message is judged by all of its files, so one that's being renamed has to be chased first.
+fn View.check_none_in_transit(self, id: [u8]) {
+  file = @index.name_in_transit(id) else return
+  _ = @mailbox.delivery_time(file)  // Looking for the old name waits for the rename to end.
+  fail Vanished { file }
 }
 
 fn View.forget(edit self, file: MessageFile) { @index.apply(:removed(file)) }
