@@ -1764,3 +1764,107 @@ test "a change to any of a message's files saves them all, until its turn comes"
     expect unhandled_files().join(" ") == if was_first { "cur/b:2,RS new/b" } else { "" }
   })
 }
+
+// A plain model of picking, written from the rules and sharing no code with the program.
+type Subject = lunch | tea | missing
+type Days = Int where 0 <= it <= 2
+data ModelFile { ending: Ending, days_old: Days }
+data ModelMessage { subject: Subject, in_cur: ModelFile, in_new: ModelFile? }
+type Question = flagged | trashed | older(Days) | about_lunch
+data Clause { question: Question, is_wanted: Bool }
+type Clauses = List<Clause> where it.size <= 3
+type Answer = yes | no | refused
+
+fn ModelMessage.files(self) -> List<ModelFile> {
+  if @in_new is some(second) { [@in_cur, second] } else { [@in_cur] }
+}
+
+fn ModelMessage.is_readable(self) -> Bool {
+  @files().all(file => file.ending.once_read is not none)
+}
+
+// Returns none if it would be a guess. Each file is an hour older than its whole days.
+fn ModelMessage.answers(self, question: Question) -> Bool? {
+  if question is :flagged | :trashed and not @is_readable() { return none }
+  match question {
+    :flagged => @files().any(file => file.ending is :flagged)
+    :trashed => @files().any(file => file.ending is :trashed)
+    :older(days) => @files().all(file => file.days_old >= days)
+    :about_lunch => @subject is :lunch
+  }
+}
+
+fn ModelMessage.is_picked(self, clauses: [Clause]) -> Answer {
+  if clauses.any(clause => @answers(clause.question) == (not clause.is_wanted)) { return :no }
+  if clauses.any(clause => @answers(clause.question) is none) { :refused } else { :yes }
+}
+
+// Whether the command prints the message. With no handler, it's `list`.
+fn ModelMessage.is_handled(self, handler: Handler?, clauses: [Clause], rule: [Clause]) -> Answer {
+  picked = @is_picked(clauses)
+  if picked is :no { return :no }
+  if handler is some(:expire) {
+    if @answers(:older(1)) == false { return :no }
+    if picked is :yes and @files().any(file => file.ending is :flagged) { return :no }
+  }
+
+  if picked is :refused { return :refused }
+  match handler {
+    some(:mark) | some(:expire) => if @is_readable() { :yes } else { :refused }
+    some(:file) => if @subject is :lunch { @is_picked(rule) } else { :no }
+    some(:move) | none => :yes
+  }
+}
+
+fn Clause.words(self) -> (Str, Text) {
+  condition = match @question {
+    :flagged => "flagged"
+    :trashed => "trashed"
+    :older(days) => "older-than {days}"
+    :about_lunch => "Subject contains LUN"
+  }
+
+  (if @is_wanted { "if" } else { "unless" }, condition)
+}
+
+fn ModelMessage.store(self, id: Str) {
+  for at, file in @files() {
+    path = "{if at == 0 { "cur" } else { "new" }}/{id}{file.ending.text}"
+    write_file("box/{path}", if @subject is :missing { "" } else { letter_about(@subject.name) })
+    delivered = FileTime.of(Clock.now() - 24h * file.days_old - 1h)
+    on_disk(() => file_details.set_times(in_mailbox(path), delivered, delivered))
+  }
+}
+
+test "each command picks the messages that the model does" (
+  messages: [ModelMessage; 6],
+  clauses: Clauses,
+  rule: Clauses,
+) with scenarios {
+  set_time_limit(120s)
+  with_mailbox(() => {
+    lines = rule.map(clause => "{clause.words().0} {clause.words().1}\n")
+    write_file("rules", lunch_rule + lines.join(""))
+    options = clauses.map(clause => "--{clause.words().0} '{clause.words().1}'").join(" ")
+    handler = Handler.from_name(each("list", "mark", "move", "file", "expire"))
+    command = "box {(handler?.command else "list").replace("--days 0", "--days 1")} {options}"
+
+    var handled = List<Text>(), refusals = List<Text>()
+    for id, message in messages {
+      message.store("{id}")
+      answer = message.is_handled(handler, clauses, rule)
+      if answer is :yes { handled.push("{id}") }
+      if answer is :refused { refusals.push(refusal("{id}").trim()) }
+    }
+
+    before = stored_files()
+    dry_run = run_command(if handler is none { command } else { "{command} --dry-run" })
+    expect stored_files() == before and ids_in(dry_run.stdout) == handled.join(" ")
+    expect dry_run.stderr.lines().sorted().join("\n") == refusals.join("\n")
+    expect dry_run.exit_code == if refusals.is_empty() { 0 } else { 1 }
+
+    expect run_command(command) == dry_run
+    if handler is none { return }
+    expect unhandled_files() == before.filter(path => not handled.has(path[4..5]))
+  })
+}

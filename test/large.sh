@@ -24,6 +24,8 @@ id=$("$PROGRAM" box deliver < large)
 
 echo 'Subject is keep -> Kept' > rules
 expect_lines 50001 list
+expect_lines 5001 list --unless read --dates
+expect_lines 5000 list --if read --if 'Subject is keep' --unless 'older-than 1'
 expect_lines 50001 changes ann
 expect_lines 10000 file rules
 expect_lines 0 mark "$id" --set flagged
@@ -32,11 +34,19 @@ expect_lines 5000 expire Kept --days 0
 expect_lines 10001 changes ann
 expect_lines 5001 list Kept
 
+# Picking more messages than the kernel's queue has room to report.
+printf 'Subject is other -> Other\n  if trashed\n' > rules
+expect_lines 40000 mark --from INBOX --if read --set trashed
+expect_lines 0 mark --from INBOX --set trashed
+expect_lines 40000 file rules --if read --dry-run
+expect_lines 40000 move Trash --from INBOX --if trashed
+expect_lines 40000 expire Trash --days 0 --if trashed --if 'Subject is other'
+
 # A stray file stops nothing, and each name with a stray colon is refused.
 mkdir box/.notes box/.Odd box/.Odd/cur
 echo 'buy milk' > box/.notes/new
 (cd box/.Odd/cur; touch $(seq -f 'o%g:b:2,F' 5000))
-expect_lines 5000 changes ann
+expect_lines 45000 changes ann
 for command in "expire Odd --days 0" "mark --set read $(seq -f 'o%g' 5000)"; do
   "$PROGRAM" box $command 2> refused && exit 1
   [ "$(grep -c marks refused)" = 5000 ]

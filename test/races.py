@@ -262,6 +262,56 @@ def expiry_spares_what_was_flagged():
     assert open("expired").read().split() == sorted(set(ids) - flagged)
 
 
+def each_message_is_passed_on_once():
+    ids = fill("passed", 5000)
+    words = ["mark", "--from", "INBOX", "--unless", "passed", "--set", "passed"]
+    processes = [start("passed", *words) for _ in range(4)]
+    reader = start("passed", "mark", "--set", "read", *reversed(ids))
+    printed = [finish(process) for process in processes]
+    finish(reader)
+    assert all(lines == sorted(lines) for lines in printed)
+    assert sorted(sum(printed, [])) == ids
+    assert sorted(os.listdir("passed/cur")) == [f"{id}:2,PS" for id in ids]
+
+
+def picking_misses_nothing():
+    ids = fill("picked", 5000)
+    with meanwhile(keep_renaming, "picked", ids, ["new", "cur"], os.rename):
+        for _ in range(5):
+            lines = run("picked", "list", "--unless", "flagged", "--if", "Subject contains m")
+            assert sorted(line.split("\t")[0] for line in lines) == ids
+
+
+def what_is_restored_stays(box, *words):
+    ids = fill(box, 5000)
+    assert run(box, "mark", "--from", "INBOX", "--set", "trashed") == ids
+    for id in ids:
+        os.utime(f"{box}/cur/{id}:2,T", (0, 0))
+    with open(f"{box}.out", "w") as output:
+        process = subprocess.Popen([PROGRAM, box, *words, "--if", "trashed"], stdout=output)
+
+    # Once it has begun, this restores every other message from the far end, and reads the rest.
+    while process.poll() is None and os.path.exists(f"{box}/cur/{ids[0]}:2,T"):
+        pass
+    restored = set()
+    for number, id in enumerate(reversed(ids)):
+        try:
+            os.rename(f"{box}/cur/{id}:2,T", f"{box}/cur/{id}:2,{'ST' if number % 2 else ''}")
+            if number % 2 == 0:
+                restored.add(id)
+        except FileNotFoundError:
+            pass
+
+    assert process.wait() == 0
+    assert set(os.listdir(f"{box}/cur")) == {f"{id}:2," for id in restored}
+    assert open(f"{box}.out").read().split() == sorted(set(ids) - restored)
+
+
+def emptying_the_trash_spares_what_was_restored():
+    what_is_restored_stays("emptied", "expire", "INBOX", "--days", "1")
+    what_is_restored_stays("swept", "move", "Trash", "--from", "INBOX")
+
+
 for check in [
     listings_miss_nothing,
     renames_are_not_deletions,
@@ -274,6 +324,9 @@ for check in [
     an_overflow_expires_nothing_flagged,
     every_marker_gets_its_way,
     expiry_spares_what_was_flagged,
+    each_message_is_passed_on_once,
+    picking_misses_nothing,
+    emptying_the_trash_spares_what_was_restored,
 ]:
     started = time.monotonic()
     check()
