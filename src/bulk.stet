@@ -5,8 +5,9 @@ import ./folders { Folder, MessageFile, Place }
 import ./mailbox { Mailbox, refuse_unreadable_marks }
 import ./marking { mark_file }
 import ./names { Id, MarkChange, has_readable_marks, printable }
-import ./picking { Progress, has_letter, pick }
+import ./picking { Progress, has_letter, has_no_unwanted_mark, have_wanted_marks, pick }
 import ./problems { Problems }
+import ./unsynced { Unsynced }
 import ./view { View }
 
 pub type Action = mark(MarkChange) | move(Folder)
@@ -41,6 +42,28 @@ fn change_files(
   edit progress: Progress,
   edit has_changed: Bool,
 ) {
+  claim before Mailbox.rename(_, from, _, _) {
+    files.has(from)
+      and last pick(_, picked, asked, asked_at) returned some(_)
+      and picked.has(from)
+      and asked == job.conditions
+      and asked_at == job.now
+  }
+
+  claim before Mailbox.rename(_, from, _, _) {
+    has_no_unwanted_mark(from, job.conditions)
+      and (old has_changed
+        or (old progress).files_left > 0
+        or have_wanted_marks(files, job.conditions))
+  }
+
+  // A message only counts as changed, and so is only printed, once a rename has succeeded.
+  claim if has_changed and not old has_changed and not job.is_dry_run { Mailbox.rename returned _ }
+
+  claim if job.is_dry_run {
+    Mailbox.rename never called and Mailbox.make_folder never called
+  }
+
   // Two runs at once take the files in the same order, so that the first rename settles who wins.
   var pending = files.filter(file => not job.action.is_done_for([file]))
   pending.sort_by(file => (Int(file.place.shelf), file.name[..]))
@@ -65,6 +88,16 @@ fn change_files(
 
 // The view only covers `source`, so copies in other folders don't count and are left alone.
 pub fn change_picked(mailbox: Mailbox, source: Folder, job: Job, edit problems: Problems) {
+  claim before View.open(_, scope) { scope == :only(source) }
+  claim if job.is_dry_run {
+    Mailbox.rename never called and Mailbox.make_folder never called
+  }
+
+  // It looks for new links after its last rename, and then syncs.
+  claim if succeeds and not job.is_dry_run {
+    after Mailbox.rename returned _ { View.catch_up returned _ and Unsynced.sync returned _ }
+  }
+
   var view = View.open(mailbox, :only(source)), moves = Moves {}
 
   // A mark that's there already may be from a run that was cut short before it synced.
@@ -81,7 +114,7 @@ pub fn change_picked(mailbox: Mailbox, source: Folder, job: Job, edit problems: 
   // Another program may link a file to a new name just before it's renamed. So a message that has
   // gained a file gets another turn, but isn't printed again.
   var ids = view.index.ids().sorted(), is_first_turn = true
-  while not ids.is_empty() {
+  loop {
     var handled = Map<Id, List<MessageFile>>()
     for id in ids {
       var has_changed = not is_first_turn, progress = Progress.new()
@@ -100,6 +133,7 @@ pub fn change_picked(mailbox: Mailbox, source: Folder, job: Job, edit problems: 
     if job.is_dry_run { return }
     view.catch_up()
     ids = handled.keys().filter(id => job.action.has_missed(handled[id], view.index.files_of(id)))
+    if ids.is_empty() { break }
     is_first_turn = false
   }
 

@@ -146,6 +146,24 @@ pub fn Conditions.rule_out(self, topic: Topic, facts: Facts, now: Moment) -> Boo
 pub type Verdict = picked | passed_over | unknown
 
 pub fn Conditions.verdict(self, facts: Facts, now: Moment) -> Verdict {
+  // A message is picked when every wanted condition holds, and no unwanted one does.
+  claim if not facts.has_unreadable_marks or not @ask_about(:marks) {
+    result is not :unknown
+      and (result is :picked)
+        == ((every condition in @wanted { condition.holds(facts, now) })
+          and (every condition in @unwanted { not condition.holds(facts, now) }))
+  }
+
+  // Otherwise it's never picked, and only its age or headers can have it passed over.
+  claim if facts.has_unreadable_marks and @ask_about(:marks) {
+    result is not :picked
+      and (result is :unknown)
+        == ((every condition in @wanted { condition is :marked(_) or condition.holds(facts, now) })
+          and (every condition in @unwanted {
+            condition is :marked(_) or not condition.holds(facts, now)
+          }))
+  }
+
   if @rule_out(:marks, facts, now)
       or @rule_out(:age, facts, now)
       or @rule_out(:headers, facts, now) {

@@ -6,7 +6,7 @@ import ./folders { Folder, MessageFile }
 import ./index { Index }
 import ./mailbox { Mailbox, refuse_unreadable_marks }
 import ./names { Id, has_mark, has_readable_marks, printable }
-import ./picking { Progress, pick }
+import ./picking { Progress, has_no_unwanted_mark, have_wanted_marks, pick }
 import ./problems { Problems }
 import ./unsynced { Unsynced }
 import ./view { View }
@@ -28,6 +28,11 @@ fn is_due(mailbox: Mailbox, files: [MessageFile], expiry: Expiry) -> Bool {
       or any Mailbox.delivery_time(_, dated) returned delivered {
         files.has(dated) and not is_older_than(expiry.days, delivered, expiry.now)
       }
+  }
+
+  claim if succeeds and result {
+    files.any(file => not has_readable_marks(file.name))
+      or every file in files { is_unflagged_and_old(file, expiry) }
   }
 
   // If a condition needs marks that can't be read, only age and headers can head off the refusal.
@@ -55,11 +60,26 @@ fn expire_files(
     files.has(removed) and every file in files { is_unflagged_and_old(file, expiry) }
   }
 
+  // The very names that are removed are those that the conditions picked.
+  claim before Mailbox.remove_message(_, _, _) {
+    last pick(_, judged, asked, asked_at) returned some(_)
+      and judged == files
+      and asked == expiry.conditions
+      and asked_at == expiry.now
+  }
+
+  // So a file that has been restored isn't lost.
+  claim before Mailbox.remove_message(_, removed, _) {
+    has_no_unwanted_mark(removed, expiry.conditions)
+      and ((old progress).files_left > 0 or have_wanted_marks(files, expiry.conditions))
+  }
+
   // One file whose marks can't be read keeps them all, even in a dry run.
   claim if files.any(file => not has_readable_marks(file.name)) {
     Mailbox.remove_message never called and has_expired == old has_expired
   }
 
+  claim if expiry.is_dry_run { Mailbox.remove_message never called }
   claim has_expired or not (old has_expired or Mailbox.remove_message returned _)
 
   claim if has_expired and not old has_expired and not expiry.is_dry_run {

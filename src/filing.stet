@@ -59,6 +59,10 @@ pub fn file_by_rules(
       and chosen == target
   }
 
+  claim before Moves.move(_, _, file, _) {
+    last pick(_, picked, asked) returned some(_) and picked.has(file) and asked == conditions
+  }
+
   claim never uses Mailbox.rename except [Moves.move]
   claim if is_dry_run {
     Mailbox.rename never called and Mailbox.make_folder never called

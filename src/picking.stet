@@ -1,13 +1,13 @@
 // Finding out whether conditions pick a message, while reading as little of it as they allow.
-import ./conditions { Conditions, Facts }
+import ./conditions { Conditions, Facts, Verdict }
 import ./folders { MessageFile }
 import ./headers { read_header }
 import ./mailbox { Mailbox, refuse_unreadable_marks }
-import ./names { has_readable_marks, letters_of }
+import ./names { Mark, has_mark, has_readable_marks, letters_of }
 
 // A message's files are changed one by one, and one may be renamed before its turn. The message
 // mustn't then be split because the file that got it picked has gone, so this keeps what was known.
-pub type Progress { facts: Facts = Facts {}, files_left: Size = 0 }
+pub type Progress { facts: Facts = Facts {}, pub readonly files_left: Size = 0 }
 
 pub fn Progress.new() -> Progress { Progress {} }
 
@@ -30,12 +30,18 @@ pub fn has_letter(files: [MessageFile], letter: u8) -> Bool {
 // Adds what the names say. If there are more files than were left, one may be a handled file's new
 // link, which was made to change its marks. Then the old ones no longer count.
 fn Progress.facts_with(self, files: [MessageFile]) -> Facts {
-  var facts = if files.size <= @files_left { @facts } else { Facts {} }
-  for file in files {
-    facts.letters.extend(letters_of(file.name))
-    if not has_readable_marks(file.name) { facts.has_unreadable_marks = true }
+  claim result.has_unreadable_marks == files.any(file => not has_readable_marks(file.name))
+  claim every letter: u8 {
+    if has_letter(files, letter) { result.letters.has(letter) }
   }
 
+  claim if files.size > @files_left {
+    every letter in result.letters { has_letter(files, letter) }
+  }
+
+  var facts = if files.size <= @files_left { @facts } else { Facts {} }
+  for file in files { facts.letters.extend(letters_of(file.name)) }
+  facts.has_unreadable_marks = files.any(file => not has_readable_marks(file.name))
   facts
 }
 
@@ -51,6 +57,21 @@ pub fn read_facts(mailbox: Mailbox, files: [MessageFile], progress: Progress) ->
   facts
 }
 
+// No condition guesses at this file's marks, and it has none that's unwanted.
+pub spec fn has_no_unwanted_mark(file: MessageFile, conditions: Conditions) -> Bool {
+  (has_readable_marks(file.name) or not conditions.ask_about(:marks)) and every mark: Mark {
+    not (conditions.unwanted.has(:marked(mark)) and has_mark(file.name, mark))
+  }
+}
+
+pub spec fn have_wanted_marks(files: [MessageFile], conditions: Conditions) -> Bool {
+  every mark: Mark {
+    if conditions.wanted.has(:marked(mark)) {
+      any file in files { has_mark(file.name, mark) }
+    }
+  }
+}
+
 // Returns what it has read if the message is picked. Another process may have renamed a file since
 // it was listed, so the caller has to act on these very names, and ask again if one has vanished.
 pub fn pick(
@@ -60,6 +81,20 @@ pub fn pick(
   now: Moment,
   progress: Progress = Progress {},
 ) -> Facts? {
+  claim if succeeds and result is some(read) { conditions.verdict(read, now) == Verdict.picked }
+  claim if succeeds and result is not none {
+    (every file in files { has_no_unwanted_mark(file, conditions) })
+      and (files.size <= progress.files_left or have_wanted_marks(files, conditions))
+  }
+
+  // Conditions on marks alone pass over no message that fits them.
+  claim if succeeds and result is none and files.size > progress.files_left {
+    conditions.ask_about(:age)
+      or conditions.ask_about(:headers)
+      or not have_wanted_marks(files, conditions)
+      or any file in files { not has_no_unwanted_mark(file, conditions) }
+  }
+
   var facts = progress.facts_with(files)
   if conditions.rule_out(:marks, facts, now) { return none }
 
