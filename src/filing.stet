@@ -21,6 +21,7 @@ pub fn Moves.move(edit self, mailbox: Mailbox, file: MessageFile, target: Folder
   claim if succeeds { Mailbox.rename returned _ }
 
   if not @targets.has(target) {
+    _ = mailbox.delivery_time(file)  // If it has been renamed, it may no longer be picked.
     mailbox.make_folder(target)
     @targets.add(target)
   }
