@@ -47,6 +47,12 @@ fn Progress.facts_with(self, files: [MessageFile]) -> Facts {
 
 // Reads all that any condition could ask about.
 pub fn read_facts(mailbox: Mailbox, files: [MessageFile], progress: Progress) -> Facts {
+  // It opens the message's own files, and all of them.
+  claim before Mailbox.open_message(_, file) { files.has(file) }
+  claim if succeeds {
+    every file in files { Mailbox.open_message(_, file) returned _ }
+  }
+
   var facts = progress.facts_with(files)
   for file in files {
     opened = mailbox.open_message(file)
