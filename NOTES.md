@@ -1,22 +1,22 @@
 # Notes
 
 ## Open questions
-- Whose header counts if a message's files differ? Here a header test holds if it holds for any of
-  them. They're handled together, so `file` no longer sends each by its own header, even with no
-  conditions.
-- Should `file --unless trashed` refuse a message whose marks can't be read if no rule would match its
-  headers? Here it does, since messages are picked before any rule is tried.
-- Should `expire --if trashed` spare a message that has the mark on only some of its files? Here it
-  goes, as it has all their marks. So does one that a reader is restoring by link and unlink, if both
-  names are there from the listing until the removal.
-- Should `list` sort a message with several files by the youngest? Here it does, so that `--dates`
-  agrees with `older-than`. It used to go by whichever file it found first.
+- Should `--keep` remove flagged mail, as it "removes all the rest"? Here it doesn't, by rule 3. A
+  flagged message counts towards N if it's among the newest, and otherwise stays as well as those.
+  `--unless flagged` leaves it out of the count.
+- Should `--keep` count a message that `list` would report and not print, because it can't be opened
+  or a condition needs marks that can't be read? Here it's reported too, even if `--days` would spare
+  it, and it's neither counted nor removed. `--keep 0` counts nothing, so it reports only what
+  `--days` would.
+- What if two messages have the same time, and ids that print alike? `list` then goes by their marks
+  and headers, which can change as a message's files are removed one by one. If that would lift one
+  among the N newest, `--keep` spares it, since a second run could otherwise break rule 15.
 
 ## Rules that must always hold
 1. When two processes set different marks on one message, both get their way.
 2. A message is never reported deleted, or left out of a listing, just because it was renamed.
-3. Expiry never removes a message that was flagged before the removal, nor one that's too young,
-   whatever its conditions.
+3. Expiry never removes a message that was flagged before the removal, nor one that's too young for
+   its `--days`, whatever its conditions or its `--keep`.
 4. A message appears whole or not at all, and once its delivery has succeeded, no crash loses it.
 5. Marking and filing keep a message's id and contents, and never overwrite another message.
 6. Nothing takes a lock, so a process that's stopped or killed never holds up another.
@@ -28,6 +28,12 @@
     moved or removed. If it has several files, a change midway need only save the file that it's on.
 12. A message that stays in the folder, and stays picked, is never missed because it was renamed.
 13. No condition guesses at marks that can't be read.
+14. `--keep N` only removes a message if that run has picked N newer ones in the folder, whatever is
+    renamed or delivered meanwhile.
+15. Several runs at once of the same `--keep N`, with nothing else going on, leave just what one run
+    would.
+16. `expire` spares a message unless each mark that an `--if` names is on all of its files in the
+    folder. That's no error, and the message still counts towards N.
 
 ## Other rules
 - The layout is Maildir, with Maildir++ subfolders, so that other mail programs can share the folders.
@@ -59,8 +65,11 @@
 - `mark` and `move` look again after their renames, and also handle a link or a copy that has appeared.
   One that appears after that look is left as it is. `file` leaves such a link for its next run.
   If a folder has several files for a message, `list` shows every mark that's on any of them.
-- One file that's flagged or too young protects all of the message's files in its folder. They're
-  removed one by one, so a flag that's set or linked during `expire` may only save the file it's on.
+- One file that's flagged, too young, among the newest or without a mark that an `--if` names protects
+  all of the message's files in its folder. They're removed one by one, so a change, a link or a copy
+  that's made during `expire` may only save the file that it's on.
+- `--keep` counts once, before it removes anything. A message that arrives or becomes picked after
+  that is left for the next run, and one that was counted still counts if it then leaves.
 - If a link or a copy whose marks can't be read appears during `mark` or `expire`, the message's other
   files may have been changed by the time that it's refused.
 - Names in new and cur that start with a dot aren't messages. A symbolic link isn't a folder, and one
@@ -94,3 +103,6 @@
 - For `expire`, `--days` is one of the ages that can rule out a message whose marks can't be read. If a
   condition names a mark, a flag on another of its files doesn't stop the refusal.
 - A line of a rules file that's a whole rule is one, even if its header is called `if` or `unless`.
+- A header test holds if it holds for any of a message's files.
+- `file` picks before it tries rules, so it may refuse a message that no rule would match.
+- `list` sorts a message by its youngest file, and those of the same time by the lines that it prints.
