@@ -46,6 +46,11 @@ fn is_due(mailbox: Mailbox, files: [MessageFile], expiry: Expiry) -> Bool {
   true
 }
 
+// A reader that restores a message by link and unlink leaves it such a file beside the marked one.
+fn lacks_wanted_mark(file: MessageFile, conditions: Conditions) -> Bool {
+  conditions.wanted.any(condition => condition is :marked(mark) and not has_mark(file.name, mark))
+}
+
 // The flag is part of the name that's removed, so if someone flags that file first, however
 // narrowly, the removal finds nothing. `has_expired` is set as soon as one of the files has gone.
 fn expire_files(
@@ -68,10 +73,10 @@ fn expire_files(
       and asked_at == expiry.now
   }
 
-  // So a file that has been restored isn't lost.
+  // So a message isn't lost if it has been restored, or is halfway through that.
   claim before Mailbox.remove_message(_, removed, _) {
     has_no_unwanted_mark(removed, expiry.conditions)
-      and ((old progress).files_left > 0 or have_wanted_marks(files, expiry.conditions))
+      and every file in files { have_wanted_marks([file], expiry.conditions) }
   }
 
   // One file whose marks can't be read keeps them all, even in a dry run.
@@ -93,6 +98,7 @@ fn expire_files(
   if not is_due(mailbox, files, expiry) { return }
   facts = pick(mailbox, files, expiry.conditions, expiry.now, progress) else return
   refuse_unreadable_marks(files)
+  if files.any(file => lacks_wanted_mark(file, expiry.conditions)) { return }
   for at, file in files {
     invariant every done in files[..at] {
       expiry.is_dry_run or Mailbox.remove_message(_, done) returned _

@@ -1503,7 +1503,6 @@ test "a message that's restored while the trash is emptied isn't lost" with scen
   })
 }
 
-// A link that's there when the folder is listed is a second file, and shares the first one's marks.
 test "nor is one that's restored by a link once expiry has begun" with scenarios {
   with_mailbox(() => {
     for id in ["a", "b"] { write_file("box/cur/{id}:2,T", letter) }
@@ -1517,6 +1516,33 @@ test "nor is one that's restored by a link once expiry has begun" with scenarios
     } else {
       expect outcome == CommandResult { stdout: "a\nb\n" } and names_in("cur") == []
     }
+  })
+}
+
+test "nor is one that's restored by a link at any time, though the old name stays" with scenarios {
+  with_mailbox(() => {
+    write_file("box/cur/a:2,T", letter)
+    wait(1h)
+    (outcome, was_linked) =
+      race("expire INBOX --days 0 --if trashed", () => try_linking("cur/a:2,T", "cur/a:2,"))
+    expect outcome == CommandResult { stdout: if was_linked { "" } else { "a\n" } }
+    expect names_in("cur").has("a:2,") == was_linked
+  })
+}
+
+test "expiry needs each mark that an --if names on all of a message's files" with scenarios {
+  with_mailbox(() => {
+    for name in ["a:2,S", "a:2,ST", "b:2,ST", "b:2,T", "c:2,T"] {
+      write_file("box/cur/{name}", letter_about("One"))
+    }
+
+    write_file("box/.Work/cur/c:2,", letter)
+    wait(1h)
+    expect ids_in(output_of("list --if trashed")) == "a b c"
+    expect output_of("expire INBOX --days 0 --if trashed --if read") == ""
+    expect output_of("expire INBOX --days 0 --if trashed --dry-run") == "b\nc\n"
+    expect output_of("expire INBOX --days 0 --if trashed") == "b\nc\n"
+    expect stored_files() == [".Work/cur/c:2,", "cur/a:2,S", "cur/a:2,ST"]
   })
 }
 
@@ -1717,16 +1743,19 @@ test "a message's files are handled together, though one is renamed midway" with
   set_time_limit(120s)
   with_mailbox(() => {
     write_file("rules", lunch_rule)
-    write_file("box/cur/a:2,S", "")
-    wait(48h)
-    write_file("box/new/a:2,T", letter)
-    wait(1h)
     change = each(Handler.all)
+
+    // Expiry needs the marks on both files. For the others, it's enough that each has one.
+    (older, younger) = if change is :expire { ("ST", "ST") } else { ("S", "T") }
+    write_file("box/cur/a:2,{older}", "")
+    wait(48h)
+    write_file("box/new/a:2,{younger}", letter)
+    wait(1h)
     conditions =
       "--if trashed --if read --unless draft --unless 'older-than 1' --if 'Subject is lunch'"
     outcome = interrupted(
       "{change.command} {conditions}",
-      () => _ = try_renaming("cur/a:2,S", "cur/a:2,RS"),
+      () => _ = try_renaming("cur/a:2,{older}", "cur/a:2,R{older}"),
     )
     expect outcome == CommandResult { stdout: change.stdout } and unhandled_files() == []
   })
@@ -1806,6 +1835,10 @@ fn ModelMessage.is_handled(self, handler: Handler?, clauses: [Clause], rule: [Cl
   if handler is some(:expire) {
     if @answers(:older(1)) == false { return :no }
     if picked is :yes and @files().any(file => file.ending is :flagged) { return :no }
+    needs_trashed = clauses.has(Clause { question: :trashed, is_wanted: true })
+    if picked is :yes and needs_trashed and @files().any(file => file.ending is not :trashed) {
+      return :no
+    }
   }
 
   if picked is :refused { return :refused }
