@@ -1452,6 +1452,26 @@ test "list --dates adds the time that it sorts by, in whole seconds" with scenar
   })
 }
 
+const old_date = "2001-01-01T00:00:00Z"
+
+// Messages of the same time, in the order of their lines. The last three ids print alike.
+const tied_paths: List<Text> = [
+  "cur/a:2,S",
+  "new/a-",
+  "cur/a~:2,",
+  "new/a\u{2}",
+  "cur/a\u{3}:2,",
+  "cur/a\u{1}:2,S",
+]
+
+test "list sorts messages of the same time by the lines that it prints" with scenarios {
+  with_mailbox(() => {
+    for path in tied_paths.reversed() { write_dated(path, old_date) }
+    alike = row("a\u{fffd}", "-") + row("a\u{fffd}", "-") + row("a\u{fffd}", "S")
+    expect output_of("list") == row("a", "S") + row("a-", "-") + row("a~", "-") + alike
+  })
+}
+
 test "conditions only narrow what expiry removes" with scenarios {
   with_mailbox(() => {
     fill_inbox()

@@ -1,47 +1,12 @@
 // The commands that only look at mail.
 import io
-import printf
 import time
-import extra/mime
 import ./conditions { Conditions }
-import ./folders { Folder, MessageFile }
-import ./headers { read_header, single_spaced }
+import ./folders { Folder }
 import ./mailbox { Mailbox }
-import ./names { letters_of, printable, printable_marks }
-import ./picking { pick }
 import ./problems { Problems }
+import ./rows { read_rows }
 import ./view { View }
-
-type Row { delivered: Moment, line: Text }
-
-fn column(header: mime.Headers, name: Str) -> Text {
-  printf.replace_control_chars(single_spaced(header.get_text(name) else ""))
-}
-
-// Two programs that mark a message at once can leave it with a file for each one's marks.
-fn letters_on_any(files: [MessageFile]) -> List<u8> {
-  Set.of(files.flat_map(file => copy letters_of(file.name))).keys().sorted()
-}
-
-fn read_row(mailbox: Mailbox, id: [u8], files: [MessageFile]) -> Row {
-  opened = mailbox.open_message(files[0])
-
-  // A message is as young as its youngest file. Marks only count if their file is still there.
-  var delivered = opened.stat().modified.moment()
-  for file in files[1..] {
-    delivered = max(delivered, mailbox.open_message(file).stat().modified.moment())
-  }
-
-  header = read_header(opened)
-  columns: List<Text> = [
-    printable(id),
-    printable_marks(letters_on_any(files)),
-    column(header, "from"),
-    column(header, "subject"),
-  ]
-
-  Row { delivered, line: columns.join("\t") }
-}
 
 pub fn list(
   mailbox: Mailbox,
@@ -51,19 +16,8 @@ pub fn list(
   edit problems: Problems,
 ) {
   now = Clock.now()
-  var view = View.open(mailbox, :only(folder)), rows = List<Row>()
-  for id in view.index.ids() {
-    outcome = view.chase_all(id, files => {
-      if pick(mailbox, files, conditions, now) is not none {
-        rows.push(read_row(mailbox, id, files))
-      }
-    })
-
-    if outcome is :failed(failure) { problems.report(failure) }
-  }
-
-  rows.sort_by(row => (row.delivered, row.line[..]))
-  for row in rows {
+  var view = View.open(mailbox, :only(folder))
+  for row in read_rows(mailbox, edit view, conditions, now, edit problems) {
     if has_dates {
       Console.print("{row.line}\t{time.Timestamp.of(row.delivered).format_fixed(0)}")
     } else {
