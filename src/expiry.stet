@@ -1,4 +1,4 @@
-// Removing old mail.
+// Removing mail that's old, or that isn't among the newest.
 import file_details
 import io
 import ./conditions { Conditions, is_older_than }
@@ -8,6 +8,7 @@ import ./mailbox { Mailbox, refuse_unreadable_marks }
 import ./names { Id, has_mark, has_readable_marks, printable }
 import ./picking { Progress, has_no_unwanted_mark, have_wanted_marks, pick }
 import ./problems { Problems }
+import ./rows { Row, read_rows, stays_before }
 import ./unsynced { Unsynced }
 import ./view { View }
 
@@ -18,7 +19,14 @@ const draft_lifetime = 36h
 // cost as much as the removal.
 const batch_size = 1000
 
-pub data Expiry { days: Size, conditions: Conditions, now: Moment, is_dry_run: Bool }
+pub data Expiry {
+  days: Size?,  // none if age doesn't matter
+  keep: Size,
+  conditions: Conditions,
+  now: Moment,
+  is_dry_run: Bool,
+  oldest_kept: Row? = none,  // the first of the `keep` newest, once they've been counted
+}
 
 // A flag on one of a message's files protects them all, and so does one that's too young.
 fn is_due(mailbox: Mailbox, files: [MessageFile], expiry: Expiry) -> Bool {
@@ -26,7 +34,9 @@ fn is_due(mailbox: Mailbox, files: [MessageFile], expiry: Expiry) -> Bool {
   claim if succeeds and not result {
     files.any(file => has_mark(file.name, :flagged))
       or any Mailbox.delivery_time(_, dated) returned delivered {
-        files.has(dated) and not is_older_than(expiry.days, delivered, expiry.now)
+        files.has(dated)
+          and expiry.days is some(days)
+          and not is_older_than(days, delivered, expiry.now)
       }
   }
 
@@ -40,7 +50,9 @@ fn is_due(mailbox: Mailbox, files: [MessageFile], expiry: Expiry) -> Bool {
     expiry.conditions.ask_about(:marks) and files.any(file => not has_readable_marks(file.name))
   if files.any(file => has_mark(file.name, :flagged)) and not is_in_doubt { return false }
   for file in files {
-    if not is_older_than(expiry.days, mailbox.delivery_time(file), expiry.now) { return false }
+    // Even if age doesn't matter, this shows that none has new marks, before any is removed.
+    delivered = mailbox.delivery_time(file)
+    if expiry.days is some(days) and not is_older_than(days, delivered, expiry.now) { return false }
   }
 
   true
@@ -96,6 +108,7 @@ fn expire_files(
   }
 
   if not is_due(mailbox, files, expiry) { return }
+  if expiry.oldest_kept is some(kept) and not stays_before(mailbox, files, kept) { return }
   facts = pick(mailbox, files, expiry.conditions, expiry.now, progress) else return
   refuse_unreadable_marks(files)
   if files.any(file => lacks_wanted_mark(file, expiry.conditions)) { return }
@@ -113,7 +126,10 @@ fn expire_files(
 spec fn is_unflagged_and_old(file: MessageFile, expiry: Expiry) -> Bool {
   not has_mark(file.name, :flagged)
     and any Mailbox.delivery_time(_, dated) returned delivered {
-      dated == file and expiry.now.micros() - delivered.micros() > expiry.days * 86_400_000_000
+      dated == file
+        and (if expiry.days is some(days) {
+          expiry.now.micros() - delivered.micros() > days * 86_400_000_000
+        })
     }
 }
 
@@ -228,6 +244,23 @@ spec fn was_kept(id: Id) -> Bool {
 
 fn report_expired(id: Id) { Console.print(printable(id)) }
 
+// Returns the messages that may go, and the oldest of those that have to stay. No run removes one
+// of the newest, so runs at once all find the same ones, however far the others have got.
+fn find_surplus(
+  mailbox: Mailbox,
+  edit view: View,
+  expiry: Expiry,
+  edit problems: Problems,
+) -> (List<Id>, Row?) {
+  if expiry.keep == 0 { return (view.index.ids(), none) }
+  picked = read_rows(mailbox, edit view, expiry.conditions, expiry.now, edit problems)
+  if picked.size <= expiry.keep { return ([], none) }
+
+  view.catch_up()  // A file that was linked or copied during the count may protect its message.
+  first_kept = picked.size - expiry.keep
+  (picked[..first_kept].map(row => row.id), picked[first_kept])
+}
+
 pub fn expire(mailbox: Mailbox, folder: Folder, expiry: Expiry, edit problems: Problems) {
   claim never uses Console.print except [report_expired]
   claim never uses report_expired except [expire_batch]
@@ -237,9 +270,10 @@ pub fn expire(mailbox: Mailbox, folder: Folder, expiry: Expiry, edit problems: P
   }
 
   var view = View.open(mailbox, :only(folder)), unsynced = Unsynced.new()
-  ids = view.index.ids().sorted()
-  for batch in ids.chunks(batch_size) {
-    expire_batch(mailbox, edit view, batch, expiry, edit unsynced, edit problems)
+  (ids, oldest_kept) = find_surplus(mailbox, edit view, expiry, edit problems)
+  counted = Expiry { ..expiry, oldest_kept }
+  for batch in ids.sorted().chunks(batch_size) {
+    expire_batch(mailbox, edit view, batch, counted, edit unsynced, edit problems)
   }
 
   if expiry.is_dry_run { return }

@@ -55,7 +55,7 @@ type Command =
   | move(folder: FolderName, Messages, Picking)  // move messages to a folder
   // move messages by header rules, and print where each went
   | file(rules: cli.File, Filing, Picking)
-  // remove old messages that aren't flagged, and print their ids
+  // remove old messages, or all but the newest, unless they're flagged, and print their ids
   | expire(folder: FolderName, Expire, Picking)
   | changes(reader: ReaderName, Changes)  // print what has changed since this reader last asked
   | folders                               // print the names of the folders
@@ -94,8 +94,26 @@ data Filing {
 }
 
 data Expire {
-  days: Size,     // remove what was delivered more than this many days ago
-  dry_run: Bool,  // only print what would be removed
+  days: Size?,          // only remove what was delivered more than this many days ago
+  keep: MessageCount?,  // keep this many of the newest messages that are picked
+  dry_run: Bool,        // only print what would be removed
+} where days is not none or keep is not none, "--days or --keep is needed"
+
+type MessageCount { value: Size }
+
+MessageCount is Shown {
+  fn text(self) -> Text { "{@value}" }
+}
+
+MessageCount is FromText {
+  misfit = "has to be a whole number"
+
+  // No folder has more messages than a Size can count, so all larger numbers mean the same.
+  fn read(text: Str) -> MessageCount? {
+    if text.is_empty() or not text.bytes.all(byte => byte.is_digit()) { return none }
+    value = if text.to_int() is some(number) { Size.of(number) } else { none }
+    MessageCount { value: value else Size.largest() }
+  }
 }
 
 data Changes {
@@ -112,7 +130,7 @@ Messages is cli.Cli {
 
 Marks is cli.Cli { set as "-s --set", clear as "-c --clear" }
 Filing is cli.Cli { from as "--from FOLDER", dry_run as "-n --dry-run" }
-Expire is cli.Cli { dry_run as "-n --dry-run" }
+Expire is cli.Cli { keep as "--keep N", dry_run as "-n --dry-run" }
 
 // EX_TEMPFAIL, which tells a mail server to keep the message and try again.
 const try_again_later: u8 = 75
@@ -194,6 +212,7 @@ fn run(path: Path, command: Command, edit problems: Problems) {
     :expire(folder, options, picking) => {
       limit = Expiry {
         days: options.days,
+        keep: options.keep?.value else 0,
         conditions: picking.conditions(),
         now: Clock.now(),
         is_dry_run: options.dry_run,

@@ -1921,3 +1921,105 @@ test "each command picks the messages that the model does" (
     expect unhandled_files() == before.filter(path => not handled.has(path[4..5]))
   })
 }
+
+// Writes the files in order, a second apart.
+fn write_in_order(paths: Str) {
+  for path in paths.words() {
+    write_file("box/{path}", letter)
+    wait(1s)
+  }
+}
+
+test "--keep leaves the newest of the picked messages, and with --days the young" with scenarios {
+  with_mailbox(() => {
+    for (path, subject) in [
+      ("cur/a1:2,S", "Backup done"),
+      ("cur/a2:2,", "Disk full"),
+      ("cur/a3:2,S", "Backup done"),
+      ("cur/a4:2,S", "Disk full"),
+      ("cur/a5:2,", "Backup failed"),
+      ("cur/a6:2,S", "Disk full"),
+      ("cur/a7:2,S", "Disk full"),
+      ("new/a7", "Disk full"),
+    ] {
+      write_file("box/.Alerts/{path}", letter_about(subject))
+      wait(1s)
+    }
+
+    write_file("box/cur/i:2,S", letter_about("Backup plan"))
+    expect output_of("expire Alerts --keep 2 --dry-run") == "a1\na2\na3\na4\na5\n"
+    expect output_of("expire Alerts --keep 1 --days 1") == ""
+    expect output_of("expire Alerts --keep 1 --if 'Subject contains backup'") == "a1\na3\n"
+    expect output_of("expire Alerts --keep 3 --days 0") == "a2\na4\n"
+    expect output_of("expire Alerts --keep 0") == "a5\na6\na7\n"
+    expect output_of("changes me") == "new\ti\tINBOX\tS\n"
+  })
+}
+
+test "expire needs --days or --keep, which takes any whole number" with scenarios {
+  with_mailbox(() => {
+    write_in_order("new/a new/b")
+    for number in "1.5 -1 1e3 two '' --dry-run".words() {
+      expect run_command("box expire INBOX --keep {number}").exit_code == 2
+    }
+
+    expect run_command("box expire INBOX").exit_code == 2
+    for number in "2 3 9223372036854775807 99999999999999999999".words() {
+      expect output_of("expire INBOX --keep {number}") == ""
+    }
+
+    expect stored_files() == ["new/a", "new/b"]
+  })
+}
+
+test "--keep sorts its ids, clears tmp and needs its folder, as --days does" with scenarios {
+  with_mailbox(() => {
+    write_in_order("tmp/abandoned new/c new/b new/a")
+    wait(37h)
+    expect output_of("expire INBOX --keep 1 --dry-run") == "b\nc\n" and stored_files().size == 4
+    expect output_of("expire INBOX --keep 9") == "" and names_in("tmp") == []
+    expect run_command("box expire Play --keep 1")
+      == CommandResult { exit_code: 1, stderr: "mailfold: no such folder: Play\n" }
+  })
+}
+
+test "--keep removes mail that's dated in the future" with scenarios {
+  with_mailbox(() => {
+    write_dated("new/a", "2200-01-01T00:00:00Z")
+    write_dated("new/b", "2100-01-01T00:00:00Z")
+    expect output_of("expire INBOX --keep 0 --days 0") == ""
+    expect output_of("expire INBOX --keep 1") == "b\n"
+      and output_of("expire INBOX --keep 0") == "a\n"
+  })
+}
+
+test "a message that's flagged or half restored is spared, and counts if it's new" with scenarios {
+  with_mailbox(() => {
+    write_in_order("cur/a:2,FT cur/b:2,T new/b cur/c:2,T cur/d:2,FT cur/e:2,T new/e new/f")
+    expect output_of("expire INBOX --keep 3 --if trashed") == ""
+    expect output_of("expire INBOX --keep 2 --if trashed --unless flagged") == ""
+    expect output_of("expire INBOX --keep 2 --if trashed") == "c\n"
+    expect output_of("expire INBOX --keep 0 --if trashed") == "" and stored_files().size == 7
+  })
+}
+
+test "--keep settles ties as list does" with scenarios {
+  with_mailbox(() => {
+    for path in tied_paths.reversed() { write_dated(path, old_date) }
+    keep = each(0..=tied_paths.size)
+    _ = output_of("expire INBOX --keep {keep}")
+    expect stored_files() == tied_paths.last_items(keep).sorted()
+  })
+}
+
+test "a message that list would report is neither counted nor removed" with scenarios {
+  with_mailbox(() => {
+    write_in_order("cur/a:1,S new/b new/c cur/d:1,S new/e")
+    on_disk(() => file_details.chmod("box/new/e", 0))
+    stderr = run_command("box list --unless read").stderr
+    expect stderr.lines().size == 3
+    expect run_command("box expire INBOX --keep 1 --unless read")
+      == CommandResult { exit_code: 1, stdout: "b\n", stderr }
+    expect stored_files() == ["cur/a:1,S", "cur/d:1,S", "new/c", "new/e"]
+  })
+}

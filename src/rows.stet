@@ -5,7 +5,7 @@ import ./conditions { Conditions }
 import ./folders { MessageFile }
 import ./headers { read_header, single_spaced }
 import ./mailbox { Mailbox }
-import ./names { Id, letters_of, printable, printable_marks }
+import ./names { Id, id_of, letters_of, printable, printable_marks }
 import ./picking { pick }
 import ./problems { Problems }
 import ./view { View }
@@ -65,4 +65,16 @@ pub fn read_rows(
 
   rows.sort()
   rows
+}
+
+// Whether `list` would print the message before `row`, and still would as its files are removed in
+// turn. Only a tie needs more than their times. If the ids print alike too, then marks and headers
+// decide, and what's left of a message can sort later than the whole did.
+pub fn stays_before(mailbox: Mailbox, files: [MessageFile], row: Row) -> Bool {
+  if files.all(file => mailbox.delivery_time(file) < row.delivered) { return true }
+  for at, file in files {
+    if read_row(mailbox, id_of(file.name), files[at..]) >= row { return false }
+  }
+
+  true
 }
