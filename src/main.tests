@@ -2023,3 +2023,95 @@ test "a message that list would report is neither counted nor removed" with scen
     expect stored_files() == ["cur/a:1,S", "cur/d:1,S", "new/c", "new/e"]
   })
 }
+
+test "--keep counts each message once, however one is renamed meanwhile" with scenarios {
+  set_time_limit(120s)
+  with_small_queue(() => {
+    write_in_order("cur/a:2, cur/b:2, cur/c:2,")
+    (renaming, id) = (each(Renaming.all), each("a", "c"))
+    outcome =
+      interrupted("expire INBOX --keep 2", () => _ = sneak(renaming, "cur/{id}:2,", "new/{id}:2,S"))
+    expect outcome == CommandResult { stdout: "a\n" } and ids_in(output_of("list")) == "b c"
+  })
+}
+
+test "--keep spares a message that's flagged or unpicked first" with scenarios {
+  with_mailbox(() => {
+    write_in_order("new/a new/b")
+    to = each("cur/a:2,F", "cur/a:2,S")
+    (outcome, was_first) =
+      race("expire INBOX --keep 1 --unless read", () => try_renaming("new/a", to))
+    expect outcome == CommandResult { stdout: if was_first { "" } else { "a\n" } }
+    expect stored_files().join(" ") == if was_first { "{to} new/b" } else { "new/b" }
+  })
+}
+
+test "--keep only removes what has enough newer messages, whatever is delivered" with scenarios {
+  with_mailbox(() => {
+    write_in_order("new/a new/b")
+    (date, newest) = each((old_date, "new/b"), ("2200-01-01T00:00:00Z", "new/c"))
+    outcome = interrupted("expire INBOX --keep 1", () => {
+      write_dated("tmp/c", date)
+      rename_file("tmp/c", "new/c")
+    })
+
+    // One that comes too late to be counted is left for the next run.
+    expect outcome.exit_code == 0 and outcome.stdout.starts_with("a\n")
+    expect (outcome.stdout + output_of("expire INBOX --keep 1")).lines().size == 2
+    expect stored_files() == [newest]
+  })
+}
+
+test "a message that has become the newest is spared, until its turn comes" with scenarios {
+  with_mailbox(() => {
+    write_in_order("new/a new/b new/c")
+    (outcome, was_first) = race("expire INBOX --keep 1", () => {
+      if not stored_files().has("new/a") { return false }
+      write_file("box/cur/b:2,S", letter)
+      on_disk(() => io.remove("box/new/b"))
+      true
+    })
+
+    expect outcome.exit_code == 0 and outcome.stdout.contains("b") == not was_first
+    expect stored_files().has("cur/b:2,S") == was_first
+  })
+}
+
+test "runs at once of the same --keep leave what one would" with scenarios {
+  set_time_limit(120s)
+  with_mailbox(() => {
+    write_file("box/cur/b:2,S", "")
+    write_in_order("cur/c:2,S new/a new/b new/c")
+    command = "expire INBOX --keep 1 --if 'Subject is lunch'"
+    if each(true, false) {
+      outcome = interrupted(command, () => _ = output_of(command))
+      expect outcome.exit_code == 0
+    } else {
+      _ = simulate(only: [], () => tasks.map_index(2, _ => output_of(command)))
+    }
+
+    expect stored_files() == ["cur/c:2,S", "new/c"]
+  })
+}
+
+// If one run removed the file in new, another would keep what's left and remove the other message.
+test "so they do if a part of a message would win a tie that the whole loses" with scenarios {
+  with_mailbox(() => {
+    paths: List<Text> = ["cur/a\u{1}:2,T", "cur/a\u{2}:2,S", "new/a\u{1}:2,D"]
+    for path in paths { write_dated(path, old_date) }
+    command = "expire INBOX --keep 1"
+    expect race(command, () => output_of(command)) == (CommandResult {}, "")
+    expect stored_files() == paths
+  })
+}
+
+test "whatever fails, the newest stay, and another run finishes the job" with scenarios {
+  with_mailbox(() => {
+    write_in_order("cur/a:2,S new/a new/b new/c")
+    on_disk(() => io.sync_tree("box"))
+    outcome = simulate(() => run_command("box expire INBOX --keep 2"))
+    scenarios.power_loss()
+    if outcome.exit_code != 0 { _ = output_of("expire INBOX --keep 2") }
+    expect output_of("list") == row("b", "-") + row("c", "-")
+  })
+}
