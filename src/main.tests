@@ -1849,11 +1849,17 @@ fn ModelMessage.is_picked(self, clauses: [Clause]) -> Answer {
 }
 
 // Whether the command prints the message. With no handler, it's `list`.
-fn ModelMessage.is_handled(self, handler: Handler?, clauses: [Clause], rule: [Clause]) -> Answer {
+fn ModelMessage.is_handled(
+  self,
+  handler: Handler?,
+  clauses: [Clause],
+  rule: [Clause],
+  days: Days = 1,
+) -> Answer {
   picked = @is_picked(clauses)
   if picked is :no { return :no }
   if handler is some(:expire) {
-    if @answers(:older(1)) == false { return :no }
+    if @answers(:older(days)) == false { return :no }
     if picked is :yes and @files().any(file => file.ending is :flagged) { return :no }
     needs_trashed = clauses.has(Clause { question: :trashed, is_wanted: true })
     if picked is :yes and needs_trashed and @files().any(file => file.ending is not :trashed) {
@@ -2113,5 +2119,50 @@ test "whatever fails, the newest stay, and another run finishes the job" with sc
     scenarios.power_loss()
     if outcome.exit_code != 0 { _ = output_of("expire INBOX --keep 2") }
     expect output_of("list") == row("b", "-") + row("c", "-")
+  })
+}
+
+fn ModelMessage.days_old(self) -> Int { min(@in_cur.days_old, (@in_new else @in_cur).days_old) }
+
+test "--keep removes the messages that the model does" (
+  messages: [ModelMessage; 8],
+  clauses: Clauses,
+  days: Days?,
+) with scenarios {
+  set_time_limit(120s)
+  with_mailbox(() => {
+    for id, message in messages { message.store("{id}") }
+    keep = each(1, 3)
+    var removed = List<Text>(), refusals = List<Text>()
+    for id, message in messages {
+      var newer = 0
+      for other_id, other in messages {
+        is_newer = (-other.days_old(), other_id) > (-message.days_old(), id)
+        if is_newer and other.is_picked(clauses) is :yes { newer += 1 }
+      }
+
+      answer: Answer = if message.is_picked(clauses) is :refused {
+        :refused
+      } else if newer < keep {
+        :no
+      } else {
+        message.is_handled(:expire, clauses, [], days else 0)
+      }
+
+      if answer is :yes { removed.push("{id}") }
+      if answer is :refused { refusals.push(refusal("{id}").trim()) }
+    }
+
+    var command = "box expire INBOX --keep {keep}"
+    if days is some(limit) { command.add(" --days {limit}") }
+    for clause in clauses { command.add(" --{clause.words().0} '{clause.words().1}'") }
+
+    before = stored_files()
+    dry_run = run_command("{command} --dry-run")
+    expect stored_files() == before and dry_run.stdout.lines().join(" ") == removed.join(" ")
+    expect dry_run.stderr.lines().sorted().join("\n") == refusals.join("\n")
+    expect dry_run.exit_code == if refusals.is_empty() { 0 } else { 1 }
+    expect run_command(command) == dry_run
+    expect stored_files() == before.filter(path => not removed.has(path[4..5]))
   })
 }

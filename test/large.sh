@@ -58,3 +58,9 @@ mkdir $(seq -f 'box/.F%g' 1200) $(seq -f 'box/.F%g/new' 1200) $(seq -f 'box/.F%g
 for n in $(seq 1200); do : > "box/.F$n/new/f$n"; done
 (ulimit -n 1024; expect_lines 0 mark --set read $(seq -f 'f%g' 1200))
 [ "$(ls box/.F*/cur | grep -c ':2,S$')" = 1200 ]
+
+# Trimming 200,000 messages that all have the same time, so that each tie has to be settled.
+mkdir box/.Alerts box/.Alerts/cur
+(cd box/.Alerts/cur; seq -f 'a%06g:2,' 200000 | xargs touch -d '2001-01-01')
+expect_lines 199998 expire Alerts --keep 2
+[ "$(ls box/.Alerts/cur | paste -s -d ' ')" = 'a199999:2, a200000:2,' ]

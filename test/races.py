@@ -312,6 +312,37 @@ def emptying_the_trash_spares_what_was_restored():
     what_is_restored_stays("swept", "move", "Trash", "--from", "INBOX")
 
 
+def fill_newest_first(box, count):
+    ids = fill(box, count)
+    for number, id in enumerate(reversed(ids)):
+        os.utime(f"{box}/cur/{id}:2,", (number, number))
+    return ids
+
+
+def trims_at_once_leave_the_newest():
+    ids = fill_newest_first("trimmed", 5000)
+    for id in ids[::3]:
+        shutil.copy(f"trimmed/cur/{id}:2,", f"trimmed/new/{id}")
+        os.utime(f"trimmed/new/{id}", (0, 0))
+    words = ["expire", "INBOX", "--keep", "100"]
+    processes = [start("trimmed", *words) for _ in range(2)]
+
+    # Two more count the messages while the first two are removing them.
+    while processes[0].poll() is None and os.path.exists(f"trimmed/cur/{ids[100]}:2,"):
+        pass
+    processes += [start("trimmed", *words) for _ in range(2)]
+    assert {id for process in processes for id in finish(process)} == set(ids[100:])
+    assert sorted(os.listdir("trimmed/cur")) == [f"{id}:2," for id in ids[:100]]
+    assert sorted(os.listdir("trimmed/new")) == ids[:100:3]
+
+
+def a_trim_counts_what_is_being_renamed():
+    ids = fill_newest_first("counted", 5000)
+    with meanwhile(keep_renaming, "counted", ids[:2500], ["new", "cur"], os.rename):
+        assert run("counted", "expire", "INBOX", "--keep", "2500") == ids[2500:]
+    assert [line.split("\t")[0] for line in run("counted", "list")] == ids[:2500][::-1]
+
+
 for check in [
     listings_miss_nothing,
     renames_are_not_deletions,
@@ -327,6 +358,8 @@ for check in [
     each_message_is_passed_on_once,
     picking_misses_nothing,
     emptying_the_trash_spares_what_was_restored,
+    trims_at_once_leave_the_newest,
+    a_trim_counts_what_is_being_renamed,
 ]:
     started = time.monotonic()
     check()
