@@ -2083,19 +2083,27 @@ test "a message that has become the newest is spared, until its turn comes" with
   })
 }
 
+const keep_one_lunch = "expire INBOX --keep 1 --if 'Subject is lunch'"
+
+// Without its file in new, b isn't picked, and c is the oldest.
+fn write_lunches() {
+  write_file("box/cur/b:2,S", "")
+  write_in_order("cur/c:2,S new/a new/b new/c")
+}
+
 test "runs at once of the same --keep leave what one would" with scenarios {
+  with_mailbox(() => {
+    write_lunches()
+    expect interrupted(keep_one_lunch, () => _ = output_of(keep_one_lunch)).exit_code == 0
+    expect stored_files() == ["cur/c:2,S", "new/c"]
+  })
+}
+
+test "so they do whichever order their steps come in" with scenarios {
   set_time_limit(120s)
   with_mailbox(() => {
-    write_file("box/cur/b:2,S", "")
-    write_in_order("cur/c:2,S new/a new/b new/c")
-    command = "expire INBOX --keep 1 --if 'Subject is lunch'"
-    if each(true, false) {
-      outcome = interrupted(command, () => _ = output_of(command))
-      expect outcome.exit_code == 0
-    } else {
-      _ = simulate(only: [], () => tasks.map_index(2, _ => output_of(command)))
-    }
-
+    write_lunches()
+    _ = simulate(only: [], () => tasks.map_index(2, _ => output_of(keep_one_lunch)))
     expect stored_files() == ["cur/c:2,S", "new/c"]
   })
 }
