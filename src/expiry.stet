@@ -8,7 +8,7 @@ import ./mailbox { Mailbox, refuse_unreadable_marks }
 import ./names { Id, has_mark, has_readable_marks, printable }
 import ./picking { Progress, has_no_unwanted_mark, have_wanted_marks, pick }
 import ./problems { Problems }
-import ./rows { Row, read_rows, stays_before }
+import ./rows { Row, read_rows, stays_before, was_found_before }
 import ./unsynced { Unsynced }
 import ./view { View }
 
@@ -75,6 +75,11 @@ fn expire_files(
 ) {
   claim before Mailbox.remove_message(_, removed, _) {
     files.has(removed) and every file in files { is_unflagged_and_old(file, expiry) }
+  }
+
+  // A message that has joined the newest since they were counted stays.
+  claim before Mailbox.remove_message(_, _, _) {
+    if expiry.oldest_kept is some(kept) { was_found_before(files, kept) }
   }
 
   // The very names that are removed are those that the conditions picked.
@@ -174,6 +179,8 @@ fn expire_batch(
   edit unsynced: Unsynced,
   edit problems: Problems,
 ) {
+  claim before expire_message(_, _, id, terms) { ids.has(id) and terms == expiry }
+
   claim before report_expired(id) {
     expiry.is_dry_run or (last View.catch_up(latest) returned _ and not latest.index.has(id))
   }
@@ -193,6 +200,7 @@ fn expire_batch(
   var expired = List<Id>()
   for id in ids {
     invariant every known: Id { was_removed(known) == expired.has(known) }
+    invariant every known in expired { ids.has(known) }
 
     if expire_message(mailbox, edit view, id, expiry, edit unsynced, edit problems) {
       expired.push(id)
@@ -200,13 +208,13 @@ fn expire_batch(
   }
 
   while not expired.is_empty() {
-    invariant every id in expired { was_removed(id) }
+    invariant every id in expired { was_removed(id) and ids.has(id) }
     invariant every id: Id { is_accounted_for(id) or expired.has(id) }
 
     view.catch_up()
     var lingering = List<Id>()
     for at, id in expired {
-      invariant every known in lingering { was_removed(known) }
+      invariant every known in lingering { was_removed(known) and ids.has(known) }
       invariant every known: Id {
         is_accounted_for(known) or lingering.has(known) or expired[at..].has(known)
       }
@@ -220,7 +228,7 @@ fn expire_batch(
 
     expired.clear()
     for at, id in lingering {
-      invariant every known in expired { was_removed(known) }
+      invariant every known in expired { was_removed(known) and ids.has(known) }
       invariant every known: Id {
         is_accounted_for(known) or expired.has(known) or lingering[at..].has(known)
       }
@@ -252,6 +260,19 @@ fn find_surplus(
   expiry: Expiry,
   edit problems: Problems,
 ) -> (List<Id>, Row?) {
+  claim if succeeds and expiry.keep > 0 {
+    every id in result.0 { is_surplus(id, result.1, expiry) }
+  }
+
+  // It leaves out no more than it has to keep.
+  claim if succeeds and expiry.keep > 0 {
+    last read_rows returned picked and result.0.size == max(picked.size - expiry.keep, 0)
+  }
+
+  claim if succeeds and not result.0.is_empty() {
+    after read_rows returned _ { View.catch_up returned _ }
+  }
+
   if expiry.keep == 0 { return (view.index.ids(), none) }
   picked = read_rows(mailbox, edit view, expiry.conditions, expiry.now, edit problems)
   if picked.size <= expiry.keep { return ([], none) }
@@ -259,6 +280,17 @@ fn find_surplus(
   view.catch_up()  // A file that was linked or copied during the count may protect its message.
   first_kept = picked.size - expiry.keep
   (picked[..first_kept].map(row => row.id), picked[first_kept])
+}
+
+// Whether this run has picked `keep` messages that sort after this one, from `oldest_kept` on.
+spec fn is_surplus(id: Id, oldest_kept: Row?, expiry: Expiry) -> Bool {
+  any read_rows(_, _, asked, asked_at) returned picked {
+    asked == expiry.conditions
+      and asked_at == expiry.now
+      and picked.size > expiry.keep
+      and picked.get(picked.size - expiry.keep) == oldest_kept
+      and picked[..picked.size - expiry.keep].any(row => row.id == id)
+  }
 }
 
 pub fn expire(mailbox: Mailbox, folder: Folder, expiry: Expiry, edit problems: Problems) {
@@ -269,10 +301,24 @@ pub fn expire(mailbox: Mailbox, folder: Folder, expiry: Expiry, edit problems: P
     Mailbox.remove_message never called and Mailbox.discard_draft never called
   }
 
+  // With --keep, a message is only tried once enough newer ones have been picked.
+  claim before expire_batch(_, _, tried, terms) {
+    terms == Expiry { ..expiry, oldest_kept: terms.oldest_kept }
+      and (expiry.keep == 0 or every id in tried { is_surplus(id, terms.oldest_kept, expiry) })
+  }
+
+  claim never uses expire_message except [expire_batch]
+  claim never uses expire_files except [expire_message]
+
   var view = View.open(mailbox, :only(folder)), unsynced = Unsynced.new()
-  (ids, oldest_kept) = find_surplus(mailbox, edit view, expiry, edit problems)
+  (surplus, oldest_kept) = find_surplus(mailbox, edit view, expiry, edit problems)
   counted = Expiry { ..expiry, oldest_kept }
-  for batch in ids.sorted().chunks(batch_size) {
+  ids = surplus.sorted()
+  for batch in ids.chunks(batch_size) {
+    invariant every later in _rest.remaining() {
+      every id in later { ids.has(id) }
+    }
+
     expire_batch(mailbox, edit view, batch, counted, edit unsynced, edit problems)
   }
 

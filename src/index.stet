@@ -41,6 +41,7 @@ pub fn Index.has(self, id: [u8]) -> Bool {
 
 pub fn Index.ids(self) -> List<Id> {
   claim every id: Id { result.has(id) == @has(id) }
+  claim every at, id in result { not result[..at].has(id) }
 
   @messages.keys().filter(id => @has(id))
 }

@@ -25,6 +25,8 @@ fn letters_on_any(files: [MessageFile]) -> List<u8> {
 }
 
 fn read_row(mailbox: Mailbox, id: [u8], files: [MessageFile]) -> Row {
+  claim if succeeds { result.id == id }
+
   opened = mailbox.open_message(files[0])
 
   // A message is as young as its youngest file. Marks only count if their file is still there.
@@ -44,6 +46,26 @@ fn read_row(mailbox: Mailbox, id: [u8], files: [MessageFile]) -> Row {
   Row { delivered, line: columns.join("\t"), id }
 }
 
+fn read_picked_row(
+  mailbox: Mailbox,
+  id: [u8],
+  files: [MessageFile],
+  conditions: Conditions,
+  now: Moment,
+) -> Row? {
+  claim if succeeds and result is some(row) { row.id == id and was_picked(row, conditions, now) }
+
+  if pick(mailbox, files, conditions, now) is none { return none }
+  read_row(mailbox, id, files)
+}
+
+// Whether the row was read from files that the conditions picked.
+spec fn was_picked(row: Row, conditions: Conditions, now: Moment) -> Bool {
+  any read_row(_, _, files) returned found {
+    found == row and pick(_, files, conditions, now) returned some(_)
+  }
+}
+
 // Returns a row for each message that's picked, oldest first, and reports those that it can't read.
 pub fn read_rows(
   mailbox: Mailbox,
@@ -52,15 +74,31 @@ pub fn read_rows(
   now: Moment,
   edit problems: Problems,
 ) -> List<Row> {
-  var rows = List<Row>()
-  for id in view.index.ids() {
-    outcome = view.chase_all(id, files => {
-      if pick(mailbox, files, conditions, now) is not none {
-        rows.push(read_row(mailbox, id, files))
-      }
-    })
+  claim if succeeds { result.is_sorted() }
 
-    if outcome is :failed(failure) { problems.report(failure) }
+  // No message counts twice, however it's renamed.
+  claim if succeeds {
+    every id: Id { result.count(row => row.id == id) <= 1 }
+  }
+
+  claim if succeeds {
+    every row in result { was_picked(row, conditions, now) }
+  }
+
+  var rows = List<Row>()
+  ids = view.index.ids()
+  for at, id in ids {
+    invariant every known: Id {
+      rows.count(row => row.id == known) <= if ids[..at].has(known) { 1 } else { 0 }
+    }
+
+    invariant every row in rows { was_picked(row, conditions, now) }
+
+    match view.chase_all(id, files => read_picked_row(mailbox, id, files, conditions, now)) {
+      :done(some(row)) => rows.push(row)
+      :done(none) | :gone => {}
+      :failed(failure) => problems.report(failure)
+    }
   }
 
   rows.sort()
@@ -71,10 +109,22 @@ pub fn read_rows(
 // turn. Only a tie needs more than their times. If the ids print alike too, then marks and headers
 // decide, and what's left of a message can sort later than the whole did.
 pub fn stays_before(mailbox: Mailbox, files: [MessageFile], row: Row) -> Bool {
+  claim if succeeds and result { was_found_before(files, row) }
+
   if files.all(file => mailbox.delivery_time(file) < row.delivered) { return true }
   for at, file in files {
+    invariant at == 0 or was_found_before(files, row)
+
     if read_row(mailbox, id_of(file.name), files[at..]) >= row { return false }
   }
 
   true
+}
+
+pub spec fn was_found_before(files: [MessageFile], row: Row) -> Bool {
+  (every file in files {
+    any Mailbox.delivery_time(_, dated) returned delivered {
+      dated == file and delivered < row.delivered
+    }
+  }) or any read_row(_, _, opened) returned found { opened == files and found < row }
 }
