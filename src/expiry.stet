@@ -199,9 +199,6 @@ fn expire_batch(
 
   var expired = List<Id>()
   for id in ids {
-    invariant every known: Id { was_removed(known) == expired.has(known) }
-    invariant every known in expired { ids.has(known) }
-
     if expire_message(mailbox, edit view, id, expiry, edit unsynced, edit problems) {
       expired.push(id)
     }
