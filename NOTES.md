@@ -100,8 +100,9 @@
 - `mark --from` and `move --from` print an id if they changed any of its files, even if another failed.
 - If a file is renamed midway through a message, the files that were already handled still count, as
   they were. But a mark that the renamed file has lost is gone, and a new link is judged without them.
-- For `expire`, `--days` is one of the ages that can rule out a message whose marks can't be read. If a
-  condition names a mark, a flag on another of its files doesn't stop the refusal.
+- For `expire`, `--days` is one of the ages that can rule out a message whose marks can't be read,
+  unless `--keep` needs those marks for its count. If a condition names a mark, a flag on another of
+  its files doesn't stop the refusal.
 - A line of a rules file that's a whole rule is one, even if its header is called `if` or `unless`.
 - A header test holds if it holds for any of a message's files.
 - `file` picks before it tries rules, so it may refuse a message that no rule would match.
