@@ -2174,3 +2174,37 @@ test "--keep removes the messages that the model does" (
     expect stored_files() == before.filter(path => not removed.has(path[4..5]))
   })
 }
+
+test "a sender that's copied from list is refused, and not taken for an address" with scenarios {
+  with_mailbox(() => {
+    write_file("box/cur/a:2,S", "From: Ann <ann@x.com>\nSubject: tax\n\nHello\n")
+    wait(1h)
+    text = each("Ann <ann@x.com>", "<ann@x.com>", `"ann@x.com"`, "@x.com", "ann@x.com, bob@x.com")
+    outcome = run_command("box expire INBOX --days 0 --unless 'From has-address {text}'")
+    expect stored_files() == ["cur/a:2,S"] and outcome.exit_code == 2 and outcome.stdout == ""
+    expect outcome.stderr.contains("one bare address")
+  })
+}
+
+test "a rule that's taken for such a condition moves nothing" with scenarios {
+  with_mailbox(() => {
+    write_file("box/new/a", letter)
+    write_file(
+      "rules",
+      "{lunch_rule}Subject contains tax -> Tax\nif From has-address ann@x.com -> Ann\n",
+    )
+    outcome = run_command("box file rules")
+    expect stored_files() == ["new/a"] and outcome.exit_code == 1 and outcome.stdout == ""
+    expect outcome.stderr.contains("line 3") and outcome.stderr.contains("one bare address")
+  })
+}
+
+test "a local or a quoted address protects its mail" with scenarios {
+  with_mailbox(() => {
+    write_file("box/new/b", "From: Bob <bob@x.com>\n\n")
+    write_file("box/new/c", "From: root (Cron Daemon)\n\n")
+    write_file("box/new/d", "From: \"ann lee\"@x.com\n\n")
+    spared = `--unless 'From has-address root' --unless 'From has-address "ann lee"@x.com'`
+    expect output_of("expire INBOX --keep 0 {spared}") == "b\n"
+  })
+}
