@@ -190,3 +190,76 @@ test "a bad condition is a mistake, and so is one with no rule above it" {
   expect parse("To is a -> A\nif To was a") fails BadRule { line_number: 2, mistake: :bad_test }
   expect parse("To is a -> A\nIf read") fails BadRule { line_number: 2, mistake: :not_a_rule }
 }
+
+// The ways of writing a sender, around its address.
+table Sender     | before: Str   | after: Str {
+  bare           | ""            | ""
+  in_brackets    | "<"           | ">"
+  named          | "Ann\t<"      | ">"
+  name_in_quotes | `"Lee, Ann"<` | ">"
+  with_comment   | ""            | "(Ann)"
+  in_a_list      | "bob@x.com,"  | ""
+}
+
+test "a sender that's pasted into a rule either matches its mail or is a mistake" {
+  (sender, address) = (each(Sender.all), each("ann@x.com", "root", `"ann lee"@x.com`))
+  text = "{sender.before}{address}{sender.after}"
+  rule = "From has-address {text} -> Ann"
+  if sender is :bare {
+    expect filed_to(rule, "From: {text}\n\n") == "Ann"
+  } else {
+    expect parse(rule) fails BadRule { line_number: 1, .. }
+  }
+}
+
+// What a has-address text is made of, and whether it may stand outside double quotes.
+table Piece | text: Str | is_plain: Bool {
+  word      | "ann"     | true
+  domain    | "@x.com"  | true
+  space     | " "       | false
+  tab       | "\t"      | false
+  comma     | ","       | false
+  opening   | "("       | false
+  closing   | ")"       | false
+  less      | "<"       | false
+  greater   | ">"       | false
+}
+
+type Escape = nothing | quote | backslash
+type Chunk = unquoted(Piece) | quoted(Piece, Escape, Piece)
+
+fn Chunk.text(self) -> Text {
+  match self {
+    :unquoted(piece) => piece.text
+    :quoted(first, escape, second) => {
+      "\"{first.text}{["", `\"`, `\\`][Int(escape)]}{second.text}\""
+    }
+  }
+}
+
+test "a has-address text is a mistake just if it isn't bare, wherever it stands" (
+  chunks: List<Chunk>,
+) {
+  first = each(Chunk.unquoted(:word), :unquoted(:domain), :quoted(:space, :quote, :less))
+  last = each(Chunk.unquoted(:domain), :unquoted(:greater), :quoted(:word, :nothing, :domain))
+  whole = [first] + chunks.first_items(each(1, 4)) + [last]
+  is_bare = first is not :unquoted(:domain)
+    and last is not :quoted(_, _, _)
+    and whole.all(chunk => chunk is not :unquoted(piece) or piece.is_plain)
+
+  text = whole.map(chunk => chunk.text()).join("")
+  expect (Condition.read("To has-address {text}") is not none) == is_bare
+  for line in [
+    "To has-address {text} -> A",
+    "if To has-address {text}",
+    "unless To has-address {text}",
+    "if has-address {text} -> A",
+  ] {
+    rules = "To contains {text} -> A\nTo is {text} -> A\n{line}"
+    if is_bare {
+      expect parse(rules) succeeds
+    } else {
+      expect parse(rules) fails BadRule { line_number: 3, .. }
+    }
+  }
+}
