@@ -34,6 +34,8 @@
     would.
 16. `expire` spares a message unless each mark that an `--if` names is on all of its files in the
     folder. That's no error, and the message still counts towards N.
+17. A `has-address` text that isn't one bare address, as README.md defines that, never lets a command
+    change anything.
 
 ## Other rules
 - The layout is Maildir, with Maildir++ subfolders, so that other mail programs can share the folders.
@@ -86,6 +88,8 @@
 - A listing briefly makes empty files in the mailbox's tmp, or else in $TMPDIR or /tmp. If the user
   has no inotify instance free, it waits for up to 10 seconds and then fails.
 - A rules file with a mistake moves nothing. A rule that names the folder being filed keeps the message there.
+- In a `has-address` text, a line break counts as a blank. A double quote that's never closed quotes
+  nothing, and inside quotes a backslash escapes the next character.
 - In a rule, ß matches ss, except in an address. `contains` doesn't match a bare letter to an accented
   one, unless Unicode has no single character for the two, as with q and an acute accent.
 - INBOX may be written in any case. So a subfolder such as `.Inbox` is shown with its dot, and can't

@@ -11,6 +11,7 @@ pub table Mistake | message: LogLine {
   no_rule_above   | "a condition needs a rule above it"
   bad_header      | "a header's name is ASCII, and is written without its colon"
   bad_test        | "the test has to be contains, is or has-address"
+  bad_address     | "has-address wants one bare address, such as ann@example.com"
   bad_folder      | "a folder's name can't start with a dot, or have a slash or a control character"
 }
 
@@ -38,6 +39,29 @@ pub fn cut_word(text: Str) -> (Str, Str) {
   (text[..end], text[end..].trim())
 }
 
+const separators = ascii_set(" \t\r\n,()<>")
+
+// A text such as `Ann <ann@x.com>` or `@x.com` would match no mail, and so would protect none.
+fn is_bare_address(text: Str) -> Bool {
+  if text.starts_with("@") or text.ends_with("\"") { return false }
+
+  // A separator has to be followed by the end of the quotes that it's in.
+  var is_quoted = false, is_escaped = false, needs_closing = false
+  for byte in text.bytes {
+    if separators.has(byte) {
+      if not is_quoted { return false }
+      needs_closing = true
+    } else if byte == '"' and not is_escaped {
+      is_quoted = not is_quoted
+      needs_closing = false
+    }
+
+    is_escaped = is_quoted and byte == '\\' and not is_escaped
+  }
+
+  not needs_closing
+}
+
 pub fn HeaderTest.parse(words: Str) -> HeaderTest {
   (header, rest) = cut_word(words)
   (word, text) = cut_word(rest)
@@ -45,6 +69,7 @@ pub fn HeaderTest.parse(words: Str) -> HeaderTest {
   if not header.bytes.all(byte => '!' <= byte <= '~' and byte != ':') { fail Mistake.bad_header }
 
   test = Test.all.first_where(test => test.word == word) else fail Mistake.bad_test
+  if test is :has_address and not is_bare_address(text) { fail Mistake.bad_address }
   HeaderTest { header, test, text: test.fold(text) }
 }
 
@@ -95,7 +120,8 @@ pub Condition is Shown {
 }
 
 pub Condition is FromText {
-  misfit = "has to be a mark, older-than N, or HEADER TEST TEXT"
+  misfit =
+    "has to be a mark, older-than N, or HEADER TEST TEXT, where has-address wants one bare address"
 
   fn read(text: Str) -> Condition? {
     Condition.parse(text.trim()) catch _ { return none }

@@ -22,3 +22,9 @@ test "nothing else is a condition" {
   expect Condition.read("older-than {each("", "-1", "1.5", "1d", "1 2", "9".repeat(20))}") is none
   expect Condition.read(each("Subject", "Subject is ", "Subject: is a", "Subject has a")) is none
 }
+
+test "an open quote quotes nothing, and a line break is a blank" {
+  text =
+    each(`"Ann <ann@x.com>`, `"ann lee\"@x.com`, `a\"nn" lee\"a"@x.com`, "ann@x.com\nbob@x.com")
+  expect Condition.parse("From has-address {text}") fails :bad_address
+}

@@ -29,7 +29,7 @@ fn add_line(edit rules: List<Rule>, line: Str) {
   // A header may be called if or unless, so a line is only a condition if it isn't a rule.
   rule = parse_rule(line) catch mistake {
     (word, rest) = cut_word(line)
-    if word is not "if" | "unless" { fail mistake }
+    if word is not "if" | "unless" or mistake is :bad_address { fail mistake }
     condition = Condition.parse(rest)
     if rules.is_empty() { fail Mistake.no_rule_above }
     edit above = rules[rules.size - 1].conditions
