@@ -2208,3 +2208,22 @@ test "a local or a quoted address protects its mail" with scenarios {
     expect output_of("expire INBOX --keep 0 {spared}") == "b\n"
   })
 }
+
+test "init doesn't take over a directory that's in use" with scenarios {
+  scenarios.run(main, autostart: false, () => {
+    write_file("box/tmp/notes.txt", "buy milk\n")
+    outcome = run_command("box init")
+    wait(37h)
+    expect run_command("box expire INBOX --days 30").exit_code == 1
+    expect run_command("box folders").exit_code == 1 and stored_files() == ["tmp/notes.txt"]
+    expect outcome.exit_code == 1 and outcome.stdout == "" and outcome.stderr.contains("no cur")
+  })
+}
+
+test "init completes a mailbox that was restored without its empty directories" with scenarios {
+  scenarios.run(main, autostart: false, () => {
+    write_file("box/cur/a:2,S", letter)
+    write_file("box/dovecot-uidlist", "3 V1 N2\n")
+    expect output_of("init") == "" and output_of("list") == row("a", "S")
+  })
+}
