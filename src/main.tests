@@ -2227,3 +2227,104 @@ test "init completes a mailbox that was restored without its empty directories" 
     expect output_of("init") == "" and output_of("list") == row("a", "S")
   })
 }
+
+// What may have a given name in the directory that init is run on.
+type Occupant = nothing | empty_directory | hidden_file_inside | directory_inside | file | link
+
+fn Occupant.put_at(self, path: Path) {
+  match self {
+    :nothing => {}
+    :empty_directory => io.make_folders(path)
+    :hidden_file_inside => {
+      io.make_folders(path)
+      io.save("{path}/.keep", "")
+    }
+    :directory_inside => io.make_folders("{path}/drafts")
+    :file => io.save(path, "")
+    :link => file_details.make_symlink("../elsewhere", path)
+  }
+}
+
+fn all_paths() -> List<Text> {
+  main_host().run_function(() => {
+    io.walk("box", _ => true).map(entry => entry.name) catch e { panic("{e}") }
+  })
+}
+
+fn mode_of_mailbox() -> Int {
+  details = main_host().run_function(() => {
+    file_details.metadata("box", follow: true) catch e { panic("{e}") }
+  })
+
+  details?.mode else panic("it exists")
+}
+
+test "init only accepts a directory that has a cur, or that nobody is using" with scenarios {
+  set_time_limit(120s)
+  scenarios.run(main, autostart: false, () => {
+    (tmp, new, cur) = (each(Occupant.all), each(Occupant.all), each(Occupant.all))
+    other = each(Occupant.nothing, :empty_directory, :file)
+    on_disk(() => {
+      io.make_folders("elsewhere")
+      io.make_folders("box")
+      file_details.chmod("box", 0o751)
+      for (name, occupant) in [("tmp", tmp), ("new", new), ("cur", cur), (".other", other)] {
+        occupant.put_at(in_mailbox(name))
+      }
+    })
+
+    before = all_paths()
+    outcome = run_command("box init")
+    expect mode_of_mailbox() == 0o751 and outcome.stdout == ""
+
+    has_cur = cur is :empty_directory | :hidden_file_inside | :directory_inside
+    is_unused = before.all(path => path is "tmp" | "new")
+    is_blocked = [tmp, new].any(occupant => occupant is :file | :link)
+    if (has_cur or is_unused) and not is_blocked {
+      expect outcome == CommandResult {} and output_of("folders").starts_with("INBOX\n")
+    } else {
+      expect outcome.exit_code == 1 and outcome.stderr.lines().size == 1
+      if not has_cur { expect all_paths() == before }
+    }
+  })
+}
+
+test "init succeeds though another makes the mailbox, and a delivery follows" with scenarios {
+  scenarios.run(main, autostart: false, () => {
+    begun = each("", "box", "box/tmp", "box/new")
+    if begun != "" { on_disk(() => io.make_folders(on_machine(begun))) }
+    (outcome, id) = race("init", () => output_of("init") + output_of("deliver", letter).trim())
+    expect outcome == CommandResult {} and stored_files() == ["new/{id}"]
+  })
+}
+
+test "several runs of init succeed, whichever order their steps come in" with scenarios {
+  set_time_limit(120s)
+  scenarios.run(main, autostart: false, () => {
+    _ = simulate(only: [], () => {
+      tasks.map_index(3, _ => output_of("init") + output_of("deliver", letter))
+    })
+
+    expect names_in("new").size == 3 and mode_of_mailbox() == 0o700
+  })
+}
+
+test "init succeeds though another is halfway, and some other program has begun to deliver"
+    with scenarios {
+  scenarios.run(main, autostart: false, () => {
+    outcome = interrupted("init", () => {
+      on_disk(() => if io.exists("box/tmp") { io.save("box/tmp/draft", letter) })
+      expect output_of("init") == ""
+    })
+
+    expect outcome == CommandResult {}
+  })
+}
+
+test "whatever fails during init, another run finishes the job" with scenarios {
+  scenarios.run(main, autostart: false, () => {
+    _ = simulate(() => run_command("box init"))
+    scenarios.power_loss()
+    expect output_of("init") == "" and output_of("list") == ""
+  })
+}
