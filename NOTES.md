@@ -36,6 +36,8 @@
     folder. That's no error, and the message still counts towards N.
 17. A `has-address` text that isn't one bare address, as README.md defines that, never lets a command
     change anything.
+18. `init` never makes a mailbox of a directory that holds other files and no `cur`.
+19. Several runs of `init` at once on a new path all succeed, even as deliveries begin.
 
 ## Other rules
 - The layout is Maildir, with Maildir++ subfolders, so that other mail programs can share the folders.
@@ -51,6 +53,8 @@
 - `deliver`, `move` and `file` make a folder that's missing, but may fail if it's then renamed or
   removed. Only `init` makes a mailbox.
 - A new mailbox's top directory has mode 0700, and what's inside follows the umask.
+- For `init`, a symbolic link isn't a directory, and a hidden file or an empty `lost+found` counts as
+  another file.
 - `deliver` stores any bytes, even none. It succeeds once they're durable, even if it can't print the id.
 - `mark` moves a message from new to cur, and keeps letters that it doesn't know. A move keeps it in
   new or cur. `changes` doesn't report a step from new to cur by itself.

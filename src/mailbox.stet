@@ -29,12 +29,36 @@ pub fn refuse_unreadable_marks(files: [MessageFile]) {
 
 pub type Mailbox { pub readonly path: Path, pub readonly top: io.Folder }
 
-// Only the top directory is private. What's inside follows the umask, so that one chmod can share
+pub data DirectoryInUse { path: Text }
+
+pub DirectoryInUse is Shown {
+  fn text(self) -> LogLine {
+    "can't make a mailbox of {@path}: it holds other files, and no cur directory"
+  }
+}
+
+fn has_directory(top: io.Folder, name: Str) -> Bool {
+  top.stat(name) is some(stat) and stat.kind is :folder
+}
+
+fn is_unused(top: io.Folder) -> Bool {
+  top.list_names().all(name => {
+    name is "tmp" | "new" and has_directory(top, name) and top.list_names(name).is_empty()
+  })
+}
+
+// Only a new top directory is private. What's inside follows the umask, so that one chmod can share
 // the mailbox with a group.
 pub fn create(path: Path) {
   if not io.exists(path) { io.make_private_folders(path) }
+  top = io.Folder.open_to_edit(path)
+
+  // Another run may be making the mailbox. Since cur is made first and looked for last, no mail
+  // that's delivered meanwhile can be found without it.
+  if not is_unused(top) and not has_directory(top, "cur") { fail DirectoryInUse { path: top.name } }
   io.sync_parent(path)  // An earlier run may have been killed before it synced.
-  Mailbox { path, top: io.Folder.open_to_edit(path) }.make_folder(folders.inbox)
+  top.make_folders("cur")
+  Mailbox { path, top: take top }.make_folder(folders.inbox)
 }
 
 pub fn open(path: Path) -> Mailbox {

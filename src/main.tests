@@ -99,7 +99,7 @@ test "whatever fails, deliveries are whole, and those that succeeded are kept" w
 }
 
 // Does something to the disk, as another program would.
-fn on_disk(change: fn() fails io.Error) {
+fn on_disk(change: fn() fails io.Error | mailbox.DirectoryInUse) {
   main_host().run_function(() => change() catch e { panic("{e}") })
 }
 

@@ -343,7 +343,17 @@ def a_trim_counts_what_is_being_renamed():
     assert [line.split("\t")[0] for line in run("counted", "list")] == ids[:2500][::-1]
 
 
+def inits_at_once_all_succeed():
+    script = '"$0" "$1" init && "$0" "$1" deliver < /dev/null > /dev/null'
+    for number in range(20):
+        box = f"fresh{number}"
+        processes = [subprocess.Popen(["sh", "-c", script, PROGRAM, box]) for _ in range(8)]
+        assert [process.wait() for process in processes] == [0] * 8
+        assert len(os.listdir(f"{box}/new")) == 8
+
+
 for check in [
+    inits_at_once_all_succeed,
     listings_miss_nothing,
     renames_are_not_deletions,
     links_are_not_deletions,
