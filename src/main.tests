@@ -2328,3 +2328,14 @@ test "whatever fails during init, another run finishes the job" with scenarios {
     expect output_of("init") == "" and output_of("list") == ""
   })
 }
+
+const mbox_line = "From ann@x.com Thu Jan  7 02:00:00 2027"
+
+test "a forwarded message has a sender, behind its mbox lines" with scenarios {
+  with_mailbox(() => {
+    forwarded = "{mbox_line}\n>{mbox_line}\nFrom: ann@x.com\nSubject: One\n\nHello\n"
+    write_file("box/new/a", forwarded)
+    expect output_of("expire INBOX --keep 0 --unless 'From has-address ann@x.com'") == ""
+    expect output_of("list") == "a\t-\tann@x.com\tOne\n" and output_of("show a") == forwarded
+  })
+}
