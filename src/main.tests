@@ -2339,3 +2339,35 @@ test "a forwarded message has a sender, behind its mbox lines" with scenarios {
     expect output_of("list") == "a\t-\tann@x.com\tOne\n" and output_of("show a") == forwarded
   })
 }
+
+table MboxLine | text: Str {
+  plain        | "From ann@x.com Thu Jan  7 02:00:00 2027"
+  quoted       | ">From ann@x.com Thu Jan  7 02:00:00 2027"
+  no_sender    | "From "
+  quoted_short | ">From -"
+}
+
+// How a message may go on, and the sender and subject that it then has.
+table Opening  | text: Str                            | columns: Str {
+  usual        | "From: ann@x.com\nSubject: One\n\n"  | "ann@x.com\tOne"
+  spaced_colon | "From : ann@x.com\nSubject: One\n\n" | "ann@x.com\tOne"
+  unfinished   | "Subject: One\nFrom: ann@x.com"      | "ann@x.com\tOne"
+  only_a_body  | "\nFrom: ann@x.com\nSubject: One\n"  | "\t"
+  nothing      | ""                                   | "\t"
+}
+
+test "no run of mbox lines changes what a command makes of a message" (lines: List<MboxLine>)
+    with scenarios {
+  with_mailbox(() => {
+    (opening, line_end) = (each(Opening.all), each("\n", "\r\n"))
+    envelope = lines.map(line => "{line.text}\n").join("").repeat(each(1, 300))
+    message = "{envelope}{opening.text}".replace("\n", line_end)
+    write_file("box/new/a", message)
+    write_file("rules", "From has-address ann@x.com -> Ann")
+    is_from_ann = opening.columns.starts_with("ann")
+    expect output_of("list") == "a\t-\t{opening.columns}\n" and output_of("show a") == message
+    expect output_of("file rules --dry-run") == if is_from_ann { "a\tAnn\n" } else { "" }
+    expect output_of("expire INBOX --keep 0 --unless 'From has-address ann@x.com'")
+      == if is_from_ann { "" } else { "a\n" }
+  })
+}
