@@ -14,13 +14,16 @@ pub fn read_header(file: io.File) -> mime.Headers {
 }
 
 // Some mail servers put an mbox line, such as `From ann@example.com Wed Jan 6`, before the header.
+// Forwarding can add more, and quote the earlier ones with a `>`.
+fn is_mbox_line(line: [u8]) -> Bool {
+  sender = line.strip_prefix("From ") else line.strip_prefix(">From ") else return false
+  not sender.trim().starts_with(":")
+}
+
 fn without_envelope(message: [u8]) -> [u8] {
-  (first_line, some(rest)) = message.cut('\n') else return message
-  if first_line.strip_prefix("From ") is some(sender) and not sender.trim().starts_with(":") {
-    rest
-  } else {
-    message
-  }
+  var rest = message
+  while rest.cut('\n') is (line, some(after)) and is_mbox_line(line) { rest = after }
+  rest
 }
 
 pub const blank = ascii_set(" \t")

@@ -2371,3 +2371,20 @@ test "no run of mbox lines changes what a command makes of a message" (lines: Li
       == if is_from_ann { "" } else { "a\n" }
   })
 }
+
+test "any other malformed header is read as far as it can be" with scenarios {
+  with_mailbox(() => {
+    (header, columns, is_from_ann) = each(
+      (">>{mbox_line}\nFrom: ann@x.com\nSubject: One", "\t", false),
+      (" indented\nFrom: ann@x.com\nSubject: One", "\t", false),
+      ("Subject: One\nstray\nFrom: ann@x.com", "ann@x.com\tOne stray", true),
+      ("Subject: One\nstray\nFrom: ann@x.com\nstray", "\tOne", false),
+      ("From: bob@x.com\nFrom: ann@x.com", "bob@x.com\t", true),
+      ("From: Ann <ann@x.com", "Ann <ann@x.com\t", false),
+    )
+
+    write_file("box/new/a", "{header}\n\nHello\n")
+    expect output_of("list") == "a\t-\t{columns}\n"
+    expect (output_of("list --if 'From has-address ann@x.com'") != "") == is_from_ann
+  })
+}
