@@ -2388,3 +2388,15 @@ test "any other malformed header is read as far as it can be" with scenarios {
     expect (output_of("list --if 'From has-address ann@x.com'") != "") == is_from_ann
   })
 }
+
+test "a listing whose folder is renamed is whole, or fails and names the folder" with scenarios {
+  with_mailbox(() => {
+    write_in_order(".Work/cur/a:2, .Work/cur/b:2,")
+    outcome = interrupted("list Work", () => disturb_work(:renamed))
+    if outcome.exit_code == 0 {
+      expect outcome == CommandResult { stdout: row("a", "-") + row("b", "-") }
+    } else {
+      expect outcome.exit_code == 1 and outcome.stderr.contains("Work")
+    }
+  })
+}
