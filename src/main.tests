@@ -2400,3 +2400,119 @@ test "a listing whose folder is renamed is whole, or fails and names the folder"
     }
   })
 }
+
+// The commands that handle the messages of one folder, here a and b, but not the newer c.
+table Sweep  | command: Str {
+  list       | "list Work --unless read"
+  file       | "file rules --from Work --unless read"
+  mark       | "mark --from Work --unless read --set draft"
+  move       | "move Play --from Work --unless read"
+  expire     | "expire Work --days 0 --unless read"
+  keep       | "expire Work --keep 1"
+  dry_move   | "move Play --from Work --unless read --if 'older-than 0' --dry-run"
+  dry_expire | "expire Work --keep 1 --dry-run"
+}
+
+type Renamed = for_good | made_again | back_at_once | back_later | only_its_cur
+
+// Notes when a command begins to watch. Each time that it reads reports, a folder that's away takes
+// a step back to Work.
+type ReturningFolder {}
+
+ReturningFolder is Watch {
+  forward add, add_tree, remove, close
+
+  fn open(self) -> Watch.open {
+    io.Folder.open_to_edit("box").open_to_write("begun", durable: false).close() catch e {
+      panic("{e}")
+    }
+
+    Watch.open()
+  }
+
+  fn read(self, watcher: Watcher) -> Watch.read {
+    answer = Watch.read(watcher)
+    for (from, to) in [(".Near", ".Work"), (".Far", ".Near")] {
+      _ = io.rename("box/{from}", "box/{to}", durable: false) catch _ {}  // It may not be away.
+    }
+
+    answer
+  }
+}
+
+fn main_with_returning_folder() -> u8 {
+  with Watch = ReturningFolder {} { main_with_small_queue() }
+}
+
+fn rename_work(renamed: Renamed) {
+  on_disk(() => match renamed {
+    :for_good | :made_again => io.rename("box/.Work", "box/.Old")
+    :back_at_once => io.rename("box/.Work", "box/.Near")
+    :back_later => io.rename("box/.Work", "box/.Far")
+    :only_its_cur => io.rename("box/.Work/cur", "box/.Work/old")
+  })
+
+  // Any earlier, and the command would rightly handle the new, empty folder.
+  on_disk(() => if renamed is :made_again and io.exists("box/begun") {
+    mailbox.open("box").make_folder(Folder.named("Work"))
+  })
+}
+
+// The ids of the messages that have been marked, moved or removed.
+fn swept_ids() -> Text {
+  files =
+    stored_files().filter(path => not path.starts_with(".Play") and not path.starts_with(".Food"))
+  ["a", "b"].filter(id => not files.any(path => path.ends_with("/{id}:2,"))).join(" ")
+}
+
+fn expect_no_silent_skip(sweep: Sweep, renamed: Renamed, is_reported: Bool) {
+  scenarios.run(main_with_returning_folder, autostart: false, () => {
+    _ = output_of("init")
+    write_file("rules", lunch_rule)
+    write_in_order(".Work/new/a:2, .Work/cur/b:2, .Work/cur/c:2,S")
+    outcome = interrupted(sweep.command, () => {
+      if not is_reported { overflow() }
+      rename_work(renamed)
+    })
+
+    if outcome.exit_code == 0 {
+      expect ids_in(outcome.stdout) == "a b" and outcome.stderr == ""
+    } else {
+      expect outcome.exit_code == 1 and outcome.stderr.contains("Work")
+    }
+
+    // Either way, it prints just what it has done.
+    if sweep is :list | :dry_move | :dry_expire { return }
+    expect ids_in(outcome.stdout) == swept_ids()
+  })
+}
+
+test "no command skips messages in silence, however their folder is renamed" with scenarios {
+  set_time_limit(240s)
+  expect_no_silent_skip(each(Sweep.all), each(Renamed.all), is_reported: true)
+}
+
+test "nor does one whose queue has overflowed, so that the rename isn't reported" with scenarios {
+  set_time_limit(240s)
+  expect_no_silent_skip(each(Sweep.all), each(Renamed.all), is_reported: false)
+}
+
+test "it's no error if all of a folder's messages leave, and it's then removed" with scenarios {
+  set_time_limit(120s)
+  scenarios.run(main_with_returning_folder, autostart: false, () => {
+    _ = output_of("init")
+    write_in_order(".Work/new/a:2, .Work/cur/b:2,")
+    (sweep, is_reported) = (each(Sweep.list, :move, :expire), each(true, false))
+    (outcome, had_begun) = race(sweep.command, () => {
+      if not is_reported { overflow() }
+      disturb_work(:emptied_and_removed)
+      stored_files().has("begun")
+    })
+
+    if had_begun or outcome.exit_code == 0 {
+      expect outcome.exit_code == 0 and outcome.stderr == ""
+    } else {
+      expect outcome == CommandResult { exit_code: 1, stderr: "mailfold: no such folder: Work\n" }
+    }
+  })
+}
