@@ -38,6 +38,7 @@
     change anything.
 18. `init` never makes a mailbox of a directory that holds other files and no `cur`.
 19. Several runs of `init` at once on a new path all succeed, even as deliveries begin.
+20. No command skips messages because their folder was renamed, and then exits with 0.
 
 ## Other rules
 - The layout is Maildir, with Maildir++ subfolders, so that other mail programs can share the folders.
@@ -87,8 +88,12 @@
   and is left alone. Putting mail into that folder fails, as does `mark` if its cur is the file.
 - If the mailbox's path stops leading to it, a command either goes on with the mailbox that it opened,
   or fails.
-- A listing starts over if one of its folders is renamed, or the kernel drops reports. After 100
-  restarts in a row, or 1,000 rounds of finding yet another new folder, the command fails.
+- A listing starts over if the kernel drops reports, and one of the whole mailbox does if a folder is
+  renamed. After 100 restarts in a row, or 1,000 rounds of finding yet another new folder, the command
+  fails.
+- Renaming a folder's new or cur counts as renaming the folder. Emptying and removing it doesn't.
+- A command on one folder may fail for a rename that came too late to make it skip anything. To
+  `expire`, the renamed folder has no files left, so it prints a message that it had partly removed.
 - A listing briefly makes empty files in the mailbox's tmp, or else in $TMPDIR or /tmp. If the user
   has no inotify instance free, it waits for up to 10 seconds and then fails.
 - A rules file with a mistake moves nothing. A rule that names the folder being filed keeps the message there.

@@ -130,7 +130,7 @@ pub fn change_picked(mailbox: Mailbox, source: Folder, job: Job, edit problems: 
       }
     }
 
-    if job.is_dry_run { return }
+    if job.is_dry_run { break }
     view.catch_up()
     ids = handled.keys().filter(id => job.action.has_missed(handled[id], view.index.files_of(id)))
     if ids.is_empty() { break }
@@ -138,4 +138,5 @@ pub fn change_picked(mailbox: Mailbox, source: Folder, job: Job, edit problems: 
   }
 
   moves.unsynced.sync()
+  view.check_not_cut_short()
 }

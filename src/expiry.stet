@@ -319,8 +319,9 @@ pub fn expire(mailbox: Mailbox, folder: Folder, expiry: Expiry, edit problems: P
     expire_batch(mailbox, edit view, batch, counted, edit unsynced, edit problems)
   }
 
-  if expiry.is_dry_run { return }
   unsynced.sync()
+  view.check_not_cut_short()
+  if expiry.is_dry_run { return }
   discard_abandoned_drafts(mailbox, folder, expiry.now)
   if folder != folders.inbox { discard_abandoned_drafts(mailbox, folders.inbox, expiry.now) }
 }

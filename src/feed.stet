@@ -9,7 +9,9 @@ import ./mailbox { Mailbox, unique_name, was_found_missing }
 import ./names
 
 // Some changes can't have been reported, so the directories have to be read again.
-pub data LostTrack {}
+pub data LostTrack {
+  was_renamed: Bool = false,  // a folder that's in scope, or its new or cur
+}
 
 pub data NoWatcher { reason: system.FsError }
 
@@ -192,7 +194,7 @@ fn Feed.add_news(self, changes: [Change], edit news: News) {
   claim every folder in old news.arrivals { news.arrivals.has(folder) }
 
   for change in changes {
-    if @has_lost_track(change) { fail LostTrack {} }
+    if @has_lost_track(change) { fail LostTrack { was_renamed: change.kind is :moved_away } }
     if @event_for(change) is some(event) { news.events.push(event) }
     if change.kind is :created | :moved_here and @folder_changed_by(change) is some(folder) {
       news.arrivals.push(folder)

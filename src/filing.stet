@@ -98,4 +98,5 @@ pub fn file_by_rules(
   }
 
   moves.unsynced.sync()
+  view.check_not_cut_short()
 }

@@ -61,8 +61,8 @@ pub Folder is Shown {
   fn text(self) -> Text { printf.replace_control_chars(@name()) }
 }
 
-// The folders that a listing is about.
-pub type Scope = whole_mailbox | only(Folder)
+// The folders that a listing is about. One whose only folder has been renamed is about none.
+pub type Scope = whole_mailbox | only(Folder) | lost(Folder)
 
 pub fn Scope.covers(self, folder: Folder) -> Bool {
   self is :whole_mailbox or self == :only(folder)

@@ -188,6 +188,12 @@ fn mark_or_move(
 }
 
 fn run(path: Path, command: Command, edit problems: Problems) {
+  // No command on one folder succeeds unless, after its last look, it has checked for a rename.
+  claim if succeeds {
+    (every View.open(_, scope) returned _ { scope is :whole_mailbox })
+      or after View.catch_up returned _ { View.check_not_cut_short returned _ }
+  }
+
   if command is :init { mailbox.create(path) }
   mail = mailbox.open(path)
   match command {

@@ -947,7 +947,9 @@ test "so does every other change" with scenarios {
     outcome = interrupted(words.replace("ID", id), () => disturb_work(upheaval))
     before = stored_files().filter(path => not path.starts_with("tmp/"))
     scenarios.power_loss()
-    if outcome.exit_code == 0 {
+
+    // A run that's cut short fails, but what it has printed stays done.
+    if outcome.exit_code == 0 or outcome.stdout.contains(id) {
       expect stored_files().filter(path => not path.starts_with("tmp/")) == before
     } else {
       expect output_of("show {id}") == letter

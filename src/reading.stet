@@ -17,7 +17,9 @@ pub fn list(
 ) {
   now = Clock.now()
   var view = View.open(mailbox, :only(folder))
-  for row in read_rows(mailbox, edit view, conditions, now, edit problems) {
+  rows = read_rows(mailbox, edit view, conditions, now, edit problems)
+  view.check_not_cut_short()
+  for row in rows {
     if has_dates {
       Console.print("{row.line}\t{time.Timestamp.of(row.delivered).format_fixed(0)}")
     } else {

@@ -6,7 +6,7 @@ import io
 const most_held = 500
 
 // A directory's device and inode.
-type Identity = (Int, Int)
+pub type Identity = (Int, Int)
 
 pub type Unsynced {
   targets: Map<Identity, io.Folder> = Map(),  // those that have gained a name
@@ -15,7 +15,7 @@ pub type Unsynced {
 
 pub fn Unsynced.new() -> Unsynced { Unsynced {} }
 
-fn identity_of(directory: io.Folder) -> Identity {
+pub fn identity_of(directory: io.Folder) -> Identity {
   stat = directory.stat() else fail directory.error("", :missing)
   (stat.device, stat.inode)
 }

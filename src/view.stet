@@ -5,6 +5,7 @@
 // all of its directories before it reads any. A message that isn't renamed is then found by the
 // read, and one that is renamed is reported by the kernel. A folder that's made meanwhile is
 // watched and then read in the same way.
+import file_details
 import io
 import unix { Entry, FileInfo }
 import ./feed { Feed, LostTrack }
@@ -13,11 +14,20 @@ import ./index { Index }
 import ./mailbox { Mailbox, UnreadableMarks, Vanished, was_found_missing }
 import ./names { Id, id_of }
 import ./problems { Problems }
+import ./unsynced { identity_of }
 
 pub data NoSuchFolder { folder: Folder }
 
 pub NoSuchFolder is Shown {
   fn text(self) -> LogLine { "no such folder: {@folder}" }
+}
+
+pub data FolderRenamed { folder: Folder }
+
+pub FolderRenamed is Shown {
+  fn text(self) -> LogLine {
+    "the folder {@folder} was renamed midway, so some of its messages may have been skipped"
+  }
 }
 
 // Another process can spoil a listing again and again, so these limits bring it to an end.
@@ -33,6 +43,7 @@ pub NeverSettled is Shown {
 pub type View {
   mailbox: read Mailbox,
   scope: Scope,
+  originals: Map<Place, io.Folder>,  // if it's about one folder, its new and cur as they were found
   feed: Feed,
   pub readonly index: Index,
   unread: Set<Folder> = Set(),  // the folders that have gained a directory since they were read
@@ -92,10 +103,28 @@ pub fn View.open(mailbox: Mailbox, scope: Scope) -> View {
     }
   }
 
-  if scope is :only(folder) and not mailbox.has_folder(folder) { fail NoSuchFolder { folder } }
-  var view = View { mailbox, scope, feed: Feed.open(mailbox, scope), index: Index.new() }
-  view.scan() catch LostTrack(_) { view.start_over() }
+  originals = open_originals(mailbox, scope)
+  var view = View { mailbox, scope, originals, feed: Feed.open(mailbox, scope), index: Index.new() }
+  view.scan() catch LostTrack(cause) { view.start_over(cause) }
+  view.check_not_cut_short()
   view
+}
+
+fn open_originals(mailbox: Mailbox, scope: Scope) -> Map<Place, io.Folder> {
+  var originals = Map<Place, io.Folder>()
+  :only(folder) = scope else return originals
+  (cur, new) = (Place { folder, shelf: :cur }, Place { folder, shelf: :new })
+  originals[cur] = mailbox.open_place(cur) else fail NoSuchFolder { folder }
+  if take mailbox.open_place(new) is some(directory) { originals[new] = directory }
+  originals
+}
+
+// Once its only folder has been renamed, a view is empty, and each message seems to have gone. So a
+// command runs on to its end, prints and syncs what it has done, and then has to call this.
+pub fn View.check_not_cut_short(self) {
+  claim fails == (@scope is :lost(_))
+
+  if @scope is :lost(folder) { fail FolderRenamed { folder } }
 }
 
 // Brings the view up to date, with the same promise as `View.open`.
@@ -104,15 +133,26 @@ pub fn View.catch_up(edit self) {
     any View.settle(settled) returned _ { identical(settled.index, @index) }
   }
 
-  @settle() catch LostTrack(_) { @start_over() }
+  @settle() catch LostTrack(cause) { @start_over(cause) }
 }
 
-fn View.start_over(edit self) {
+fn View.start_over(edit self, cause: LostTrack) {
+  // It never takes up another folder, or goes back to one that it has lost.
+  claim @scope == old @scope or @scope is :lost(_)
+
+  var was_renamed = cause.was_renamed
   for _ in 0..most_restarts {
+    invariant @scope == old @scope or @scope is :lost(_)
+
+    if was_renamed and @scope is :only(folder) { @scope = :lost(folder) }
     @feed = Feed.open(@mailbox, @scope)
     @index = Index.new()
     @unread = Set()
-    @scan() catch LostTrack(_) { continue }
+    @scan() catch LostTrack(again) {
+      was_renamed = again.was_renamed
+      continue
+    }
+
     return
   }
 
@@ -128,6 +168,7 @@ fn View.scan(edit self) {
         View.read_folders(_, found) returned _
       }
       :only(folder) => was_read(folder)
+      :lost(_) => true
     }
   }
 
@@ -138,6 +179,7 @@ fn View.scan(edit self) {
   in_scope: List<Folder> = match @scope {
     :whole_mailbox => @mailbox.possible_folders()
     :only(folder) => [folder]
+    :lost(_) => []
   }
 
   @read_folders(in_scope)
@@ -217,7 +259,9 @@ fn View.read_place(edit self, place: Place) {
       or (last FileInfo.read_names returned :ok(entries) and entries.is_empty())
   }
 
-  directory = @mailbox.open_place(place) else return
+  opened = @mailbox.open_place(place)
+  if @has_moved(place, opened) { fail LostTrack { was_renamed: true } }
+  directory = take opened else return
 
   // The directory that's now open may have been made since its folder was watched.
   if not @feed.watch_place(place) { return }
@@ -237,6 +281,14 @@ fn View.read_place(edit self, place: Place) {
     @apply_reports()
     is_first = false
   }
+}
+
+// Whether the directory that was first at this place now has another name. No report says so if the
+// kernel dropped it, or if nothing was being watched. One that has been removed was empty.
+fn View.has_moved(self, place: Place, current: io.Folder?) -> Bool {
+  original = @originals.get(place) else return false
+  if current is some(directory) and identity_of(directory) == identity_of(original) { return false }
+  file_details.metadata_of(original).links > 0
 }
 
 fn View.note_entries(edit self, place: Place, entries: [Entry]) {

@@ -1,5 +1,6 @@
 #!/usr/bin/env python3
 """Races the built program, $PROGRAM, against itself and other renamers, on the real kernel."""
+import itertools
 import multiprocessing
 import os
 import random
@@ -343,6 +344,37 @@ def a_trim_counts_what_is_being_renamed():
     assert [line.split("\t")[0] for line in run("counted", "list")] == ids[:2500][::-1]
 
 
+def a_renamed_folder_is_never_skipped_in_silence():
+    """The folder is renamed once the first message has gone, and may come back at once."""
+    with open("rules", "w") as rules:
+        rules.write("Subject contains m -> Play\n")
+    commands = [
+        ["file", "rules", "--from", "Work"],
+        ["mark", "--set", "read", "--from", "Work"],
+        ["move", "Play", "--from", "Work"],
+        ["expire", "Work", "--keep", "0"],
+    ]
+    for number, (words, comes_back) in enumerate(itertools.product(commands, [False, True])):
+        box = f"renamed{number}"
+        ids = fill(box, 3000)
+        run(box, "move", "Work", "--from", "INBOX")
+        process = start(box, *words)
+        while process.poll() is None and os.path.exists(f"{box}/.Work/cur/{ids[0]}:2,"):
+            pass
+        os.rename(f"{box}/.Work", f"{box}/.Old")
+        if comes_back:
+            time.sleep(0.05)
+            os.rename(f"{box}/.Old", f"{box}/.Work")
+        output, errors = process.communicate()
+        left = set(os.listdir(f"{box}/{'.Work' if comes_back else '.Old'}/cur"))
+        handled = [id for id in ids if f"{id}:2," not in left]
+        assert [line.split("\t")[0] for line in output.splitlines()] == handled, words
+        if process.returncode == 0:
+            assert handled == ids and not errors, (words, errors)
+        else:
+            assert process.returncode == 1 and "Work" in errors, (words, errors)
+
+
 def inits_at_once_all_succeed():
     script = '"$0" "$1" init && "$0" "$1" deliver < /dev/null > /dev/null'
     for number in range(20):
@@ -359,6 +391,7 @@ for check in [
     links_are_not_deletions,
     new_folders_hold_up_no_listing,
     a_restless_folder_is_never_guessed_at,
+    a_renamed_folder_is_never_skipped_in_silence,
     a_stopped_reader_recovers,
     an_overflow_is_no_deletion,
     an_overflow_loses_no_mark,
