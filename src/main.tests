@@ -2518,3 +2518,29 @@ test "it's no error if all of a folder's messages leave, and it's then removed" 
     }
   })
 }
+
+test "the first rule that matches decides, in a long list of senders" with scenarios {
+  with_mailbox(() => {
+    junk = List.filled_by(150, at => "From has-address u{at}@spam.example -> Junk\n")
+    later = List.filled_by(200, at => "From has-address u{at + 100}@spam.example -> Later\n")
+    middle =
+      "Subject contains invoice -> Bills\nFrom has-address shop@x.com -> Starred\nif flagged\n"
+    end = "From has-address SHOP@x.com -> Shop\nSubject is caf\u{e9} -> Food\n"
+    write_file("rules", junk.join("") + middle + later.join("") + end)
+    for (path, from, subject) in [
+      ("new/a", "U120@spam.example", "Your invoice"),
+      ("new/b", "u200@spam.example", "Your invoice"),
+      ("new/c", "Ann <ann@x.com>, u299@spam.example", "Offer"),
+      ("cur/d:2,F", "shop@x.com", "Offer"),
+      ("cur/e:2,S", "shop@x.com", "Offer"),
+      ("new/f", `"u1@spam.example" <ann@x.com>`, "Cafe\u{301}"),
+      ("new/g", "u300@spam.example", "Offer"),
+      ("new/h", "u200@spam.example, u7@spam.example", "Offer"),
+    ] {
+      write_file("box/{path}", "From: {from}\nSubject: {subject}\n\nHello\n")
+    }
+
+    expect output_of("file rules")
+      == "a\tJunk\nb\tBills\nc\tLater\nd\tStarred\ne\tShop\nf\tFood\nh\tJunk\n"
+  })
+}

@@ -263,3 +263,64 @@ test "a has-address text is a mistake just if it isn't bare, wherever it stands"
     }
   }
 }
+
+// A plain model of many rules, whose few and short texts often overlap, repeat or match together.
+table Name | text: Str {
+  to       | "To"
+  to_again | "tO"
+  cc       | "Cc"
+}
+
+table Sample | text: Str {
+  a          | "a"
+  b          | "b"
+  ab         | "ab"
+  ba         | "ba"
+  aba        | "aba"
+  upper_ab   | "AB"
+}
+
+data ModelField { name: Name, first: Sample, second: Sample? }
+data ModelTest { name: Name, test: Test, sample: Sample }
+data ModelRule { own: ModelTest, wanted: ModelTest?, unwanted: ModelTest? }
+
+fn ModelField.value(self) -> Text {
+  if @second is some(second) { "{@first.text}, {second.text}" } else { @first.text }
+}
+
+fn ModelTest.words(self) -> Text { "{@name.text} {@test.word} {@sample.text}" }
+
+fn ModelTest.holds(self, fields: [ModelField]) -> Bool {
+  fields.any(field => {
+    (value, text) = (field.value().lower_ascii(), @sample.text.lower_ascii())
+    field.name.text.equals_no_case_ascii(@name.text) and match @test {
+      :contains => value.contains(text)
+      :equals => value == text
+      :has_address => value.split_text(", ").has(text)
+    }
+  })
+}
+
+test "many rules file a message where trying each in turn would" (
+  rules: List<ModelRule>,
+  fields: [ModelField; 3],
+) {
+  present = fields[..each(1..=3)]
+  message = present.map(field => "{field.name.text}: {field.value()}\n").join("")
+
+  // Dropping rules from the top gives each of them its turn to decide.
+  for start in 0..rules.size {
+    var lines = "", expected: Text? = none
+    for at, rule in rules[start..] {
+      lines.add("{rule.own.words()} -> F{at}\n")
+      if rule.wanted is some(test) { lines.add("if {test.words()}\n") }
+      if rule.unwanted is some(test) { lines.add("unless {test.words()}\n") }
+      is_picked = rule.own.holds(present)
+        and (rule.wanted?.holds(present) else true)
+        and not (rule.unwanted?.holds(present) else false)
+      if is_picked and expected is none { expected = "F{at}" }
+    }
+
+    expect filed_to(lines, "{message}\n") == (expected else "nowhere")
+  }
+}
