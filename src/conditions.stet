@@ -31,8 +31,8 @@ fn Test.fold(self, text: Str) -> Text {
   unicode.nfc(unicode.fold_full(unicode.nfd(single_spaced(text))))
 }
 
-// `text` has been folded.
-pub type HeaderTest { header: Text, test: Test, text: Text }
+// `header` is in lower case, and `text` has been folded.
+pub type HeaderTest { pub readonly header: Text, pub readonly test: Test, pub readonly text: Text }
 
 pub fn cut_word(text: Str) -> (Str, Str) {
   end = text.find_in(blank) else text.size
@@ -70,23 +70,30 @@ pub fn HeaderTest.parse(words: Str) -> HeaderTest {
 
   test = Test.all.first_where(test => test.word == word) else fail Mistake.bad_test
   if test is :has_address and not is_bare_address(text) { fail Mistake.bad_address }
-  HeaderTest { header, test, text: test.fold(text) }
+  HeaderTest { header: header.lower_ascii(), test, text: test.fold(text) }
 }
 
-fn HeaderTest.matches_value(self, value: [u8]) -> Bool {
-  match @test {
-    :contains => @test.fold(mime.decode_header_text(value)).contains(@text)
-    :equals => @test.fold(mime.decode_header_text(value)).trim() == @text
+// What this kind of test looks at in the fields called `name`, decoded and folded. That's slow, so
+// callers do it once for all the tests that share it.
+pub fn Test.texts_in(self, header: mime.Headers, name: Str) -> List<Text> {
+  header.get_all(name).flat_map(value => @texts_of(value))
+}
+
+fn Test.texts_of(self, value: [u8]) -> List<Text> {
+  match self {
+    :contains => [@fold(mime.decode_header_text(value))]
+    :equals => [@fold(mime.decode_header_text(value)).trim()]
     :has_address => {
       // A field that's malformed has no address that can be trusted.
-      mailboxes = mime.parse_mailboxes_strict(value) catch _ { return false }
-      mailboxes.any(mailbox => @test.fold(mailbox.address) == @text)
+      mailboxes = mime.parse_mailboxes_strict(value) catch _ { return [] }
+      mailboxes.map(mailbox => @fold(mailbox.address))
     }
   }
 }
 
-fn HeaderTest.matches(self, header: mime.Headers) -> Bool {
-  header.get_all(@header).any(value => @matches_value(value))
+// `text` is one of those from `Test.texts_in`.
+pub fn HeaderTest.accepts(self, text: Str) -> Bool {
+  if @test is :contains { text.contains(@text) } else { text == @text }
 }
 
 pub fn is_older_than(days: Size, delivered: Moment, now: Moment) -> Bool {
@@ -132,15 +139,15 @@ pub Condition is FromText {
 pub data Facts {
   letters: List<u8> = [],  // the marks that are on any of them
   has_unreadable_marks: Bool = false,
-  times: List<Moment> = [],  // when each was delivered
-  headers: List<mime.Headers> = [],
+  times: List<Moment> = [],         // when each was delivered
+  passed: Set<HeaderTest> = Set(),  // of the tests that were tried, those that any of them passes
 }
 
 fn Condition.holds(self, facts: Facts, now: Moment) -> Bool {
   match self {
     :marked(mark) => facts.letters.has(mark.letter)
     :older_than(days) => facts.times.all(delivered => is_older_than(days, delivered, now))
-    :header(test) => facts.headers.any(header => test.matches(header))
+    :header(test) => facts.passed.has(test)
   }
 }
 
@@ -159,6 +166,20 @@ pub data Conditions { wanted: List<Condition> = [], unwanted: List<Condition> = 
 pub fn Conditions.ask_about(self, topic: Topic) -> Bool {
   @wanted.any(condition => condition.topic() == topic)
     or @unwanted.any(condition => condition.topic() == topic)
+}
+
+pub fn header_tests(conditions: [Condition]) -> List<HeaderTest> {
+  conditions.filter_map(condition => if condition is :header(test) { test } else { none })
+}
+
+// Tries each of their tests in turn, which suits the few of a command line. Rules use a Matcher.
+pub fn Conditions.add_passed(self, header: mime.Headers, edit passed: Set<HeaderTest>) {
+  var decoded = Map<(Text, Test), List<Text>>()
+  for test in header_tests(@wanted) + header_tests(@unwanted) {
+    key = (test.header, test.test)
+    texts = decoded.get_or_insert_by(key, () => test.test.texts_in(header, test.header))
+    if texts.any(text => test.accepts(text)) { passed.add(test) }
+  }
 }
 
 // This only looks at the facts on `topic`. Marks that can't be read rule nothing out.

@@ -9,7 +9,7 @@ test "a condition is a mark, an age or a test of a header" {
   expect Condition.read(mark.name) == :marked(mark)
   expect Condition.read(" older-than \t30 ") == :older_than(30)
   expect Condition.read("Subject  is A -> b")
-    == :header(HeaderTest { header: "Subject", test: :equals, text: "a -> b" })
+    == :header(HeaderTest { header: "subject", test: :equals, text: "a -> b" })
 }
 
 test "a header may have the name of another condition" {

@@ -5,7 +5,7 @@ import ./mailbox { Mailbox, UnreadableMarks }
 import ./names { Id, printable }
 import ./picking { Progress, pick, read_facts }
 import ./problems { Problems }
-import ./rules { Rule, target_for }
+import ./rules { Rules, target_for }
 import ./unsynced { Unsynced }
 import ./view { View }
 
@@ -46,7 +46,7 @@ pub fn file_by_rules(
   mailbox: Mailbox,
   source: Folder,
   conditions: Conditions,
-  rules: [Rule],
+  rules: Rules,
   is_dry_run: Bool,
   edit problems: Problems,
 ) {
@@ -55,7 +55,7 @@ pub fn file_by_rules(
     last read_facts(_, read) returned known
       and read.has(file)
       and last target_for(applied, matched, _) returned :folder(chosen)
-      and applied == rules
+      and identical(applied, rules)
       and identical(matched, known)
       and chosen == target
   }
@@ -74,8 +74,8 @@ pub fn file_by_rules(
   for id in view.index.ids().sorted() {
     var filed_to: Folder? = none, progress = Progress.new()
     outcome = view.chase_all(id, files => {
-      if pick(mailbox, files, conditions, now, progress) is none { return }
-      facts = read_facts(mailbox, files, progress)
+      picked = pick(mailbox, files, conditions, now, progress) else return
+      facts = read_facts(mailbox, files, picked, rules.matcher)
       target = match target_for(rules, facts, now) {
         :folder(folder) => folder
         :nowhere => return

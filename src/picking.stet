@@ -3,6 +3,7 @@ import ./conditions { Conditions, Facts, Verdict }
 import ./folders { MessageFile }
 import ./headers { read_header }
 import ./mailbox { Mailbox, refuse_unreadable_marks }
+import ./matcher { Matcher }
 import ./names { Mark, has_mark, has_readable_marks, letters_of }
 
 // A message's files are changed one by one, and one may be renamed before its turn. The message
@@ -45,19 +46,24 @@ fn Progress.facts_with(self, files: [MessageFile]) -> Facts {
   facts
 }
 
-// Reads all that any condition could ask about.
-pub fn read_facts(mailbox: Mailbox, files: [MessageFile], progress: Progress) -> Facts {
+// Adds all that a rule could ask about to what `pick` has read.
+pub fn read_facts(
+  mailbox: Mailbox,
+  files: [MessageFile],
+  take picked: Facts,
+  matcher: Matcher,
+) -> Facts {
   // It opens the message's own files, and all of them.
   claim before Mailbox.open_message(_, file) { files.has(file) }
   claim if succeeds {
     every file in files { Mailbox.open_message(_, file) returned _ }
   }
 
-  var facts = progress.facts_with(files)
+  var facts = picked
   for file in files {
     opened = mailbox.open_message(file)
     facts.times.push(opened.stat().modified.moment())
-    facts.headers.push(read_header(opened))
+    matcher.add_passed(read_header(opened), edit facts.passed)
   }
 
   facts
@@ -111,7 +117,9 @@ pub fn pick(
 
   if conditions.rule_out(:age, facts, now) { return none }
   if conditions.ask_about(:headers) {
-    for file in files { facts.headers.push(read_header(mailbox.open_message(file))) }
+    for file in files {
+      conditions.add_passed(read_header(mailbox.open_message(file)), edit facts.passed)
+    }
   }
 
   if conditions.rule_out(:headers, facts, now) { return none }

@@ -1,7 +1,8 @@
 // Filing rules. A rules file has one on each line, as in `List-Id contains stet.example -> Lists`.
 // The lines `if CONDITION` and `unless CONDITION` narrow the rule above them.
-import ./conditions { Condition, Conditions, Facts, HeaderTest, Mistake, cut_word }
+import ./conditions { Condition, Conditions, Facts, HeaderTest, Mistake, cut_word, header_tests }
 import ./folders { Folder, FolderName }
+import ./matcher { Matcher }
 
 // The rule's own test is the first of its conditions.
 pub type Rule { conditions: Conditions, target: Folder }
@@ -40,7 +41,42 @@ fn add_line(edit rules: List<Rule>, line: Str) {
   rules.push(rule)
 }
 
-pub fn parse(text: Str) -> List<Rule> {
+pub type Rules {
+  list: List<Rule>,
+  pub readonly matcher: Matcher,  // for all of their header tests
+  // Each rule's position is kept under a test that it wants, and only tried if that one passes.
+  waiting: Map<HeaderTest, List<Size>>,
+}
+  claim every at, rule in @list { is_waiting(@waiting, at, rule) }
+
+spec fn is_waiting(waiting: Map<HeaderTest, List<Size>>, at: Int, rule: Rule) -> Bool {
+  any condition in rule.conditions.wanted {
+    condition is :header(test) and waiting.get(test) is some(positions) and positions.has(at)
+  }
+}
+
+fn Rules.new(take list: List<Rule>) -> Rules {
+  var rule_counts = Map<HeaderTest, Int>()
+  for rule in list {
+    for test in header_tests(rule.conditions.wanted + rule.conditions.unwanted) {
+      rule_counts.increment(test)
+    }
+  }
+
+  // Many rules may share their own test and differ in an `if`, so each waits for its rarest.
+  var waiting = Map<HeaderTest, List<Size>>()
+  for at, rule in list {
+    invariant every done, earlier in list[..at] { is_waiting(waiting, done, earlier) }
+
+    wanted = header_tests(rule.conditions.wanted)
+    rarest = wanted.min_by(test => rule_counts[test]) else panic("a rule has a test of its own")
+    waiting.get_or_insert(rarest, []).push(at)
+  }
+
+  Rules { list, matcher: Matcher(rule_counts.keys()), waiting }
+}
+
+pub fn parse(text: Str) -> Rules {
   var rules = List<Rule>()
   for index, untrimmed in text.lines() {
     line = untrimmed.trim()
@@ -48,7 +84,7 @@ pub fn parse(text: Str) -> List<Rule> {
     add_line(edit rules, line) catch mistake { fail BadRule { line_number: index + 1, mistake } }
   }
 
-  rules
+  Rules(rules)
 }
 
 // `unknown` means that a rule needs marks that can't be read.
@@ -58,11 +94,28 @@ spec fn Rule.passes_over(self, facts: Facts, now: Moment) -> Bool {
   @conditions.verdict(facts, now) is :passed_over
 }
 
+// The positions of the rules that may not pass the message over, in order.
+fn Rules.candidates(self, facts: Facts) -> List<Size> {
+  claim result.is_sorted()
+  claim every test in facts.passed {
+    if @waiting.get(test) is some(positions) {
+      every at in positions { result.has(at) }
+    }
+  }
+
+  var positions = List<Size>()
+  for test in facts.passed {
+    if @waiting.get(test) is some(more) { positions.extend(more) }
+  }
+
+  positions.sorted()
+}
+
 // The first rule that doesn't pass the message over decides.
-pub fn target_for(rules: [Rule], facts: Facts, now: Moment) -> Target {
-  claim (result is :nowhere) == every rule in rules { rule.passes_over(facts, now) }
-  claim every at, rule in rules {
-    if every earlier in rules[..at] { earlier.passes_over(facts, now) } {
+pub fn target_for(rules: Rules, facts: Facts, now: Moment) -> Target {
+  claim (result is :nowhere) == every rule in rules.list { rule.passes_over(facts, now) }
+  claim every at, rule in rules.list {
+    if every earlier in rules.list[..at] { earlier.passes_over(facts, now) } {
       match rule.conditions.verdict(facts, now) {
         :picked => result == :folder(rule.target)
         :unknown => result is :unknown
@@ -71,7 +124,8 @@ pub fn target_for(rules: [Rule], facts: Facts, now: Moment) -> Target {
     }
   }
 
-  for rule in rules {
+  for at in rules.candidates(facts) {
+    rule = rules.list[at]
     match rule.conditions.verdict(facts, now) {
       :picked => return :folder(rule.target)
       :unknown => return :unknown

@@ -4,14 +4,21 @@ import ./conditions { Test }
 
 // The message is 36 hours old. `marks` is none if they can't be read.
 fn filed_to(rules: Str, message: [u8], marks: Str? = "") -> Text {
-  facts = Facts {
+  var facts = Facts {
     letters: (marks else "").bytes,
     has_unreadable_marks: marks is none,
     times: [Moment.epoch()],
-    headers: [mime.Headers.parse(message)],
   }
 
-  match target_for(parse(rules), facts, Moment.epoch() + 36h) {
+  (parsed, header) = (parse(rules), mime.Headers.parse(message))
+  parsed.matcher.add_passed(header, edit facts.passed)
+
+  // The same conditions on a command line would find the same.
+  var one_by_one = Set<HeaderTest>()
+  for rule in parsed.list { rule.conditions.add_passed(header, edit one_by_one) }
+  expect one_by_one == facts.passed
+
+  match target_for(parsed, facts, Moment.epoch() + 36h) {
     :folder(target) => target.name()
     :nowhere => "nowhere"
     :unknown => "refused"
@@ -50,7 +57,8 @@ test "a mistake is reported with its line" {
 
 test "no rule or header causes a panic" (rule: Text, value: List<u8>, test: Test) {
   rules = parse("To {test.word} a -> A\n{rule}") catch _ { parse("To {test.word} a -> A") }
-  facts = Facts { headers: [mime.Headers.parse(concat(["To: ", value]))] }
+  var facts = Facts {}
+  rules.matcher.add_passed(mime.Headers.parse(concat(["To: ", value])), edit facts.passed)
   _ = target_for(rules, facts, Moment.epoch())
 }
 
