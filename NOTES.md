@@ -1,16 +1,9 @@
 # Notes
 
 ## Open questions
-- Should `--keep` remove flagged mail, as it "removes all the rest"? Here it doesn't, by rule 3. A
-  flagged message counts towards N if it's among the newest, and otherwise stays as well as those.
-  `--unless flagged` leaves it out of the count.
-- Should `--keep` count a message that `list` would report and not print, because it can't be opened
-  or a condition needs marks that can't be read? Here it's reported too, even if `--days` would spare
-  it, and it's neither counted nor removed. `--keep 0` counts nothing, so it reports only what
-  `--days` would.
-- What if two messages have the same time, and ids that print alike? `list` then goes by their marks
-  and headers, which can change as a message's files are removed one by one. If that would lift one
-  among the N newest, `--keep` spares it, since a second run could otherwise break rule 15.
+- Should more `has-address` texts be mistakes? Some count as bare and still protect nothing, such as
+  `ann@x.com;`, or `"taro..y"@x.com`, whose quotes are dropped from the header, so that only
+  `taro..y@x.com` matches it. Here they're accepted.
 
 ## Rules that must always hold
 1. When two processes set different marks on one message, both get their way.
@@ -75,6 +68,10 @@
 - One file that's flagged, too young, among the newest or without a mark that an `--if` names protects
   all of the message's files in its folder. They're removed one by one, so a change, a link or a copy
   that's made during `expire` may only save the file that it's on.
+- `--keep` reports a message that `list` would report and not print, even if `--days` would spare it,
+  and neither counts nor removes it. `--keep 0` counts nothing, so it reports only what `--days` would.
+- If two messages have the same time and ids that print alike, `--keep` spares one that removing its
+  files one by one could lift among the newest.
 - `--keep` counts once, before it removes anything. A message that arrives or becomes picked after
   that is left for the next run, and one that was counted still counts if it then leaves.
 - If a link or a copy whose marks can't be read appears during `mark` or `expire`, the message's other

@@ -127,7 +127,7 @@ pub fn View.check_not_cut_short(self) {
   if @scope is :lost(folder) { fail FolderRenamed { folder } }
 }
 
-// Brings the view up to date, with the same promise as `View.open`.
+// Brings the view up to date, with the same promise as `View.open`, unless it has been cut short.
 pub fn View.catch_up(edit self) {
   claim if succeeds {
     any View.settle(settled) returned _ { identical(settled.index, @index) }
