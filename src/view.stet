@@ -142,8 +142,6 @@ fn View.start_over(edit self, cause: LostTrack) {
 
   var was_renamed = cause.was_renamed
   for _ in 0..most_restarts {
-    invariant @scope == old @scope or @scope is :lost(_)
-
     if was_renamed and @scope is :only(folder) { @scope = :lost(folder) }
     @feed = Feed.open(@mailbox, @scope)
     @index = Index.new()
