@@ -1,10 +1,5 @@
 # Notes
 
-## Open questions
-- Should more `has-address` texts be mistakes? Some count as bare and still protect nothing, such as
-  `ann@x.com;`, or `"taro..y"@x.com`, whose quotes are dropped from the header, so that only
-  `taro..y@x.com` matches it. Here they're accepted.
-
 ## Rules that must always hold
 1. When two processes set different marks on one message, both get their way.
 2. A message is never reported deleted, or left out of a listing, just because it was renamed.
