@@ -16,12 +16,29 @@ const letter = "From: Ann <ann@example.com>\nSubject: Lunch\n\nAt noon?\n"
 // The line that `list` prints for that letter.
 fn row(id: Str, marks: Str) -> Text { "{id}\t{marks}\tAnn <ann@example.com>\tLunch\n" }
 
+// The last two are SmallQueue, and ReturningFolder on top of that.
+type Kernel = plain | small_queue | returning_folder
+
+// Runs a scene on a machine with an empty disk.
+fn with_machine(kernel: Kernel = :plain, scene: fn()) {
+  match kernel {
+    :plain => scenarios.run(main, autostart: false, scene)
+    :small_queue => scenarios.run(main_with_small_queue, autostart: false, scene)
+    :returning_folder => scenarios.run(main_with_returning_folder, autostart: false, scene)
+  }
+}
+
 // Runs a scene on a machine that has an empty mailbox named box.
-fn with_mailbox(scene: fn()) {
-  scenarios.run(main, autostart: false, () => {
+fn with_mailbox(kernel: Kernel = :plain, scene: fn()) {
+  with_machine(kernel, () => {
     expect run_command("box init") == CommandResult {}
     scene()
   })
+}
+
+// Makes the folder Work, with its tmp, new and cur.
+fn make_work() {
+  on_disk(() => mailbox.open("box").make_folder(Folder.named("Work")))
 }
 
 // Runs a command that has to succeed, and returns what it prints.
@@ -707,15 +724,6 @@ fn main_with_small_queue() -> u8 {
 // Ways of renaming that a command isn't simply told of.
 type Renaming = unreported | link_and_unlink
 
-// Like `with_mailbox`, but with that kernel, and an empty folder named Work.
-fn with_small_queue(scene: fn()) {
-  scenarios.run(main_with_small_queue, autostart: false, () => {
-    _ = output_of("init")
-    on_disk(() => mailbox.open("box").make_folder(Folder.named("Work")))
-    scene()
-  })
-}
-
 fn overflow() {
   on_disk(() => io.create_new("box/overflow", replacing: none).close())
   on_disk(() => io.remove("box/overflow"))
@@ -737,7 +745,8 @@ fn sneak(renaming: Renaming, from: Str, to: Str) -> Bool {
 }
 
 test "neither an overflow nor a link hides a message from changes" with scenarios {
-  with_small_queue(() => {
+  with_mailbox(kernel: :small_queue, () => {
+    make_work()
     write_file("box/.Work/cur/a:2,", letter)
     _ = output_of("changes ann")
     renaming = each(Renaming.all)
@@ -762,7 +771,8 @@ test "nor does a link into a folder that's made meanwhile" with scenarios {
 }
 
 test "neither an overflow nor a link hides a message from mark" with scenarios {
-  with_small_queue(() => {
+  with_mailbox(kernel: :small_queue, () => {
+    make_work()
     write_file("box/.Work/cur/a:2,", letter)
     renaming = each(Renaming.all)
     outcome = interrupted("mark a --set flagged", () => {
@@ -776,7 +786,7 @@ test "neither an overflow nor a link hides a message from mark" with scenarios {
 }
 
 test "nor from expiry, which spares it if it's been flagged" with scenarios {
-  with_small_queue(() => {
+  with_mailbox(kernel: :small_queue, () => {
     write_file("box/cur/a:2,", letter)
     wait(1h)
     (renaming, name) = (each(Renaming.all), each("a:2,S", "a:2,F"))
@@ -791,7 +801,8 @@ test "nor from expiry, which spares it if it's been flagged" with scenarios {
 }
 
 test "a look between a link and its unlink reports the move, and no deletion" with scenarios {
-  with_small_queue(() => {
+  with_mailbox(kernel: :small_queue, () => {
+    make_work()
     write_file("box/cur/a:2,", letter)
     _ = output_of("changes ann")
     moved = "moved\ta\tWork\t-\n"
@@ -849,8 +860,8 @@ test "nor when it's moved or replaced in any other way, as a message is renamed"
     outcome = interrupted("changes ann", () => {
       rename_file(".Work/cur/a:2,", "new/a")
       on_disk(() => {
-        io.rename(on_machine(renamed), "old")
-        path = on_machine(if renamed == "box" { "box" } else { "home/box" })
+        io.rename(path_of(renamed), "old")
+        path = path_of(if renamed == "box" { "box" } else { "home/box" })
         if replacement != "none" { mailbox.create(path) }
         if replacement == "with the same folders" {
           mailbox.open(path).make_folder(Folder.named("Work"))
@@ -863,7 +874,7 @@ test "nor when it's moved or replaced in any other way, as a message is renamed"
   })
 }
 
-fn on_machine(path: Str) -> Path {
+fn path_of(path: Str) -> Path {
   here: Path = "."
   here.inside(path) else panic("the path is relative")
 }
@@ -901,7 +912,7 @@ fn disturb_work(upheaval: Upheaval) {
 test "whatever becomes of its folder, a message is shown, marked and moved" with scenarios {
   set_time_limit(120s)
   with_mailbox(() => {
-    on_disk(() => mailbox.open("box").make_folder(Folder.named("Work")))
+    make_work()
     write_file("box/.Work/new/a", letter)
     (command, stdout, path) = each(
       ("show a", letter, ".Old/new/a"),
@@ -917,7 +928,7 @@ test "whatever becomes of its folder, a message is shown, marked and moved" with
 
 test "a delivery outlives a power cut though its folder is renamed meanwhile" with scenarios {
   with_mailbox(() => {
-    on_disk(() => mailbox.open("box").make_folder(Folder.named("Work")))
+    make_work()
     outcome = interrupted("deliver --to Work", () => disturb_work(:renamed))
     scenarios.power_loss()
     if outcome.exit_code == 0 {
@@ -932,7 +943,7 @@ test "so does every other change" with scenarios {
   set_time_limit(120s)
   with_mailbox(() => {
     write_file("rules", "Subject is lunch -> Work\n")
-    on_disk(() => mailbox.open("box").make_folder(Folder.named("Work")))
+    make_work()
     (folder, words) = each(
       ("Work", "mark ID --set flagged"),
       ("Work", "move INBOX ID"),
@@ -968,7 +979,8 @@ test "a mark reaches a link that another program makes meanwhile" with scenarios
 
 test "wherever that link is, every file ends up marked or moved" with scenarios {
   set_time_limit(120s)
-  with_small_queue(() => {
+  with_mailbox(kernel: :small_queue, () => {
+    make_work()
     write_file("box/cur/a:2,T", letter)
     (command, ending) = each(
       ("mark a --set flagged", "FT"),
@@ -1034,7 +1046,9 @@ test "a subfolder isn't shown under a name that means INBOX" with scenarios {
   })
 }
 
-fn letter_about(subject: Str) -> Text { "From: ann@example.com\nSubject: {subject}\n\nHello\n" }
+fn letter_about(subject: Str, from: Str = "ann@example.com") -> Text {
+  "From: {from}\nSubject: {subject}\n\nHello\n"
+}
 
 test "a rule finds a subject however it's folded, and however its accents are spelled"
     with scenarios {
@@ -1342,18 +1356,15 @@ test "marks across more directories than are held open all survive a power cut" 
   })
 }
 
-fn shop_letter(subject: Str) -> Text {
-  "From: Shop <shop@example.com>\nSubject: {subject}\n\nHello\n"
-}
-
 // Six messages, which are an hour old.
 fn fill_inbox() {
+  shop = "Shop <shop@example.com>"
   write_file("box/new/a", letter_about("Lunch"))
-  write_file("box/cur/b:2,S", shop_letter("Your invoice\n\tfor March"))
-  write_file("box/cur/c:2,FS", shop_letter("Invoice for April"))
+  write_file("box/cur/b:2,S", letter_about("Your invoice\n\tfor March", from: shop))
+  write_file("box/cur/c:2,FS", letter_about("Invoice for April", from: shop))
   write_file("box/cur/d:2,ST", letter_about("Old news"))
-  write_file("box/cur/e:2,FT", "From: bob@example.com\nSubject: Keep this\n\nHello\n")
-  write_file("box/new/f", shop_letter("Sale"))
+  write_file("box/cur/e:2,FT", letter_about("Keep this", from: "bob@example.com"))
+  write_file("box/new/f", letter_about("Sale", from: shop))
   wait(1h)
 }
 
@@ -1511,7 +1522,7 @@ test "expiry refuses marks that it can't read, unless the age or headers decide"
 }
 
 test "a message that's restored while the trash is emptied isn't lost" with scenarios {
-  with_small_queue(() => {
+  with_mailbox(kernel: :small_queue, () => {
     write_file("box/cur/a:2,T", letter)
     wait(1h)
     (renaming, name) = (each(Renaming.all), each("a:2,S", "a:2,ST"))
@@ -1679,7 +1690,8 @@ test "move refuses marks that it needs and can't read, and leaves other folders 
 test "a message is marked or moved however it's renamed first, unless that unpicks it"
     with scenarios {
   set_time_limit(120s)
-  with_small_queue(() => {
+  with_mailbox(kernel: :small_queue, () => {
+    make_work()
     write_file("box/cur/a:2,", letter)
     (command, changed, renamed_and_changed) = each(
       ("mark --set passed", "cur/a:2,P", "cur/a:2,PS"),
@@ -2034,7 +2046,7 @@ test "a message that list would report is neither counted nor removed" with scen
 
 test "--keep counts each message once, however one is renamed meanwhile" with scenarios {
   set_time_limit(120s)
-  with_small_queue(() => {
+  with_mailbox(kernel: :small_queue, () => {
     write_in_order("cur/a:2, cur/b:2, cur/c:2,")
     (renaming, id) = (each(Renaming.all), each("a", "c"))
     outcome =
@@ -2179,7 +2191,7 @@ test "--keep removes the messages that the model does" (
 
 test "a sender that's copied from list is refused, and not taken for an address" with scenarios {
   with_mailbox(() => {
-    write_file("box/cur/a:2,S", "From: Ann <ann@x.com>\nSubject: tax\n\nHello\n")
+    write_file("box/cur/a:2,S", letter_about("tax", from: "Ann <ann@x.com>"))
     wait(1h)
     text = each("Ann <ann@x.com>", "<ann@x.com>", `"ann@x.com"`, "@x.com", "ann@x.com, bob@x.com")
     outcome = run_command("box expire INBOX --days 0 --unless 'From has-address {text}'")
@@ -2212,7 +2224,7 @@ test "a local or a quoted address protects its mail" with scenarios {
 }
 
 test "init doesn't take over a directory that's in use" with scenarios {
-  scenarios.run(main, autostart: false, () => {
+  with_machine(() => {
     write_file("box/tmp/notes.txt", "buy milk\n")
     outcome = run_command("box init")
     wait(37h)
@@ -2223,7 +2235,7 @@ test "init doesn't take over a directory that's in use" with scenarios {
 }
 
 test "init completes a mailbox that was restored without its empty directories" with scenarios {
-  scenarios.run(main, autostart: false, () => {
+  with_machine(() => {
     write_file("box/cur/a:2,S", letter)
     write_file("box/dovecot-uidlist", "3 V1 N2\n")
     expect output_of("init") == "" and output_of("list") == row("a", "S")
@@ -2263,7 +2275,7 @@ fn mode_of_mailbox() -> Int {
 
 test "init only accepts a directory that has a cur, or that nobody is using" with scenarios {
   set_time_limit(120s)
-  scenarios.run(main, autostart: false, () => {
+  with_machine(() => {
     (tmp, new, cur) = (each(Occupant.all), each(Occupant.all), each(Occupant.all))
     other = each(Occupant.nothing, :empty_directory, :file)
     on_disk(() => {
@@ -2292,9 +2304,9 @@ test "init only accepts a directory that has a cur, or that nobody is using" wit
 }
 
 test "init succeeds though another makes the mailbox, and a delivery follows" with scenarios {
-  scenarios.run(main, autostart: false, () => {
+  with_machine(() => {
     begun = each("", "box", "box/tmp", "box/new")
-    if begun != "" { on_disk(() => io.make_folders(on_machine(begun))) }
+    if begun != "" { on_disk(() => io.make_folders(path_of(begun))) }
     (outcome, id) = race("init", () => output_of("init") + output_of("deliver", letter).trim())
     expect outcome == CommandResult {} and stored_files() == ["new/{id}"]
   })
@@ -2302,7 +2314,7 @@ test "init succeeds though another makes the mailbox, and a delivery follows" wi
 
 test "several runs of init succeed, whichever order their steps come in" with scenarios {
   set_time_limit(120s)
-  scenarios.run(main, autostart: false, () => {
+  with_machine(() => {
     _ = simulate(only: [], () => {
       tasks.map_index(3, _ => output_of("init") + output_of("deliver", letter))
     })
@@ -2313,7 +2325,7 @@ test "several runs of init succeed, whichever order their steps come in" with sc
 
 test "init succeeds though another is halfway, and some other program has begun to deliver"
     with scenarios {
-  scenarios.run(main, autostart: false, () => {
+  with_machine(() => {
     outcome = interrupted("init", () => {
       on_disk(() => if io.exists("box/tmp") { io.save("box/tmp/draft", letter) })
       expect output_of("init") == ""
@@ -2324,7 +2336,7 @@ test "init succeeds though another is halfway, and some other program has begun 
 }
 
 test "whatever fails during init, another run finishes the job" with scenarios {
-  scenarios.run(main, autostart: false, () => {
+  with_machine(() => {
     _ = simulate(() => run_command("box init"))
     scenarios.power_loss()
     expect output_of("init") == "" and output_of("list") == ""
@@ -2468,8 +2480,7 @@ fn swept_ids() -> Text {
 }
 
 fn expect_no_silent_skip(sweep: Sweep, renamed: Renamed, is_reported: Bool) {
-  scenarios.run(main_with_returning_folder, autostart: false, () => {
-    _ = output_of("init")
+  with_mailbox(kernel: :returning_folder, () => {
     write_file("rules", lunch_rule)
     write_in_order(".Work/new/a:2, .Work/cur/b:2, .Work/cur/c:2,S")
     outcome = interrupted(sweep.command, () => {
@@ -2501,8 +2512,7 @@ test "nor does one whose queue has overflowed, so that the rename isn't reported
 
 test "it's no error if all of a folder's messages leave, and it's then removed" with scenarios {
   set_time_limit(120s)
-  scenarios.run(main_with_returning_folder, autostart: false, () => {
-    _ = output_of("init")
+  with_mailbox(kernel: :returning_folder, () => {
     write_in_order(".Work/new/a:2, .Work/cur/b:2,")
     (sweep, is_reported) = (each(Sweep.list, :move, :expire), each(true, false))
     (outcome, had_begun) = race(sweep.command, () => {
@@ -2537,7 +2547,7 @@ test "the first rule that matches decides, in a long list of senders" with scena
       ("new/g", "u300@spam.example", "Offer"),
       ("new/h", "u200@spam.example, u7@spam.example", "Offer"),
     ] {
-      write_file("box/{path}", "From: {from}\nSubject: {subject}\n\nHello\n")
+      write_file("box/{path}", letter_about(subject, from))
     }
 
     expect output_of("file rules")
