@@ -721,18 +721,18 @@ fn main_with_small_queue() -> u8 {
   with Watch = SmallQueue {} { main() }
 }
 
-// Ways of renaming that a command isn't simply told of.
-type Renaming = unreported | link_and_unlink
+// Ways of renaming a file that the kernel doesn't report as a rename.
+type HiddenRename = after_overflow | link_and_unlink
 
 fn overflow() {
   on_disk(() => io.create_new("box/overflow", replacing: none).close())
   on_disk(() => io.remove("box/overflow"))
 }
 
-// Renames a file, and returns false if it has gone.
-fn sneak(renaming: Renaming, from: Str, to: Str) -> Bool {
-  match renaming {
-    :unreported => {
+// Returns false if `from` has gone.
+fn try_hidden_rename(method: HiddenRename, from: Str, to: Str) -> Bool {
+  match method {
+    :after_overflow => {
       overflow()
       try_renaming(from, to)
     }
@@ -749,8 +749,9 @@ test "neither an overflow nor a link hides a message from changes" with scenario
     make_work()
     write_file("box/.Work/cur/a:2,", letter)
     _ = output_of("changes ann")
-    renaming = each(Renaming.all)
-    outcome = interrupted("changes ann", () => _ = sneak(renaming, ".Work/cur/a:2,", "new/a:2,S"))
+    method = each(HiddenRename.all)
+    outcome =
+      interrupted("changes ann", () => _ = try_hidden_rename(method, ".Work/cur/a:2,", "new/a:2,S"))
     expect outcome.exit_code == 0
     expect outcome.stdout + output_of("changes ann") == "moved\ta\tINBOX\tS\n"
   })
@@ -762,7 +763,7 @@ test "nor does a link into a folder that's made meanwhile" with scenarios {
     _ = output_of("changes ann")
     outcome = interrupted("changes ann", () => {
       on_disk(() => io.make_folders("box/.New/cur"))
-      expect sneak(:link_and_unlink, "cur/a:2,", ".New/cur/a:2,")
+      expect try_hidden_rename(:link_and_unlink, "cur/a:2,", ".New/cur/a:2,")
     })
 
     expect outcome.exit_code == 0
@@ -774,10 +775,12 @@ test "neither an overflow nor a link hides a message from mark" with scenarios {
   with_mailbox(kernel: :small_queue, () => {
     make_work()
     write_file("box/.Work/cur/a:2,", letter)
-    renaming = each(Renaming.all)
+    method = each(HiddenRename.all)
     outcome = interrupted("mark a --set flagged", () => {
-      was_first = sneak(renaming, ".Work/cur/a:2,", "new/a:2,S")
-      if not was_first { expect sneak(renaming, ".Work/cur/a:2,F", "cur/a:2,FS") }
+      was_first = try_hidden_rename(method, ".Work/cur/a:2,", "new/a:2,S")
+      if not was_first {
+        expect try_hidden_rename(method, ".Work/cur/a:2,F", "cur/a:2,FS")
+      }
     })
 
     expect outcome == CommandResult {}
@@ -789,9 +792,9 @@ test "nor from expiry, which spares it if it's been flagged" with scenarios {
   with_mailbox(kernel: :small_queue, () => {
     write_file("box/cur/a:2,", letter)
     wait(1h)
-    (renaming, name) = (each(Renaming.all), each("a:2,S", "a:2,F"))
+    (method, name) = (each(HiddenRename.all), each("a:2,S", "a:2,F"))
     (outcome, was_renamed) =
-      race("expire INBOX --days 0", () => sneak(renaming, "cur/a:2,", "new/{name}"))
+      race("expire INBOX --days 0", () => try_hidden_rename(method, "cur/a:2,", "new/{name}"))
     if was_renamed and name == "a:2,F" {
       expect outcome == CommandResult {} and output_of("list") == row("a", "F")
     } else {
@@ -887,12 +890,23 @@ test "mark chases a message whose folder is renamed meanwhile" with scenarios {
   })
 }
 
-type Upheaval = renamed | renamed_and_made_again | emptied_and_removed
+// What another program may do to the folder Work. Unless its name says otherwise, each leaves the
+// messages in Old. Only the returning_folder kernel brings a folder back.
+type FolderChange =
+  | renamed
+  | renamed_and_made_again
+  | renamed_and_back_at_once
+  | renamed_and_back_later
+  | cur_renamed
+  | emptied_and_removed
 
-// Does something to the folder Work that leaves its messages in Old.
-fn disturb_work(upheaval: Upheaval) {
-  on_disk(() => {
-    if upheaval is :emptied_and_removed {
+fn change_work(change: FolderChange) {
+  on_disk(() => match change {
+    :renamed | :renamed_and_made_again => io.rename("box/.Work", "box/.Old")
+    :renamed_and_back_at_once => io.rename("box/.Work", "box/.Near")
+    :renamed_and_back_later => io.rename("box/.Work", "box/.Far")
+    :cur_renamed => io.rename("box/.Work/cur", "box/.Work/old")
+    :emptied_and_removed => {
       for shelf in ["new", "cur"] {
         io.make_folders("box/.Old/{shelf}")
         for name in io.list_names("box/.Work/{shelf}") {
@@ -901,12 +915,10 @@ fn disturb_work(upheaval: Upheaval) {
       }
 
       io.remove_tree("box/.Work")
-    } else {
-      io.rename("box/.Work", "box/.Old")
     }
-
-    if upheaval is :renamed_and_made_again { mailbox.open("box").make_folder(Folder.named("Work")) }
   })
+
+  if change is :renamed_and_made_again { make_work() }
 }
 
 test "whatever becomes of its folder, a message is shown, marked and moved" with scenarios {
@@ -920,8 +932,8 @@ test "whatever becomes of its folder, a message is shown, marked and moved" with
       ("move INBOX a", "", "new/a"),
     )
 
-    upheaval = each(Upheaval.all)
-    expect interrupted(command, () => disturb_work(upheaval)) == CommandResult { stdout }
+    change = each(FolderChange.renamed, :renamed_and_made_again, :emptied_and_removed)
+    expect interrupted(command, () => change_work(change)) == CommandResult { stdout }
     expect stored_files() == [path]
   })
 }
@@ -929,7 +941,7 @@ test "whatever becomes of its folder, a message is shown, marked and moved" with
 test "a delivery outlives a power cut though its folder is renamed meanwhile" with scenarios {
   with_mailbox(() => {
     make_work()
-    outcome = interrupted("deliver --to Work", () => disturb_work(:renamed))
+    outcome = interrupted("deliver --to Work", () => change_work(:renamed))
     scenarios.power_loss()
     if outcome.exit_code == 0 {
       expect run_command("box show {outcome.stdout.trim()}") == CommandResult {}
@@ -954,8 +966,8 @@ test "so does every other change" with scenarios {
 
     id = output_of("deliver --to {folder}", letter).trim()
     wait(1h)
-    upheaval = each(Upheaval.renamed, :renamed_and_made_again)
-    outcome = interrupted(words.replace("ID", id), () => disturb_work(upheaval))
+    change = each(FolderChange.renamed, :renamed_and_made_again)
+    outcome = interrupted(words.replace("ID", id), () => change_work(change))
     before = stored_files().filter(path => not path.starts_with("tmp/"))
     scenarios.power_loss()
 
@@ -1525,9 +1537,11 @@ test "a message that's restored while the trash is emptied isn't lost" with scen
   with_mailbox(kernel: :small_queue, () => {
     write_file("box/cur/a:2,T", letter)
     wait(1h)
-    (renaming, name) = (each(Renaming.all), each("a:2,S", "a:2,ST"))
-    (outcome, was_first) =
-      race("expire INBOX --days 0 --if trashed", () => sneak(renaming, "cur/a:2,T", "cur/{name}"))
+    (method, name) = (each(HiddenRename.all), each("a:2,S", "a:2,ST"))
+    (outcome, was_first) = race(
+      "expire INBOX --days 0 --if trashed",
+      () => try_hidden_rename(method, "cur/a:2,T", "cur/{name}"),
+    )
     if was_first and name == "a:2,S" {
       expect outcome == CommandResult {} and names_in("cur") == [name]
     } else {
@@ -1698,9 +1712,11 @@ test "a message is marked or moved however it's renamed first, unless that unpic
       ("move Work", ".Work/cur/a:2,", ".Work/new/a:2,S"),
     )
 
-    (renaming, to) = (each(Renaming.all), each("new/a:2,S", "new/a:2,F"))
-    (outcome, was_first) =
-      race("{command} --from INBOX --unless flagged", () => sneak(renaming, "cur/a:2,", to))
+    (method, to) = (each(HiddenRename.all), each("new/a:2,S", "new/a:2,F"))
+    (outcome, was_first) = race(
+      "{command} --from INBOX --unless flagged",
+      () => try_hidden_rename(method, "cur/a:2,", to),
+    )
     if was_first and to == "new/a:2,F" {
       expect outcome == CommandResult {} and stored_files() == [to]
     } else {
@@ -1760,13 +1776,18 @@ test "whatever fails, a picked message isn't lost, and a run that succeeds is du
   })
 }
 
-// The commands that change picked messages, and what each prints for the message a.
-table Handler | command: Str                    | stdout: Str {
-  mark        | "mark --from INBOX --set draft" | "a\n"
-  move        | "move Work --from INBOX"        | "a\n"
-  file        | "file rules"                    | "a\tFood\n"
-  expire      | "expire INBOX --days 0"         | "a\n"
+// The commands that pick messages in one folder, and what each prints if it changes the message a.
+table FolderCommand | words: Str                       | stdout: Str {
+  list              | "list FOLDER"                    | ""
+  mark              | "mark --from FOLDER --set draft" | "a\n"
+  move              | "move Play --from FOLDER"        | "a\n"
+  file              | "file rules --from FOLDER"       | "a\tFood\n"
+  expire            | "expire FOLDER --days 0"         | "a\n"
 }
+
+const changing_commands: List<FolderCommand> = [:mark, :move, :file, :expire]
+
+fn FolderCommand.on(self, folder: Str) -> Text { @words.replace("FOLDER", folder) }
 
 // The files in INBOX that none of those commands has handled.
 fn unhandled_files() -> List<Text> {
@@ -1777,10 +1798,10 @@ test "a message's files are handled together, though one is renamed midway" with
   set_time_limit(120s)
   with_mailbox(() => {
     write_file("rules", lunch_rule)
-    change = each(Handler.all)
+    command = each(changing_commands)
 
     // Expiry needs the marks on both files. For the others, it's enough that each has one.
-    (older, younger) = if change is :expire { ("ST", "ST") } else { ("S", "T") }
+    (older, younger) = if command is :expire { ("ST", "ST") } else { ("S", "T") }
     write_file("box/cur/a:2,{older}", "")
     wait(48h)
     write_file("box/new/a:2,{younger}", letter)
@@ -1788,10 +1809,10 @@ test "a message's files are handled together, though one is renamed midway" with
     conditions =
       "--if trashed --if read --unless draft --unless 'older-than 1' --if 'Subject is lunch'"
     outcome = interrupted(
-      "{change.command} {conditions}",
+      "{command.on("INBOX")} {conditions}",
       () => _ = try_renaming("cur/a:2,{older}", "cur/a:2,R{older}"),
     )
-    expect outcome == CommandResult { stdout: change.stdout } and unhandled_files() == []
+    expect outcome == CommandResult { stdout: command.stdout } and unhandled_files() == []
   })
 }
 
@@ -1801,8 +1822,8 @@ test "a change of marks saves at least the file that it's on" with scenarios {
     write_file("rules", lunch_rule)
     for path in ["new/a:2,T", "cur/a:2,ST"] { write_file("box/{path}", letter) }
     wait(1h)
-    change = each(Handler.all)
-    (outcome, was_first) = race("{change.command} --if trashed --unless replied", () => {
+    command = each(changing_commands)
+    (outcome, was_first) = race("{command.on("INBOX")} --if trashed --unless replied", () => {
       is_midway = not stored_files().has("new/a:2,T")
       try_renaming("cur/a:2,ST", if is_midway { "cur/a:2,S" } else { "cur/a:2,RST" })
     })
@@ -1819,7 +1840,7 @@ test "a change to any of a message's files saves them all, until its turn comes"
     write_file("rules", lunch_rule)
     for path in ["new/a", "new/b", "cur/b:2,S"] { write_file("box/{path}", letter) }
     wait(1h)
-    (outcome, was_first) = race("{each(Handler.all).command} --unless replied", () => {
+    (outcome, was_first) = race("{each(changing_commands).on("INBOX")} --unless replied", () => {
       stored_files().has("new/a") and try_renaming("cur/b:2,S", "cur/b:2,RS")
     })
 
@@ -1862,17 +1883,17 @@ fn ModelMessage.is_picked(self, clauses: [Clause]) -> Answer {
   if clauses.any(clause => @answers(clause.question) is none) { :refused } else { :yes }
 }
 
-// Whether the command prints the message. With no handler, it's `list`.
+// Whether the command prints the message.
 fn ModelMessage.is_handled(
   self,
-  handler: Handler?,
+  command: FolderCommand,
   clauses: [Clause],
   rule: [Clause],
   days: Days = 1,
 ) -> Answer {
   picked = @is_picked(clauses)
   if picked is :no { return :no }
-  if handler is some(:expire) {
+  if command is :expire {
     if @answers(:older(days)) == false { return :no }
     if picked is :yes and @files().any(file => file.ending is :flagged) { return :no }
     needs_trashed = clauses.has(Clause { question: :trashed, is_wanted: true })
@@ -1882,10 +1903,10 @@ fn ModelMessage.is_handled(
   }
 
   if picked is :refused { return :refused }
-  match handler {
-    some(:mark) | some(:expire) => if @is_readable() { :yes } else { :refused }
-    some(:file) => if @subject is :lunch { @is_picked(rule) } else { :no }
-    some(:move) | none => :yes
+  match command {
+    :mark | :expire => if @is_readable() { :yes } else { :refused }
+    :file => if @subject is :lunch { @is_picked(rule) } else { :no }
+    :move | :list => :yes
   }
 }
 
@@ -1919,25 +1940,25 @@ test "each command picks the messages that the model does" (
     lines = rule.map(clause => "{clause.words().0} {clause.words().1}\n")
     write_file("rules", lunch_rule + lines.join(""))
     options = clauses.map(clause => "--{clause.words().0} '{clause.words().1}'").join(" ")
-    handler = Handler.from_name(each("list", "mark", "move", "file", "expire"))
-    command = "box {(handler?.command else "list").replace("--days 0", "--days 1")} {options}"
+    command = each(FolderCommand.all)
+    line = "box {command.on("INBOX").replace("--days 0", "--days 1")} {options}"
 
     var handled = List<Text>(), refusals = List<Text>()
     for id, message in messages {
       message.store("{id}")
-      answer = message.is_handled(handler, clauses, rule)
+      answer = message.is_handled(command, clauses, rule)
       if answer is :yes { handled.push("{id}") }
       if answer is :refused { refusals.push(refusal("{id}").trim()) }
     }
 
     before = stored_files()
-    dry_run = run_command(if handler is none { command } else { "{command} --dry-run" })
+    dry_run = run_command(if command is :list { line } else { "{line} --dry-run" })
     expect stored_files() == before and ids_in(dry_run.stdout) == handled.join(" ")
     expect dry_run.stderr.lines().sorted().join("\n") == refusals.join("\n")
     expect dry_run.exit_code == if refusals.is_empty() { 0 } else { 1 }
 
-    expect run_command(command) == dry_run
-    if handler is none { return }
+    expect run_command(line) == dry_run
+    if command is :list { return }
     expect unhandled_files() == before.filter(path => not handled.has(path[4..5]))
   })
 }
@@ -2048,9 +2069,11 @@ test "--keep counts each message once, however one is renamed meanwhile" with sc
   set_time_limit(120s)
   with_mailbox(kernel: :small_queue, () => {
     write_in_order("cur/a:2, cur/b:2, cur/c:2,")
-    (renaming, id) = (each(Renaming.all), each("a", "c"))
-    outcome =
-      interrupted("expire INBOX --keep 2", () => _ = sneak(renaming, "cur/{id}:2,", "new/{id}:2,S"))
+    (method, id) = (each(HiddenRename.all), each("a", "c"))
+    outcome = interrupted(
+      "expire INBOX --keep 2",
+      () => _ = try_hidden_rename(method, "cur/{id}:2,", "new/{id}:2,S"),
+    )
     expect outcome == CommandResult { stdout: "a\n" } and ids_in(output_of("list")) == "b c"
   })
 }
@@ -2406,7 +2429,7 @@ test "any other malformed header is read as far as it can be" with scenarios {
 test "a listing whose folder is renamed is whole, or fails and names the folder" with scenarios {
   with_mailbox(() => {
     write_in_order(".Work/cur/a:2, .Work/cur/b:2,")
-    outcome = interrupted("list Work", () => disturb_work(:renamed))
+    outcome = interrupted("list Work", () => change_work(:renamed))
     if outcome.exit_code == 0 {
       expect outcome == CommandResult { stdout: row("a", "-") + row("b", "-") }
     } else {
@@ -2415,19 +2438,14 @@ test "a listing whose folder is renamed is whole, or fails and names the folder"
   })
 }
 
-// The commands that handle the messages of one folder, here a and b, but not the newer c.
-table Sweep  | command: Str {
-  list       | "list Work --unless read"
-  file       | "file rules --from Work --unless read"
-  mark       | "mark --from Work --unless read --set draft"
-  move       | "move Play --from Work --unless read"
-  expire     | "expire Work --days 0 --unless read"
-  keep       | "expire Work --keep 1"
-  dry_move   | "move Play --from Work --unless read --if 'older-than 0' --dry-run"
-  dry_expire | "expire Work --keep 1 --dry-run"
+// Command lines that pick the messages a and b in Work, but not c, which is newer and read.
+fn commands_on_work() -> List<Text> {
+  FolderCommand.all.map(command => "{command.on("Work")} --unless read") + [
+    "expire Work --keep 1",
+    "expire Work --keep 1 --dry-run",
+    "move Play --from Work --unless read --if 'older-than 0' --dry-run",
+  ]
 }
-
-type Renamed = for_good | made_again | back_at_once | back_later | only_its_cur
 
 // Notes when a command begins to watch. Each time that it reads reports, a folder that's away takes
 // a step back to Work.
@@ -2458,34 +2476,28 @@ fn main_with_returning_folder() -> u8 {
   with Watch = ReturningFolder {} { main_with_small_queue() }
 }
 
-fn rename_work(renamed: Renamed) {
-  on_disk(() => match renamed {
-    :for_good | :made_again => io.rename("box/.Work", "box/.Old")
-    :back_at_once => io.rename("box/.Work", "box/.Near")
-    :back_later => io.rename("box/.Work", "box/.Far")
-    :only_its_cur => io.rename("box/.Work/cur", "box/.Work/old")
-  })
-
-  // Any earlier, and the command would rightly handle the new, empty folder.
-  on_disk(() => if renamed is :made_again and io.exists("box/begun") {
-    mailbox.open("box").make_folder(Folder.named("Work"))
-  })
-}
+// Whether a command has begun to watch, on the returning_folder kernel.
+fn has_begun() -> Bool { stored_files().has("begun") }
 
 // The ids of the messages that have been marked, moved or removed.
-fn swept_ids() -> Text {
+fn changed_ids() -> Text {
   files =
     stored_files().filter(path => not path.starts_with(".Play") and not path.starts_with(".Food"))
   ["a", "b"].filter(id => not files.any(path => path.ends_with("/{id}:2,"))).join(" ")
 }
 
-fn expect_no_silent_skip(sweep: Sweep, renamed: Renamed, is_reported: Bool) {
+fn expect_no_silent_skip(is_reported: Bool) {
+  command = each(commands_on_work())
+  change = each(FolderChange.all.filter(kind => kind is not :emptied_and_removed))
   with_mailbox(kernel: :returning_folder, () => {
     write_file("rules", lunch_rule)
     write_in_order(".Work/new/a:2, .Work/cur/b:2, .Work/cur/c:2,S")
-    outcome = interrupted(sweep.command, () => {
+    outcome = interrupted(command, () => {
       if not is_reported { overflow() }
-      rename_work(renamed)
+
+      // If Work were made again before the command began, it would rightly handle the new folder.
+      is_too_early = change is :renamed_and_made_again and not has_begun()
+      change_work(if is_too_early { :renamed } else { change })
     })
 
     if outcome.exit_code == 0 {
@@ -2495,30 +2507,30 @@ fn expect_no_silent_skip(sweep: Sweep, renamed: Renamed, is_reported: Bool) {
     }
 
     // Either way, it prints just what it has done.
-    if sweep is :list | :dry_move | :dry_expire { return }
-    expect ids_in(outcome.stdout) == swept_ids()
+    if command.starts_with("list") or command.ends_with("--dry-run") { return }
+    expect ids_in(outcome.stdout) == changed_ids()
   })
 }
 
 test "no command skips messages in silence, however their folder is renamed" with scenarios {
   set_time_limit(240s)
-  expect_no_silent_skip(each(Sweep.all), each(Renamed.all), is_reported: true)
+  expect_no_silent_skip(is_reported: true)
 }
 
 test "nor does one whose queue has overflowed, so that the rename isn't reported" with scenarios {
   set_time_limit(240s)
-  expect_no_silent_skip(each(Sweep.all), each(Renamed.all), is_reported: false)
+  expect_no_silent_skip(is_reported: false)
 }
 
 test "it's no error if all of a folder's messages leave, and it's then removed" with scenarios {
   set_time_limit(120s)
   with_mailbox(kernel: :returning_folder, () => {
     write_in_order(".Work/new/a:2, .Work/cur/b:2,")
-    (sweep, is_reported) = (each(Sweep.list, :move, :expire), each(true, false))
-    (outcome, had_begun) = race(sweep.command, () => {
+    (command, is_reported) = (each(FolderCommand.list, :move, :expire), each(true, false))
+    (outcome, had_begun) = race("{command.on("Work")} --unless read", () => {
       if not is_reported { overflow() }
-      disturb_work(:emptied_and_removed)
-      stored_files().has("begun")
+      change_work(:emptied_and_removed)
+      has_begun()
     })
 
     if had_begun or outcome.exit_code == 0 {
