@@ -17,7 +17,7 @@ test "a header may have the name of another condition" {
   expect Condition.read("{header} is 3") == :header(HeaderTest { header, test: :equals, text: "3" })
 }
 
-test "nothing else is a condition" {
+test "a text that isn't a mark, an age or a test of a header is no condition" {
   expect Condition.read(each("", " ", "unread", "Read", "S", "read flagged", "not read")) is none
   expect Condition.read("older-than {each("", "-1", "1.5", "1d", "1 2", "9".repeat(20))}") is none
   expect Condition.read(each("Subject", "Subject is ", "Subject: is a", "Subject has a")) is none

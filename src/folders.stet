@@ -111,7 +111,7 @@ test "a folder's name can't leave the mailbox or break a line" {
   expect FolderName.of(each("", ".", "..", "./x", "a/b", "/a", "a\nb", "a\tb")) is none
 }
 
-test "nor can a directory's" {
+test "a directory only stands for a folder if it's right inside the mailbox" {
   expect Folder.of_directory(each("", "cur", ".", "..", "../x", ".a/..")) is none
   expect Folder.of_directory("..a")?.directory == "..a"
 }

@@ -262,7 +262,7 @@ test "two processes that set different marks both get their way" with scenarios 
   })
 }
 
-test "so do four, in any order" with scenarios {
+test "four processes that change different marks all get their way, in any order" with scenarios {
   with_mailbox(() => {
     write_file("box/cur/a:2,T", letter)
     changes: List<Text> = ["-s read", "-s flagged", "-s replied", "-c trashed"]
@@ -297,7 +297,7 @@ test "a message that a power cut left under two names can still be marked" with 
   })
 }
 
-test "whatever fails, a message is marked or as it was" with scenarios {
+test "whatever fails during mark, a message is marked or as it was" with scenarios {
   with_mailbox(() => {
     id = output_of("deliver", letter).trim()
     check_all_or_nothing("box mark {id} --set flagged", reads: ["box list"])
@@ -631,7 +631,7 @@ test "a message that's renamed during a look is never reported deleted" with sce
   })
 }
 
-test "nor is one whose whole folder is renamed" with scenarios {
+test "a message whose folder is renamed during a look isn't reported deleted" with scenarios {
   with_mailbox(() => {
     write_file("box/.Work/cur/a:2,", letter)
     _ = output_of("changes ann")
@@ -641,7 +641,7 @@ test "nor is one whose whole folder is renamed" with scenarios {
   })
 }
 
-test "nor is one that leaves a folder which is then removed, or made again" with scenarios {
+test "a message isn't reported deleted if it leaves a folder that's then removed" with scenarios {
   with_mailbox(() => {
     write_file("box/.Work/cur/a:2,", letter)
     _ = output_of("changes ann")
@@ -658,7 +658,7 @@ test "nor is one that leaves a folder which is then removed, or made again" with
   })
 }
 
-test "nor is one that a second run for the same reader saw first" with scenarios {
+test "a message that another run for the reader saw first isn't reported deleted" with scenarios {
   with_mailbox(() => {
     outcome = interrupted("changes ann", () => {
       write_file("box/new/a", letter)
@@ -669,7 +669,7 @@ test "nor is one that a second run for the same reader saw first" with scenarios
   })
 }
 
-test "nor is one in a folder that can't be read" with scenarios {
+test "a message in a folder that can't be read isn't reported deleted" with scenarios {
   with_mailbox(() => {
     write_file("box/.Work/cur/a:2,", letter)
     _ = output_of("changes ann")
@@ -757,7 +757,7 @@ test "neither an overflow nor a link hides a message from changes" with scenario
   })
 }
 
-test "nor does a link into a folder that's made meanwhile" with scenarios {
+test "a link into a folder that's made meanwhile hides no message from changes" with scenarios {
   with_mailbox(() => {
     write_file("box/cur/a:2,", letter)
     _ = output_of("changes ann")
@@ -788,7 +788,7 @@ test "neither an overflow nor a link hides a message from mark" with scenarios {
   })
 }
 
-test "nor from expiry, which spares it if it's been flagged" with scenarios {
+test "neither an overflow nor a link hides a message, or its flag, from expiry" with scenarios {
   with_mailbox(kernel: :small_queue, () => {
     write_file("box/cur/a:2,", letter)
     wait(1h)
@@ -852,7 +852,8 @@ fn reach_mailbox_through_home() {
   })
 }
 
-test "nor when it's moved or replaced in any other way, as a message is renamed" with scenarios {
+test "a renamed message isn't reported deleted, however its mailbox is moved or replaced"
+    with scenarios {
   set_time_limit(120s)
   with_mailbox(() => {
     write_file("box/.Work/cur/a:2,", letter)
@@ -951,7 +952,7 @@ test "a delivery outlives a power cut though its folder is renamed meanwhile" wi
   })
 }
 
-test "so does every other change" with scenarios {
+test "a mark, move or removal outlives a power cut though its folder is renamed" with scenarios {
   set_time_limit(120s)
   with_mailbox(() => {
     write_file("rules", "Subject is lunch -> Work\n")
@@ -989,7 +990,7 @@ test "a mark reaches a link that another program makes meanwhile" with scenarios
   })
 }
 
-test "wherever that link is, every file ends up marked or moved" with scenarios {
+test "mark and move reach a link that's made meanwhile, in any folder" with scenarios {
   set_time_limit(120s)
   with_mailbox(kernel: :small_queue, () => {
     make_work()
@@ -1114,7 +1115,8 @@ test "expire and mark refuse a message whose marks can't be read, and go on" wit
   })
 }
 
-test "mark leaves such a name whole, and the other commands handle it" with scenarios {
+test "mark refuses a name with a second colon, but list, show, file and move take it"
+    with scenarios {
   with_mailbox(() => {
     write_file("rules", lunch_rule)
     write_file("box/cur/a:b:2,F", letter)
@@ -1139,7 +1141,7 @@ table Ending  | text: Str  | once_read: Str? {
   two_lists   | ":2,S:2,F" | none
 }
 
-test "a message is refused just when marks that matter can't be read" with scenarios {
+test "mark and expire refuse a message just when marks that matter can't be read" with scenarios {
   with_mailbox(() => {
     (first, second) = (each(Ending.all), each(Ending.all))
     (place, is_young) = each(("new", false), ("new", true), (".Work/cur", false))
@@ -1173,7 +1175,8 @@ test "a message is refused just when marks that matter can't be read" with scena
   })
 }
 
-test "neither mark nor expire touches a file that's given such a name meanwhile" with scenarios {
+test "neither mark nor expire touches a file whose marks become unreadable meanwhile"
+    with scenarios {
   with_mailbox(() => {
     write_file("box/cur/a:2,", letter)
     wait(1h)
@@ -1291,7 +1294,7 @@ test "a message is chased out of a directory that a stray file then replaces" wi
   })
 }
 
-test "and into a directory that replaces a stray file" with scenarios {
+test "changes follows a message into a directory that replaces a stray file" with scenarios {
   with_mailbox(() => {
     write_file("box/.Work/cur/a:2,", letter)
     _ = output_of("changes ann")
@@ -1345,7 +1348,7 @@ test "a new or cur that's a link, or can't be read, fails the command by name" w
   })
 }
 
-test "so does a plain file in place of one of INBOX's" with scenarios {
+test "a plain file in place of INBOX's new or cur fails the command by name" with scenarios {
   with_mailbox(() => {
     shelf = each("new", "cur")
     on_disk(() => io.remove(in_mailbox(shelf)))
@@ -1550,7 +1553,7 @@ test "a message that's restored while the trash is emptied isn't lost" with scen
   })
 }
 
-test "nor is one that's restored by a link once expiry has begun" with scenarios {
+test "expiry spares a message that's restored by a link once it has begun" with scenarios {
   with_mailbox(() => {
     for id in ["a", "b"] { write_file("box/cur/{id}:2,T", letter) }
     wait(1h)
@@ -1566,7 +1569,7 @@ test "nor is one that's restored by a link once expiry has begun" with scenarios
   })
 }
 
-test "nor is one that's restored by a link at any time, though the old name stays" with scenarios {
+test "expiry spares a message that's restored by a link, though the old name stays" with scenarios {
   with_mailbox(() => {
     write_file("box/cur/a:2,T", letter)
     wait(1h)
@@ -1660,7 +1663,7 @@ test "mark, move and expire handle the messages that are picked, and print them"
   })
 }
 
-test "a message that's already as wanted is untouched, and picking none makes no folder"
+test "--from leaves a message that's as wanted, and makes no folder if it picks none"
     with scenarios {
   with_mailbox(() => {
     paths: List<Text> = ["cur/a:2,TS", "cur/b:2,S", "new/b", "new/c:2,S"]
@@ -1701,8 +1704,7 @@ test "move refuses marks that it needs and can't read, and leaves other folders 
   })
 }
 
-test "a message is marked or moved however it's renamed first, unless that unpicks it"
-    with scenarios {
+test "--from marks or moves a message that's renamed first, unless that unpicks it" with scenarios {
   set_time_limit(120s)
   with_mailbox(kernel: :small_queue, () => {
     make_work()
@@ -1726,7 +1728,7 @@ test "a message is marked or moved however it's renamed first, unless that unpic
   })
 }
 
-test "so is a link that another program makes meanwhile" with scenarios {
+test "--from marks or moves a link that another program makes meanwhile" with scenarios {
   with_mailbox(() => {
     write_file("box/cur/a:2,T", letter)
     (command, place, first, link) = each(
@@ -1753,7 +1755,7 @@ test "of two runs at once that pass mail on, just one prints each id" with scena
   })
 }
 
-test "that's so whichever order their steps come in" with scenarios {
+test "just one run that passes mail on prints each id, in any order of their steps" with scenarios {
   set_time_limit(120s)
   with_mailbox(() => {
     for path in ["new/a", "new/c", "cur/c:2,S"] { write_file("box/{path}", letter) }
@@ -1816,7 +1818,8 @@ test "a message's files are handled together, though one is renamed midway" with
   })
 }
 
-test "a change of marks saves at least the file that it's on" with scenarios {
+test "a change of marks midway through a message saves at least the file that it's on"
+    with scenarios {
   set_time_limit(120s)
   with_mailbox(() => {
     write_file("rules", lunch_rule)
@@ -2034,7 +2037,7 @@ test "--keep removes mail that's dated in the future" with scenarios {
   })
 }
 
-test "a message that's flagged or half restored is spared, and counts if it's new" with scenarios {
+test "--keep spares a flagged or half-restored message, and counts it if it's new" with scenarios {
   with_mailbox(() => {
     write_in_order("cur/a:2,FT cur/b:2,T new/b cur/c:2,T cur/d:2,FT cur/e:2,T new/e new/f")
     expect output_of("expire INBOX --keep 3 --if trashed") == ""
@@ -2053,7 +2056,7 @@ test "--keep settles ties as list does" with scenarios {
   })
 }
 
-test "a message that list would report is neither counted nor removed" with scenarios {
+test "--keep neither counts nor removes a message that list would report" with scenarios {
   with_mailbox(() => {
     write_in_order("cur/a:1,S new/b new/c cur/d:1,S new/e")
     on_disk(() => file_details.chmod("box/new/e", 0))
@@ -2105,7 +2108,7 @@ test "--keep only removes what has enough newer messages, whatever is delivered"
   })
 }
 
-test "a message that has become the newest is spared, until its turn comes" with scenarios {
+test "--keep spares a message that has become the newest before its turn" with scenarios {
   with_mailbox(() => {
     write_in_order("new/a new/b new/c")
     (outcome, was_first) = race("expire INBOX --keep 1", () => {
@@ -2136,7 +2139,7 @@ test "runs at once of the same --keep leave what one would" with scenarios {
   })
 }
 
-test "so they do whichever order their steps come in" with scenarios {
+test "runs at once of --keep leave what one would, in any order of their steps" with scenarios {
   set_time_limit(120s)
   with_mailbox(() => {
     write_lunches()
@@ -2146,7 +2149,8 @@ test "so they do whichever order their steps come in" with scenarios {
 }
 
 // If one run removed the file in new, another would keep what's left and remove the other message.
-test "so they do if a part of a message would win a tie that the whole loses" with scenarios {
+test "runs at once of --keep agree if part of a message would win a tie that it loses"
+    with scenarios {
   with_mailbox(() => {
     paths: List<Text> = ["cur/a\u{1}:2,T", "cur/a\u{2}:2,S", "new/a\u{1}:2,D"]
     for path in paths { write_dated(path, old_date) }
@@ -2156,7 +2160,8 @@ test "so they do if a part of a message would win a tie that the whole loses" wi
   })
 }
 
-test "whatever fails, the newest stay, and another run finishes the job" with scenarios {
+test "whatever fails during --keep, the newest stay, and another run finishes the job"
+    with scenarios {
   with_mailbox(() => {
     write_in_order("cur/a:2,S new/a new/b new/c")
     on_disk(() => io.sync_tree("box"))
@@ -2223,7 +2228,7 @@ test "a sender that's copied from list is refused, and not taken for an address"
   })
 }
 
-test "a rule that's taken for such a condition moves nothing" with scenarios {
+test "a rule that's taken for a condition with a bad address moves nothing" with scenarios {
   with_mailbox(() => {
     write_file("box/new/a", letter)
     write_file(
@@ -2409,7 +2414,7 @@ test "no run of mbox lines changes what a command makes of a message" (lines: Li
   })
 }
 
-test "any other malformed header is read as far as it can be" with scenarios {
+test "a malformed header is read as far as it can be" with scenarios {
   with_mailbox(() => {
     (header, columns, is_from_ann) = each(
       (">>{mbox_line}\nFrom: ann@x.com\nSubject: One", "\t", false),
@@ -2517,7 +2522,8 @@ test "no command skips messages in silence, however their folder is renamed" wit
   expect_no_silent_skip(is_reported: true)
 }
 
-test "nor does one whose queue has overflowed, so that the rename isn't reported" with scenarios {
+test "no command skips messages in silence if an overflow hides its folder's rename"
+    with scenarios {
   set_time_limit(240s)
   expect_no_silent_skip(is_reported: false)
 }

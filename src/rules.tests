@@ -133,7 +133,7 @@ test "a rule matches just where a person sees its text" (wanted: Written, subjec
   expect_filed_as_seen(wanted.first_items(3), subject)
 }
 
-test "that's so however each of them is written" (
+test "a rule matches its text however the two are spelled" (
   before: Written,
   shared: List<(Sign, Spelling, Spelling)>,
   after: Written,
@@ -150,7 +150,7 @@ test "how addresses are folded doesn't change where they're filed" (fold: Writte
   expect filed_to("To has-address ann@a.b -> Ann", "To: {value.replace(" ", gap)}\n\n") == "Ann"
 }
 
-test "nor does a fold inside an address" {
+test "a fold inside an address doesn't change where it's filed" {
   rule = "To has-address \"ann{each(" ", "\t ")}lee\"@a.b -> Ann"
   gap = each(" ", "\t", "\n\t", " \r\n   ")
   expect filed_to(rule, "To: \"ann{gap}lee\"@a.b\n\n") == "Ann"

@@ -89,7 +89,7 @@ test "no power cut during a move loses the message" {
   expect disk.ids_in(mail, ".Work/{shelf}") == ["a"] and disk.ids_in(mail, shelf) == []
 }
 
-test "nor does one during a move from more directories than are held open" {
+test "no power cut loses a message that's moved from one of more directories than are held open" {
   set_time_limit(120s)
   var disk = HarshDisk {}, problems = Problems.new()
   ids = List.filled_by(most_held + 10, at => "f{at}")
