@@ -1,26 +1,33 @@
 // These tests run the real main on a simulated machine.
 import file_details
 import io
-import sim
 import system { FileTime }
 import tasks
-import time
 import unix { Change, Watch, Watcher }
 import server/scenarios {
   CommandResult, check_all_or_nothing, main_host, read_file, run_command, start_command, wait,
   write_file,
 }
-
-const letter = "From: Ann <ann@example.com>\nSubject: Lunch\n\nAt noon?\n"
-
-// The line that `list` prints for that letter.
-fn row(id: Str, marks: Str) -> Text { "{id}\t{marks}\tAnn <ann@example.com>\tLunch\n" }
+import ./scenes/helpers/commands {
+  FolderCommand, changing_commands, ids_in, output_of, refusal, row, with_mailbox,
+}
+import ./scenes/helpers/files {
+  in_mailbox, make_work, names_in, on_disk, path_of, rename_file, stored_files, try_linking,
+  try_renaming,
+}
+import ./scenes/helpers/races {
+  FolderChange, HiddenRename, change_work, interrupted, overflow, race, try_hidden_rename,
+}
+import ./scenes/helpers/samples {
+  Ending, fill_inbox, letter, letter_about, lunch_rule, old_date, tied_paths, write_dated,
+  write_in_order,
+}
 
 // The last two are SmallQueue, and ReturningFolder on top of that.
-type Kernel = plain | small_queue | returning_folder
+pub type Kernel = plain | small_queue | returning_folder
 
 // Runs a scene on a machine with an empty disk.
-fn with_machine(kernel: Kernel = :plain, scene: fn()) {
+pub fn with_machine(kernel: Kernel = :plain, scene: fn()) {
   match kernel {
     :plain => scenarios.run(main, autostart: false, scene)
     :small_queue => scenarios.run(main_with_small_queue, autostart: false, scene)
@@ -28,36 +35,54 @@ fn with_machine(kernel: Kernel = :plain, scene: fn()) {
   }
 }
 
-// Runs a scene on a machine that has an empty mailbox named box.
-fn with_mailbox(kernel: Kernel = :plain, scene: fn()) {
-  with_machine(kernel, () => {
-    expect run_command("box init") == CommandResult {}
-    scene()
-  })
-}
+// A kernel whose queue of reports overflows when a file named overflow is made.
+type SmallQueue {}
 
-// Makes the folder Work, with its tmp, new and cur.
-fn make_work() {
-  on_disk(() => mailbox.open("box").make_folder(Folder.named("Work")))
-}
+SmallQueue is Watch {
+  forward open, add, add_tree, remove, close
 
-// Runs a command that has to succeed, and returns what it prints.
-fn output_of(command: Str, input: Str = "") -> Text {
-  outcome = run_command("box {command}", input: input)
-  expect outcome.exit_code == 0 and outcome.stderr == ""
-  outcome.stdout
-}
-
-// The paths of the files in the mailbox, sorted.
-fn stored_files() -> List<Text> {
-  var paths = List<Text>()
-  main_host().edit_disk(disk => {
-    for path, _ in disk.files {
-      if path.strip_prefix("box/") is some(rest) { paths.push(rest) }
+  fn read(self, watcher: Watcher) -> Watch.read {
+    answer = Watch.read(watcher)
+    if answer is :ok(changes)
+        and changes.find_where(change => change.name == "overflow".bytes) is some(at) {
+      return :ok(changes[..at] + [Change { id: -1, kind: :events_lost }])
     }
-  })
 
-  paths.sorted()
+    answer
+  }
+}
+
+fn main_with_small_queue() -> u8 {
+  with Watch = SmallQueue {} { main() }
+}
+
+// Notes when a command begins to watch. Each time that it reads reports, a folder that's away takes
+// a step back to Work.
+type ReturningFolder {}
+
+ReturningFolder is Watch {
+  forward add, add_tree, remove, close
+
+  fn open(self) -> Watch.open {
+    io.Folder.open_to_edit("box").open_to_write("begun", durable: false).close() catch e {
+      panic("{e}")
+    }
+
+    Watch.open()
+  }
+
+  fn read(self, watcher: Watcher) -> Watch.read {
+    answer = Watch.read(watcher)
+    for (from, to) in [(".Near", ".Work"), (".Far", ".Near")] {
+      _ = io.rename("box/{from}", "box/{to}", durable: false) catch _ {}  // It may not be away.
+    }
+
+    answer
+  }
+}
+
+fn main_with_returning_folder() -> u8 {
+  with Watch = ReturningFolder {} { main_with_small_queue() }
 }
 
 test "a delivered message is one file in new, byte for byte" with scenarios {
@@ -113,51 +138,6 @@ test "whatever fails, deliveries are whole, and those that succeeded are kept" w
       if outcome.stdout.strip_suffix("\n") is some(id) { expect delivered.has(".Work/new/{id}") }
     }
   })
-}
-
-// Does something to the disk, as another program would.
-fn on_disk(change: fn() fails io.Error | mailbox.DirectoryInUse) {
-  main_host().run_function(() => change() catch e { panic("{e}") })
-}
-
-fn in_mailbox(path: Str) -> Path {
-  top: Path = "box"
-  top.inside(path) else panic("the path is inside the mailbox")
-}
-
-fn rename_file(from: Str, to: Str) {
-  on_disk(() => {
-    io.make_folders(in_mailbox(to.cut_last('/').0), durable: false)
-    io.rename(in_mailbox(from), in_mailbox(to), durable: false)
-  })
-}
-
-const most_operations = 150
-
-// Tries a command once for each of its file operations, pausing it there while `meanwhile` runs.
-fn race<T: Owned>(command: Str, meanwhile: concurrent fn() -> T) -> (CommandResult, T) {
-  operation = each(1..=most_operations)
-  (outcome, other) = sim.pause_at_file_operation(
-    operation,
-    1h,
-    () => run_command("box {command}"),
-    _ => {
-      started = Clock.monotonic()
-      value = meanwhile()
-      expect Clock.monotonic() - started < 1m  // It didn't wait for the paused command.
-      value
-    },
-  )
-
-  if operation == most_operations { expect other is none }  // So no operation was left out.
-  (outcome, other else meanwhile())
-}
-
-fn interrupted(command: Str, meanwhile: concurrent fn()) -> CommandResult {
-  race(command, () => {
-    meanwhile()
-    true
-  }).0
 }
 
 test "a listing has the folder's messages, and no other files" with scenarios {
@@ -342,8 +322,6 @@ test "whatever fails during a move, the message isn't lost" with scenarios {
   })
 }
 
-const lunch_rule = "Subject contains lunch -> Food\n"
-
 test "filing moves the messages that match, after a dry run that moves none" with scenarios {
   with_mailbox(() => {
     write_file("rules", "From is boss -> INBOX\n{lunch_rule}")
@@ -439,13 +417,6 @@ test "a message with two files only expires once both are old" with scenarios {
   })
 }
 
-// Returns false if `from` has gone.
-fn try_renaming(from: Str, to: Str) -> Bool {
-  is_there = stored_files().has(from)
-  if is_there { rename_file(from, to) }
-  is_there
-}
-
 test "a message isn't expired if either of its files is flagged meanwhile" with scenarios {
   with_mailbox(() => {
     (flagged, other) = each(("new/y", "cur/y:2,S"), ("cur/y:2,S", "new/y"))
@@ -459,21 +430,6 @@ test "a message isn't expired if either of its files is flagged meanwhile" with 
       expect outcome == CommandResult { stdout: "y\n" } and stored_files() == []
     }
   })
-}
-
-// The first half of a rename by link and unlink. Returns false if `from` has gone.
-fn try_linking(from: Str, to: Str) -> Bool {
-  is_there = stored_files().has(from)
-  if is_there {
-    on_disk(() => file_details.make_hard_link(in_mailbox(from), in_mailbox(to)))
-  }
-
-  is_there
-}
-
-// The names in a directory. Unlike `stored_files`, this has every name of a linked file.
-fn names_in(directory: Str) -> List<Text> {
-  main_host().run_function(() => io.list_names(in_mailbox(directory)) catch e { panic("{e}") })
 }
 
 test "expiry doesn't print a message that's flagged by a link meanwhile" with scenarios {
@@ -700,50 +656,6 @@ test "a damaged snapshot is reported and left alone" with scenarios {
   })
 }
 
-// A kernel whose queue of reports overflows when a file named overflow is made.
-type SmallQueue {}
-
-SmallQueue is Watch {
-  forward open, add, add_tree, remove, close
-
-  fn read(self, watcher: Watcher) -> Watch.read {
-    answer = Watch.read(watcher)
-    if answer is :ok(changes)
-        and changes.find_where(change => change.name == "overflow".bytes) is some(at) {
-      return :ok(changes[..at] + [Change { id: -1, kind: :events_lost }])
-    }
-
-    answer
-  }
-}
-
-fn main_with_small_queue() -> u8 {
-  with Watch = SmallQueue {} { main() }
-}
-
-// Ways of renaming a file that the kernel doesn't report as a rename.
-type HiddenRename = after_overflow | link_and_unlink
-
-fn overflow() {
-  on_disk(() => io.create_new("box/overflow", replacing: none).close())
-  on_disk(() => io.remove("box/overflow"))
-}
-
-// Returns false if `from` has gone.
-fn try_hidden_rename(method: HiddenRename, from: Str, to: Str) -> Bool {
-  match method {
-    :after_overflow => {
-      overflow()
-      try_renaming(from, to)
-    }
-    :link_and_unlink => {
-      was_linked = try_linking(from, to)
-      on_disk(() => io.remove(in_mailbox(from)))
-      was_linked
-    }
-  }
-}
-
 test "neither an overflow nor a link hides a message from changes" with scenarios {
   with_mailbox(kernel: :small_queue, () => {
     make_work()
@@ -878,48 +790,12 @@ test "a renamed message isn't reported deleted, however its mailbox is moved or 
   })
 }
 
-fn path_of(path: Str) -> Path {
-  here: Path = "."
-  here.inside(path) else panic("the path is relative")
-}
-
 test "mark chases a message whose folder is renamed meanwhile" with scenarios {
   with_mailbox(() => {
     write_file("box/.Work/cur/a:2,", letter)
     outcome = interrupted("mark a -s read", () => on_disk(() => io.rename("box/.Work", "box/.Old")))
     expect outcome == CommandResult {} and stored_files() == [".Old/cur/a:2,S"]
   })
-}
-
-// What another program may do to the folder Work. Unless its name says otherwise, each leaves the
-// messages in Old. Only the returning_folder kernel brings a folder back.
-type FolderChange =
-  | renamed
-  | renamed_and_made_again
-  | renamed_and_back_at_once
-  | renamed_and_back_later
-  | cur_renamed
-  | emptied_and_removed
-
-fn change_work(change: FolderChange) {
-  on_disk(() => match change {
-    :renamed | :renamed_and_made_again => io.rename("box/.Work", "box/.Old")
-    :renamed_and_back_at_once => io.rename("box/.Work", "box/.Near")
-    :renamed_and_back_later => io.rename("box/.Work", "box/.Far")
-    :cur_renamed => io.rename("box/.Work/cur", "box/.Work/old")
-    :emptied_and_removed => {
-      for shelf in ["new", "cur"] {
-        io.make_folders("box/.Old/{shelf}")
-        for name in io.list_names("box/.Work/{shelf}") {
-          io.rename("box/.Work/{shelf}/{name}", "box/.Old/{shelf}/{name}")
-        }
-      }
-
-      io.remove_tree("box/.Work")
-    }
-  })
-
-  if change is :renamed_and_made_again { make_work() }
 }
 
 test "whatever becomes of its folder, a message is shown, marked and moved" with scenarios {
@@ -1059,10 +935,6 @@ test "a subfolder isn't shown under a name that means INBOX" with scenarios {
   })
 }
 
-fn letter_about(subject: Str, from: Str = "ann@example.com") -> Text {
-  "From: {from}\nSubject: {subject}\n\nHello\n"
-}
-
 test "a rule finds a subject however it's folded, and however its accents are spelled"
     with scenarios {
   with_mailbox(() => {
@@ -1095,9 +967,6 @@ test "list prints a run of blanks as one space, and accents as they come" with s
   })
 }
 
-// What `mark` and `expire` say of a message that they refuse.
-fn refusal(id: Str) -> Text { "mailfold: can't read the marks of message {id}\n" }
-
 test "expire and mark refuse a message whose marks can't be read, and go on" with scenarios {
   with_mailbox(() => {
     kept: List<Text> = ["cur/a:b:2,F", "cur/b:1,F", "cur/f:2,F", "cur/g:2,", "new/g:1,"]
@@ -1127,18 +996,6 @@ test "mark refuses a name with a second colon, but list, show, file and move tak
     expect output_of("file rules") == "a\tFood\n" and output_of("move Work a") == ""
     expect stored_files() == [".Work/cur/a:b:2,F"]
   })
-}
-
-// What may follow the id in a file's name, and what follows it once the file is marked as read.
-table Ending  | text: Str  | once_read: Str? {
-  bare        | ""         | ":2,S"
-  trashed     | ":2,T"     | ":2,ST"
-  flagged     | ":2,F"     | ":2,FS"
-  colon       | ":"        | none
-  no_comma    | ":2"       | none
-  version_one | ":1,F"     | none
-  two_colons  | ":b:2,F"   | none
-  two_lists   | ":2,S:2,F" | none
 }
 
 test "mark and expire refuse a message just when marks that matter can't be read" with scenarios {
@@ -1371,23 +1228,6 @@ test "marks across more directories than are held open all survive a power cut" 
   })
 }
 
-// Six messages, which are an hour old.
-fn fill_inbox() {
-  shop = "Shop <shop@example.com>"
-  write_file("box/new/a", letter_about("Lunch"))
-  write_file("box/cur/b:2,S", letter_about("Your invoice\n\tfor March", from: shop))
-  write_file("box/cur/c:2,FS", letter_about("Invoice for April", from: shop))
-  write_file("box/cur/d:2,ST", letter_about("Old news"))
-  write_file("box/cur/e:2,FT", letter_about("Keep this", from: "bob@example.com"))
-  write_file("box/new/f", letter_about("Sale", from: shop))
-  wait(1h)
-}
-
-// The first column of each line, sorted.
-fn ids_in(output: Str) -> Text {
-  output.lines().map(line => line.cut('\t').0).sorted().join(" ")
-}
-
 test "list prints only the messages that every --if picks, and no --unless" with scenarios {
   with_mailbox(() => {
     fill_inbox()
@@ -1458,12 +1298,6 @@ test "a listing has a message that's renamed and stays picked, with marks that f
   })
 }
 
-fn write_dated(path: Str, date: Str) {
-  write_file("box/{path}", letter)
-  delivered = FileTime.of(time.parse(date) else panic("it's a time"))
-  on_disk(() => file_details.set_times(in_mailbox(path), delivered, delivered))
-}
-
 test "list --dates adds the time that it sorts by, in whole seconds" with scenarios {
   with_mailbox(() => {
     (older, younger) = each(("new/a", "cur/a:2,"), ("cur/a:2,", "new/a"))
@@ -1479,18 +1313,6 @@ test "list --dates adds the time that it sorts by, in whole seconds" with scenar
     ]
   })
 }
-
-const old_date = "2001-01-01T00:00:00Z"
-
-// Messages of the same time, in the order of their lines. The last three ids print alike.
-const tied_paths: List<Text> = [
-  "cur/a:2,S",
-  "new/a-",
-  "cur/a~:2,",
-  "new/a\u{2}",
-  "cur/a\u{3}:2,",
-  "cur/a\u{1}:2,S",
-]
 
 test "list sorts messages of the same time by the lines that it prints" with scenarios {
   with_mailbox(() => {
@@ -1778,19 +1600,6 @@ test "whatever fails, a picked message isn't lost, and a run that succeeds is du
   })
 }
 
-// The commands that pick messages in one folder, and what each prints if it changes the message a.
-table FolderCommand | words: Str                       | stdout: Str {
-  list              | "list FOLDER"                    | ""
-  mark              | "mark --from FOLDER --set draft" | "a\n"
-  move              | "move Play --from FOLDER"        | "a\n"
-  file              | "file rules --from FOLDER"       | "a\tFood\n"
-  expire            | "expire FOLDER --days 0"         | "a\n"
-}
-
-const changing_commands: List<FolderCommand> = [:mark, :move, :file, :expire]
-
-fn FolderCommand.on(self, folder: Str) -> Text { @words.replace("FOLDER", folder) }
-
 // The files in INBOX that none of those commands has handled.
 fn unhandled_files() -> List<Text> {
   stored_files().filter(path => not path.starts_with(".") and not path.contains(":2,D"))
@@ -1964,14 +1773,6 @@ test "each command picks the messages that the model does" (
     if command is :list { return }
     expect unhandled_files() == before.filter(path => not handled.has(path[4..5]))
   })
-}
-
-// Writes the files in order, a second apart.
-fn write_in_order(paths: Str) {
-  for path in paths.words() {
-    write_file("box/{path}", letter)
-    wait(1s)
-  }
 }
 
 test "--keep leaves the newest of the picked messages, and with --days the young" with scenarios {
@@ -2450,35 +2251,6 @@ fn commands_on_work() -> List<Text> {
     "expire Work --keep 1 --dry-run",
     "move Play --from Work --unless read --if 'older-than 0' --dry-run",
   ]
-}
-
-// Notes when a command begins to watch. Each time that it reads reports, a folder that's away takes
-// a step back to Work.
-type ReturningFolder {}
-
-ReturningFolder is Watch {
-  forward add, add_tree, remove, close
-
-  fn open(self) -> Watch.open {
-    io.Folder.open_to_edit("box").open_to_write("begun", durable: false).close() catch e {
-      panic("{e}")
-    }
-
-    Watch.open()
-  }
-
-  fn read(self, watcher: Watcher) -> Watch.read {
-    answer = Watch.read(watcher)
-    for (from, to) in [(".Near", ".Work"), (".Far", ".Near")] {
-      _ = io.rename("box/{from}", "box/{to}", durable: false) catch _ {}  // It may not be away.
-    }
-
-    answer
-  }
-}
-
-fn main_with_returning_folder() -> u8 {
-  with Watch = ReturningFolder {} { main_with_small_queue() }
 }
 
 // Whether a command has begun to watch, on the returning_folder kernel.
