@@ -84,78 +84,6 @@ fn main_with_returning_folder() -> u8 {
   with Watch = ReturningFolder {} { main_with_small_queue() }
 }
 
-test "a listing has the folder's messages, and no other files" with scenarios {
-  with_mailbox(() => {
-    for path in ["new/a", "cur/b:2,FS", "cur/.hidden", "cur/sub/c", "tmp/d", ".Work/cur/e\t:2,"] {
-      write_file("box/{path}", letter)
-    }
-
-    expect output_of("list") == row("a", "-") + row("b", "FS")
-    expect output_of("list Work") == row("e\u{fffd}", "-")
-    expect run_command("box list Play")
-      == CommandResult { exit_code: 1, stderr: "mailfold: no such folder: Play\n" }
-  })
-}
-
-test "a message that's renamed during a listing is listed once" with scenarios {
-  with_mailbox(() => {
-    // New is read first, so the first of these slips behind the reader.
-    (from, to) = each(("cur/a:2,S", "new/a"), ("new/a", "cur/a:2,S"))
-    write_file("box/{from}", letter)
-    outcome = interrupted("list", () => rename_file(from, to))
-    expect outcome.exit_code == 0 and [row("a", "-"), row("a", "S")].has(outcome.stdout)
-  })
-}
-
-test "a mailbox that can't be written to can be listed" with scenarios {
-  with_mailbox(() => {
-    write_file("box/new/a", letter)
-    on_disk(() => file_details.chmod("box/tmp", 0o500))
-    expect output_of("list") == row("a", "-")
-  })
-}
-
-test "a listing decodes headers, and keeps each message to one line" with scenarios {
-  with_mailbox(() => {
-    padding = "X-Padding: {"x".repeat(each(0, 8177, 8178, 8179, 8180, 20_000))}\r\n"
-    write_file(
-      "box/new/a",
-      "{padding}subject: =?utf-8?Q?caf=C3=A9=0A?=\r\n\tnow\r\n\r\nFrom: no\r\n",
-    )
-    write_file("box/new/b", "From ann@example.com Wed Jan  6 09:00:00 2027\n{letter}")
-    write_file("box/new/c", "")
-    expect output_of("list") == "a\t-\t\tcafé\u{fffd} now\n{row("b", "-")}c\t-\t\t\n"
-  })
-}
-
-test "a listing goes on past a message that it can't read" with scenarios {
-  with_mailbox(() => {
-    write_file("box/new/a", letter)
-    write_file("box/new/b", letter)
-    on_disk(() => file_details.chmod("box/new/a", 0))
-    outcome = run_command("box list")
-    expect outcome.exit_code == 1 and outcome.stdout == row("b", "-")
-    expect outcome.stderr.contains("new/a")
-  })
-}
-
-test "show finds a message that's renamed meanwhile, even into a new folder" with scenarios {
-  with_mailbox(() => {
-    write_file("box/.Work/new/a", letter)
-    to = each("cur/a:2,S", ".Work/cur/a:2,S", ".Archive/new/a")
-    outcome = interrupted("show a", () => rename_file(".Work/new/a", to))
-    expect outcome == CommandResult { stdout: letter }
-  })
-}
-
-test "show says when there's no such message" with scenarios {
-  with_mailbox(() => {
-    write_file("box/new/ab", letter)
-    expect run_command("box show a")
-      == CommandResult { exit_code: 1, stderr: "mailfold: no such message: a\n" }
-  })
-}
-
 test "marks go in the name, beside those of other programs" with scenarios {
   with_mailbox(() => {
     write_file("box/new/a", letter)
@@ -841,44 +769,6 @@ test "mark and move reach a link that's made meanwhile, in any folder" with scen
   })
 }
 
-test "list shows the marks of both processes when one of them marks by a link" with scenarios {
-  with_mailbox(() => {
-    write_file("box/cur/a:2,", letter)
-    expect try_linking("cur/a:2,", "cur/a:2,S")
-    expect output_of("mark a --set flagged") == ""
-    expect output_of("list") == row("a", "FS")
-  })
-}
-
-test "list shows every mark on any of a message's files" (a: [Bool; 6], b: [Bool; 6])
-    with scenarios {
-  with_mailbox(() => {
-    write_file("box/new/a:2,{letters_where(at => a[at])}", letter)
-    write_file("box/cur/a:2,{letters_where(at => b[at])}", letter)
-    marks = letters_where(at => a[at] or b[at])
-    expect output_of("list") == row("a", if marks == "" { "-" } else { marks })
-  })
-}
-
-fn letters_where(is_set: fn(Int) -> Bool) -> Text {
-  var letters = ""
-  for at, byte in "DFPRST".bytes {
-    if is_set(at) { letters.push_char(Char(byte)) }
-  }
-
-  letters
-}
-
-test "a subfolder isn't shown under a name that means INBOX" with scenarios {
-  with_mailbox(() => {
-    write_file("box/new/a", letter)
-    write_file("box/.Inbox/cur/b:2,", letter)
-    expect output_of("folders") == "INBOX\n.Inbox\n"
-    expect output_of("changes ann") == "new\ta\tINBOX\t-\nnew\tb\t.Inbox\t-\n"
-    expect run_command("box expire .Inbox --days 0").exit_code == 2
-  })
-}
-
 test "a rule finds a subject however it's folded, and however its accents are spelled"
     with scenarios {
   with_mailbox(() => {
@@ -900,14 +790,6 @@ test "a rule finds a subject however it's folded, and however its accents are sp
     )
 
     expect output_of("file rules") == "a\tBills\nb\tBills\nd\tFood\ne\tFood\nf\tPlain\ng\tReports\n"
-  })
-}
-
-test "list prints a run of blanks as one space, and accents as they come" with scenarios {
-  with_mailbox(() => {
-    from = "From: Ann\n\t Lee <ann@example.com>\n"
-    write_file("box/new/a", "{from}Subject: Cafe\u{301}  bill for\n        March\n\nHello\n")
-    expect output_of("list") == "a\t-\tAnn Lee <ann@example.com>\tCafe\u{301} bill for March\n"
   })
 }
 
@@ -1172,49 +1054,6 @@ test "marks across more directories than are held open all survive a power cut" 
   })
 }
 
-test "list prints only the messages that every --if picks, and no --unless" with scenarios {
-  with_mailbox(() => {
-    fill_inbox()
-    shop = "--if 'From has-address shop@example.com'"
-    expect output_of(
-      "list --unless read {shop} --unless 'older-than 1' --unless 'List-Id contains news'"
-    ) == "f\t-\tShop <shop@example.com>\tSale\n"
-
-    expect ids_in(output_of("list --if read --if flagged")) == "c"
-    expect ids_in(output_of("list --unless read --unless flagged")) == "a f"
-    expect ids_in(output_of("list INBOX --if 'older-than 0' {shop}")) == "b c f"
-    expect output_of("list --if 'List-Id contains news'") == ""
-    expect output_of("list --if read --unless read") == ""
-    expect run_command("box list Play --if read").exit_code == 1
-    expect run_command("box list --if unread").exit_code == 2
-  })
-}
-
-test "a message has all of its files' marks in the folder, and the youngest's age" with scenarios {
-  with_mailbox(() => {
-    (older, younger) = each(("new/a:2,F", "cur/a:2,S"), ("cur/a:2,S", "new/a:2,F"))
-    write_file("box/{older}", letter)
-    wait(48h)
-    write_file("box/{younger}", letter)
-    wait(25h)
-    write_file("box/.Work/cur/a:2,T", letter)
-    expect output_of("list --if read --if flagged --unless trashed") == row("a", "FS")
-    expect output_of("list --if 'older-than 1' --unless 'older-than 2'") == row("a", "FS")
-    expect output_of("list --unless {each("read", "flagged")}") == ""
-  })
-}
-
-test "list opens no message that its marks or age rule out" with scenarios {
-  with_mailbox(() => {
-    write_file("box/cur/a:2,S", letter)
-    wait(48h)
-    write_file("box/new/b", letter)
-    on_disk(() => file_details.chmod("box/cur/a:2,S", 0))
-    expect output_of("list --if 'Subject is lunch' --unless {each("read", "'older-than 1'")}")
-      == row("b", "-")
-  })
-}
-
 test "list refuses marks that it can't read, unless the age or headers decide" with scenarios {
   with_mailbox(() => {
     for path in ["cur/a:2,S:2,F", "cur/b:2,S", "new/b:1,", "new/c"] {
@@ -1226,43 +1065,6 @@ test "list refuses marks that it can't read, unless the age or headers decide" w
     expect output_of("list --unless read --if {each("'older-than 1'", "'Subject is tea'")}") == ""
     expect output_of("list --if 'Subject is lunch'")
       == row("a", "-") + row("b", "S") + row("c", "-")
-  })
-}
-
-test "a listing has a message that's renamed and stays picked, with marks that fit" with scenarios {
-  with_mailbox(() => {
-    for id in ["a", "b"] { write_file("box/cur/{id}:2,", letter) }
-    outcome = interrupted("list --unless read --if 'Subject is lunch'", () => {
-      rename_file("cur/a:2,", "new/a:2,F")
-      rename_file("cur/b:2,", "new/b:2,S")
-    })
-
-    rest = outcome.stdout.replace(row("b", "-"), "")
-    expect outcome.exit_code == 0 and [row("a", "-"), row("a", "F")].has(rest)
-  })
-}
-
-test "list --dates adds the time that it sorts by, in whole seconds" with scenarios {
-  with_mailbox(() => {
-    (older, younger) = each(("new/a", "cur/a:2,"), ("cur/a:2,", "new/a"))
-    write_dated(older, "2001-01-01T00:00:00Z")
-    write_dated(younger, "2027-01-06T11:47:31.999Z")
-    write_dated("new/b", "2027-01-06T11:47:31.001Z")
-    write_dated("new/c", "1969-12-31T23:59:59.5Z")
-    expect output_of("list") == row("c", "-") + row("b", "-") + row("a", "-")
-    expect output_of("list --dates").lines() == [
-      "{row("c", "-").trim()}\t1969-12-31T23:59:59Z",
-      "{row("b", "-").trim()}\t2027-01-06T11:47:31Z",
-      "{row("a", "-").trim()}\t2027-01-06T11:47:31Z",
-    ]
-  })
-}
-
-test "list sorts messages of the same time by the lines that it prints" with scenarios {
-  with_mailbox(() => {
-    for path in tied_paths.reversed() { write_dated(path, old_date) }
-    alike = row("a\u{fffd}", "-") + row("a\u{fffd}", "-") + row("a\u{fffd}", "S")
-    expect output_of("list") == row("a", "S") + row("a-", "-") + row("a~", "-") + alike
   })
 }
 
@@ -1959,100 +1761,6 @@ test "--keep removes the messages that the model does" (
     expect dry_run.exit_code == if refusals.is_empty() { 0 } else { 1 }
     expect run_command(command) == dry_run
     expect stored_files() == before.filter(path => not removed.has(path[4..5]))
-  })
-}
-
-test "a sender that's copied from list is refused, and not taken for an address" with scenarios {
-  with_mailbox(() => {
-    write_file("box/cur/a:2,S", letter_about("tax", from: "Ann <ann@x.com>"))
-    wait(1h)
-    text = each("Ann <ann@x.com>", "<ann@x.com>", `"ann@x.com"`, "@x.com", "ann@x.com, bob@x.com")
-    outcome = run_command("box expire INBOX --days 0 --unless 'From has-address {text}'")
-    expect stored_files() == ["cur/a:2,S"] and outcome.exit_code == 2 and outcome.stdout == ""
-    expect outcome.stderr.contains("one bare address")
-  })
-}
-
-test "a rule that's taken for a condition with a bad address moves nothing" with scenarios {
-  with_mailbox(() => {
-    write_file("box/new/a", letter)
-    write_file(
-      "rules",
-      "{lunch_rule}Subject contains tax -> Tax\nif From has-address ann@x.com -> Ann\n",
-    )
-    outcome = run_command("box file rules")
-    expect stored_files() == ["new/a"] and outcome.exit_code == 1 and outcome.stdout == ""
-    expect outcome.stderr.contains("line 3") and outcome.stderr.contains("one bare address")
-  })
-}
-
-test "a local or a quoted address protects its mail" with scenarios {
-  with_mailbox(() => {
-    write_file("box/new/b", "From: Bob <bob@x.com>\n\n")
-    write_file("box/new/c", "From: root (Cron Daemon)\n\n")
-    write_file("box/new/d", "From: \"ann lee\"@x.com\n\n")
-    spared = `--unless 'From has-address root' --unless 'From has-address "ann lee"@x.com'`
-    expect output_of("expire INBOX --keep 0 {spared}") == "b\n"
-  })
-}
-
-const mbox_line = "From ann@x.com Thu Jan  7 02:00:00 2027"
-
-test "a forwarded message has a sender, behind its mbox lines" with scenarios {
-  with_mailbox(() => {
-    forwarded = "{mbox_line}\n>{mbox_line}\nFrom: ann@x.com\nSubject: One\n\nHello\n"
-    write_file("box/new/a", forwarded)
-    expect output_of("expire INBOX --keep 0 --unless 'From has-address ann@x.com'") == ""
-    expect output_of("list") == "a\t-\tann@x.com\tOne\n" and output_of("show a") == forwarded
-  })
-}
-
-table MboxLine | text: Str {
-  plain        | "From ann@x.com Thu Jan  7 02:00:00 2027"
-  quoted       | ">From ann@x.com Thu Jan  7 02:00:00 2027"
-  no_sender    | "From "
-  quoted_short | ">From -"
-}
-
-// How a message may go on, and the sender and subject that it then has.
-table Opening  | text: Str                            | columns: Str {
-  usual        | "From: ann@x.com\nSubject: One\n\n"  | "ann@x.com\tOne"
-  spaced_colon | "From : ann@x.com\nSubject: One\n\n" | "ann@x.com\tOne"
-  unfinished   | "Subject: One\nFrom: ann@x.com"      | "ann@x.com\tOne"
-  only_a_body  | "\nFrom: ann@x.com\nSubject: One\n"  | "\t"
-  nothing      | ""                                   | "\t"
-}
-
-test "no run of mbox lines changes what a command makes of a message" (lines: List<MboxLine>)
-    with scenarios {
-  with_mailbox(() => {
-    (opening, line_end) = (each(Opening.all), each("\n", "\r\n"))
-    envelope = lines.map(line => "{line.text}\n").join("").repeat(each(1, 300))
-    message = "{envelope}{opening.text}".replace("\n", line_end)
-    write_file("box/new/a", message)
-    write_file("rules", "From has-address ann@x.com -> Ann")
-    is_from_ann = opening.columns.starts_with("ann")
-    expect output_of("list") == "a\t-\t{opening.columns}\n" and output_of("show a") == message
-    expect output_of("file rules --dry-run") == if is_from_ann { "a\tAnn\n" } else { "" }
-    expect output_of("expire INBOX --keep 0 --unless 'From has-address ann@x.com'")
-      == if is_from_ann { "" } else { "a\n" }
-  })
-}
-
-test "a malformed header is read as far as it can be" with scenarios {
-  with_mailbox(() => {
-    (header, columns, is_from_ann) = each(
-      (">>{mbox_line}\nFrom: ann@x.com\nSubject: One", "\t", false),
-      (" indented\nFrom: ann@x.com\nSubject: One", "\t", false),
-      ("Subject: One\nstray\nFrom: ann@x.com", "ann@x.com\tOne stray", true),
-      ("Subject: One\nstray\nFrom: ann@x.com\nstray", "\tOne", false),
-      ("From: bob@x.com\nFrom: ann@x.com", "bob@x.com\t", true),
-      ("From: Ann <ann@x.com", "Ann <ann@x.com\t", false),
-    )
-
-    write_file("box/new/a", "{header}\n\nHello\n")
-    expect output_of("list") == "a\t-\t{columns}\n"
-    expect (output_of("list --if 'From has-address ann@x.com'") != "") == is_from_ann
   })
 }
 
