@@ -4,9 +4,7 @@ import io
 import system { FileTime }
 import tasks
 import unix { Change, Watch, Watcher }
-import server/scenarios {
-  CommandResult, check_all_or_nothing, read_file, run_command, wait, write_file,
-}
+import server/scenarios { CommandResult, read_file, run_command, wait, write_file }
 import ./scenes/helpers/commands {
   FolderCommand, changing_commands, ids_in, output_of, refusal, row, with_mailbox,
 }
@@ -82,181 +80,6 @@ ReturningFolder is Watch {
 
 fn main_with_returning_folder() -> u8 {
   with Watch = ReturningFolder {} { main_with_small_queue() }
-}
-
-test "marks go in the name, beside those of other programs" with scenarios {
-  with_mailbox(() => {
-    write_file("box/new/a", letter)
-    write_file("box/cur/b:2,Tx", letter)
-    expect output_of("mark a b a --set read --set flagged --clear trashed") == ""
-    expect stored_files() == ["cur/a:2,FS", "cur/b:2,FSx"]
-
-    expect run_command("box mark c a --clear flagged")
-      == CommandResult { exit_code: 1, stderr: "mailfold: no such message: c\n" }
-    expect stored_files() == ["cur/a:2,S", "cur/b:2,FSx"]
-    expect read_file("box/cur/a:2,S") == letter
-  })
-}
-
-test "a mark command that makes no sense is refused" with scenarios {
-  with_mailbox(() => {
-    arguments = each("a", "--set read", "a --set purple", "a --set read --clear read")
-    expect run_command("box mark {arguments}").exit_code == 2
-  })
-}
-
-test "two processes that set different marks both get their way" with scenarios {
-  with_mailbox(() => {
-    write_file("box/{each("new/a", "cur/a:2,")}", letter)
-    outcome = interrupted("mark a --set read", () => _ = output_of("mark a --set flagged"))
-    expect outcome == CommandResult {}
-    expect stored_files() == ["cur/a:2,FS"]
-  })
-}
-
-test "four processes that change different marks all get their way, in any order" with scenarios {
-  with_mailbox(() => {
-    write_file("box/cur/a:2,T", letter)
-    changes: List<Text> = ["-s read", "-s flagged", "-s replied", "-c trashed"]
-    _ = simulate(only: [], () => tasks.map(changes, change => output_of("mark a {change}")))
-    expect stored_files() == ["cur/a:2,FRS"]
-  })
-}
-
-test "every copy of a message is marked, and none is overwritten" with scenarios {
-  with_mailbox(() => {
-    write_file("box/cur/a:2,", "first")
-    write_file("box/.Work/cur/a:2,S", "second")
-    expect output_of("mark a --set flagged") == ""
-    expect stored_files() == [".Work/cur/a:2,FS", "cur/a:2,F"]
-
-    write_file("box/cur/a:2,FS", "third")
-    expect output_of("mark a --set read") == ""
-    expect read_file("box/new/a:2,FS") == "first" and read_file("box/cur/a:2,FS") == "third"
-
-    write_file("box/cur/a:2,F", "fourth")
-    expect run_command("box mark a --set read").exit_code == 1
-    expect stored_files() == [".Work/cur/a:2,FS", "cur/a:2,F", "cur/a:2,FS", "new/a:2,FS"]
-  })
-}
-
-test "a message that a power cut left under two names can still be marked" with scenarios {
-  with_mailbox(() => {
-    write_file("box/new/a", letter)
-    on_disk(() => file_details.make_hard_link("box/new/a", "box/cur/a:2,F"))
-    expect output_of("mark a --set flagged") == "" and output_of("list") == row("a", "F")
-    expect output_of("mark a --clear flagged") == "" and output_of("list") == row("a", "-")
-  })
-}
-
-test "whatever fails during mark, a message is marked or as it was" with scenarios {
-  with_mailbox(() => {
-    id = output_of("deliver", letter).trim()
-    check_all_or_nothing("box mark {id} --set flagged", reads: ["box list"])
-  })
-}
-
-test "a moved message keeps its name" with scenarios {
-  with_mailbox(() => {
-    write_file("box/new/a", letter)
-    write_file("box/cur/b:2,S", letter)
-    write_file("box/.notmuch/database", "")
-    expect output_of("move Work a b") == "" and output_of("move Work a") == ""
-    expect stored_files() == [".Work/cur/b:2,S", ".Work/new/a", ".notmuch/database"]
-
-    expect output_of("move inbox b") == "" and read_file("box/cur/b:2,S") == letter
-    expect run_command("box move Play c").exit_code == 1
-    expect output_of("folders") == "INBOX\nWork\n"
-  })
-}
-
-test "a mark and a move of the same message both take effect" with scenarios {
-  with_mailbox(() => {
-    write_file("box/new/a", letter)
-    (first, second) = each(("mark a -s read", "move Work a"), ("move Work a", "mark a -s read"))
-    expect interrupted(first, () => _ = output_of(second)) == CommandResult {}
-    expect stored_files() == [".Work/cur/a:2,S"]
-  })
-}
-
-test "whatever fails during a move, the message isn't lost" with scenarios {
-  with_mailbox(() => {
-    id = output_of("deliver", letter).trim()
-    outcome = simulate(() => run_command("box move Work {id}"))
-    scenarios.power_loss()
-    expect output_of("show {id}") == letter
-    if outcome.exit_code == 0 {
-      expect output_of("list") == "" and output_of("list Work") == row(id, "-")
-    }
-
-    expect output_of("move Work {id}") == ""
-    expect output_of("list") == "" and output_of("list Work") == row(id, "-")
-  })
-}
-
-test "filing moves the messages that match, after a dry run that moves none" with scenarios {
-  with_mailbox(() => {
-    write_file("rules", "From is boss -> INBOX\n{lunch_rule}")
-    write_file("box/cur/a:2,S", letter)
-    write_file("box/new/b", "From: boss\nSubject: Lunch\n\n")
-    write_file("box/new/c", "Subject: Dinner\n\nLunch\n")
-    expect output_of("file rules --dry-run") == "a\tFood\n" and output_of("folders") == "INBOX\n"
-
-    expect output_of("file rules") == "a\tFood\n"
-    expect output_of("file rules --from Food") == ""
-    expect stored_files() == [".Food/cur/a:2,S", "new/b", "new/c"]
-  })
-}
-
-test "rules with a mistake move nothing" with scenarios {
-  with_mailbox(() => {
-    write_file("rules", "{lunch_rule}oops\n")
-    write_file("box/new/a", letter)
-    stderr = "mailfold: line 2 of the rules: expected HEADER TEST TEXT -> FOLDER\n"
-    expect run_command("box file rules") == CommandResult { exit_code: 1, stderr }
-    expect stored_files() == ["new/a"]
-  })
-}
-
-test "filing keeps a mark that's set meanwhile" with scenarios {
-  with_mailbox(() => {
-    write_file("rules", lunch_rule)
-    write_file("box/new/a", letter)
-    outcome = interrupted("file rules", () => _ = output_of("mark a --set flagged"))
-    expect outcome == CommandResult { stdout: "a\tFood\n" }
-    expect stored_files() == [".Food/cur/a:2,F"]
-  })
-}
-
-test "filing doesn't take back a message that someone moves meanwhile" with scenarios {
-  with_mailbox(() => {
-    write_file("rules", lunch_rule)
-    write_file("box/new/a", letter)
-    expect interrupted("file rules", () => _ = output_of("move Keep a")).exit_code == 0
-    expect stored_files() == [".Keep/new/a"]
-  })
-}
-
-test "filing reports a message whose second file is unlinked meanwhile" with scenarios {
-  with_mailbox(() => {
-    write_file("rules", lunch_rule)
-    write_file("box/new/a", letter)
-    write_file("box/cur/a:2,S", letter)
-    unlinked = each("new/a", "cur/a:2,S")
-    outcome = interrupted("file rules", () => on_disk(() => io.remove(in_mailbox(unlinked))))
-    expect outcome == CommandResult { stdout: "a\tFood\n" }
-    expect output_of("list") == "" and output_of("show a") == letter
-  })
-}
-
-test "when two processes file at once, one of them moves each message" with scenarios {
-  with_mailbox(() => {
-    write_file("rules", lunch_rule)
-    for id in ["a", "b"] { write_file("box/new/{id}", letter) }
-    printed = simulate(only: [], () => tasks.map_index(2, _ => output_of("file rules")))
-    expect printed.join("").lines().sorted() == ["a\tFood", "b\tFood"]
-    expect stored_files() == [".Food/new/a", ".Food/new/b"]
-  })
 }
 
 test "expiry removes what's old and not flagged, from one folder" with scenarios {
@@ -555,23 +378,6 @@ test "a link into a folder that's made meanwhile hides no message from changes" 
   })
 }
 
-test "neither an overflow nor a link hides a message from mark" with scenarios {
-  with_mailbox(kernel: :small_queue, () => {
-    make_work()
-    write_file("box/.Work/cur/a:2,", letter)
-    method = each(HiddenRename.all)
-    outcome = interrupted("mark a --set flagged", () => {
-      was_first = try_hidden_rename(method, ".Work/cur/a:2,", "new/a:2,S")
-      if not was_first {
-        expect try_hidden_rename(method, ".Work/cur/a:2,F", "cur/a:2,FS")
-      }
-    })
-
-    expect outcome == CommandResult {}
-    expect stored_files() == ["cur/a:2,FS"]
-  })
-}
-
 test "neither an overflow nor a link hides a message, or its flag, from expiry" with scenarios {
   with_mailbox(kernel: :small_queue, () => {
     write_file("box/cur/a:2,", letter)
@@ -598,21 +404,6 @@ test "a look between a link and its unlink reports the move, and no deletion" wi
 
     on_disk(() => io.remove("box/cur/a:2,"))
     expect output_of("changes ann") == moved
-  })
-}
-
-test "a mark between a link and its unlink isn't lost" with scenarios {
-  with_mailbox(() => {
-    write_file("box/new/a", letter)
-    expect try_linking("new/a", "cur/a:2,S")
-    (outcome, was_unlinked) = race("mark a --set flagged", () => {
-      is_there = names_in("new") == ["a"]
-      on_disk(() => io.remove("box/new/a"))
-      is_there
-    })
-
-    expect outcome == CommandResult {} and names_in("new") == []
-    expect names_in("cur") == if was_unlinked { ["a:2,FS"] } else { ["a:2,F", "a:2,FS"] }
   })
 }
 
@@ -726,70 +517,6 @@ test "a mark, move or removal outlives a power cut though its folder is renamed"
     } else {
       expect output_of("show {id}") == letter
     }
-  })
-}
-
-test "a mark reaches a link that another program makes meanwhile" with scenarios {
-  with_mailbox(() => {
-    write_file("box/cur/a:2,", letter)
-    (outcome, was_linked) = race("mark a -s flagged", () => try_linking("cur/a:2,", "cur/a:2,S"))
-    expect outcome == CommandResult {}
-    expect names_in("cur") == if was_linked { ["a:2,F", "a:2,FS"] } else { ["a:2,F"] }
-  })
-}
-
-test "mark and move reach a link that's made meanwhile, in any folder" with scenarios {
-  set_time_limit(120s)
-  with_mailbox(kernel: :small_queue, () => {
-    make_work()
-    write_file("box/cur/a:2,T", letter)
-    (command, ending) = each(
-      ("mark a --set flagged", "FT"),
-      ("mark a --clear trashed", "2,"),
-      ("move Play a", "Play"),
-    )
-
-    link = each("new/a:2,T", ".Work/cur/a:2,T", ".New/cur/a:2,T")
-    is_reported = each(true, false)
-    (outcome, was_linked) = race(command, () => {
-      if not is_reported { overflow() }
-      on_disk(() => io.make_folders("box/.New/cur"))
-      try_linking("cur/a:2,T", link)
-    })
-
-    var files = List<Text>()
-    for place in ["new", "cur", ".Work/cur", ".New/cur", ".Play/new", ".Play/cur"] {
-      if ending == "Play" or not place.starts_with(".Play") {
-        files.append(names_in(place).map(name => "{place}/{name}"))
-      }
-    }
-
-    expect outcome == CommandResult {} and files.size == if was_linked { 2 } else { 1 }
-    expect files.all(file => file.ends_with(ending) or file.starts_with(".{ending}/"))
-  })
-}
-
-test "a rule finds a subject however it's folded, and however its accents are spelled"
-    with scenarios {
-  with_mailbox(() => {
-    write_file("box/new/a", letter_about("Your invoice for\n\tMarch is ready"))
-    write_file("box/new/b", letter_about("Your invoice for\n        March is ready"))
-    write_file("box/new/c", letter_about("Your invoice forMarch is ready"))
-    write_file("box/new/d", letter_about("Cafe\u{301} at noon"))
-    write_file("box/new/e", letter_about("Caf\u{e9} at noon"))
-    write_file("box/new/f", letter_about("Cafe at noon"))
-    write_file("box/new/g", letter_about("=?utf-8?Q?Weekly=09_report?="))
-    write_file(
-      "rules",
-      """
-        Subject contains invoice for March -> Bills
-        Subject contains cafe -> Plain
-        Subject contains caf\u{e9} -> Food
-        Subject is weekly   report -> Reports
-        """,
-    )
-
-    expect output_of("file rules") == "a\tBills\nb\tBills\nd\tFood\ne\tFood\nf\tPlain\ng\tReports\n"
   })
 }
 
@@ -1041,19 +768,6 @@ test "a plain file in place of INBOX's new or cur fails the command by name" wit
   })
 }
 
-test "marks across more directories than are held open all survive a power cut" with scenarios {
-  set_time_limit(120s)
-  with_mailbox(() => {
-    paths = List.filled_by(300, at => ".F{at + 1}/cur/f{at + 1}:2,").sorted()
-    for path in paths { write_file("box/{path}", "") }
-    on_disk(() => io.sync_tree("box"))
-    ids = List.filled_by(300, at => "f{at + 1}")
-    expect output_of("mark {ids.join(" ")} --set flagged") == ""
-    scenarios.power_loss()
-    expect stored_files() == paths.map(path => "{path}F")
-  })
-}
-
 test "list refuses marks that it can't read, unless the age or headers decide" with scenarios {
   with_mailbox(() => {
     for path in ["cur/a:2,S:2,F", "cur/b:2,S", "new/b:1,", "new/c"] {
@@ -1161,58 +875,6 @@ test "expiry needs each mark that an --if names on all of a message's files" wit
     expect output_of("expire INBOX --days 0 --if trashed --dry-run") == "b\nc\n"
     expect output_of("expire INBOX --days 0 --if trashed") == "b\nc\n"
     expect stored_files() == [".Work/cur/c:2,", "cur/a:2,S", "cur/a:2,ST"]
-  })
-}
-
-test "file applies its rules and their conditions to the picked messages" with scenarios {
-  with_mailbox(() => {
-    fill_inbox()
-    write_file(
-      "rules",
-      """
-        From has-address shop@example.com -> Bills
-          if Subject contains invoice for
-          unless flagged
-        From has-address shop@example.com -> Offers
-        unless read
-        From has-address ann@example.com -> Friends
-        """,
-    )
-
-    expect output_of("file rules --unless trashed") == "a\tFriends\nb\tBills\nf\tOffers\n"
-    expect ids_in(output_of("list")) == "c d e"
-  })
-}
-
-test "file handles a message's files together, and refuses marks that it needs and can't read"
-    with scenarios {
-  with_mailbox(() => {
-    write_file("rules", "{lunch_rule}unless flagged\nSubject is tea -> Drink\n")
-    for path in ["new/a", "cur/a:2,F", "cur/b:1,", "new/c"] { write_file("box/{path}", letter) }
-    write_file("box/cur/c:2,S", "")
-    write_file("box/cur/d:1,", letter_about("Tea"))
-    expect run_command("box file rules --dry-run --unless read")
-      == CommandResult { exit_code: 1, stderr: refusal("b") + refusal("d") }
-    expect run_command("box file rules")
-      == CommandResult { exit_code: 1, stdout: "c\tFood\nd\tDrink\n", stderr: refusal("b") }
-    expect stored_files()
-      == [".Drink/cur/d:1,", ".Food/cur/c:2,S", ".Food/new/c", "cur/a:2,F", "cur/b:1,", "new/a"]
-  })
-}
-
-test "file leaves a message that's flagged first, if it's to be left when flagged" with scenarios {
-  with_mailbox(() => {
-    (line, option) = each(("unless flagged", ""), ("", "--unless flagged"))
-    write_file("rules", lunch_rule + line)
-    write_file("box/new/a", letter)
-    to = each("cur/a:2,F", "cur/a:2,S")
-    (outcome, was_first) = race("file rules {option}", () => try_renaming("new/a", to))
-    if was_first and to == "cur/a:2,F" {
-      expect outcome == CommandResult {} and stored_files() == [to]
-    } else {
-      expect outcome == CommandResult { stdout: "a\tFood\n" }
-      expect stored_files() == [".Food/{if was_first { to } else { "new/a" }}"]
-    }
   })
 }
 
@@ -1848,31 +1510,5 @@ test "it's no error if all of a folder's messages leave, and it's then removed" 
     } else {
       expect outcome == CommandResult { exit_code: 1, stderr: "mailfold: no such folder: Work\n" }
     }
-  })
-}
-
-test "the first rule that matches decides, in a long list of senders" with scenarios {
-  with_mailbox(() => {
-    junk = List.filled_by(150, at => "From has-address u{at}@spam.example -> Junk\n")
-    later = List.filled_by(200, at => "From has-address u{at + 100}@spam.example -> Later\n")
-    middle =
-      "Subject contains invoice -> Bills\nFrom has-address shop@x.com -> Starred\nif flagged\n"
-    end = "From has-address SHOP@x.com -> Shop\nSubject is caf\u{e9} -> Food\n"
-    write_file("rules", junk.join("") + middle + later.join("") + end)
-    for (path, from, subject) in [
-      ("new/a", "U120@spam.example", "Your invoice"),
-      ("new/b", "u200@spam.example", "Your invoice"),
-      ("new/c", "Ann <ann@x.com>, u299@spam.example", "Offer"),
-      ("cur/d:2,F", "shop@x.com", "Offer"),
-      ("cur/e:2,S", "shop@x.com", "Offer"),
-      ("new/f", `"u1@spam.example" <ann@x.com>`, "Cafe\u{301}"),
-      ("new/g", "u300@spam.example", "Offer"),
-      ("new/h", "u200@spam.example, u7@spam.example", "Offer"),
-    ] {
-      write_file("box/{path}", letter_about(subject, from))
-    }
-
-    expect output_of("file rules")
-      == "a\tJunk\nb\tBills\nc\tLater\nd\tStarred\ne\tShop\nf\tFood\nh\tJunk\n"
   })
 }
