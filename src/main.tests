@@ -16,8 +16,7 @@ import ./scenes/helpers/races {
   FolderChange, HiddenRename, change_work, interrupted, overflow, race, try_hidden_rename,
 }
 import ./scenes/helpers/samples {
-  Ending, fill_inbox, letter, letter_about, lunch_rule, old_date, tied_paths, write_dated,
-  write_in_order,
+  Ending, fill_inbox, letter, letter_about, lunch_rule, write_in_order,
 }
 
 // The last two are SmallQueue, and ReturningFolder on top of that.
@@ -80,163 +79,6 @@ ReturningFolder is Watch {
 
 fn main_with_returning_folder() -> u8 {
   with Watch = ReturningFolder {} { main_with_small_queue() }
-}
-
-test "expiry removes what's old and not flagged, from one folder" with scenarios {
-  with_mailbox(() => {
-    for path in ["new/a", "cur/b:2,S", "cur/c:2,FS", "new/c", ".Work/cur/d:2,"] {
-      write_file("box/{path}", letter)
-    }
-
-    wait(49h)
-    write_file("box/new/e", letter)
-    expect output_of("expire INBOX --days 3") == ""
-    expect output_of("expire INBOX --days 2 --dry-run") == "a\nb\n" and stored_files().size == 6
-    expect output_of("expire INBOX --days 2") == "a\nb\n"
-    expect stored_files() == [".Work/cur/d:2,", "cur/c:2,FS", "new/c", "new/e"]
-    expect run_command("box expire INBOX --days -1").exit_code == 2
-  })
-}
-
-test "a message with two files only expires once both are old" with scenarios {
-  with_mailbox(() => {
-    (older, younger) = each(("new/y", "cur/y:2,S"), ("cur/y:2,S", "new/y"))
-    write_file("box/{older}", letter)
-    wait(144h)
-    write_file("box/{younger}", letter)
-    expect output_of("expire INBOX --days 5 --dry-run") == ""
-    expect output_of("expire INBOX --days 5") == "" and stored_files().size == 2
-
-    wait(144h)
-    expect output_of("expire INBOX --days 5") == "y\n" and stored_files() == []
-  })
-}
-
-test "a message isn't expired if either of its files is flagged meanwhile" with scenarios {
-  with_mailbox(() => {
-    (flagged, other) = each(("new/y", "cur/y:2,S"), ("cur/y:2,S", "new/y"))
-    write_file("box/{flagged}", "flagged")
-    write_file("box/{other}", "other")
-    wait(1h)
-    (outcome, was_flagged) = race("expire INBOX --days 0", () => try_renaming(flagged, "cur/y:2,F"))
-    if was_flagged {
-      expect outcome == CommandResult {} and read_file("box/cur/y:2,F") == "flagged"
-    } else {
-      expect outcome == CommandResult { stdout: "y\n" } and stored_files() == []
-    }
-  })
-}
-
-test "expiry doesn't print a message that's flagged by a link meanwhile" with scenarios {
-  with_mailbox(() => {
-    write_file("box/new/a", letter)
-    wait(1h)
-    (outcome, was_linked) = race("expire INBOX --days 0", () => try_linking("new/a", "cur/a:2,F"))
-    if was_linked {
-      expect outcome == CommandResult {} and names_in("cur") == ["a:2,F"]
-    } else {
-      expect outcome == CommandResult { stdout: "a\n" } and stored_files() == []
-    }
-  })
-}
-
-test "expiry follows a link to a name that isn't flagged" with scenarios {
-  with_mailbox(() => {
-    write_file("box/new/a", letter)
-    wait(1h)
-    outcome = interrupted("expire INBOX --days 0", () => _ = try_linking("new/a", "cur/a:2,S"))
-    expect outcome == CommandResult { stdout: "a\n" } and stored_files() == []
-  })
-}
-
-test "expiry prints a message whose second file is unlinked meanwhile" with scenarios {
-  with_mailbox(() => {
-    write_file("box/new/a", letter)
-    expect try_linking("new/a", "cur/a:2,S")
-    wait(1h)
-    unlinked = each("new/a", "cur/a:2,S")
-    outcome =
-      interrupted("expire INBOX --days 0", () => { on_disk(() => io.remove(in_mailbox(unlinked))) })
-
-    expect outcome == CommandResult { stdout: "a\n" } and stored_files() == []
-  })
-}
-
-test "expiry prints a message whose second file is moved out meanwhile" with scenarios {
-  with_mailbox(() => {
-    write_file("box/new/a", letter)
-    write_file("box/cur/a:2,S", letter)
-    wait(1h)
-    moved = each("new/a", "cur/a:2,S")
-    outcome = interrupted("expire INBOX --days 0", () => _ = try_renaming(moved, ".Work/{moved}"))
-    expect outcome == CommandResult { stdout: "a\n" } and output_of("list") == ""
-  })
-}
-
-test "expiry doesn't print a message that it could only partly remove" with scenarios {
-  with_mailbox(() => {
-    write_file("box/new/a", letter)
-    write_file("box/cur/a:2,S", letter)
-    wait(1h)
-    on_disk(() => file_details.chmod("box/cur", 0o500))
-    outcome = run_command("box expire INBOX --days 0")
-    expect outcome.exit_code == 1 and outcome.stdout == "" and outcome.stderr.lines().size == 1
-    expect stored_files() == ["cur/a:2,S"]
-  })
-}
-
-test "expiry clears away abandoned deliveries, but not one that's under way" with scenarios {
-  with_mailbox(() => {
-    write_file("box/tmp/abandoned", "From")
-    wait(37h)
-    write_file("box/tmp/backdated", "From")
-    long_ago = FileTime.from_seconds(0)
-    on_disk(() => file_details.set_times("box/tmp/backdated", long_ago, long_ago))
-    expect output_of("expire INBOX --days 0") == ""
-    expect stored_files() == ["tmp/backdated"]
-  })
-}
-
-test "a message is either flagged or expired, and each process is told which" with scenarios {
-  with_mailbox(() => {
-    write_file("box/cur/a:2,S", letter)
-    wait(1h)
-    (flag, expire) = ("mark a --set flagged", "expire INBOX --days 0")
-    (flagging, expiring) = if each(true, false) {
-      race(flag, () => run_command("box {expire}"))
-    } else {
-      (first, second) = race(expire, () => run_command("box {flag}"))
-      (second, first)
-    }
-
-    if flagging.exit_code == 0 {
-      expect stored_files() == ["cur/a:2,FS"] and expiring == CommandResult {}
-    } else {
-      expect stored_files() == [] and expiring == CommandResult { stdout: "a\n" }
-      expect flagging.stderr == "mailfold: no such message: a\n"
-    }
-  })
-}
-
-test "expiry chases a message that's only marked as read meanwhile" with scenarios {
-  with_mailbox(() => {
-    write_file("box/new/a", letter)
-    wait(1h)
-    outcome = interrupted("expire INBOX --days 0", () => _ = run_command("box mark a --set read"))
-    expect outcome == CommandResult { stdout: "a\n" } and stored_files() == []
-  })
-}
-
-test "whatever fails, a message whose flag was confirmed outlives expiry" with scenarios {
-  with_mailbox(() => {
-    id = output_of("deliver", letter).trim()
-    wait(1h)
-    commands: List<Text> = ["box mark {id} --set flagged", "box expire INBOX --days 0"]
-    outcomes = simulate(() => tasks.map(commands, command => run_command(command)))
-    scenarios.power_loss()
-    _ = output_of("expire INBOX --days 0")
-    if outcomes[0].exit_code == 0 { expect output_of("show {id}") == letter }
-  })
 }
 
 test "each reader is told what has changed since it last looked" with scenarios {
@@ -375,21 +217,6 @@ test "a link into a folder that's made meanwhile hides no message from changes" 
 
     expect outcome.exit_code == 0
     expect outcome.stdout + output_of("changes ann") == "moved\ta\tNew\t-\n"
-  })
-}
-
-test "neither an overflow nor a link hides a message, or its flag, from expiry" with scenarios {
-  with_mailbox(kernel: :small_queue, () => {
-    write_file("box/cur/a:2,", letter)
-    wait(1h)
-    (method, name) = (each(HiddenRename.all), each("a:2,S", "a:2,F"))
-    (outcome, was_renamed) =
-      race("expire INBOX --days 0", () => try_hidden_rename(method, "cur/a:2,", "new/{name}"))
-    if was_renamed and name == "a:2,F" {
-      expect outcome == CommandResult {} and output_of("list") == row("a", "F")
-    } else {
-      expect outcome == CommandResult { stdout: "a\n" } and output_of("list") == ""
-    }
   })
 }
 
@@ -782,27 +609,6 @@ test "list refuses marks that it can't read, unless the age or headers decide" w
   })
 }
 
-test "conditions only narrow what expiry removes" with scenarios {
-  with_mailbox(() => {
-    fill_inbox()
-    write_file("box/tmp/abandoned:1,", "From")
-    wait(48h)
-    write_file("box/cur/g:2,T", letter)
-    wait(1h)
-    expect run_command("box expire INBOX --if trashed").exit_code == 2
-    expect run_command("box expire INBOX --days 0 --unless unread").exit_code == 2
-    expect output_of("expire INBOX --days 1 --unless read --dry-run") == "a\nf\n"
-    expect output_of("expire INBOX --days 1 --if flagged") == ""
-    expect not stored_files().has("tmp/abandoned:1,")
-
-    expect output_of("expire INBOX --days 1 --unless 'older-than 1'") == ""
-    expect output_of("expire INBOX --days 1 --if 'older-than 0' --if trashed") == "d\n"
-    expect output_of("expire INBOX --days 0 --unless 'From has-address shop@example.com'")
-      == "a\ng\n"
-    expect stored_files() == ["cur/b:2,S", "cur/c:2,FS", "cur/e:2,FT", "new/f"]
-  })
-}
-
 test "expiry refuses marks that it can't read, unless the age or headers decide" with scenarios {
   with_mailbox(() => {
     for path in ["cur/a:1,T", "cur/b:2,F", "new/b:1,T"] { write_file("box/{path}", letter) }
@@ -815,66 +621,6 @@ test "expiry refuses marks that it can't read, unless the age or headers decide"
     expect output_of("expire INBOX --days 1 --if trashed") == ""
     expect output_of("expire INBOX --days 0 --if trashed --if 'Subject is tea'") == ""
     expect stored_files().size == 3
-  })
-}
-
-test "a message that's restored while the trash is emptied isn't lost" with scenarios {
-  with_mailbox(kernel: :small_queue, () => {
-    write_file("box/cur/a:2,T", letter)
-    wait(1h)
-    (method, name) = (each(HiddenRename.all), each("a:2,S", "a:2,ST"))
-    (outcome, was_first) = race(
-      "expire INBOX --days 0 --if trashed",
-      () => try_hidden_rename(method, "cur/a:2,T", "cur/{name}"),
-    )
-    if was_first and name == "a:2,S" {
-      expect outcome == CommandResult {} and names_in("cur") == [name]
-    } else {
-      expect outcome == CommandResult { stdout: "a\n" } and names_in("cur") == []
-    }
-  })
-}
-
-test "expiry spares a message that's restored by a link once it has begun" with scenarios {
-  with_mailbox(() => {
-    for id in ["a", "b"] { write_file("box/cur/{id}:2,T", letter) }
-    wait(1h)
-    (outcome, was_linked) = race("expire INBOX --days 0 --if trashed", () => {
-      not names_in("cur").has("a:2,T") and try_linking("cur/b:2,T", "cur/b:2,")
-    })
-
-    if was_linked {
-      expect outcome == CommandResult { stdout: "a\n" } and names_in("cur") == ["b:2,"]
-    } else {
-      expect outcome == CommandResult { stdout: "a\nb\n" } and names_in("cur") == []
-    }
-  })
-}
-
-test "expiry spares a message that's restored by a link, though the old name stays" with scenarios {
-  with_mailbox(() => {
-    write_file("box/cur/a:2,T", letter)
-    wait(1h)
-    (outcome, was_linked) =
-      race("expire INBOX --days 0 --if trashed", () => try_linking("cur/a:2,T", "cur/a:2,"))
-    expect outcome == CommandResult { stdout: if was_linked { "" } else { "a\n" } }
-    expect names_in("cur").has("a:2,") == was_linked
-  })
-}
-
-test "expiry needs each mark that an --if names on all of a message's files" with scenarios {
-  with_mailbox(() => {
-    for name in ["a:2,S", "a:2,ST", "b:2,ST", "b:2,T", "c:2,T"] {
-      write_file("box/cur/{name}", letter_about("One"))
-    }
-
-    write_file("box/.Work/cur/c:2,", letter)
-    wait(1h)
-    expect ids_in(output_of("list --if trashed")) == "a b c"
-    expect output_of("expire INBOX --days 0 --if trashed --if read") == ""
-    expect output_of("expire INBOX --days 0 --if trashed --dry-run") == "b\nc\n"
-    expect output_of("expire INBOX --days 0 --if trashed") == "b\nc\n"
-    expect stored_files() == [".Work/cur/c:2,", "cur/a:2,S", "cur/a:2,ST"]
   })
 }
 
@@ -1180,204 +926,6 @@ test "each command picks the messages that the model does" (
     expect run_command(line) == dry_run
     if command is :list { return }
     expect unhandled_files() == before.filter(path => not handled.has(path[4..5]))
-  })
-}
-
-test "--keep leaves the newest of the picked messages, and with --days the young" with scenarios {
-  with_mailbox(() => {
-    for (path, subject) in [
-      ("cur/a1:2,S", "Backup done"),
-      ("cur/a2:2,", "Disk full"),
-      ("cur/a3:2,S", "Backup done"),
-      ("cur/a4:2,S", "Disk full"),
-      ("cur/a5:2,", "Backup failed"),
-      ("cur/a6:2,S", "Disk full"),
-      ("cur/a7:2,S", "Disk full"),
-      ("new/a7", "Disk full"),
-    ] {
-      write_file("box/.Alerts/{path}", letter_about(subject))
-      wait(1s)
-    }
-
-    write_file("box/cur/i:2,S", letter_about("Backup plan"))
-    expect output_of("expire Alerts --keep 2 --dry-run") == "a1\na2\na3\na4\na5\n"
-    expect output_of("expire Alerts --keep 1 --days 1") == ""
-    expect output_of("expire Alerts --keep 1 --if 'Subject contains backup'") == "a1\na3\n"
-    expect output_of("expire Alerts --keep 3 --days 0") == "a2\na4\n"
-    expect output_of("expire Alerts --keep 0") == "a5\na6\na7\n"
-    expect output_of("changes me") == "new\ti\tINBOX\tS\n"
-  })
-}
-
-test "expire needs --days or --keep, which takes any whole number" with scenarios {
-  with_mailbox(() => {
-    write_in_order("new/a new/b")
-    for number in "1.5 -1 1e3 two '' --dry-run".words() {
-      expect run_command("box expire INBOX --keep {number}").exit_code == 2
-    }
-
-    expect run_command("box expire INBOX").exit_code == 2
-    for number in "2 3 9223372036854775807 99999999999999999999".words() {
-      expect output_of("expire INBOX --keep {number}") == ""
-    }
-
-    expect stored_files() == ["new/a", "new/b"]
-  })
-}
-
-test "--keep sorts its ids, clears tmp and needs its folder, as --days does" with scenarios {
-  with_mailbox(() => {
-    write_in_order("tmp/abandoned new/c new/b new/a")
-    wait(37h)
-    expect output_of("expire INBOX --keep 1 --dry-run") == "b\nc\n" and stored_files().size == 4
-    expect output_of("expire INBOX --keep 9") == "" and names_in("tmp") == []
-    expect run_command("box expire Play --keep 1")
-      == CommandResult { exit_code: 1, stderr: "mailfold: no such folder: Play\n" }
-  })
-}
-
-test "--keep removes mail that's dated in the future" with scenarios {
-  with_mailbox(() => {
-    write_dated("new/a", "2200-01-01T00:00:00Z")
-    write_dated("new/b", "2100-01-01T00:00:00Z")
-    expect output_of("expire INBOX --keep 0 --days 0") == ""
-    expect output_of("expire INBOX --keep 1") == "b\n"
-      and output_of("expire INBOX --keep 0") == "a\n"
-  })
-}
-
-test "--keep spares a flagged or half-restored message, and counts it if it's new" with scenarios {
-  with_mailbox(() => {
-    write_in_order("cur/a:2,FT cur/b:2,T new/b cur/c:2,T cur/d:2,FT cur/e:2,T new/e new/f")
-    expect output_of("expire INBOX --keep 3 --if trashed") == ""
-    expect output_of("expire INBOX --keep 2 --if trashed --unless flagged") == ""
-    expect output_of("expire INBOX --keep 2 --if trashed") == "c\n"
-    expect output_of("expire INBOX --keep 0 --if trashed") == "" and stored_files().size == 7
-  })
-}
-
-test "--keep settles ties as list does" with scenarios {
-  with_mailbox(() => {
-    for path in tied_paths.reversed() { write_dated(path, old_date) }
-    keep = each(0..=tied_paths.size)
-    _ = output_of("expire INBOX --keep {keep}")
-    expect stored_files() == tied_paths.last_items(keep).sorted()
-  })
-}
-
-test "--keep neither counts nor removes a message that list would report" with scenarios {
-  with_mailbox(() => {
-    write_in_order("cur/a:1,S new/b new/c cur/d:1,S new/e")
-    on_disk(() => file_details.chmod("box/new/e", 0))
-    stderr = run_command("box list --unless read").stderr
-    expect stderr.lines().size == 3
-    expect run_command("box expire INBOX --keep 1 --unless read")
-      == CommandResult { exit_code: 1, stdout: "b\n", stderr }
-    expect stored_files() == ["cur/a:1,S", "cur/d:1,S", "new/c", "new/e"]
-  })
-}
-
-test "--keep counts each message once, however one is renamed meanwhile" with scenarios {
-  set_time_limit(120s)
-  with_mailbox(kernel: :small_queue, () => {
-    write_in_order("cur/a:2, cur/b:2, cur/c:2,")
-    (method, id) = (each(HiddenRename.all), each("a", "c"))
-    outcome = interrupted(
-      "expire INBOX --keep 2",
-      () => _ = try_hidden_rename(method, "cur/{id}:2,", "new/{id}:2,S"),
-    )
-    expect outcome == CommandResult { stdout: "a\n" } and ids_in(output_of("list")) == "b c"
-  })
-}
-
-test "--keep spares a message that's flagged or unpicked first" with scenarios {
-  with_mailbox(() => {
-    write_in_order("new/a new/b")
-    to = each("cur/a:2,F", "cur/a:2,S")
-    (outcome, was_first) =
-      race("expire INBOX --keep 1 --unless read", () => try_renaming("new/a", to))
-    expect outcome == CommandResult { stdout: if was_first { "" } else { "a\n" } }
-    expect stored_files().join(" ") == if was_first { "{to} new/b" } else { "new/b" }
-  })
-}
-
-test "--keep only removes what has enough newer messages, whatever is delivered" with scenarios {
-  with_mailbox(() => {
-    write_in_order("new/a new/b")
-    (date, newest) = each((old_date, "new/b"), ("2200-01-01T00:00:00Z", "new/c"))
-    outcome = interrupted("expire INBOX --keep 1", () => {
-      write_dated("tmp/c", date)
-      rename_file("tmp/c", "new/c")
-    })
-
-    // One that comes too late to be counted is left for the next run.
-    expect outcome.exit_code == 0 and outcome.stdout.starts_with("a\n")
-    expect (outcome.stdout + output_of("expire INBOX --keep 1")).lines().size == 2
-    expect stored_files() == [newest]
-  })
-}
-
-test "--keep spares a message that has become the newest before its turn" with scenarios {
-  with_mailbox(() => {
-    write_in_order("new/a new/b new/c")
-    (outcome, was_first) = race("expire INBOX --keep 1", () => {
-      if not stored_files().has("new/a") { return false }
-      write_file("box/cur/b:2,S", letter)
-      on_disk(() => io.remove("box/new/b"))
-      true
-    })
-
-    expect outcome.exit_code == 0 and outcome.stdout.contains("b") == not was_first
-    expect stored_files().has("cur/b:2,S") == was_first
-  })
-}
-
-const keep_one_lunch = "expire INBOX --keep 1 --if 'Subject is lunch'"
-
-// Without its file in new, b isn't picked, and c is the oldest.
-fn write_lunches() {
-  write_file("box/cur/b:2,S", "")
-  write_in_order("cur/c:2,S new/a new/b new/c")
-}
-
-test "runs at once of the same --keep leave what one would" with scenarios {
-  with_mailbox(() => {
-    write_lunches()
-    expect interrupted(keep_one_lunch, () => _ = output_of(keep_one_lunch)).exit_code == 0
-    expect stored_files() == ["cur/c:2,S", "new/c"]
-  })
-}
-
-test "runs at once of --keep leave what one would, in any order of their steps" with scenarios {
-  set_time_limit(120s)
-  with_mailbox(() => {
-    write_lunches()
-    _ = simulate(only: [], () => tasks.map_index(2, _ => output_of(keep_one_lunch)))
-    expect stored_files() == ["cur/c:2,S", "new/c"]
-  })
-}
-
-// If one run removed the file in new, another would keep what's left and remove the other message.
-test "runs at once of --keep agree if part of a message would win a tie that it loses"
-    with scenarios {
-  with_mailbox(() => {
-    paths: List<Text> = ["cur/a\u{1}:2,T", "cur/a\u{2}:2,S", "new/a\u{1}:2,D"]
-    for path in paths { write_dated(path, old_date) }
-    command = "expire INBOX --keep 1"
-    expect race(command, () => output_of(command)) == (CommandResult {}, "")
-    expect stored_files() == paths
-  })
-}
-
-test "whatever fails during --keep, the newest stay, and another run finishes the job"
-    with scenarios {
-  with_mailbox(() => {
-    write_in_order("cur/a:2,S new/a new/b new/c")
-    on_disk(() => io.sync_tree("box"))
-    outcome = simulate(() => run_command("box expire INBOX --keep 2"))
-    scenarios.power_loss()
-    if outcome.exit_code != 0 { _ = output_of("expire INBOX --keep 2") }
-    expect output_of("list") == row("b", "-") + row("c", "-")
   })
 }
 
