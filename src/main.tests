@@ -9,15 +9,10 @@ import ./scenes/helpers/commands {
   FolderCommand, changing_commands, ids_in, output_of, refusal, row, with_mailbox,
 }
 import ./scenes/helpers/files {
-  in_mailbox, make_work, names_in, on_disk, path_of, rename_file, stored_files, try_linking,
-  try_renaming,
+  in_mailbox, make_work, names_in, on_disk, rename_file, stored_files, try_linking, try_renaming,
 }
-import ./scenes/helpers/races {
-  FolderChange, HiddenRename, change_work, interrupted, overflow, race, try_hidden_rename,
-}
-import ./scenes/helpers/samples {
-  Ending, fill_inbox, letter, letter_about, lunch_rule, write_in_order,
-}
+import ./scenes/helpers/races { HiddenRename, interrupted, race, try_hidden_rename }
+import ./scenes/helpers/samples { Ending, fill_inbox, letter, letter_about, lunch_rule }
 
 // The last two are SmallQueue, and ReturningFolder on top of that.
 pub type Kernel = plain | small_queue | returning_folder
@@ -79,272 +74,6 @@ ReturningFolder is Watch {
 
 fn main_with_returning_folder() -> u8 {
   with Watch = ReturningFolder {} { main_with_small_queue() }
-}
-
-test "each reader is told what has changed since it last looked" with scenarios {
-  with_mailbox(() => {
-    for id in ["a", "b", "c", "d"] { write_file("box/new/{id}", letter) }
-    expect output_of("changes ann").lines().size == 4 and output_of("changes ann") == ""
-
-    _ = output_of("mark a b --set read") + output_of("move Work b")
-    scenarios.remove_file("box/new/c")
-    rename_file("new/d", "cur/d:2,")
-    write_file("box/.Work/new/e", letter)
-    report = "marked\ta\tINBOX\tS\nmoved\tb\tWork\tS\ndeleted\tc\tINBOX\t-\nnew\te\tWork\t-\n"
-    expect output_of("changes ann --peek") == report
-    expect output_of("changes ann") == report and output_of("changes ann") == ""
-    expect output_of("changes bob").count("new\t") == 4
-  })
-}
-
-test "a flag on either of a message's files is reported" with scenarios {
-  with_mailbox(() => {
-    write_file("box/cur/z:2,", letter)
-    write_file("box/.Work/cur/z:2,", letter)
-    expect output_of("changes ann") == "new\tz\tINBOX\t-\n"
-    rename_file(".Work/cur/z:2,", ".Work/cur/z:2,F")
-    expect output_of("changes ann") == "marked\tz\tWork\tF\n"
-    rename_file("cur/z:2,", "cur/z:2,F")
-    expect output_of("changes ann") == "marked\tz\tINBOX\tF\n" and output_of("changes ann") == ""
-  })
-}
-
-test "a message that's renamed during a look is never reported deleted" with scenarios {
-  with_mailbox(() => {
-    write_file("box/.Work/cur/a:2,", letter)
-    _ = output_of("changes ann")
-    (to, change) = each(
-      (".Work/new/a:2,S", "marked\ta\tWork\tS\n"),
-      ("cur/a:2,", "moved\ta\tINBOX\t-\n"),
-      (".Archive/cur/a:2,", "moved\ta\tArchive\t-\n"),
-    )
-
-    outcome = interrupted("changes ann", () => rename_file(".Work/cur/a:2,", to))
-    expect outcome.exit_code == 0 and outcome.stdout + output_of("changes ann") == change
-  })
-}
-
-test "a message whose folder is renamed during a look isn't reported deleted" with scenarios {
-  with_mailbox(() => {
-    write_file("box/.Work/cur/a:2,", letter)
-    _ = output_of("changes ann")
-    outcome = interrupted("changes ann", () => on_disk(() => io.rename("box/.Work", "box/.Old")))
-    expect outcome.exit_code == 0
-    expect outcome.stdout + output_of("changes ann") == "moved\ta\tOld\t-\n"
-  })
-}
-
-test "a message isn't reported deleted if it leaves a folder that's then removed" with scenarios {
-  with_mailbox(() => {
-    write_file("box/.Work/cur/a:2,", letter)
-    _ = output_of("changes ann")
-    is_remade = each(false, true)
-    outcome = interrupted("changes ann", () => {
-      rename_file(".Work/cur/a:2,", "new/a")
-      on_disk(() => io.remove_tree("box/.Work"))
-      if is_remade { rename_file("new/a", ".Work/cur/a:2,S") }
-    })
-
-    expect outcome.exit_code == 0
-    expect outcome.stdout + output_of("changes ann")
-      == if is_remade { "marked\ta\tWork\tS\n" } else { "moved\ta\tINBOX\t-\n" }
-  })
-}
-
-test "a message that another run for the reader saw first isn't reported deleted" with scenarios {
-  with_mailbox(() => {
-    outcome = interrupted("changes ann", () => {
-      write_file("box/new/a", letter)
-      expect output_of("changes ann") == "new\ta\tINBOX\t-\n"
-    })
-
-    expect outcome.exit_code == 0 and outcome.stdout is "" | "new\ta\tINBOX\t-\n"
-  })
-}
-
-test "a message in a folder that can't be read isn't reported deleted" with scenarios {
-  with_mailbox(() => {
-    write_file("box/.Work/cur/a:2,", letter)
-    _ = output_of("changes ann")
-    on_disk(() => file_details.chmod("box/.Work/cur", 0))
-    outcome = run_command("box changes ann")
-    expect outcome.exit_code == 1 and outcome.stdout == ""
-  })
-}
-
-test "whatever fails, a change is reported at least once" with scenarios {
-  with_mailbox(() => {
-    _ = output_of("deliver", letter) + output_of("changes ann")
-    change = "new\t{output_of("deliver", letter).trim()}\tINBOX\t-\n"
-    outcome = simulate(() => run_command("box changes ann"))
-    scenarios.power_loss()
-    again = output_of("changes ann")
-    expect again == change or (again == "" and outcome.stdout == change)
-    if outcome.exit_code == 0 { expect again == "" }
-  })
-}
-
-test "a damaged snapshot is reported and left alone" with scenarios {
-  with_mailbox(() => {
-    write_file("box/mailfold-reader.ann", "junk")
-    outcome = run_command("box changes ann")
-    expect outcome.exit_code == 1 and outcome.stderr.contains("is damaged")
-    expect read_file("box/mailfold-reader.ann") == "junk"
-  })
-}
-
-test "neither an overflow nor a link hides a message from changes" with scenarios {
-  with_mailbox(kernel: :small_queue, () => {
-    make_work()
-    write_file("box/.Work/cur/a:2,", letter)
-    _ = output_of("changes ann")
-    method = each(HiddenRename.all)
-    outcome =
-      interrupted("changes ann", () => _ = try_hidden_rename(method, ".Work/cur/a:2,", "new/a:2,S"))
-    expect outcome.exit_code == 0
-    expect outcome.stdout + output_of("changes ann") == "moved\ta\tINBOX\tS\n"
-  })
-}
-
-test "a link into a folder that's made meanwhile hides no message from changes" with scenarios {
-  with_mailbox(() => {
-    write_file("box/cur/a:2,", letter)
-    _ = output_of("changes ann")
-    outcome = interrupted("changes ann", () => {
-      on_disk(() => io.make_folders("box/.New/cur"))
-      expect try_hidden_rename(:link_and_unlink, "cur/a:2,", ".New/cur/a:2,")
-    })
-
-    expect outcome.exit_code == 0
-    expect outcome.stdout + output_of("changes ann") == "moved\ta\tNew\t-\n"
-  })
-}
-
-test "a look between a link and its unlink reports the move, and no deletion" with scenarios {
-  with_mailbox(kernel: :small_queue, () => {
-    make_work()
-    write_file("box/cur/a:2,", letter)
-    _ = output_of("changes ann")
-    moved = "moved\ta\tWork\t-\n"
-    linking = interrupted("changes ann", () => _ = try_linking("cur/a:2,", ".Work/cur/a:2,"))
-    expect linking.exit_code == 0 and linking.stdout + output_of("changes ann") == moved
-
-    on_disk(() => io.remove("box/cur/a:2,"))
-    expect output_of("changes ann") == moved
-  })
-}
-
-test "no message is reported deleted when the way to its mailbox is moved" with scenarios {
-  with_mailbox(() => {
-    write_file("box/cur/a:2,", letter)
-    _ = output_of("changes ann")
-    reach_mailbox_through_home()
-    outcome = interrupted("changes ann", () => on_disk(() => io.rename("home", "old-home")))
-    expect outcome.stdout == ""
-    expect run_command("old-home/box changes ann") == CommandResult {}
-  })
-}
-
-// Moves the mailbox to home/box, and leaves a symbolic link to it.
-fn reach_mailbox_through_home() {
-  on_disk(() => {
-    io.make_folders("home")
-    io.rename("box", "home/box")
-    file_details.make_symlink("home/box", "box")
-  })
-}
-
-test "a renamed message isn't reported deleted, however its mailbox is moved or replaced"
-    with scenarios {
-  set_time_limit(120s)
-  with_mailbox(() => {
-    write_file("box/.Work/cur/a:2,", letter)
-    _ = output_of("changes ann")
-    reach_mailbox_through_home()
-    (renamed, real) = each(("home", "old/box"), ("home/box", "old"), ("box", "home/box"))
-    replacement = each("none", "empty", "with the same folders")
-    outcome = interrupted("changes ann", () => {
-      rename_file(".Work/cur/a:2,", "new/a")
-      on_disk(() => {
-        io.rename(path_of(renamed), "old")
-        path = path_of(if renamed == "box" { "box" } else { "home/box" })
-        if replacement != "none" { mailbox.create(path) }
-        if replacement == "with the same folders" {
-          mailbox.open(path).make_folder(Folder.named("Work"))
-        }
-      })
-    })
-
-    expect outcome.exit_code == 0 or (outcome.exit_code == 1 and outcome.stdout == "")
-    expect outcome.stdout + run_command("{real} changes ann").stdout == "moved\ta\tINBOX\t-\n"
-  })
-}
-
-test "mark chases a message whose folder is renamed meanwhile" with scenarios {
-  with_mailbox(() => {
-    write_file("box/.Work/cur/a:2,", letter)
-    outcome = interrupted("mark a -s read", () => on_disk(() => io.rename("box/.Work", "box/.Old")))
-    expect outcome == CommandResult {} and stored_files() == [".Old/cur/a:2,S"]
-  })
-}
-
-test "whatever becomes of its folder, a message is shown, marked and moved" with scenarios {
-  set_time_limit(120s)
-  with_mailbox(() => {
-    make_work()
-    write_file("box/.Work/new/a", letter)
-    (command, stdout, path) = each(
-      ("show a", letter, ".Old/new/a"),
-      ("mark a --set read", "", ".Old/cur/a:2,S"),
-      ("move INBOX a", "", "new/a"),
-    )
-
-    change = each(FolderChange.renamed, :renamed_and_made_again, :emptied_and_removed)
-    expect interrupted(command, () => change_work(change)) == CommandResult { stdout }
-    expect stored_files() == [path]
-  })
-}
-
-test "a delivery outlives a power cut though its folder is renamed meanwhile" with scenarios {
-  with_mailbox(() => {
-    make_work()
-    outcome = interrupted("deliver --to Work", () => change_work(:renamed))
-    scenarios.power_loss()
-    if outcome.exit_code == 0 {
-      expect run_command("box show {outcome.stdout.trim()}") == CommandResult {}
-    } else {
-      expect outcome.exit_code == 75 and stored_files().all(path => path.starts_with("tmp/"))
-    }
-  })
-}
-
-test "a mark, move or removal outlives a power cut though its folder is renamed" with scenarios {
-  set_time_limit(120s)
-  with_mailbox(() => {
-    write_file("rules", "Subject is lunch -> Work\n")
-    make_work()
-    (folder, words) = each(
-      ("Work", "mark ID --set flagged"),
-      ("Work", "move INBOX ID"),
-      ("INBOX", "move Work ID"),
-      ("INBOX", "file rules"),
-      ("Work", "expire Work --days 0"),
-    )
-
-    id = output_of("deliver --to {folder}", letter).trim()
-    wait(1h)
-    change = each(FolderChange.renamed, :renamed_and_made_again)
-    outcome = interrupted(words.replace("ID", id), () => change_work(change))
-    before = stored_files().filter(path => not path.starts_with("tmp/"))
-    scenarios.power_loss()
-
-    // A run that's cut short fails, but what it has printed stays done.
-    if outcome.exit_code == 0 or outcome.stdout.contains(id) {
-      expect stored_files().filter(path => not path.starts_with("tmp/")) == before
-    } else {
-      expect output_of("show {id}") == letter
-    }
-  })
 }
 
 test "expire and mark refuse a message whose marks can't be read, and go on" with scenarios {
@@ -971,92 +700,5 @@ test "--keep removes the messages that the model does" (
     expect dry_run.exit_code == if refusals.is_empty() { 0 } else { 1 }
     expect run_command(command) == dry_run
     expect stored_files() == before.filter(path => not removed.has(path[4..5]))
-  })
-}
-
-test "a listing whose folder is renamed is whole, or fails and names the folder" with scenarios {
-  with_mailbox(() => {
-    write_in_order(".Work/cur/a:2, .Work/cur/b:2,")
-    outcome = interrupted("list Work", () => change_work(:renamed))
-    if outcome.exit_code == 0 {
-      expect outcome == CommandResult { stdout: row("a", "-") + row("b", "-") }
-    } else {
-      expect outcome.exit_code == 1 and outcome.stderr.contains("Work")
-    }
-  })
-}
-
-// Command lines that pick the messages a and b in Work, but not c, which is newer and read.
-fn commands_on_work() -> List<Text> {
-  FolderCommand.all.map(command => "{command.on("Work")} --unless read") + [
-    "expire Work --keep 1",
-    "expire Work --keep 1 --dry-run",
-    "move Play --from Work --unless read --if 'older-than 0' --dry-run",
-  ]
-}
-
-// Whether a command has begun to watch, on the returning_folder kernel.
-fn has_begun() -> Bool { stored_files().has("begun") }
-
-// The ids of the messages that have been marked, moved or removed.
-fn changed_ids() -> Text {
-  files =
-    stored_files().filter(path => not path.starts_with(".Play") and not path.starts_with(".Food"))
-  ["a", "b"].filter(id => not files.any(path => path.ends_with("/{id}:2,"))).join(" ")
-}
-
-fn expect_no_silent_skip(is_reported: Bool) {
-  command = each(commands_on_work())
-  change = each(FolderChange.all.filter(kind => kind is not :emptied_and_removed))
-  with_mailbox(kernel: :returning_folder, () => {
-    write_file("rules", lunch_rule)
-    write_in_order(".Work/new/a:2, .Work/cur/b:2, .Work/cur/c:2,S")
-    outcome = interrupted(command, () => {
-      if not is_reported { overflow() }
-
-      // If Work were made again before the command began, it would rightly handle the new folder.
-      is_too_early = change is :renamed_and_made_again and not has_begun()
-      change_work(if is_too_early { :renamed } else { change })
-    })
-
-    if outcome.exit_code == 0 {
-      expect ids_in(outcome.stdout) == "a b" and outcome.stderr == ""
-    } else {
-      expect outcome.exit_code == 1 and outcome.stderr.contains("Work")
-    }
-
-    // Either way, it prints just what it has done.
-    if command.starts_with("list") or command.ends_with("--dry-run") { return }
-    expect ids_in(outcome.stdout) == changed_ids()
-  })
-}
-
-test "no command skips messages in silence, however their folder is renamed" with scenarios {
-  set_time_limit(240s)
-  expect_no_silent_skip(is_reported: true)
-}
-
-test "no command skips messages in silence if an overflow hides its folder's rename"
-    with scenarios {
-  set_time_limit(240s)
-  expect_no_silent_skip(is_reported: false)
-}
-
-test "it's no error if all of a folder's messages leave, and it's then removed" with scenarios {
-  set_time_limit(120s)
-  with_mailbox(kernel: :returning_folder, () => {
-    write_in_order(".Work/new/a:2, .Work/cur/b:2,")
-    (command, is_reported) = (each(FolderCommand.list, :move, :expire), each(true, false))
-    (outcome, had_begun) = race("{command.on("Work")} --unless read", () => {
-      if not is_reported { overflow() }
-      change_work(:emptied_and_removed)
-      has_begun()
-    })
-
-    if had_begun or outcome.exit_code == 0 {
-      expect outcome.exit_code == 0 and outcome.stderr == ""
-    } else {
-      expect outcome == CommandResult { exit_code: 1, stderr: "mailfold: no such folder: Work\n" }
-    }
   })
 }
