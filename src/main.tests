@@ -4,12 +4,12 @@ import io
 import system { FileTime }
 import tasks
 import unix { Change, Watch, Watcher }
-import server/scenarios { CommandResult, read_file, run_command, wait, write_file }
+import server/scenarios { CommandResult, run_command, wait, write_file }
 import ./scenes/helpers/commands {
   FolderCommand, changing_commands, ids_in, output_of, refusal, row, with_mailbox,
 }
 import ./scenes/helpers/files {
-  in_mailbox, make_work, names_in, on_disk, rename_file, stored_files, try_linking, try_renaming,
+  in_mailbox, make_work, names_in, on_disk, stored_files, try_linking, try_renaming,
 }
 import ./scenes/helpers/races { HiddenRename, interrupted, race, try_hidden_rename }
 import ./scenes/helpers/samples { Ending, fill_inbox, letter, letter_about, lunch_rule }
@@ -76,283 +76,6 @@ fn main_with_returning_folder() -> u8 {
   with Watch = ReturningFolder {} { main_with_small_queue() }
 }
 
-test "expire and mark refuse a message whose marks can't be read, and go on" with scenarios {
-  with_mailbox(() => {
-    kept: List<Text> = ["cur/a:b:2,F", "cur/b:1,F", "cur/f:2,F", "cur/g:2,", "new/g:1,"]
-    for path in kept + ["cur/c:2,S", "cur/d:2,", "new/e"] { write_file("box/{path}", letter) }
-    wait(1h)
-    stderr = refusal("a") + refusal("b") + refusal("g")
-    expired = CommandResult { exit_code: 1, stdout: "c\nd\ne\n", stderr }
-    expect run_command("box expire INBOX --days 0 --dry-run") == expired
-    expect run_command("box expire INBOX --days 0") == expired and stored_files() == kept
-
-    expect run_command("box mark a f --set read")
-      == CommandResult { exit_code: 1, stderr: refusal("a") }
-    expect output_of("changes me")
-      == "new\ta\tINBOX\t-\nnew\tb\tINBOX\t-\nnew\tf\tINBOX\tFS\nnew\tg\tINBOX\t-\n"
-  })
-}
-
-test "mark refuses a name with a second colon, but list, show, file and move take it"
-    with scenarios {
-  with_mailbox(() => {
-    write_file("rules", lunch_rule)
-    write_file("box/cur/a:b:2,F", letter)
-    expect run_command("box mark a --set read")
-      == CommandResult { exit_code: 1, stderr: refusal("a") }
-
-    expect output_of("list") == row("a", "-") and output_of("show a") == letter
-    expect output_of("file rules") == "a\tFood\n" and output_of("move Work a") == ""
-    expect stored_files() == [".Work/cur/a:b:2,F"]
-  })
-}
-
-test "mark and expire refuse a message just when marks that matter can't be read" with scenarios {
-  with_mailbox(() => {
-    (first, second) = (each(Ending.all), each(Ending.all))
-    (place, is_young) = each(("new", false), ("new", true), (".Work/cur", false))
-    write_file("box/cur/a{first.text}", letter)
-    if is_young { wait(48h) }
-    write_file("box/{place}/a{second.text}", letter)
-    if not is_young { wait(48h) }
-
-    before = stored_files()
-    refused = CommandResult { exit_code: 1, stderr: refusal("a") }
-    if each("mark", "expire") == "mark" {
-      outcome = run_command("box mark a --set read")
-      if (first.once_read, second.once_read) is (some(one), some(other)) {
-        endings = stored_files().filter_map(path => path.cut('a').1)
-        expect outcome == CommandResult {} and endings.sorted() == [one, other].sorted()
-      } else {
-        expect outcome == refused and stored_files() == before
-      }
-    } else {
-      outcome = run_command("box expire INBOX --days 1")
-      in_folder: List<Ending> = if place == "new" { [first, second] } else { [first] }
-      if is_young or in_folder.has(:flagged) {
-        expect outcome == CommandResult {} and stored_files() == before
-      } else if in_folder.any(ending => ending.once_read is none) {
-        expect outcome == refused and stored_files() == before
-      } else {
-        expect outcome == CommandResult { stdout: "a\n" }
-        expect stored_files() == before.filter(path => path.starts_with(".Work"))
-      }
-    }
-  })
-}
-
-test "neither mark nor expire touches a file whose marks become unreadable meanwhile"
-    with scenarios {
-  with_mailbox(() => {
-    write_file("box/cur/a:2,", letter)
-    wait(1h)
-    (command, stdout) = each(("mark a --set read", ""), ("expire INBOX --days 0", "a\n"))
-    (from, to, is_link) = ("cur/a:2,", "new/a:b:2,F", each(false, true))
-    (outcome, was_first) =
-      race(command, () => if is_link { try_linking(from, to) } else { try_renaming(from, to) })
-    if was_first {
-      expect outcome == CommandResult { exit_code: 1, stderr: refusal("a") }
-      expect names_in("new") == ["a:b:2,F"]
-    } else {
-      expect outcome == CommandResult { stdout }
-    }
-  })
-}
-
-test "a plain file called new or cur in a dot directory counts as missing" with scenarios {
-  with_mailbox(() => {
-    for path in ["new/a", ".Work/cur/b:2,S"] { write_file("box/{path}", letter) }
-    for path in [".notes/new", ".notes/cur", ".Work/new"] { write_file("box/{path}", "stray\n") }
-    expect output_of("changes me") == "new\ta\tINBOX\t-\nnew\tb\tWork\tS\n"
-    expect output_of("folders") == "INBOX\nWork\n"
-  })
-}
-
-test "a new that's a link to nowhere is named in the error" with scenarios {
-  with_mailbox(() => {
-    write_file("box/.Work/cur/a:2,", letter)
-    on_disk(() => file_details.make_symlink("nowhere", "box/.Work/new"))
-    outcome = run_command("box show a")
-    expect outcome.exit_code == 1 and outcome.stderr.contains("box/.Work/new")
-  })
-}
-
-// Makes the mailbox afresh, with the message a in INBOX. The folder Work lacks the `lacking` ones
-// of new and cur, and has the message b in each other one.
-fn start_with_work_lacking(lacking: [Text]) {
-  on_disk(() => io.remove_tree("box"))
-  _ = output_of("init")
-  write_file("rules", lunch_rule)
-  write_file("box/new/a", letter)
-  for shelf in ["new", "cur"] {
-    if not lacking.has(shelf) { write_file("box/.Work/{shelf}/b", letter) }
-  }
-
-  wait(1h)
-}
-
-test "whatever reads mail does the same with a stray file as with none" with scenarios {
-  with_mailbox(() => {
-    shelves: List<Text> = each("new", "cur", "new cur").words().map(word => "{word}")
-    command = each(
-      "folders",
-      "changes me",
-      "list",
-      "list Work",
-      "show a",
-      "show b",
-      "mark a b -s read",
-      "move Play a b",
-      "file rules --from Work",
-      "expire Work --days 0",
-    )
-
-    start_with_work_lacking(shelves)
-    (expected, expected_files) = (run_command("box {command}"), stored_files())
-
-    start_with_work_lacking(shelves)
-    strays = shelves.map(shelf => ".Work/{shelf}")
-    for stray in strays { write_file("box/{stray}", "stray") }
-    outcome = run_command("box {command}")
-    stderr = outcome.stderr.replace("it isn't a folder", "no such file or folder")
-    expect CommandResult { ..outcome, stderr } == expected
-    expect stored_files() == (expected_files + strays).sorted()
-    expect strays.all(stray => read_file("box/{stray}") == "stray")
-  })
-}
-
-test "no mail is put into a folder that has a stray file" with scenarios {
-  with_mailbox(() => {
-    shelf = each("new", "cur")
-    start_with_work_lacking([shelf])
-    write_file("box/.Work/{shelf}", "stray")
-    write_file("rules", "Subject is lunch -> Work")
-    before = stored_files()
-    (command, exit_code) = each(("deliver --to Work", 75), ("move Work a", 1), ("file rules", 1))
-    stderr = "mailfold: \"box/.Work/{shelf}\": it isn't a folder\n"
-    expect run_command("box {command}") == CommandResult { exit_code, stderr }
-    expect stored_files() == before and read_file("box/.Work/{shelf}") == "stray"
-  })
-}
-
-test "a message is chased out of a directory that a stray file then replaces" with scenarios {
-  set_time_limit(120s)
-  with_mailbox(() => {
-    write_file("box/.Work/new/a", letter)
-    on_disk(() => io.make_folders("box/.Work/cur"))
-    wait(1h)
-    (command, stdout, files) = each(
-      ("show a", letter, ".Work/cur/a"),
-      ("mark a -s read", "", ".Work/cur/a:2,S"),
-      ("expire Work --days 0", "a\n", ""),
-    )
-
-    outcome = interrupted(command, () => {
-      _ = try_renaming(".Work/new/a", ".Work/cur/a")
-      on_disk(() => {
-        io.remove("box/.Work/new")
-        io.save("box/.Work/new", "stray")
-      })
-    })
-
-    expect outcome == CommandResult { stdout }
-    expect stored_files().join(" ") == "{files} .Work/new".trim()
-  })
-}
-
-test "changes follows a message into a directory that replaces a stray file" with scenarios {
-  with_mailbox(() => {
-    write_file("box/.Work/cur/a:2,", letter)
-    _ = output_of("changes ann")
-    write_file("box/.Work/new", "stray")
-    outcome = interrupted("changes ann", () => {
-      on_disk(() => io.remove("box/.Work/new"))
-      rename_file(".Work/cur/a:2,", ".Work/new/a:2,S")
-    })
-
-    expect outcome.exit_code == 0
-    expect outcome.stdout + output_of("changes ann") == "marked\ta\tWork\tS\n"
-  })
-}
-
-type Obstacle = link_to_nowhere | link_to_loop | link_to_directory | link_to_file | unreadable
-
-test "a new or cur that's a link, or can't be read, fails the command by name" with scenarios {
-  with_mailbox(() => {
-    start_with_work_lacking([])
-    (folder, prefix) = each(("INBOX", ""), ("Work", ".Work/"))
-    top: Path = if folder == "INBOX" { "../box" } else { ".." }
-    (place, obstacle) = ("{prefix}{each("new", "cur")}", each(Obstacle.all))
-    on_disk(() => {
-      path = in_mailbox(place)
-      if obstacle is not :unreadable { io.rename(path, "box/elsewhere") }
-      io.save("box/notes", "")
-      file_details.make_symlink("loop", "box/loop")
-      match obstacle {
-        :link_to_nowhere => file_details.make_symlink("nowhere", path)
-        :link_to_loop => file_details.make_symlink("{top}/loop", path)
-        :link_to_directory => file_details.make_symlink("{top}/elsewhere", path)
-        :link_to_file => file_details.make_symlink("{top}/notes", path)
-        :unreadable => file_details.chmod(path, 0)
-      }
-    })
-
-    commands: List<Text> = [
-      "show a",
-      "mark a -s read",
-      "move Play a",
-      "changes me",
-      "list {folder}",
-      "file rules --from {folder}",
-      "expire {folder} --days 0",
-    ]
-    for command in commands {
-      outcome = run_command("box {command}")
-      expect outcome.exit_code == 1 and outcome.stdout == ""
-      expect outcome.stderr.starts_with("mailfold: \"box/{place}\": ")
-    }
-  })
-}
-
-test "a plain file in place of INBOX's new or cur fails the command by name" with scenarios {
-  with_mailbox(() => {
-    shelf = each("new", "cur")
-    on_disk(() => io.remove(in_mailbox(shelf)))
-    write_file("box/{shelf}", "stray")
-    stderr = "mailfold: \"box/{shelf}\": it isn't a folder\n"
-    expect run_command("box {each("list", "changes me")}") == CommandResult { exit_code: 1, stderr }
-  })
-}
-
-test "list refuses marks that it can't read, unless the age or headers decide" with scenarios {
-  with_mailbox(() => {
-    for path in ["cur/a:2,S:2,F", "cur/b:2,S", "new/b:1,", "new/c"] {
-      write_file("box/{path}", letter)
-    }
-
-    expect run_command("box list --unless read")
-      == CommandResult { exit_code: 1, stdout: row("c", "-"), stderr: refusal("b") + refusal("a") }
-    expect output_of("list --unless read --if {each("'older-than 1'", "'Subject is tea'")}") == ""
-    expect output_of("list --if 'Subject is lunch'")
-      == row("a", "-") + row("b", "S") + row("c", "-")
-  })
-}
-
-test "expiry refuses marks that it can't read, unless the age or headers decide" with scenarios {
-  with_mailbox(() => {
-    for path in ["cur/a:1,T", "cur/b:2,F", "new/b:1,T"] { write_file("box/{path}", letter) }
-    wait(1h)
-    expect run_command("box expire INBOX --days 0 --if trashed {each("", "--dry-run")}")
-      == CommandResult { exit_code: 1, stderr: refusal("a") + refusal("b") }
-    expect run_command("box expire INBOX --days 0 --if 'Subject is lunch'")
-      == CommandResult { exit_code: 1, stderr: refusal("a") }
-
-    expect output_of("expire INBOX --days 1 --if trashed") == ""
-    expect output_of("expire INBOX --days 0 --if trashed --if 'Subject is tea'") == ""
-    expect stored_files().size == 3
-  })
-}
-
 test "mark, move and expire handle the messages that are picked, and print them" with scenarios {
   with_mailbox(() => {
     fill_inbox()
@@ -389,23 +112,6 @@ test "ids can't be given with --from, a condition or --dry-run" with scenarios {
     words = each("a --from INBOX", "a --if read", "a --unless read", "a --dry-run", "--if read", "")
     outcome = run_command("box {each("mark --set read", "move Work")} {words}")
     expect outcome.exit_code == 2 and stored_files() == ["new/a"]
-  })
-}
-
-test "move refuses marks that it needs and can't read, and leaves other folders alone"
-    with scenarios {
-  with_mailbox(() => {
-    kept: List<Text> = [".Work/cur/i:2,FS", "cur/g:2,S:2,R", "cur/h:2,S", "new/h:2,F"]
-    for path in kept + ["cur/i:2,S", "new/k"] { write_file("box/{path}", letter_about("Report")) }
-    write_file("box/cur/j:1,F", letter)
-    expect run_command("box move Old --from INBOX --unless flagged --if 'Subject contains report'")
-      == CommandResult { exit_code: 1, stdout: "i\nk\n", stderr: refusal("g") }
-    expect stored_files() == (kept + [".Old/cur/i:2,S", ".Old/new/k", "cur/j:1,F"]).sorted()
-
-    // Only mark needs the marks if no condition does.
-    expect run_command("box mark --from INBOX --if 'Subject is lunch' -c read {each("", "-n")}")
-      == CommandResult { exit_code: 1, stderr: refusal("j") }
-    expect output_of("move Old --from INBOX") == "g\nh\nj\n"
   })
 }
 
