@@ -1,6 +1,7 @@
 // Running commands, and what they print.
 import server/scenarios { CommandResult, run_command }
 import /src/main { Kernel, with_machine }
+import ./files { stored_files }
 
 // Runs a scene on a machine that has an empty mailbox named box.
 pub fn with_mailbox(kernel: Kernel = :plain, scene: fn()) {
@@ -30,10 +31,15 @@ pub fn FolderCommand.on(self, folder: Str) -> Text { @words.replace("FOLDER", fo
 
 pub const changing_commands: List<FolderCommand> = [:mark, :move, :file, :expire]
 
-// The line that `list` prints for that letter.
+// The files in INBOX that none of those commands has handled.
+pub fn unhandled_files() -> List<Text> {
+  stored_files().filter(path => not path.starts_with(".") and not path.contains(":2,D"))
+}
+
+// The line that `list` prints for the sample `letter`.
 pub fn row(id: Str, marks: Str) -> Text { "{id}\t{marks}\tAnn <ann@example.com>\tLunch\n" }
 
-// What `mark` and `expire` say of a message that they refuse.
+// What a command says of a message whose marks it can't read.
 pub fn refusal(id: Str) -> Text { "mailfold: can't read the marks of message {id}\n" }
 
 // The first column of each line, sorted.
