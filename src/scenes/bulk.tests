@@ -4,7 +4,7 @@ import server/scenarios { CommandResult, run_command, write_file }
 import ./helpers/commands { ids_in, output_of, row, with_mailbox }
 import ./helpers/files { make_work, names_in, stored_files, try_linking }
 import ./helpers/races { HiddenRename, race, try_hidden_rename }
-import ./helpers/samples { fill_inbox, letter }
+import ./helpers/samples { fill_inbox, letter, write_in_order }
 
 const claim_mail = "mark --from INBOX --unless passed --set passed"
 
@@ -35,6 +35,16 @@ test "--from leaves a message that's as wanted, and makes no folder if it picks 
     expect run_command("box {each("move Work", "move Play", "mark -s read")} --from Play")
       == CommandResult { exit_code: 1, stderr: "mailfold: no such folder: Play\n" }
     expect stored_files() == paths and output_of("folders") == "INBOX\n"
+  })
+}
+
+test "mark --from judges a message by all of its files in the folder, and no others"
+    with scenarios {
+  with_mailbox(() => {
+    write_in_order("new/a cur/a:2,S new/b cur/b:2,P cur/c:2,F .Work/cur/c:2,P .Work/new/d")
+    expect output_of(claim_mail) == "a\nc\n"
+    expect stored_files().join(" ")
+      == ".Work/cur/c:2,P .Work/new/d cur/a:2,P cur/a:2,PS cur/b:2,P cur/c:2,FP new/b"
   })
 }
 

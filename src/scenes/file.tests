@@ -75,6 +75,27 @@ test "file applies its rules and their conditions to the picked messages" with s
   })
 }
 
+test "file --from lets one of a message's files meet a condition, and another a rule"
+    with scenarios {
+  with_mailbox(() => {
+    write_file("rules", "From has-address boss@x.com -> Work\n{lunch_rule}")
+    for (path, from, to, subject) in [
+      (".Work/cur/a:2,S", "boss", "me", "Lunch"),
+      (".Work/new/b", "ann", "me", "Lunch"),
+      (".Work/cur/c:2,S", "ann", "bob", "Lunch"),
+      (".Work/new/c", "ann", "me", "Dinner"),
+      ("new/d", "ann", "me", "Lunch"),
+      (".Work/cur/e:2,T", "ann", "me", "Lunch"),
+      (".Work/new/f", "ann", "bob", "Lunch"),
+    ] {
+      write_file("box/{path}", "To: {to}@x.com\n{letter_about(subject, "{from}@x.com")}")
+    }
+
+    conditions = "--unless trashed --if 'To has-address me@x.com'"
+    expect output_of("file rules --from Work {conditions} --dry-run") == "b\tFood\nc\tFood\n"
+  })
+}
+
 test "file handles a message's files together, and refuses marks that it needs and can't read"
     with scenarios {
   with_mailbox(() => {

@@ -118,3 +118,12 @@ test "a local or a quoted address protects its mail" with scenarios {
     expect output_of("expire INBOX --keep 0 {spared}") == "b\n"
   })
 }
+
+test "an address matches without its needless quotes, and a text that's nobody's matches nothing"
+    with scenarios {
+  with_mailbox(() => {
+    write_file("box/new/a", letter_about("One", from: `"ann"@x.com`))
+    expect output_of("list --if 'From has-address ann@x.com'") == "a\t-\t\"ann\"@x.com\tOne\n"
+    expect output_of("list --if 'From has-address {each(`"ann"@x.com`, "ann@x.com;")}'") == ""
+  })
+}

@@ -182,3 +182,19 @@ test "a subfolder isn't shown under a name that means INBOX" with scenarios {
     expect run_command("box expire .Inbox --days 0").exit_code == 2
   })
 }
+
+test "folders, mark, changes and show each cover the whole mailbox" with scenarios {
+  with_mailbox(() => {
+    forwarded = "From ann@x.com Thu Jan  7 02:00:00 2027\nSubject: =?utf-8?Q?Caf=C3=A9?=\r\n\r\nNo last newline"
+    for path in ["new/a", "cur/b:2,STx", ".Work/cur/c:2,S"] { write_file("box/{path}", letter) }
+    write_file("box/.Lists.Stet/new/d", forwarded)
+    for path in [".Lists.Stet/cur/.keep", ".notmuch/database"] { write_file("box/{path}", "") }
+    expect output_of("folders") == "INBOX\nLists.Stet\nWork\n"
+
+    expect run_command("box mark nobody b c --set flagged --clear trashed")
+      == CommandResult { exit_code: 1, stderr: "mailfold: no such message: nobody\n" }
+    expect output_of("changes me --peek")
+      == "new\ta\tINBOX\t-\nnew\tb\tINBOX\tFSx\nnew\tc\tWork\tFS\nnew\td\tLists.Stet\t-\n"
+    expect output_of("show d") == forwarded
+  })
+}

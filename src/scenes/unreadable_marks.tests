@@ -3,7 +3,7 @@ import server/scenarios { CommandResult, run_command, wait, write_file }
 import ./helpers/commands { output_of, refusal, row, with_mailbox }
 import ./helpers/files { names_in, stored_files, try_linking, try_renaming }
 import ./helpers/races { race }
-import ./helpers/samples { Ending, letter, letter_about, lunch_rule }
+import ./helpers/samples { Ending, letter, letter_about, lunch_rule, write_in_order }
 
 test "expire and mark refuse a message whose marks can't be read, and go on" with scenarios {
   with_mailbox(() => {
@@ -114,6 +114,15 @@ test "expiry refuses marks that it can't read, unless the age or headers decide"
     expect output_of("expire INBOX --days 1 --if trashed") == ""
     expect output_of("expire INBOX --days 0 --if trashed --if 'Subject is tea'") == ""
     expect stored_files().size == 3
+  })
+}
+
+test "a flag on another file doesn't stop expiry refusing marks that it needs" with scenarios {
+  with_mailbox(() => {
+    write_in_order("cur/odd:2,FT new/odd:1,T cur/b:2,FT cur/c:2,T new/c:2,ST cur/d:2,S")
+    expect run_command("box expire INBOX --keep 0 --if trashed")
+      == CommandResult { exit_code: 1, stdout: "c\n", stderr: refusal("odd") }
+    expect stored_files() == ["cur/b:2,FT", "cur/d:2,S", "cur/odd:2,FT", "new/odd:1,T"]
   })
 }
 
