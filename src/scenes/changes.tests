@@ -2,7 +2,6 @@
 import file_details
 import io
 import server/scenarios { CommandResult, read_file, run_command, write_file }
-import /src/folders { Folder }
 import /src/mailbox
 import ./helpers/commands { output_of, with_mailbox }
 import ./helpers/files { make_work, on_disk, path_of, rename_file, try_linking }
@@ -193,14 +192,10 @@ test "a renamed message isn't reported deleted, however its mailbox is moved or 
     replacement = each("none", "empty", "with the same folders")
     outcome = interrupted("changes ann", () => {
       rename_file(".Work/cur/a:2,", "new/a")
-      on_disk(() => {
-        io.rename(path_of(renamed), "old")
-        path = path_of(if renamed == "box" { "box" } else { "home/box" })
-        if replacement != "none" { mailbox.create(path) }
-        if replacement == "with the same folders" {
-          mailbox.open(path).make_folder(Folder.named("Work"))
-        }
-      })
+      on_disk(() => io.rename(path_of(renamed), "old"))
+      top = if renamed == "box" { "box" } else { "home/box" }
+      if replacement != "none" { on_disk(() => mailbox.create(path_of(top))) }
+      if replacement == "with the same folders" { make_work(top) }
     })
 
     expect outcome.exit_code == 0 or (outcome.exit_code == 1 and outcome.stdout == "")

@@ -10,6 +10,7 @@ pub fn on_disk(change: fn() fails io.Error | mailbox.DirectoryInUse) {
   main_host().run_function(() => change() catch e { panic("{e}") })
 }
 
+// A path from the top of the simulated disk.
 pub fn path_of(path: Str) -> Path {
   here: Path = "."
   here.inside(path) else panic("the path is relative")
@@ -38,8 +39,8 @@ pub fn names_in(directory: Str) -> List<Text> {
 }
 
 // Makes the folder Work, with its tmp, new and cur.
-pub fn make_work() {
-  on_disk(() => mailbox.open("box").make_folder(Folder.named("Work")))
+pub fn make_work(top: Str = "box") {
+  on_disk(() => mailbox.open(path_of(top)).make_folder(Folder.named("Work")))
 }
 
 pub fn rename_file(from: Str, to: Str) {

@@ -25,6 +25,7 @@ pub fn race<T: Owned>(command: Str, meanwhile: concurrent fn() -> T) -> (Command
   (outcome, other else meanwhile())
 }
 
+// Like `race`, where `meanwhile` has no result.
 pub fn interrupted(command: Str, meanwhile: concurrent fn()) -> CommandResult {
   race(command, () => {
     meanwhile()
@@ -32,6 +33,7 @@ pub fn interrupted(command: Str, meanwhile: concurrent fn()) -> CommandResult {
   }).0
 }
 
+// On any kernel but the plain one, this loses the reports that come next.
 pub fn overflow() {
   on_disk(() => io.create_new("box/overflow", replacing: none).close())
   on_disk(() => io.remove("box/overflow"))
