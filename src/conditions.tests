@@ -1,20 +1,19 @@
-test "a message is old once its days have fully passed" {
-  now = Moment.from_seconds(1_800_000_000)
-  expect is_older_than(2, now - 48h - 1us, now) and not is_older_than(2, now - 48h, now)
-  expect not is_older_than(0, now + 1h, now) and not is_older_than(1 << 50, Moment.epoch(), now)
+// The header, test and text of a condition that tests a header.
+fn parts_of(words: Str) -> (Text, Test, Text)? {
+  :header(test) = try Condition.read(words) else return none
+  (test.header, test.test, test.text)
 }
 
 test "a condition is a mark, an age or a test of a header" {
   mark = each(Mark.all)
   expect Condition.read(mark.name) == :marked(mark)
   expect Condition.read(" older-than \t30 ") == :older_than(30)
-  expect Condition.read("Subject  is A -> b")
-    == :header(HeaderTest { header: "subject", test: :equals, text: "a -> b" })
+  expect parts_of("Subject  is A -> b") == ("subject", :equals, "a -> b")
 }
 
 test "a header may have the name of another condition" {
   header = each("read", "older-than")
-  expect Condition.read("{header} is 3") == :header(HeaderTest { header, test: :equals, text: "3" })
+  expect parts_of("{header} is 3") == (header, :equals, "3")
 }
 
 test "a text that isn't a mark, an age or a test of a header is no condition" {

@@ -1,7 +1,7 @@
 // Removing mail that's old, or that isn't among the newest.
 import file_details
 import io
-import ./conditions { Conditions, is_older_than }
+import ./conditions { Conditions }
 import ./folders { Folder, MessageFile }
 import ./index { Index }
 import ./mailbox { Mailbox, refuse_unreadable_marks }
@@ -10,6 +10,7 @@ import ./picking { Progress, has_no_unwanted_mark, have_wanted_marks, pick }
 import ./problems { Problems }
 import ./rows { Row, read_rows, stays_before, was_found_before }
 import ./unsynced { Unsynced }
+import ./verdicts { is_older_than }
 import ./view { View }
 
 // Maildir's time after which a file in tmp counts as abandoned.

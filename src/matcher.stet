@@ -1,7 +1,7 @@
 // Finds which of many tests a header passes, at a cost that hardly grows with their number.
 import extra/mime
 import extra/multi_search { Searcher }
-import ./conditions { HeaderTest, Test }
+import ./header_test { HeaderTest, Test }
 
 // The tests of one kind on one field.
 type Group {

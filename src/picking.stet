@@ -1,10 +1,11 @@
 // Finding out whether conditions pick a message, while reading as little of it as they allow.
-import ./conditions { Conditions, Facts, Verdict }
+import ./conditions { Conditions }
 import ./folders { MessageFile }
 import ./headers { read_header }
 import ./mailbox { Mailbox, refuse_unreadable_marks }
 import ./matcher { Matcher }
 import ./names { Mark, has_mark, has_readable_marks, letters_of }
+import ./verdicts { Facts, Verdict }
 
 // A message's files are changed one by one, and one may be renamed before its turn. The message
 // mustn't then be split because the file that got it picked has gone, so this keeps what was known.
@@ -93,7 +94,7 @@ pub fn pick(
   now: Moment,
   progress: Progress = Progress {},
 ) -> Facts? {
-  claim if succeeds and result is some(read) { conditions.verdict(read, now) == Verdict.picked }
+  claim if succeeds and result is some(read) { read.verdict(conditions, now) == Verdict.picked }
   claim if succeeds and result is not none {
     (every file in files { has_no_unwanted_mark(file, conditions) })
       and (files.size <= progress.files_left or have_wanted_marks(files, conditions))
@@ -108,21 +109,21 @@ pub fn pick(
   }
 
   var facts = progress.facts_with(files)
-  if conditions.rule_out(:marks, facts, now) { return none }
+  if facts.rule_out(conditions, :marks, now) { return none }
 
   // Looking at each of several files also shows that none has new marks, before any is changed.
   if conditions.ask_about(:age) or (files.size > 1 and conditions.ask_about(:marks)) {
     for file in files { facts.times.push(mailbox.delivery_time(file)) }
   }
 
-  if conditions.rule_out(:age, facts, now) { return none }
+  if facts.rule_out(conditions, :age, now) { return none }
   if conditions.ask_about(:headers) {
     for file in files {
       conditions.add_passed(read_header(mailbox.open_message(file)), edit facts.passed)
     }
   }
 
-  if conditions.rule_out(:headers, facts, now) { return none }
+  if facts.rule_out(conditions, :headers, now) { return none }
   if conditions.ask_about(:marks) { refuse_unreadable_marks(files) }
   facts
 }

@@ -1,16 +1,30 @@
 // Filing rules. A rules file has one on each line, as in `List-Id contains stet.example -> Lists`.
 // The lines `if CONDITION` and `unless CONDITION` narrow the rule above them.
-import ./conditions { Condition, Conditions, Facts, HeaderTest, Mistake, cut_word, header_tests }
+import ./conditions { Condition, Conditions, header_tests }
 import ./folders { Folder, FolderName }
+import ./header_test { BadCondition, HeaderTest, cut_word }
 import ./matcher { Matcher }
+import ./verdicts { Facts }
 
 // The rule's own test is the first of its conditions.
 pub type Rule { conditions: Conditions, target: Folder }
 
+// What can be wrong with a line of a rules file.
+pub type Mistake = not_a_rule | no_rule_above | bad_folder | bad_condition(BadCondition)
+
+fn Mistake.message(self) -> LogLine {
+  match self {
+    :not_a_rule => "expected HEADER TEST TEXT -> FOLDER"
+    :no_rule_above => "a condition needs a rule above it"
+    :bad_folder => "a folder's name can't start with a dot, or have a slash or a control character"
+    :bad_condition(flaw) => flaw.message
+  }
+}
+
 pub data BadRule { line_number: Int, mistake: Mistake }
 
 pub BadRule is Shown {
-  fn text(self) -> LogLine { "line {@line_number} of the rules: {@mistake.message}" }
+  fn text(self) -> LogLine { "line {@line_number} of the rules: {@mistake.message()}" }
 }
 
 fn parse_rule(line: Str) -> Rule {
@@ -18,8 +32,9 @@ fn parse_rule(line: Str) -> Rule {
   pieces = line.split_text("->").list()
   folder_text = pieces.last() else fail Mistake.not_a_rule
   if folder_text.is_blank() { fail Mistake.not_a_rule }
-  test = HeaderTest.parse(pieces[..pieces.size - 1].join("->")) catch :not_a_condition {
-    fail Mistake.not_a_rule
+  test = HeaderTest.parse(pieces[..pieces.size - 1].join("->")) catch flaw {
+    if flaw is :not_a_condition { fail Mistake.not_a_rule }
+    fail Mistake.bad_condition(flaw)
   }
 
   folder = FolderName.of(folder_text.trim()) else fail Mistake.bad_folder
@@ -30,8 +45,8 @@ fn add_line(edit rules: List<Rule>, line: Str) {
   // A header may be called if or unless, so a line is only a condition if it isn't a rule.
   rule = parse_rule(line) catch mistake {
     (word, rest) = cut_word(line)
-    if word is not "if" | "unless" or mistake is :bad_address { fail mistake }
-    condition = Condition.parse(rest)
+    if word is not "if" | "unless" or mistake is :bad_condition(:bad_address) { fail mistake }
+    condition = Condition.parse(rest) catch flaw { fail Mistake.bad_condition(flaw) }
     if rules.is_empty() { fail Mistake.no_rule_above }
     edit above = rules[rules.size - 1].conditions
     if word == "if" { above.wanted.push(condition) } else { above.unwanted.push(condition) }
@@ -91,7 +106,7 @@ pub fn parse(text: Str) -> Rules {
 pub type Target = folder(Folder) | nowhere | unknown
 
 spec fn Rule.passes_over(self, facts: Facts, now: Moment) -> Bool {
-  @conditions.verdict(facts, now) is :passed_over
+  facts.verdict(@conditions, now) is :passed_over
 }
 
 // The positions of the rules that may not pass the message over, in order.
@@ -116,7 +131,7 @@ pub fn target_for(rules: Rules, facts: Facts, now: Moment) -> Target {
   claim (result is :nowhere) == every rule in rules.list { rule.passes_over(facts, now) }
   claim every at, rule in rules.list {
     if every earlier in rules.list[..at] { earlier.passes_over(facts, now) } {
-      match rule.conditions.verdict(facts, now) {
+      match facts.verdict(rule.conditions, now) {
         :picked => result == :folder(rule.target)
         :unknown => result is :unknown
         :passed_over => true
@@ -126,7 +141,7 @@ pub fn target_for(rules: Rules, facts: Facts, now: Moment) -> Target {
 
   for at in rules.candidates(facts) {
     rule = rules.list[at]
-    match rule.conditions.verdict(facts, now) {
+    match facts.verdict(rule.conditions, now) {
       :picked => return :folder(rule.target)
       :unknown => return :unknown
       :passed_over => {}

@@ -1,6 +1,6 @@
 import codec
 import extra/mime
-import ./conditions { Test }
+import ./header_test { Test }
 
 // The message is 36 hours old. `marks` is none if they can't be read.
 fn filed_to(rules: Str, message: [u8], marks: Str? = "") -> Text {
@@ -50,8 +50,16 @@ test "an address has to match whole, and not in a display name" {
 test "a mistake is reported with its line" {
   line = each("Subject is a", "Subject is -> A", "Subject is a ->", "-> A")
   expect parse("\n{line}") fails BadRule { line_number: 2, mistake: :not_a_rule }
-  expect parse("Subject: is a -> A") fails BadRule { line_number: 1, mistake: :bad_header }
-  expect parse("Subject was a -> A") fails BadRule { line_number: 1, mistake: :bad_test }
+  expect parse("Subject: is a -> A") fails BadRule {
+    line_number: 1,
+    mistake: :bad_condition(:bad_header),
+  }
+
+  expect parse("Subject was a -> A") fails BadRule {
+    line_number: 1,
+    mistake: :bad_condition(:bad_test),
+  }
+
   expect parse("Subject is a -> ../A") fails BadRule { line_number: 1, mistake: :bad_folder }
 }
 
@@ -194,8 +202,12 @@ test "a bad condition is a mistake, and so is one with no rule above it" {
 
   expect parse(
     "To is a -> A\n{each("if", "if unread", "unless older-than -1", "if To is")}"
-  ) fails BadRule { line_number: 2, mistake: :not_a_condition }
-  expect parse("To is a -> A\nif To was a") fails BadRule { line_number: 2, mistake: :bad_test }
+  ) fails BadRule { line_number: 2, mistake: :bad_condition(:not_a_condition) }
+  expect parse("To is a -> A\nif To was a") fails BadRule {
+    line_number: 2,
+    mistake: :bad_condition(:bad_test),
+  }
+
   expect parse("To is a -> A\nIf read") fails BadRule { line_number: 2, mistake: :not_a_rule }
 }
 
