@@ -1,11 +1,14 @@
 // Marking or moving all the messages that are picked in a folder.
 import ./conditions { Conditions }
+import ./file_marks {
+  are_marked_as_asked, has_no_unwanted_mark, have_wanted_marks, refuse_unreadable_marks,
+}
 import ./filing { Moves }
 import ./folders { Folder, MessageFile, Place }
-import ./mailbox { Mailbox, refuse_unreadable_marks }
+import ./mailbox { Mailbox }
 import ./marking { mark_file }
-import ./names { Id, MarkChange, has_readable_marks, printable }
-import ./picking { Progress, has_letter, has_no_unwanted_mark, have_wanted_marks, pick }
+import ./names { Id, MarkChange, printable }
+import ./picking { Progress, pick }
 import ./problems { Problems }
 import ./unsynced { Unsynced }
 import ./view { View }
@@ -17,9 +20,7 @@ pub data Job { action: Action, conditions: Conditions, now: Moment, is_dry_run: 
 // Whether a message with these files already has the wanted marks, or folder.
 fn Action.is_done_for(self, files: [MessageFile]) -> Bool {
   match self {
-    :mark(change) => files.all(file => has_readable_marks(file.name))
-      and change.set.all(letter => has_letter(files, letter))
-      and not change.clear.any(letter => has_letter(files, letter))
+    :mark(change) => are_marked_as_asked(files, change)
     :move(target) => files.all(file => file.place.folder == target)
   }
 }

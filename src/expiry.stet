@@ -2,11 +2,15 @@
 import file_details
 import io
 import ./conditions { Conditions }
+import ./file_marks {
+  are_all_readable, each_has_wanted_marks, has_letter, has_no_unwanted_mark, has_unreadable_marks,
+  have_wanted_marks, refuse_unreadable_marks,
+}
 import ./folders { Folder, MessageFile }
 import ./index { Index }
-import ./mailbox { Mailbox, refuse_unreadable_marks }
-import ./names { Id, has_mark, has_readable_marks, printable }
-import ./picking { Progress, has_no_unwanted_mark, have_wanted_marks, pick }
+import ./mailbox { Mailbox }
+import ./names { Id, Mark, has_mark, printable }
+import ./picking { Progress, pick }
 import ./problems { Problems }
 import ./rows { Row, read_rows, stays_before, was_found_before }
 import ./unsynced { Unsynced }
@@ -42,14 +46,12 @@ fn is_due(mailbox: Mailbox, files: [MessageFile], expiry: Expiry) -> Bool {
   }
 
   claim if succeeds and result {
-    files.any(file => not has_readable_marks(file.name))
-      or every file in files { is_unflagged_and_old(file, expiry) }
+    not are_all_readable(files) or every file in files { is_unflagged_and_old(file, expiry) }
   }
 
   // If a condition needs marks that can't be read, only age and headers can head off the refusal.
-  is_in_doubt =
-    expiry.conditions.ask_about(:marks) and files.any(file => not has_readable_marks(file.name))
-  if files.any(file => has_mark(file.name, :flagged)) and not is_in_doubt { return false }
+  is_in_doubt = expiry.conditions.ask_about(:marks) and has_unreadable_marks(files)
+  if has_letter(files, Mark.flagged.letter) and not is_in_doubt { return false }
   for file in files {
     // Even if age doesn't matter, this shows that none has new marks, before any is removed.
     delivered = mailbox.delivery_time(file)
@@ -57,11 +59,6 @@ fn is_due(mailbox: Mailbox, files: [MessageFile], expiry: Expiry) -> Bool {
   }
 
   true
-}
-
-// A reader that restores a message by link and unlink leaves it such a file beside the marked one.
-fn lacks_wanted_mark(file: MessageFile, conditions: Conditions) -> Bool {
-  conditions.wanted.any(condition => condition is :marked(mark) and not has_mark(file.name, mark))
 }
 
 // The flag is part of the name that's removed, so if someone flags that file first, however
@@ -98,7 +95,7 @@ fn expire_files(
   }
 
   // One file whose marks can't be read keeps them all, even in a dry run.
-  claim if files.any(file => not has_readable_marks(file.name)) {
+  claim if not are_all_readable(files) {
     Mailbox.remove_message never called and has_expired == old has_expired
   }
 
@@ -117,7 +114,9 @@ fn expire_files(
   if expiry.oldest_kept is some(kept) and not stays_before(mailbox, files, kept) { return }
   facts = pick(mailbox, files, expiry.conditions, expiry.now, progress) else return
   refuse_unreadable_marks(files)
-  if files.any(file => lacks_wanted_mark(file, expiry.conditions)) { return }
+
+  // A reader that restores a message by link and unlink leaves it a file without the mark.
+  if not each_has_wanted_marks(files, expiry.conditions) { return }
   for at, file in files {
     invariant every done in files[..at] {
       expiry.is_dry_run or Mailbox.remove_message(_, done) returned _

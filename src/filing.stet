@@ -1,7 +1,8 @@
 // Moving messages between folders.
 import ./conditions { Conditions }
+import ./file_marks { UnreadableMarks }
 import ./folders { Folder, MessageFile, Place }
-import ./mailbox { Mailbox, UnreadableMarks }
+import ./mailbox { Mailbox }
 import ./names { Id, printable }
 import ./picking { Progress, pick, read_facts }
 import ./problems { Problems }

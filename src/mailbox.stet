@@ -4,28 +4,13 @@ import io
 import system
 import unix { FileControl }
 import ./folders { Folder, MessageFile, Place }
-import ./names { Id, has_mark, has_readable_marks, id_of, printable }
+import ./names { has_mark, has_readable_marks }
 import ./unsynced { Unsynced, was_synced }
 
 const folder_directories: List<Text> = ["tmp", "new", "cur"]
 
 // The message no longer has the name that it was last seen under.
 pub data Vanished { file: MessageFile }
-
-pub data UnreadableMarks { id: Id }
-
-pub UnreadableMarks is Shown {
-  fn text(self) -> LogLine { "can't read the marks of message {printable(@id)}" }
-}
-
-// A message is refused whole, so this takes all of its files, before any of them is changed.
-pub fn refuse_unreadable_marks(files: [MessageFile]) {
-  claim succeeds == every file in files { has_readable_marks(file.name) }
-
-  for file in files {
-    if not has_readable_marks(file.name) { fail UnreadableMarks { id: id_of(file.name) } }
-  }
-}
 
 pub type Mailbox { pub readonly path: Path, pub readonly top: io.Folder }
 

@@ -1,7 +1,8 @@
 // Setting and clearing marks.
+import ./file_marks { are_all_readable, refuse_unreadable_marks }
 import ./folders { MessageFile, Place }
-import ./mailbox { Mailbox, refuse_unreadable_marks }
-import ./names { Id, MarkChange, has_readable_marks, with_marks }
+import ./mailbox { Mailbox }
+import ./names { Id, MarkChange, with_marks }
 import ./problems { Problems }
 import ./unsynced { Unsynced }
 import ./view { View }
@@ -18,9 +19,7 @@ pub fn mark_file(
   require all_files.has(file)
 
   // No file is renamed if the marks of any of the message's files can't be read.
-  claim before Mailbox.rename(_, _, _, _) {
-    every other in all_files { has_readable_marks(other.name) }
-  }
+  claim before Mailbox.rename(_, _, _, _) { are_all_readable(all_files) }
 
   claim before Mailbox.rename(_, from, to, _) {
     from == file

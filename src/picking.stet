@@ -1,10 +1,14 @@
 // Finding out whether conditions pick a message, while reading as little of it as they allow.
 import ./conditions { Conditions }
+import ./file_marks {
+  are_all_readable, has_letter, has_no_unwanted_mark, has_unreadable_marks, have_wanted_marks,
+  refuse_unreadable_marks,
+}
 import ./folders { MessageFile }
 import ./headers { read_header }
-import ./mailbox { Mailbox, refuse_unreadable_marks }
+import ./mailbox { Mailbox }
 import ./matcher { Matcher }
-import ./names { Mark, has_mark, has_readable_marks, letters_of }
+import ./names { letters_of }
 import ./verdicts { Facts, Verdict }
 
 // A message's files are changed one by one, and one may be renamed before its turn. The message
@@ -25,14 +29,10 @@ pub fn Progress.note(edit self, facts: Facts, rest: [MessageFile]) {
   self = Progress { facts: Facts { ..facts, letters }, files_left: rest.size }
 }
 
-pub fn has_letter(files: [MessageFile], letter: u8) -> Bool {
-  files.any(file => letters_of(file.name).has(letter))
-}
-
 // Adds what the names say. If there are more files than were left, one may be a handled file's new
 // link, which was made to change its marks. Then the old ones no longer count.
 fn Progress.facts_with(self, files: [MessageFile]) -> Facts {
-  claim result.has_unreadable_marks == files.any(file => not has_readable_marks(file.name))
+  claim result.has_unreadable_marks == not are_all_readable(files)
   claim every letter: u8 {
     if has_letter(files, letter) { result.letters.has(letter) }
   }
@@ -43,7 +43,7 @@ fn Progress.facts_with(self, files: [MessageFile]) -> Facts {
 
   var facts = if files.size <= @files_left { @facts } else { Facts {} }
   for file in files { facts.letters.extend(letters_of(file.name)) }
-  facts.has_unreadable_marks = files.any(file => not has_readable_marks(file.name))
+  facts.has_unreadable_marks = has_unreadable_marks(files)
   facts
 }
 
@@ -68,21 +68,6 @@ pub fn read_facts(
   }
 
   facts
-}
-
-// No condition guesses at this file's marks, and it has none that's unwanted.
-pub spec fn has_no_unwanted_mark(file: MessageFile, conditions: Conditions) -> Bool {
-  (has_readable_marks(file.name) or not conditions.ask_about(:marks)) and every mark: Mark {
-    not (conditions.unwanted.has(:marked(mark)) and has_mark(file.name, mark))
-  }
-}
-
-pub spec fn have_wanted_marks(files: [MessageFile], conditions: Conditions) -> Bool {
-  every mark: Mark {
-    if conditions.wanted.has(:marked(mark)) {
-      any file in files { has_mark(file.name, mark) }
-    }
-  }
 }
 
 // Returns what it has read if the message is picked. Another process may have renamed a file since

@@ -2,10 +2,11 @@
 import printf
 import extra/mime
 import ./conditions { Conditions }
+import ./file_marks { letters_on_any }
 import ./folders { MessageFile }
 import ./headers { read_header, single_spaced }
 import ./mailbox { Mailbox }
-import ./names { Id, id_of, letters_of, printable, printable_marks }
+import ./names { Id, id_of, printable, printable_marks }
 import ./picking { pick }
 import ./problems { Problems }
 import ./view { View }
@@ -17,11 +18,6 @@ pub Row is Ordered
 
 fn column(header: mime.Headers, name: Str) -> Text {
   printf.replace_control_chars(single_spaced(header.get_text(name) else ""))
-}
-
-// Two programs that mark a message at once can leave it with a file for each one's marks.
-fn letters_on_any(files: [MessageFile]) -> List<u8> {
-  Set.of(files.flat_map(file => copy letters_of(file.name))).keys().sorted()
 }
 
 fn read_row(mailbox: Mailbox, id: [u8], files: [MessageFile]) -> Row {

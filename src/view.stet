@@ -9,9 +9,10 @@ import file_details
 import io
 import unix { Entry, FileInfo }
 import ./feed { Feed, LostTrack }
+import ./file_marks { UnreadableMarks }
 import ./folders { Folder, MessageFile, Place, Scope, Shelf }
 import ./index { Index }
-import ./mailbox { Mailbox, UnreadableMarks, Vanished, was_found_missing }
+import ./mailbox { Mailbox, Vanished, was_found_missing }
 import ./names { Id, id_of }
 import ./problems { Problems }
 import ./unsynced { identity_of }
