@@ -139,5 +139,5 @@ pub fn change_picked(mailbox: Mailbox, source: Folder, job: Job, edit problems: 
   }
 
   moves.unsynced.sync()
-  view.check_not_cut_short()
+  view.coverage.check_not_renamed()
 }

@@ -320,7 +320,7 @@ pub fn expire(mailbox: Mailbox, folder: Folder, expiry: Expiry, edit problems: P
   }
 
   unsynced.sync()
-  view.check_not_cut_short()
+  view.coverage.check_not_renamed()
   if expiry.is_dry_run { return }
   discard_abandoned_drafts(mailbox, folder, expiry.now)
   if folder != folders.inbox { discard_abandoned_drafts(mailbox, folders.inbox, expiry.now) }

@@ -3,15 +3,16 @@ import io
 import system
 import tasks
 import unix { Change, Watch, Watcher }
-import ./folders { Folder, MessageFile, Place, Scope, Shelf }
+import ./coverage { Scope }
+import ./folders { Folder, MessageFile, Place, Shelf }
 import ./index { Event }
 import ./mailbox { Mailbox, unique_name, was_found_missing }
 import ./names
 
 // Some changes can't have been reported, so the directories have to be read again.
-pub data LostTrack {
-  was_renamed: Bool = false,  // a folder that's in scope, or its new or cur
-}
+pub type Restart =
+  | folder_renamed  // a folder that's in scope, or its new or cur
+  | reports_missed  // the queue overflowed, or a directory couldn't be watched all along
 
 pub data NoWatcher { reason: system.FsError }
 
@@ -32,7 +33,12 @@ pub MailboxMoved is Shown {
 // What a watched directory holds. INBOX's directories include the other folders.
 type Contents = directories(Folder) | messages(Place)
 
-pub type Feed { mailbox: read Mailbox, scope: Scope, watcher: Watcher, watched: Map<Int, Contents> }
+pub type Feed {
+  mailbox: read Mailbox,
+  scope: Scope?,  // the folders whose arrivals and renames matter, if any do
+  watcher: Watcher,
+  watched: Map<Int, Contents>,
+}
 
 // `arrivals` are the folders that have a new directory, which has yet to be watched and read.
 pub data News { events: List<Event> = [], arrivals: List<Folder> = [] }
@@ -52,7 +58,7 @@ fn open_watcher() -> Watcher {
 }
 
 // Starts with the top directory, where folders come and go.
-pub fn Feed.open(mailbox: Mailbox, scope: Scope) -> Feed {
+pub fn Feed.open(mailbox: Mailbox, scope: Scope?) -> Feed {
   from mailbox
   claim if succeeds {
     result.scope == scope and Feed.add_watch(_, mailbox.path) returned some(_)
@@ -119,7 +125,7 @@ fn Feed.watch_if_present(edit self, directory: Str, take contents: Contents) -> 
   present = @stat_of(contents) else return false
   id = @add_watch(path, present) else {
     if @stat_of(contents) is none { return false }  // It has just been removed.
-    fail LostTrack {}
+    fail Restart.reports_missed
   }
 
   @watched[id] = contents
@@ -136,8 +142,8 @@ fn Feed.stat_of(self, contents: Contents) -> io.Stat? {
 // Makes and removes an empty file, so that its name shows up among the reports.
 fn Feed.drop_marker(self, path: Path, name: Str) {
   directory = io.Folder.open_to_edit(path)
-  present = directory.stat() else fail LostTrack {}
-  if @add_watch(path, present) is none { fail LostTrack {} }
+  present = directory.stat() else fail Restart.reports_missed
+  if @add_watch(path, present) is none { fail Restart.reports_missed }
   directory.create_new(name, replacing: none).close()
   directory.remove(name, durable: false)
 }
@@ -194,7 +200,7 @@ fn Feed.add_news(self, changes: [Change], edit news: News) {
   claim every folder in old news.arrivals { news.arrivals.has(folder) }
 
   for change in changes {
-    if @has_lost_track(change) { fail LostTrack { was_renamed: change.kind is :moved_away } }
+    if @restart_for(change) is some(cause) { fail cause }
     if @event_for(change) is some(event) { news.events.push(event) }
     if change.kind is :created | :moved_here and @folder_changed_by(change) is some(folder) {
       news.arrivals.push(folder)
@@ -220,15 +226,15 @@ fn Feed.read_changes(self) -> List<Change> {
   }
 }
 
-fn Feed.has_lost_track(self, change: Change) -> Bool {
+fn Feed.restart_for(self, change: Change) -> Restart? {
   match change.kind {
-    :events_lost => true
+    :events_lost => :reports_missed
     // A directory that's renamed takes its messages along, with no report for each. One that's
     // removed was empty, so it doesn't matter.
-    :moved_away => @folder_changed_by(change) is not none
+    :moved_away if @folder_changed_by(change) is not none => :folder_renamed
     // The directory above reports what became of any but the top and those that hold markers.
-    :watch_ended => @watched.get(change.id) is none or @is_top(change.id)
-    else => false
+    :watch_ended if @watched.get(change.id) is none or @is_top(change.id) => :reports_missed
+    else => none
   }
 }
 
@@ -242,7 +248,7 @@ fn Feed.folder_changed_by(self, change: Change) -> Folder? {
   is_shelf = Shelf.from_name(name) is not none
   if not is_shelf and not @is_top(change.id) { return none }
   folder = if is_shelf { parent } else { try Folder.of_directory(name) }
-  if @scope.covers(folder) { folder } else { none }
+  if (try @scope).covers(folder) { folder } else { none }
 }
 
 fn Feed.event_for(self, change: Change) -> Event? {

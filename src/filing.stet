@@ -99,5 +99,5 @@ pub fn file_by_rules(
   }
 
   moves.unsynced.sync()
-  view.check_not_cut_short()
+  view.coverage.check_not_renamed()
 }

@@ -61,13 +61,6 @@ pub Folder is Shown {
   fn text(self) -> Text { printf.replace_control_chars(@name()) }
 }
 
-// The folders that a listing is about. One whose only folder has been renamed is about none.
-pub type Scope = whole_mailbox | only(Folder) | lost(Folder)
-
-pub fn Scope.covers(self, folder: Folder) -> Bool {
-  self is :whole_mailbox or self == :only(folder)
-}
-
 // A message is delivered to new, and moves to cur when it's first marked.
 pub type Shelf = new | cur
 

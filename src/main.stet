@@ -7,6 +7,7 @@ import system { Disk, Fs }
 import unix { FileControl }
 import ./bulk { Action, Job }
 import ./conditions { Condition, Conditions }
+import ./coverage { Coverage }
 import ./expiry { Expiry }
 import ./feed { Feed }
 import ./filing
@@ -191,7 +192,7 @@ fn run(path: Path, command: Command, edit problems: Problems) {
   // No command on one folder succeeds unless, after its last look, it has checked for a rename.
   claim if succeeds {
     (every View.open(_, scope) returned _ { scope is :whole_mailbox })
-      or after View.catch_up returned _ { View.check_not_cut_short returned _ }
+      or after View.catch_up returned _ { Coverage.check_not_renamed returned _ }
   }
 
   if command is :init { mailbox.create(path) }

@@ -18,7 +18,7 @@ pub fn list(
   now = Clock.now()
   var view = View.open(mailbox, :only(folder))
   rows = read_rows(mailbox, edit view, conditions, now, edit problems)
-  view.check_not_cut_short()
+  view.coverage.check_not_renamed()
   for row in rows {
     if has_dates {
       Console.print("{row.line}\t{time.Timestamp.of(row.delivered).format_fixed(0)}")

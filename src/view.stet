@@ -5,31 +5,16 @@
 // all of its directories before it reads any. A message that isn't renamed is then found by the
 // read, and one that is renamed is reported by the kernel. A folder that's made meanwhile is
 // watched and then read in the same way.
-import file_details
 import io
 import unix { Entry, FileInfo }
-import ./feed { Feed, LostTrack }
+import ./coverage { Coverage, Scope }
+import ./feed { Feed, Restart }
 import ./file_marks { UnreadableMarks }
-import ./folders { Folder, MessageFile, Place, Scope, Shelf }
+import ./folders { Folder, MessageFile, Place, Shelf }
 import ./index { Index }
 import ./mailbox { Mailbox, Vanished, was_found_missing }
 import ./names { Id, id_of }
 import ./problems { Problems }
-import ./unsynced { identity_of }
-
-pub data NoSuchFolder { folder: Folder }
-
-pub NoSuchFolder is Shown {
-  fn text(self) -> LogLine { "no such folder: {@folder}" }
-}
-
-pub data FolderRenamed { folder: Folder }
-
-pub FolderRenamed is Shown {
-  fn text(self) -> LogLine {
-    "the folder {@folder} was renamed midway, so some of its messages may have been skipped"
-  }
-}
 
 // Another process can spoil a listing again and again, so these limits bring it to an end.
 const most_restarts = 100
@@ -43,8 +28,7 @@ pub NeverSettled is Shown {
 
 pub type View {
   mailbox: read Mailbox,
-  scope: Scope,
-  originals: Map<Place, io.Folder>,  // if it's about one folder, its new and cur as they were found
+  pub readonly coverage: Coverage,
   feed: Feed,
   pub readonly index: Index,
   unread: Set<Folder> = Set(),  // the folders that have gained a directory since they were read
@@ -63,14 +47,14 @@ spec fn was_found(id: Id) -> Bool {
 }
 
 // Whether the kernel has reported that one of its files was removed, as opposed to renamed.
-spec fn was_removed(id: Id) -> Bool {
+spec fn removal_was_reported(id: Id) -> Bool {
   any Feed.catch_up returned news { news.events.any(event => event.removes(id)) }
 }
 
 // Each message that was known or has been found is in the index, unless a file of it was removed.
 spec fn loses_nothing(before: Index, now: Index) -> Bool {
   every id: Id {
-    not (before.has(id) or was_found(id)) or now.has(id) or was_removed(id)
+    not (before.has(id) or was_found(id)) or now.has(id) or removal_was_reported(id)
   }
 }
 
@@ -100,55 +84,39 @@ pub fn View.open(mailbox: Mailbox, scope: Scope) -> View {
   // What's returned is the index of a scan that ran to its end.
   claim if succeeds {
     any View.scan(scanned) returned _ {
-      scanned.scope == scope and identical(scanned.index, result.index)
+      scanned.coverage.remaining() == scope and identical(scanned.index, result.index)
     }
   }
 
-  originals = open_originals(mailbox, scope)
-  var view = View { mailbox, scope, originals, feed: Feed.open(mailbox, scope), index: Index.new() }
-  view.scan() catch LostTrack(cause) { view.start_over(cause) }
-  view.check_not_cut_short()
+  coverage = Coverage.open(mailbox, scope)
+  var view = View { mailbox, coverage, feed: Feed.open(mailbox, scope), index: Index.new() }
+  view.scan() catch Restart(cause) { view.start_over(cause) }
+  view.coverage.check_not_renamed()
   view
 }
 
-fn open_originals(mailbox: Mailbox, scope: Scope) -> Map<Place, io.Folder> {
-  var originals = Map<Place, io.Folder>()
-  :only(folder) = scope else return originals
-  (cur, new) = (Place { folder, shelf: :cur }, Place { folder, shelf: :new })
-  originals[cur] = mailbox.open_place(cur) else fail NoSuchFolder { folder }
-  if take mailbox.open_place(new) is some(directory) { originals[new] = directory }
-  originals
-}
-
-// Once its only folder has been renamed, a view is empty, and each message seems to have gone. So a
-// command runs on to its end, prints and syncs what it has done, and then has to call this.
-pub fn View.check_not_cut_short(self) {
-  claim fails == (@scope is :lost(_))
-
-  if @scope is :lost(folder) { fail FolderRenamed { folder } }
-}
-
-// Brings the view up to date, with the same promise as `View.open`, unless it has been cut short.
+// Brings the view up to date, with the same promise as `View.open`, unless its one folder has been
+// renamed. See coverage.stet for that.
 pub fn View.catch_up(edit self) {
   claim if succeeds {
     any View.settle(settled) returned _ { identical(settled.index, @index) }
   }
 
-  @settle() catch LostTrack(cause) { @start_over(cause) }
+  @settle() catch Restart(cause) { @start_over(cause) }
 }
 
-fn View.start_over(edit self, cause: LostTrack) {
-  // It never takes up another folder, or goes back to one that it has lost.
-  claim @scope == old @scope or @scope is :lost(_)
+fn View.start_over(edit self, first_cause: Restart) {
+  // It never takes up another folder, or goes back to one that has been renamed.
+  claim @coverage.remaining() == (old self).coverage.remaining() or @coverage.renamed is not none
 
-  var was_renamed = cause.was_renamed
+  var cause = first_cause
   for _ in 0..most_restarts {
-    if was_renamed and @scope is :only(folder) { @scope = :lost(folder) }
-    @feed = Feed.open(@mailbox, @scope)
+    if cause is :folder_renamed { @coverage.note_rename() }
+    @feed = Feed.open(@mailbox, @coverage.remaining())
     @index = Index.new()
     @unread = Set()
-    @scan() catch LostTrack(again) {
-      was_renamed = again.was_renamed
+    @scan() catch Restart(again) {
+      cause = again
       continue
     }
 
@@ -162,12 +130,12 @@ fn View.scan(edit self) {
   claim if succeeds { loses_nothing(old @index, @index) }
 
   claim if succeeds {
-    match old @scope {
-      :whole_mailbox => any Mailbox.possible_folders returned found {
+    match (old self).coverage.remaining() {
+      some(:whole_mailbox) => any Mailbox.possible_folders returned found {
         View.read_folders(_, found) returned _
       }
-      :only(folder) => was_read(folder)
-      :lost(_) => true
+      some(:only(folder)) => was_read(folder)
+      none => true
     }
   }
 
@@ -175,10 +143,10 @@ fn View.scan(edit self) {
     after View.read_folders returned _ { Feed.catch_up returned _ }
   }
 
-  in_scope: List<Folder> = match @scope {
-    :whole_mailbox => @mailbox.possible_folders()
-    :only(folder) => [folder]
-    :lost(_) => []
+  in_scope: List<Folder> = match @coverage.remaining() {
+    some(:whole_mailbox) => @mailbox.possible_folders()
+    some(:only(folder)) => [folder]
+    none => []
   }
 
   @read_folders(in_scope)
@@ -259,7 +227,7 @@ fn View.read_place(edit self, place: Place) {
   }
 
   opened = @mailbox.open_place(place)
-  if @has_moved(place, opened) { fail LostTrack { was_renamed: true } }
+  if @coverage.shows_rename(place, opened) { fail Restart.folder_renamed }
   directory = take opened else return
 
   // The directory that's now open may have been made since its folder was watched.
@@ -280,14 +248,6 @@ fn View.read_place(edit self, place: Place) {
     @apply_reports()
     is_first = false
   }
-}
-
-// Whether the directory that was first at this place now has another name. No report says so if the
-// kernel dropped it, or if nothing was being watched. One that has been removed was empty.
-fn View.has_moved(self, place: Place, current: io.Folder?) -> Bool {
-  original = @originals.get(place) else return false
-  if current is some(directory) and identity_of(directory) == identity_of(original) { return false }
-  file_details.metadata_of(original).links > 0
 }
 
 fn View.note_entries(edit self, place: Place, entries: [Entry]) {

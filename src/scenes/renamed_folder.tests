@@ -109,7 +109,7 @@ test "a mark, move or removal outlives a power cut though its folder is renamed"
     before = stored_files().filter(path => not path.starts_with("tmp/"))
     scenarios.power_loss()
 
-    // A run that's cut short fails, but what it has printed stays done.
+    // A run whose folder is renamed may fail, but what it has printed stays done.
     if outcome.exit_code == 0 or outcome.stdout.contains(id) {
       expect stored_files().filter(path => not path.starts_with("tmp/")) == before
     } else {
