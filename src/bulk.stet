@@ -1,4 +1,5 @@
 // Marking or moving all the messages that are picked in a folder.
+import ./chasing { chase_all }
 import ./conditions { Conditions }
 import ./file_marks {
   are_marked_as_asked, has_no_unwanted_mark, have_wanted_marks, refuse_unreadable_marks,
@@ -119,7 +120,8 @@ pub fn change_picked(mailbox: Mailbox, source: Folder, job: Job, edit problems: 
     var handled = Map<Id, List<MessageFile>>()
     for id in ids {
       var has_changed = not is_first_turn, progress = Progress.new()
-      outcome = view.chase_all(
+      outcome = chase_all(
+        edit view,
         id,
         files => change_files(mailbox, files, job, edit moves, edit progress, edit has_changed),
       )

@@ -1,6 +1,7 @@
 // Removing mail that's old, or that isn't among the newest.
 import file_details
 import io
+import ./chasing { chase_all }
 import ./conditions { Conditions }
 import ./file_marks {
   are_all_readable, each_has_wanted_marks, has_letter, has_no_unwanted_mark, has_unreadable_marks,
@@ -160,7 +161,8 @@ fn expire_message(
   }
 
   var has_expired = false, progress = Progress.new()
-  outcome = view.chase_all(
+  outcome = chase_all(
+    edit view,
     id,
     files => expire_files(mailbox, files, expiry, edit unsynced, edit progress, edit has_expired),
   )

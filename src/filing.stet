@@ -1,4 +1,5 @@
 // Moving messages between folders.
+import ./chasing { chase_all, rename_all }
 import ./conditions { Conditions }
 import ./file_marks { UnreadableMarks }
 import ./folders { Folder, MessageFile, Place }
@@ -38,7 +39,7 @@ pub fn move(mailbox: Mailbox, ids: [Id], target: Folder, edit problems: Problems
   }
 
   var view = View.open(mailbox, :whole_mailbox), moves = Moves {}
-  view.rename_all(ids, edit problems, (file, _) => moves.move(mailbox, file, target))
+  rename_all(edit view, ids, edit problems, (file, _) => moves.move(mailbox, file, target))
   moves.unsynced.sync()
 }
 
@@ -74,7 +75,7 @@ pub fn file_by_rules(
   var view = View.open(mailbox, :only(source)), moves = Moves {}
   for id in view.index.ids().sorted() {
     var filed_to: Folder? = none, progress = Progress.new()
-    outcome = view.chase_all(id, files => {
+    outcome = chase_all(edit view, id, files => {
       picked = pick(mailbox, files, conditions, now, progress) else return
       facts = read_facts(mailbox, files, picked, rules.matcher)
       target = match target_for(rules, facts, now) {

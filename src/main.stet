@@ -6,6 +6,7 @@ import io
 import system { Disk, Fs }
 import unix { FileControl }
 import ./bulk { Action, Job }
+import ./chasing
 import ./conditions { Condition, Conditions }
 import ./coverage { Coverage }
 import ./expiry { Expiry }
@@ -34,6 +35,9 @@ claim never uses Mailbox.remove_message except [expiry.expire_files]
 claim before Problems.report_unknown(_, _) {
   last View.open(_, scope) returned _ and scope is :whole_mailbox
 }
+
+// Only a chase drops a name from a listing without the kernel's word, and it then catches up.
+claim never uses View.forget except [chasing.chase_all]
 
 // Nothing is renamed over another file, except for a reader's snapshot.
 claim never uses io.Folder.rename except [Mailbox.replace_file]

@@ -1,4 +1,5 @@
 // Setting and clearing marks.
+import ./chasing { rename_all }
 import ./file_marks { are_all_readable, refuse_unreadable_marks }
 import ./folders { MessageFile, Place }
 import ./mailbox { Mailbox }
@@ -43,7 +44,8 @@ pub fn mark(mailbox: Mailbox, ids: [Id], change: MarkChange, edit problems: Prob
   }
 
   var view = View.open(mailbox, :whole_mailbox), unsynced = Unsynced.new()
-  view.rename_all(
+  rename_all(
+    edit view,
     ids,
     edit problems,
     (file, all_files) => mark_file(mailbox, file, all_files, change, edit unsynced),

@@ -1,6 +1,7 @@
 // The commands that only look at mail.
 import io
 import time
+import ./chasing { chase }
 import ./conditions { Conditions }
 import ./folders { Folder }
 import ./mailbox { Mailbox }
@@ -30,7 +31,7 @@ pub fn list(
 
 pub fn show(mailbox: Mailbox, id: [u8], edit problems: Problems) {
   var view = View.open(mailbox, :whole_mailbox)
-  match view.chase(id, (file, _) => mailbox.open_message(file)) {
+  match chase(edit view, id, (file, _) => mailbox.open_message(file)) {
     // Once the file is open, it doesn't matter what happens to its name.
     :done(opened) => io.with_stdout(add => opened.read_with(chunk => add(chunk)))
     :gone => problems.report_unknown(id)

@@ -1,6 +1,7 @@
 // The rows that `list` prints for a folder, and their order.
 import printf
 import extra/mime
+import ./chasing { chase_all }
 import ./conditions { Conditions }
 import ./file_marks { letters_on_any }
 import ./folders { MessageFile }
@@ -90,7 +91,7 @@ pub fn read_rows(
 
     invariant every row in rows { was_picked(row, conditions, now) }
 
-    match view.chase_all(id, files => read_picked_row(mailbox, id, files, conditions, now)) {
+    match chase_all(edit view, id, files => read_picked_row(mailbox, id, files, conditions, now)) {
       :done(some(row)) => rows.push(row)
       :done(none) | :gone => {}
       :failed(failure) => problems.report(failure)

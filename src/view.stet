@@ -9,12 +9,10 @@ import io
 import unix { Entry, FileInfo }
 import ./coverage { Coverage, Scope }
 import ./feed { Feed, Restart }
-import ./file_marks { UnreadableMarks }
 import ./folders { Folder, MessageFile, Place, Shelf }
 import ./index { Index }
-import ./mailbox { Mailbox, Vanished, was_found_missing }
+import ./mailbox { Mailbox, was_found_missing }
 import ./names { Id, id_of }
-import ./problems { Problems }
 
 // Another process can spoil a listing again and again, so these limits bring it to an end.
 const most_restarts = 100
@@ -27,7 +25,7 @@ pub NeverSettled is Shown {
 }
 
 pub type View {
-  mailbox: read Mailbox,
+  pub readonly mailbox: read Mailbox,
   pub readonly coverage: Coverage,
   feed: Feed,
   pub readonly index: Index,
@@ -271,102 +269,6 @@ fn View.apply_reports(edit self) {
   @unread.extend(news.arrivals)
 }
 
-pub type Outcome<T> = done(T) | gone | failed(LogLine)
-
-// Calls `act` with the message's files. If another process has renamed one, this learns the new
-// name and calls `act` again, which so always decides from the names that it acts on. There's no
-// limit on the tries, since each one that's lost means that another process got its work done.
-pub fn View.chase_all<T: Owned>(
-  edit self,
-  id: [u8],
-  act: fn([MessageFile]) -> T fails Vanished | UnreadableMarks | io.Error,
-) -> Outcome<T> {
-  // A name that's missing proves nothing. A message has only gone if the view has caught up with
-  // the kernel since then, and still has no name for it.
-  claim if succeeds and result is :gone {
-    not @index.has(id) and after View.forget returned _ { View.catch_up returned _ }
-  }
-
-  claim never uses Index.apply except [View.forget, View.catch_up]
-
-  loop {
-    files = @index.files_of(id)
-    if files.is_empty() { return :gone }
-    value = {
-      @check_none_in_transit(id)
-      act(files)
-    } catch failure {
-      match failure {
-        io.Error(error) => return :failed("{error}")
-        UnreadableMarks(refusal) => return :failed("{refusal}")
-        Vanished(vanished) => @forget(vanished.file)
-      }
-
-      // A rename is reported before its directory is unlocked, and so before anyone can find the
-      // old name missing. If these reports have no new name, the message has really gone.
-      @catch_up()
-      continue
-    }
-
-    return :done(value)
-  }
-}
-
-// A message is judged by all of its files, so one that's being renamed has to be chased first.
-fn View.check_none_in_transit(self, id: [u8]) {
-  file = @index.name_in_transit(id) else return
-  _ = @mailbox.delivery_time(file)  // Looking for the old name waits for the rename to end.
-  fail Vanished { file }
-}
-
-fn View.forget(edit self, file: MessageFile) { @index.apply(:removed(file)) }
-
-// Like `chase_all`, but calls `act` for one file at a time, which it passes along with them all. It
-// returns the first result, which still counts if another of the files turns out to have gone.
-pub fn View.chase<T: Owned>(
-  edit self,
-  id: [u8],
-  act: fn(MessageFile, [MessageFile]) -> T fails Vanished | UnreadableMarks | io.Error,
-) -> Outcome<T> {
-  claim if succeeds and result is :gone {
-    not @index.has(id) and after View.forget returned _ { View.catch_up returned _ }
-  }
-
-  var first: Outcome<T> = :gone
-  outcome = @chase_all(
-    id,
-    files => for file in files {
-      value = act(file, files)
-      if first is :gone { first = :done(value) }
-    },
-  )
-
-  if outcome is :failed(problem) { :failed(problem) } else { first }
-}
-
-// Chases each message, and reports those that it can't handle. Another program may link a file to a
-// new name just before `rename` gets to it, so a message that has gained a file gets another turn.
-pub inline fn View.rename_all(
-  edit self,
-  ids: [Id],
-  edit problems: Problems,
-  rename: fn(MessageFile, [MessageFile]) fails Vanished | UnreadableMarks | io.Error,
-) {
-  claim before Problems.report_unknown(_, id) { last View.chase<()>(_, id) returned :gone }
-
-  var pending = copy ids
-  loop {
-    var file_counts = Map<Id, Int>()
-    for id in pending {
-      match @chase(id, rename) {
-        :done(_) => file_counts[id] = @index.files_of(id).size
-        :gone => problems.report_unknown(id)
-        :failed(failure) => problems.report(failure)
-      }
-    }
-
-    @catch_up()
-    pending = file_counts.keys().filter(id => @index.files_of(id).size > file_counts[id])
-    if pending.is_empty() { return }
-  }
-}
+// Drops a name that has been found missing. The caller has to catch up before it concludes
+// anything.
+pub fn View.forget(edit self, file: MessageFile) { @index.apply(:removed(file)) }

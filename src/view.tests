@@ -1,13 +1,14 @@
 import system { Disks, FakeDisk }
 import unix { Change, FakeWatch, Watch, Watcher }
+import ./chasing { chase }
 import ./mailbox
 
 with Fs, Disk, FileInfo, FileControl, Disks = FakeDisk.new(), Watch = FakeWatch.new()
 
-const work = Folder.named("Work")
+pub const work = Folder.named("Work")
 
 // Its one message is a, in Work.
-fn small_mailbox() -> Mailbox {
+pub fn small_mailbox() -> Mailbox {
   mailbox.create("box")
   mail = mailbox.open("box")
   mail.make_folder(work)
@@ -17,7 +18,7 @@ fn small_mailbox() -> Mailbox {
 
 // Chases the message a, and returns the directory that it's found in.
 fn View.locate(edit self, mail: Mailbox) -> Text {
-  outcome = @chase("a", (file, _) => {
+  outcome = chase(edit self, "a", (file, _) => {
     _ = mail.delivery_time(file)
     file.place.path()
   })
@@ -100,30 +101,4 @@ FolderMaker is Watch {
 test "a listing gives up if there's always another new folder" {
   mail = small_mailbox()
   with Watch = FolderMaker {} { expect View.open(mail, :whole_mailbox) fails NeverSettled {} }
-}
-
-// A kernel whose second half of a rename only comes with the next reports that are read.
-type SlowHalves { held: List<Change> = [] }
-
-SlowHalves is Watch {
-  forward open, add, add_tree, remove, close
-
-  fn read(edit self, watcher: Watcher) -> Watch.read {
-    answer = Watch.read(watcher)
-    :ok(changes) = answer else return answer
-    late = replace(edit @held, changes.filter(change => change.kind is :moved_here))
-    :ok(late + changes.filter(change => change.kind is not :moved_here))
-  }
-}
-
-test "a chase has all of a message's files, though one is halfway through a rename" {
-  mail = small_mailbox()
-  mail.top.save(".Work/cur/a:2,F", "")
-  with Watch = SlowHalves {} {
-    var view = View.open(mail, :only(work))
-    mail.top.rename(".Work/cur/a:2,F", ".Work/cur/a:2,FS")
-    view.catch_up()
-    outcome = view.chase_all("a", files => files.map(file => file.name.utf8_lossy()).join(" "))
-    expect outcome is :done("a a:2,FS")
-  }
 }
