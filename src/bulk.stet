@@ -4,7 +4,7 @@ import ./conditions { Conditions }
 import ./file_marks {
   are_marked_as_asked, has_no_unwanted_mark, have_wanted_marks, refuse_unreadable_marks,
 }
-import ./filing { Moves }
+import ./filing { move_file }
 import ./folders { Folder, MessageFile, Place }
 import ./mailbox { Mailbox }
 import ./marking { mark_file }
@@ -40,7 +40,8 @@ fn change_files(
   mailbox: Mailbox,
   files: [MessageFile],
   job: Job,
-  edit moves: Moves,
+  edit made: Set<Folder>,
+  edit unsynced: Unsynced,
   edit progress: Progress,
   edit has_changed: Bool,
 ) {
@@ -78,14 +79,20 @@ fn change_files(
   for at, file in pending {
     if not job.is_dry_run {
       match job.action {
-        :mark(change) => mark_file(mailbox, file, files, change, edit moves.unsynced)
-        :move(target) => moves.move(mailbox, file, target)
+        :mark(change) => mark_file(mailbox, file, files, change, edit unsynced)
+        :move(target) => move_file(mailbox, file, target, edit made, edit unsynced)
       }
     }
 
     has_changed = true
     progress.note(facts, pending[at + 1..])
   }
+}
+
+// A mark that's there already may be from a run that was killed before it synced.
+fn note_earlier_marks(mailbox: Mailbox, folder: Folder, edit unsynced: Unsynced) {
+  if mailbox.open_place(Place { folder, shelf: :cur }) is some(cur) { unsynced.add_target(cur) }
+  if mailbox.open_place(Place { folder, shelf: :new }) is some(new) { unsynced.add_source(new) }
 }
 
 // The view only covers `source`, so copies in other folders don't count and are left alone.
@@ -100,17 +107,9 @@ pub fn change_picked(mailbox: Mailbox, source: Folder, job: Job, edit problems: 
     after Mailbox.rename returned _ { View.catch_up returned _ and Unsynced.sync returned _ }
   }
 
-  var view = View.open(mailbox, :only(source)), moves = Moves {}
-
-  // A mark that's there already may be from a run that was cut short before it synced.
+  var view = View.open(mailbox, :only(source)), made = Set<Folder>(), unsynced = Unsynced.new()
   if job.action is :mark(_) and not job.is_dry_run {
-    if mailbox.open_place(Place { folder: source, shelf: :cur }) is some(cur) {
-      moves.unsynced.add_target(cur)
-    }
-
-    if mailbox.open_place(Place { folder: source, shelf: :new }) is some(new) {
-      moves.unsynced.add_source(new)
-    }
+    note_earlier_marks(mailbox, source, edit unsynced)
   }
 
   // Another program may link a file to a new name just before it's renamed. So a message that has
@@ -123,7 +122,15 @@ pub fn change_picked(mailbox: Mailbox, source: Folder, job: Job, edit problems: 
       outcome = chase_all(
         edit view,
         id,
-        files => change_files(mailbox, files, job, edit moves, edit progress, edit has_changed),
+        files => change_files(
+          mailbox,
+          files,
+          job,
+          edit made,
+          edit unsynced,
+          edit progress,
+          edit has_changed,
+        ),
       )
       if has_changed and is_first_turn { Console.print(printable(id)) }
       if outcome is :failed(failure) {
@@ -140,6 +147,6 @@ pub fn change_picked(mailbox: Mailbox, source: Folder, job: Job, edit problems: 
     is_first_turn = false
   }
 
-  moves.unsynced.sync()
+  unsynced.sync()
   view.coverage.check_not_renamed()
 }

@@ -11,10 +11,14 @@ import ./rules { Rules, target_for }
 import ./unsynced { Unsynced }
 import ./view { View }
 
-// `targets` are the folders that have been made, so that each is made only once.
-pub data Moves { targets: Set<Folder> = Set(), unsynced: Unsynced = Unsynced.new() }
-
-pub fn Moves.move(edit self, mailbox: Mailbox, file: MessageFile, target: Folder) {
+// `made` has the folders that this run has made, so that each is made only once.
+pub fn move_file(
+  mailbox: Mailbox,
+  file: MessageFile,
+  target: Folder,
+  edit made: Set<Folder>,
+  edit unsynced: Unsynced,
+) {
   // The whole name goes along, and so do the id and the marks.
   claim before Mailbox.rename(_, from, to, _) {
     from == file and to.name == file.name and to.place.folder == target
@@ -22,14 +26,14 @@ pub fn Moves.move(edit self, mailbox: Mailbox, file: MessageFile, target: Folder
 
   claim if succeeds { Mailbox.rename returned _ }
 
-  if not @targets.has(target) {
+  if not made.has(target) {
     _ = mailbox.delivery_time(file)  // If it has been renamed, it may no longer be picked.
     mailbox.make_folder(target)
-    @targets.add(target)
+    made.add(target)
   }
 
   place = Place { folder: target, shelf: file.place.shelf }
-  mailbox.rename(file, MessageFile(place, file.name), edit @unsynced)
+  mailbox.rename(file, MessageFile(place, file.name), edit unsynced)
 }
 
 pub fn move(mailbox: Mailbox, ids: [Id], target: Folder, edit problems: Problems) {
@@ -38,9 +42,14 @@ pub fn move(mailbox: Mailbox, ids: [Id], target: Folder, edit problems: Problems
     after Mailbox.rename returned _ { View.catch_up returned _ and Unsynced.sync returned _ }
   }
 
-  var view = View.open(mailbox, :whole_mailbox), moves = Moves {}
-  rename_all(edit view, ids, edit problems, (file, _) => moves.move(mailbox, file, target))
-  moves.unsynced.sync()
+  var view = View.open(mailbox, :whole_mailbox), made = Set<Folder>(), unsynced = Unsynced.new()
+  rename_all(
+    edit view,
+    ids,
+    edit problems,
+    (file, _) => move_file(mailbox, file, target, edit made, edit unsynced),
+  )
+  unsynced.sync()
 }
 
 // The view only covers `source`, so a message that someone moves elsewhere meanwhile stays there.
@@ -53,7 +62,7 @@ pub fn file_by_rules(
   edit problems: Problems,
 ) {
   // A file only goes where the rules send what has just been read from its message's files.
-  claim before Moves.move(_, _, file, target) {
+  claim before move_file(_, file, target) {
     last read_facts(_, read) returned known
       and read.has(file)
       and last target_for(applied, matched, _) returned :folder(chosen)
@@ -62,17 +71,17 @@ pub fn file_by_rules(
       and chosen == target
   }
 
-  claim before Moves.move(_, _, file, _) {
+  claim before move_file(_, file, _) {
     last pick(_, picked, asked) returned some(_) and picked.has(file) and asked == conditions
   }
 
-  claim never uses Mailbox.rename except [Moves.move]
+  claim never uses Mailbox.rename except [move_file]
   claim if is_dry_run {
     Mailbox.rename never called and Mailbox.make_folder never called
   }
 
   now = Clock.now()
-  var view = View.open(mailbox, :only(source)), moves = Moves {}
+  var view = View.open(mailbox, :only(source)), made = Set<Folder>(), unsynced = Unsynced.new()
   for id in view.index.ids().sorted() {
     var filed_to: Folder? = none, progress = Progress.new()
     outcome = chase_all(edit view, id, files => {
@@ -86,7 +95,7 @@ pub fn file_by_rules(
 
       if target == source { return }
       for at, file in files {
-        if not is_dry_run { moves.move(mailbox, file, target) }
+        if not is_dry_run { move_file(mailbox, file, target, edit made, edit unsynced) }
         if filed_to is none { filed_to = target }
         progress.note(facts, files[at + 1..])
       }
@@ -99,6 +108,6 @@ pub fn file_by_rules(
     }
   }
 
-  moves.unsynced.sync()
+  unsynced.sync()
   view.coverage.check_not_renamed()
 }
