@@ -1,15 +1,15 @@
 // Marking or moving all the messages that are picked in a folder.
-import ./chasing { chase_all }
 import ./conditions { Conditions }
 import ./file_marks {
   are_marked_as_asked, has_no_unwanted_mark, have_wanted_marks, refuse_unreadable_marks,
 }
 import ./filing { move_file }
 import ./folders { Folder, MessageFile, Place }
+import ./handling { Progress, handle_message }
 import ./mailbox { Mailbox }
 import ./marking { mark_file }
 import ./names { Id, MarkChange, printable }
-import ./picking { Progress, pick }
+import ./picking { pick }
 import ./problems { Problems }
 import ./unsynced { Unsynced }
 import ./view { View }
@@ -35,15 +35,14 @@ fn Action.has_missed(self, handled: [MessageFile], files: [MessageFile]) -> Bool
 }
 
 // Each rename names the marks that the message was picked by, so it fails if they've changed.
-// `has_changed` is set as soon as one of the files has been renamed, or in a dry run would be.
 fn change_files(
   mailbox: Mailbox,
   files: [MessageFile],
   job: Job,
+  is_first_turn: Bool,
   edit made: Set<Folder>,
   edit unsynced: Unsynced,
   edit progress: Progress,
-  edit has_changed: Bool,
 ) {
   claim before Mailbox.rename(_, from, _, _) {
     files.has(from)
@@ -55,13 +54,16 @@ fn change_files(
 
   claim before Mailbox.rename(_, from, _, _) {
     has_no_unwanted_mark(from, job.conditions)
-      and (old has_changed
+      and (not is_first_turn
+        or (old progress).has_changed
         or (old progress).files_left > 0
         or have_wanted_marks(files, job.conditions))
   }
 
   // A message only counts as changed, and so is only printed, once a rename has succeeded.
-  claim if has_changed and not old has_changed and not job.is_dry_run { Mailbox.rename returned _ }
+  claim if progress.has_changed and not old progress.has_changed and not job.is_dry_run {
+    Mailbox.rename returned _
+  }
 
   claim if job.is_dry_run {
     Mailbox.rename never called and Mailbox.make_folder never called
@@ -72,21 +74,15 @@ fn change_files(
   pending.sort_by(file => (Int(file.place.shelf), file.name[..]))
 
   // The marks that this run has set mustn't make it pass over the message's other files.
-  judged: [MessageFile] = if has_changed { pending } else { files }
+  is_untouched = is_first_turn and not progress.has_changed
+  judged: [MessageFile] = if is_untouched { files } else { pending }
   facts = pick(mailbox, judged, job.conditions, job.now, progress) else return
   if job.action.is_done_for(judged) { return }
   if job.action is :mark(_) { refuse_unreadable_marks(files) }
-  for at, file in pending {
-    if not job.is_dry_run {
-      match job.action {
-        :mark(change) => mark_file(mailbox, file, files, change, edit unsynced)
-        :move(target) => move_file(mailbox, file, target, edit made, edit unsynced)
-      }
-    }
-
-    has_changed = true
-    progress.note(facts, pending[at + 1..])
-  }
+  progress.change_each(pending, facts, job.is_dry_run, file => match job.action {
+    :mark(change) => mark_file(mailbox, file, files, change, edit unsynced)
+    :move(target) => move_file(mailbox, file, target, edit made, edit unsynced)
+  })
 }
 
 // A mark that's there already may be from a run that was killed before it synced.
@@ -116,33 +112,23 @@ pub fn change_picked(mailbox: Mailbox, source: Folder, job: Job, edit problems: 
   // gained a file gets another turn, but isn't printed again.
   var ids = view.index.ids().sorted(), is_first_turn = true
   loop {
-    var handled = Map<Id, List<MessageFile>>()
+    var known = Map<Id, List<MessageFile>>()
     for id in ids {
-      var has_changed = not is_first_turn, progress = Progress.new()
-      outcome = chase_all(
-        edit view,
-        id,
-        files => change_files(
-          mailbox,
-          files,
-          job,
-          edit made,
-          edit unsynced,
-          edit progress,
-          edit has_changed,
-        ),
-      )
-      if has_changed and is_first_turn { Console.print(printable(id)) }
-      if outcome is :failed(failure) {
+      handled = handle_message(edit view, id, (files, edit progress) => {
+        change_files(mailbox, files, job, is_first_turn, edit made, edit unsynced, edit progress)
+      })
+
+      if handled.has_changed and is_first_turn { Console.print(printable(id)) }
+      if handled.failure is some(failure) {
         problems.report(failure)
-      } else if has_changed {
-        handled[id] = view.index.files_of(id)
+      } else if handled.has_changed or not is_first_turn {
+        known[id] = view.index.files_of(id)
       }
     }
 
     if job.is_dry_run { break }
     view.catch_up()
-    ids = handled.keys().filter(id => job.action.has_missed(handled[id], view.index.files_of(id)))
+    ids = known.keys().filter(id => job.action.has_missed(known[id], view.index.files_of(id)))
     if ids.is_empty() { break }
     is_first_turn = false
   }

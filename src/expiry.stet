@@ -1,17 +1,17 @@
 // Removing mail that's old, or that isn't among the newest.
 import file_details
 import io
-import ./chasing { chase_all }
 import ./conditions { Conditions }
 import ./file_marks {
   are_all_readable, each_has_wanted_marks, has_letter, has_no_unwanted_mark, has_unreadable_marks,
   have_wanted_marks, refuse_unreadable_marks,
 }
 import ./folders { Folder, MessageFile }
+import ./handling { Progress, handle_message }
 import ./index { Index }
 import ./mailbox { Mailbox }
 import ./names { Id, Mark, has_mark, printable }
-import ./picking { Progress, pick }
+import ./picking { pick }
 import ./problems { Problems }
 import ./rows { Row, read_rows, stays_before, was_found_before }
 import ./unsynced { Unsynced }
@@ -63,14 +63,13 @@ fn is_due(mailbox: Mailbox, files: [MessageFile], expiry: Expiry) -> Bool {
 }
 
 // The flag is part of the name that's removed, so if someone flags that file first, however
-// narrowly, the removal finds nothing. `has_expired` is set as soon as one of the files has gone.
+// narrowly, the removal finds nothing.
 fn expire_files(
   mailbox: Mailbox,
   files: [MessageFile],
   expiry: Expiry,
   edit unsynced: Unsynced,
   edit progress: Progress,
-  edit has_expired: Bool,
 ) {
   claim before Mailbox.remove_message(_, removed, _) {
     files.has(removed) and every file in files { is_unflagged_and_old(file, expiry) }
@@ -97,17 +96,20 @@ fn expire_files(
 
   // One file whose marks can't be read keeps them all, even in a dry run.
   claim if not are_all_readable(files) {
-    Mailbox.remove_message never called and has_expired == old has_expired
+    Mailbox.remove_message never called and progress.has_changed == old progress.has_changed
   }
 
   claim if expiry.is_dry_run { Mailbox.remove_message never called }
-  claim has_expired or not (old has_expired or Mailbox.remove_message returned _)
+  claim progress.has_changed or not (old progress.has_changed or Mailbox.remove_message returned _)
 
-  claim if has_expired and not old has_expired and not expiry.is_dry_run {
+  claim if progress.has_changed and not old progress.has_changed and not expiry.is_dry_run {
     Mailbox.remove_message returned _
   }
 
-  claim if succeeds and has_expired and not old has_expired and not expiry.is_dry_run {
+  claim if succeeds
+      and progress.has_changed
+      and not old progress.has_changed
+      and not expiry.is_dry_run {
     every file in files { Mailbox.remove_message(_, file) returned _ }
   }
 
@@ -118,15 +120,12 @@ fn expire_files(
 
   // A reader that restores a message by link and unlink leaves it a file without the mark.
   if not each_has_wanted_marks(files, expiry.conditions) { return }
-  for at, file in files {
-    invariant every done in files[..at] {
-      expiry.is_dry_run or Mailbox.remove_message(_, done) returned _
-    }
-
-    if not expiry.is_dry_run { mailbox.remove_message(file, edit unsynced) }
-    has_expired = true
-    progress.note(facts, files[at + 1..])
-  }
+  progress.change_each(
+    files,
+    facts,
+    expiry.is_dry_run,
+    file => mailbox.remove_message(file, edit unsynced),
+  )
 }
 
 spec fn is_unflagged_and_old(file: MessageFile, expiry: Expiry) -> Bool {
@@ -160,13 +159,12 @@ fn expire_message(
     not Mailbox.remove_message returned _ or Problems.report called
   }
 
-  var has_expired = false, progress = Progress.new()
-  outcome = chase_all(
+  handled = handle_message(
     edit view,
     id,
-    files => expire_files(mailbox, files, expiry, edit unsynced, edit progress, edit has_expired),
+    (files, edit progress) => expire_files(mailbox, files, expiry, edit unsynced, edit progress),
   )
-  :failed(failure) = outcome else return has_expired
+  failure = handled.failure else return handled.has_changed
   problems.report(failure)
   false
 }

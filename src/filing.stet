@@ -1,11 +1,12 @@
 // Moving messages between folders.
-import ./chasing { chase_all, rename_all }
+import ./chasing { rename_all }
 import ./conditions { Conditions }
 import ./file_marks { UnreadableMarks }
 import ./folders { Folder, MessageFile, Place }
+import ./handling { handle_message }
 import ./mailbox { Mailbox }
 import ./names { Id, printable }
-import ./picking { Progress, pick, read_facts }
+import ./picking { pick, read_facts }
 import ./problems { Problems }
 import ./rules { Rules, target_for }
 import ./unsynced { Unsynced }
@@ -83,8 +84,8 @@ pub fn file_by_rules(
   now = Clock.now()
   var view = View.open(mailbox, :only(source)), made = Set<Folder>(), unsynced = Unsynced.new()
   for id in view.index.ids().sorted() {
-    var filed_to: Folder? = none, progress = Progress.new()
-    outcome = chase_all(edit view, id, files => {
+    var first_target = source
+    handled = handle_message(edit view, id, (files, edit progress) => {
       picked = pick(mailbox, files, conditions, now, progress) else return
       facts = read_facts(mailbox, files, picked, rules.matcher)
       target = match target_for(rules, facts, now) {
@@ -94,17 +95,19 @@ pub fn file_by_rules(
       }
 
       if target == source { return }
-      for at, file in files {
-        if not is_dry_run { move_file(mailbox, file, target, edit made, edit unsynced) }
-        if filed_to is none { filed_to = target }
-        progress.note(facts, files[at + 1..])
-      }
+      if not progress.has_changed { first_target = target }
+      progress.change_each(
+        files,
+        facts,
+        is_dry_run,
+        file => move_file(mailbox, file, target, edit made, edit unsynced),
+      )
     })
 
-    if outcome is :failed(failure) {
+    if handled.failure is some(failure) {
       problems.report(failure)
-    } else if filed_to is some(target) {
-      Console.print("{printable(id)}\t{target}")
+    } else if handled.has_changed {
+      Console.print("{printable(id)}\t{first_target}")
     }
   }
 

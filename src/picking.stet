@@ -1,51 +1,12 @@
 // Finding out whether conditions pick a message, while reading as little of it as they allow.
 import ./conditions { Conditions }
-import ./file_marks {
-  are_all_readable, has_letter, has_no_unwanted_mark, has_unreadable_marks, have_wanted_marks,
-  refuse_unreadable_marks,
-}
+import ./file_marks { has_no_unwanted_mark, have_wanted_marks, refuse_unreadable_marks }
 import ./folders { MessageFile }
+import ./handling { Progress }
 import ./headers { read_header }
 import ./mailbox { Mailbox }
 import ./matcher { Matcher }
-import ./names { letters_of }
 import ./verdicts { Facts, Verdict }
-
-// A message's files are changed one by one, and one may be renamed before its turn. The message
-// mustn't then be split because the file that got it picked has gone, so this keeps what was known.
-pub type Progress { facts: Facts = Facts {}, pub readonly files_left: Size = 0 }
-
-pub fn Progress.new() -> Progress { Progress {} }
-
-// Notes that all but `rest` have been handled. A mark that's on one of those isn't kept, so that
-// clearing it there still saves that file.
-pub fn Progress.note(edit self, facts: Facts, rest: [MessageFile]) {
-  if rest.is_empty() {
-    self = Progress {}
-    return
-  }
-
-  letters = facts.letters.filter(letter => not has_letter(rest, letter))
-  self = Progress { facts: Facts { ..facts, letters }, files_left: rest.size }
-}
-
-// Adds what the names say. If there are more files than were left, one may be a handled file's new
-// link, which was made to change its marks. Then the old ones no longer count.
-fn Progress.facts_with(self, files: [MessageFile]) -> Facts {
-  claim result.has_unreadable_marks == not are_all_readable(files)
-  claim every letter: u8 {
-    if has_letter(files, letter) { result.letters.has(letter) }
-  }
-
-  claim if files.size > @files_left {
-    every letter in result.letters { has_letter(files, letter) }
-  }
-
-  var facts = if files.size <= @files_left { @facts } else { Facts {} }
-  for file in files { facts.letters.extend(letters_of(file.name)) }
-  facts.has_unreadable_marks = has_unreadable_marks(files)
-  facts
-}
 
 // Adds all that a rule could ask about to what `pick` has read.
 pub fn read_facts(
@@ -77,7 +38,7 @@ pub fn pick(
   files: [MessageFile],
   conditions: Conditions,
   now: Moment,
-  progress: Progress = Progress {},
+  progress: Progress = Progress.new(),
 ) -> Facts? {
   claim if succeeds and result is some(read) { read.verdict(conditions, now) == Verdict.picked }
   claim if succeeds and result is not none {
