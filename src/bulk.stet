@@ -1,4 +1,5 @@
 // Marking or moving all the messages that are picked in a folder.
+import ./chasing { Turn, has_gained_file, take_turns }
 import ./conditions { Conditions }
 import ./file_marks {
   are_marked_as_asked, has_no_unwanted_mark, have_wanted_marks, refuse_unreadable_marks,
@@ -8,7 +9,7 @@ import ./folders { Folder, MessageFile, Place }
 import ./handling { Progress, handle_message }
 import ./mailbox { Mailbox }
 import ./marking { mark_file }
-import ./names { Id, MarkChange, printable }
+import ./names { MarkChange, printable }
 import ./picking { pick }
 import ./problems { Problems }
 import ./unsynced { Unsynced }
@@ -26,11 +27,11 @@ fn Action.is_done_for(self, files: [MessageFile]) -> Bool {
   }
 }
 
-// Whether the folder has a file that the action on `handled` doesn't account for.
-fn Action.has_missed(self, handled: [MessageFile], files: [MessageFile]) -> Bool {
+// Whether the folder now has a file that the action on the `known` ones doesn't account for.
+fn Action.has_missed(self, known: [MessageFile], now: [MessageFile]) -> Bool {
   match self {
-    :mark(_) => files.size > handled.size
-    :move(_) => files.any(file => not handled.has(file))
+    :mark(_) => has_gained_file(known, now)
+    :move(_) => now.any(file => not known.has(file))
   }
 }
 
@@ -39,7 +40,7 @@ fn change_files(
   mailbox: Mailbox,
   files: [MessageFile],
   job: Job,
-  is_first_turn: Bool,
+  turn: Turn,
   edit made: Set<Folder>,
   edit unsynced: Unsynced,
   edit progress: Progress,
@@ -54,7 +55,7 @@ fn change_files(
 
   claim before Mailbox.rename(_, from, _, _) {
     has_no_unwanted_mark(from, job.conditions)
-      and (not is_first_turn
+      and (turn is :extra
         or (old progress).has_changed
         or (old progress).files_left > 0
         or have_wanted_marks(files, job.conditions))
@@ -74,7 +75,7 @@ fn change_files(
   pending.sort_by(file => (Int(file.place.shelf), file.name[..]))
 
   // The marks that this run has set mustn't make it pass over the message's other files.
-  is_untouched = is_first_turn and not progress.has_changed
+  is_untouched = turn is :first and not progress.has_changed
   judged: [MessageFile] = if is_untouched { files } else { pending }
   facts = pick(mailbox, judged, job.conditions, job.now, progress) else return
   if job.action.is_done_for(judged) { return }
@@ -108,30 +109,24 @@ pub fn change_picked(mailbox: Mailbox, source: Folder, job: Job, edit problems: 
     note_earlier_marks(mailbox, source, edit unsynced)
   }
 
-  // Another program may link a file to a new name just before it's renamed. So a message that has
-  // gained a file gets another turn, but isn't printed again.
-  var ids = view.index.ids().sorted(), is_first_turn = true
-  loop {
-    var known = Map<Id, List<MessageFile>>()
-    for id in ids {
-      handled = handle_message(edit view, id, (files, edit progress) => {
-        change_files(mailbox, files, job, is_first_turn, edit made, edit unsynced, edit progress)
+  ids = view.index.ids().sorted()
+  take_turns(
+    edit view,
+    ids,
+    (known, now) => job.action.has_missed(known, now),
+    job.is_dry_run,
+    (edit current, id, turn) => {
+      handled = handle_message(edit current, id, (files, edit progress) => {
+        change_files(mailbox, files, job, turn, edit made, edit unsynced, edit progress)
       })
 
-      if handled.has_changed and is_first_turn { Console.print(printable(id)) }
-      if handled.failure is some(failure) {
-        problems.report(failure)
-      } else if handled.has_changed or not is_first_turn {
-        known[id] = view.index.files_of(id)
-      }
-    }
-
-    if job.is_dry_run { break }
-    view.catch_up()
-    ids = known.keys().filter(id => job.action.has_missed(known[id], view.index.files_of(id)))
-    if ids.is_empty() { break }
-    is_first_turn = false
-  }
+      // A message only gets an extra turn once it has been changed, and so has been printed.
+      if turn is :first and handled.has_changed { Console.print(printable(id)) }
+      failure = handled.failure else return turn is :extra or handled.has_changed
+      problems.report(failure)
+      false
+    },
+  )
 
   unsynced.sync()
   view.coverage.check_not_renamed()

@@ -80,8 +80,40 @@ pub fn chase<T: Owned>(
   if outcome is :failed(problem) { :failed(problem) } else { first }
 }
 
-// Chases each message, and reports those that it can't handle. Another program may link a file to a
-// new name just before `rename` gets to it, so a message that has gained a file gets another turn.
+pub type Turn = first | extra
+
+// Gives each message a turn. Another program may link a file to a new name just before it's
+// renamed, so this then looks again, and gives an extra turn to each message that was missed.
+//
+// `take_turn` returns whether to look at the message again. `was_missed` is given its files as they
+// were known after its turn, and as they are now. A dry run renames nothing, so it looks no
+// further.
+pub inline fn take_turns<E>(
+  edit view: View,
+  take ids: List<Id>,
+  was_missed: fn([MessageFile], [MessageFile]) -> Bool,
+  is_dry_run: Bool = false,
+  take_turn: fn(edit View, Id, Turn) -> Bool fails E,
+) {
+  var pending = ids, turn = Turn.first
+  loop {
+    var known = Map<Id, List<MessageFile>>()
+    for id in pending {
+      if take_turn(edit view, id, turn) { known[id] = view.index.files_of(id) }
+    }
+
+    if is_dry_run { return }
+    view.catch_up()
+    pending = known.keys().filter(id => was_missed(known[id], view.index.files_of(id)))
+    if pending.is_empty() { return }
+    turn = :extra
+  }
+}
+
+// A rename within the view leaves a message with as many files as it had.
+pub fn has_gained_file(before: [MessageFile], now: [MessageFile]) -> Bool { now.size > before.size }
+
+// Calls `rename` for each file of each message, and reports the messages that it can't handle.
 pub inline fn rename_all(
   edit view: View,
   ids: [Id],
@@ -90,19 +122,13 @@ pub inline fn rename_all(
 ) {
   claim before Problems.report_unknown(_, id) { last chase<()>(_, id) returned :gone }
 
-  var pending = copy ids
-  loop {
-    var file_counts = Map<Id, Int>()
-    for id in pending {
-      match chase(edit view, id, rename) {
-        :done(_) => file_counts[id] = view.index.files_of(id).size
-        :gone => problems.report_unknown(id)
-        :failed(failure) => problems.report(failure)
-      }
+  take_turns(edit view, ids, has_gained_file, (edit current, id, _) => {
+    match chase(edit current, id, rename) {
+      :done(_) => return true
+      :gone => problems.report_unknown(id)
+      :failed(failure) => problems.report(failure)
     }
 
-    view.catch_up()
-    pending = file_counts.keys().filter(id => view.index.files_of(id).size > file_counts[id])
-    if pending.is_empty() { return }
-  }
+    false
+  })
 }

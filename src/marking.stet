@@ -17,7 +17,7 @@ pub fn mark_file(
   change: MarkChange,
   edit unsynced: Unsynced,
 ) {
-  require all_files.has(file)
+  proved require all_files.has(file)
 
   // No file is renamed if the marks of any of the message's files can't be read.
   claim before Mailbox.rename(_, _, _, _) { are_all_readable(all_files) }
