@@ -15,7 +15,7 @@ import ./picking { pick }
 import ./problems { Problems }
 import ./rows { Row, read_rows, stays_before, was_found_before }
 import ./unsynced { Unsynced }
-import ./verdicts { is_older_than }
+import ./verdicts { Facts, is_older_than }
 import ./view { View }
 
 // Maildir's time after which a file in tmp counts as abandoned.
@@ -25,41 +25,71 @@ const draft_lifetime = 36h
 // cost as much as the removal.
 const batch_size = 1000
 
+// What the user asked for, and when.
 pub data Expiry {
   days: Size?,  // none if age doesn't matter
   keep: Size,
   conditions: Conditions,
   now: Moment,
   is_dry_run: Bool,
-  oldest_kept: Row? = none,  // the first of the `keep` newest, once they've been counted
 }
 
-// A flag on one of a message's files protects them all, and so does one that's too young.
-fn is_due(mailbox: Mailbox, files: [MessageFile], expiry: Expiry) -> Bool {
-  // It's only spared for one of those reasons.
-  claim if succeeds and not result {
-    files.any(file => has_mark(file.name, :flagged))
-      or any Mailbox.delivery_time(_, dated) returned delivered {
-        files.has(dated)
-          and expiry.days is some(days)
-          and not is_older_than(days, delivered, expiry.now)
-      }
+// A flag on one of a message's files protects them all. If a condition needs marks that can't be
+// read, though, a flag settles nothing, and only the message's age or headers can rule it out.
+fn is_settled_by_flag(files: [MessageFile], conditions: Conditions) -> Bool {
+  claim if result { files.any(file => has_mark(file.name, :flagged)) }
+  claim if not result and are_all_readable(files) {
+    every file in files { not has_mark(file.name, :flagged) }
   }
 
+  is_in_doubt = conditions.ask_about(:marks) and has_unreadable_marks(files)
+  has_letter(files, Mark.flagged.letter) and not is_in_doubt
+}
+
+// A message is as young as its youngest file.
+fn is_too_young(mailbox: Mailbox, files: [MessageFile], expiry: Expiry) -> Bool {
   claim if succeeds and result {
-    not are_all_readable(files) or every file in files { is_unflagged_and_old(file, expiry) }
+    any Mailbox.delivery_time(_, dated) returned delivered {
+      files.has(dated)
+        and expiry.days is some(days)
+        and not is_older_than(days, delivered, expiry.now)
+    }
   }
 
-  // If a condition needs marks that can't be read, only age and headers can head off the refusal.
-  is_in_doubt = expiry.conditions.ask_about(:marks) and has_unreadable_marks(files)
-  if has_letter(files, Mark.flagged.letter) and not is_in_doubt { return false }
+  claim if succeeds and not result {
+    every file in files { was_found_old(file, expiry) }
+  }
+
   for file in files {
     // Even if age doesn't matter, this shows that none has new marks, before any is removed.
     delivered = mailbox.delivery_time(file)
-    if expiry.days is some(days) and not is_older_than(days, delivered, expiry.now) { return false }
+    if expiry.days is some(days) and not is_older_than(days, delivered, expiry.now) { return true }
   }
 
-  true
+  false
+}
+
+// Like `pick`, this returns what it has read if the message is to go, and none if it's spared. It
+// fails if the message is refused, because of marks that can't be read.
+fn pick_due(
+  mailbox: Mailbox,
+  files: [MessageFile],
+  expiry: Expiry,
+  oldest_kept: Row?,
+  progress: Progress,
+) -> Facts? {
+  claim if succeeds and result is not none {
+    are_all_readable(files) and every file in files { is_unflagged_and_old(file, expiry) }
+  }
+
+  if is_settled_by_flag(files, expiry.conditions) { return none }
+  if is_too_young(mailbox, files, expiry) { return none }
+  if oldest_kept is some(kept) and not stays_before(mailbox, files, kept) { return none }
+  facts = try pick(mailbox, files, expiry.conditions, expiry.now, progress)
+  refuse_unreadable_marks(files)
+
+  // A reader that restores a message by link and unlink leaves it a file without the mark.
+  if each_has_wanted_marks(files, expiry.conditions) { facts } else { none }
 }
 
 // The flag is part of the name that's removed, so if someone flags that file first, however
@@ -68,6 +98,7 @@ fn expire_files(
   mailbox: Mailbox,
   files: [MessageFile],
   expiry: Expiry,
+  oldest_kept: Row?,
   edit unsynced: Unsynced,
   edit progress: Progress,
 ) {
@@ -77,7 +108,7 @@ fn expire_files(
 
   // A message that has joined the newest since they were counted stays.
   claim before Mailbox.remove_message(_, _, _) {
-    if expiry.oldest_kept is some(kept) { was_found_before(files, kept) }
+    if oldest_kept is some(kept) { was_found_before(files, kept) }
   }
 
   // The very names that are removed are those that the conditions picked.
@@ -113,13 +144,7 @@ fn expire_files(
     every file in files { Mailbox.remove_message(_, file) returned _ }
   }
 
-  if not is_due(mailbox, files, expiry) { return }
-  if expiry.oldest_kept is some(kept) and not stays_before(mailbox, files, kept) { return }
-  facts = pick(mailbox, files, expiry.conditions, expiry.now, progress) else return
-  refuse_unreadable_marks(files)
-
-  // A reader that restores a message by link and unlink leaves it a file without the mark.
-  if not each_has_wanted_marks(files, expiry.conditions) { return }
+  facts = pick_due(mailbox, files, expiry, oldest_kept, progress) else return
   progress.change_each(
     files,
     facts,
@@ -129,13 +154,16 @@ fn expire_files(
 }
 
 spec fn is_unflagged_and_old(file: MessageFile, expiry: Expiry) -> Bool {
-  not has_mark(file.name, :flagged)
-    and any Mailbox.delivery_time(_, dated) returned delivered {
-      dated == file
-        and (if expiry.days is some(days) {
-          expiry.now.micros() - delivered.micros() > days * 86_400_000_000
-        })
-    }
+  not has_mark(file.name, :flagged) and was_found_old(file, expiry)
+}
+
+spec fn was_found_old(file: MessageFile, expiry: Expiry) -> Bool {
+  any Mailbox.delivery_time(_, dated) returned delivered {
+    dated == file
+      and (if expiry.days is some(days) {
+        expiry.now.micros() - delivered.micros() > days * 86_400_000_000
+      })
+  }
 }
 
 // Returns whether it removed any of the message's files, or in a dry run whether it would.
@@ -144,12 +172,14 @@ fn expire_message(
   edit view: View,
   id: Id,
   expiry: Expiry,
+  oldest_kept: Row?,
   edit unsynced: Unsynced,
   edit problems: Problems,
 ) -> Bool {
   // Each try is decided by all the files that the view has for the message just then.
-  claim before expire_files(_, files, terms) {
+  claim before expire_files(_, files, terms, kept) {
     terms == expiry
+      and kept == oldest_kept
       and last Index.files_of(_, wanted) returned known
       and wanted == id
       and known == files
@@ -159,11 +189,10 @@ fn expire_message(
     not Mailbox.remove_message returned _ or Problems.report called
   }
 
-  handled = handle_message(
-    edit view,
-    id,
-    (files, edit progress) => expire_files(mailbox, files, expiry, edit unsynced, edit progress),
-  )
+  handled = handle_message(edit view, id, (files, edit progress) => {
+    expire_files(mailbox, files, expiry, oldest_kept, edit unsynced, edit progress)
+  })
+
   failure = handled.failure else return handled.has_changed
   problems.report(failure)
   false
@@ -176,10 +205,13 @@ fn expire_batch(
   edit view: View,
   ids: [Id],
   expiry: Expiry,
+  oldest_kept: Row?,
   edit unsynced: Unsynced,
   edit problems: Problems,
 ) {
-  claim before expire_message(_, _, id, terms) { ids.has(id) and terms == expiry }
+  claim before expire_message(_, _, id, terms, kept) {
+    ids.has(id) and terms == expiry and kept == oldest_kept
+  }
 
   claim before report_expired(id) {
     expiry.is_dry_run or (last View.catch_up(latest) returned _ and not latest.index.has(id))
@@ -199,19 +231,19 @@ fn expire_batch(
 
   var expired = List<Id>()
   for id in ids {
-    if expire_message(mailbox, edit view, id, expiry, edit unsynced, edit problems) {
+    if expire_message(mailbox, edit view, id, expiry, oldest_kept, edit unsynced, edit problems) {
       expired.push(id)
     }
   }
 
   while not expired.is_empty() {
-    invariant every id in expired { was_removed(id) and ids.has(id) }
+    invariant every id in expired { was_expired(id) and ids.has(id) }
     invariant every id: Id { is_accounted_for(id) or expired.has(id) }
 
     view.catch_up()
     var lingering = List<Id>()
     for at, id in expired {
-      invariant every known in lingering { was_removed(known) and ids.has(known) }
+      invariant every known in lingering { was_expired(known) and ids.has(known) }
       invariant every known: Id {
         is_accounted_for(known) or lingering.has(known) or expired[at..].has(known)
       }
@@ -225,23 +257,24 @@ fn expire_batch(
 
     expired.clear()
     for at, id in lingering {
-      invariant every known in expired { was_removed(known) and ids.has(known) }
+      invariant every known in expired { was_expired(known) and ids.has(known) }
       invariant every known: Id {
         is_accounted_for(known) or expired.has(known) or lingering[at..].has(known)
       }
 
       has_removed_more =
-        expire_message(mailbox, edit view, id, expiry, edit unsynced, edit problems)
+        expire_message(mailbox, edit view, id, expiry, oldest_kept, edit unsynced, edit problems)
       if has_removed_more or not view.index.has(id) { expired.push(id) }
     }
   }
 }
 
 spec fn is_accounted_for(id: Id) -> Bool {
-  not was_removed(id) or report_expired(id) called or was_kept(id)
+  not was_expired(id) or report_expired(id) called or was_kept(id)
 }
 
-spec fn was_removed(id: Id) -> Bool { expire_message(id: id) returned true }
+// Whether a try has removed a file of the message. It may still have another.
+spec fn was_expired(id: Id) -> Bool { expire_message(id: id) returned true }
 
 spec fn was_kept(id: Id) -> Bool {
   any expire_message(_, view, tried) returned false { tried == id and view.index.has(id) }
@@ -249,34 +282,39 @@ spec fn was_kept(id: Id) -> Bool {
 
 fn report_expired(id: Id) { Console.print(printable(id)) }
 
-// Returns the messages that may go, and the oldest of those that have to stay. No run removes one
-// of the newest, so runs at once all find the same ones, however far the others have got.
+data Surplus {
+  ids: List<Id>,             // the messages that may go
+  oldest_kept: Row? = none,  // the first of the `keep` newest, unless none are kept or none may go
+}
+
+// No run removes one of the newest, so runs at once all find the same ones, however far the others
+// have got.
 fn find_surplus(
   mailbox: Mailbox,
   edit view: View,
   expiry: Expiry,
   edit problems: Problems,
-) -> (List<Id>, Row?) {
+) -> Surplus {
   claim if succeeds and expiry.keep > 0 {
-    every id in result.0 { is_surplus(id, result.1, expiry) }
+    every id in result.ids { is_surplus(id, result.oldest_kept, expiry) }
   }
 
   // It leaves out no more than it has to keep.
   claim if succeeds and expiry.keep > 0 {
-    last read_rows returned picked and result.0.size == max(picked.size - expiry.keep, 0)
+    last read_rows returned picked and result.ids.size == max(picked.size - expiry.keep, 0)
   }
 
-  claim if succeeds and not result.0.is_empty() {
+  claim if succeeds and not result.ids.is_empty() {
     after read_rows returned _ { View.catch_up returned _ }
   }
 
-  if expiry.keep == 0 { return (view.index.ids(), none) }
+  if expiry.keep == 0 { return Surplus { ids: view.index.ids() } }
   picked = read_rows(mailbox, edit view, expiry.conditions, expiry.now, edit problems)
-  if picked.size <= expiry.keep { return ([], none) }
+  if picked.size <= expiry.keep { return Surplus { ids: [] } }
 
   view.catch_up()  // A file that was linked or copied during the count may protect its message.
   first_kept = picked.size - expiry.keep
-  (picked[..first_kept].map(row => row.id), picked[first_kept])
+  Surplus { ids: picked[..first_kept].map(row => row.id), oldest_kept: picked[first_kept] }
 }
 
 // Whether this run has picked `keep` messages that sort after this one, from `oldest_kept` on.
@@ -299,24 +337,30 @@ pub fn expire(mailbox: Mailbox, folder: Folder, expiry: Expiry, edit problems: P
   }
 
   // With --keep, a message is only tried once enough newer ones have been picked.
-  claim before expire_batch(_, _, tried, terms) {
-    terms == Expiry { ..expiry, oldest_kept: terms.oldest_kept }
-      and (expiry.keep == 0 or every id in tried { is_surplus(id, terms.oldest_kept, expiry) })
+  claim before expire_batch(_, _, tried, terms, kept) {
+    terms == expiry and (expiry.keep == 0 or every id in tried { is_surplus(id, kept, expiry) })
   }
 
   claim never uses expire_message except [expire_batch]
   claim never uses expire_files except [expire_message]
 
   var view = View.open(mailbox, :only(folder)), unsynced = Unsynced.new()
-  (surplus, oldest_kept) = find_surplus(mailbox, edit view, expiry, edit problems)
-  counted = Expiry { ..expiry, oldest_kept }
-  ids = surplus.sorted()
+  surplus = find_surplus(mailbox, edit view, expiry, edit problems)
+  ids = surplus.ids.sorted()
   for batch in ids.chunks(batch_size) {
     invariant every later in _rest.remaining() {
       every id in later { ids.has(id) }
     }
 
-    expire_batch(mailbox, edit view, batch, counted, edit unsynced, edit problems)
+    expire_batch(
+      mailbox,
+      edit view,
+      batch,
+      expiry,
+      surplus.oldest_kept,
+      edit unsynced,
+      edit problems,
+    )
   }
 
   unsynced.sync()
