@@ -2,12 +2,12 @@
 
 ## Rules that must always hold
 1. When two processes set different marks on one message, both get their way.
-2. A message is never reported deleted, left out of a listing, or missed by a command that would pick
-   it, just because it was renamed. No command skips messages because their folder was renamed, and
-   then exits with 0.
+2. A message is never reported deleted, or left out of a listing, just because it was renamed, and one
+   that stays in the folder and stays picked is never missed. No command skips messages because their
+   folder was renamed, and then exits with 0.
 3. Whatever its conditions or its `--keep`, `expire` never removes a message that was flagged before
-   the removal, that's too young for its `--days`, or that has a file in the folder without a mark
-   that an `--if` names. Sparing one is no error, and it still counts towards N.
+   the removal, or that's too young for its `--days`. It also spares a message unless each mark that an
+   `--if` names is on all of its files in the folder. That's no error, and it still counts towards N.
 4. `--keep N` only removes a message if that run has picked N newer ones in the folder, whatever is
    renamed or delivered meanwhile. Several runs at once of the same `--keep N`, with nothing else
    going on, leave just what one run would.
@@ -73,6 +73,7 @@ These are the ones that neither SPEC.md nor README.md gives.
 - `mark` moves a message from new to cur, and keeps letters that it doesn't know. A move keeps it in
   new or cur. If a copy already has the name that's wanted in cur, the file takes that name in new,
   and vice versa.
+- Given an id, they change all of the message's files, in every folder.
 - They look again after their renames, and also handle a link or a copy that has appeared. One that
   appears after that look is left as it is. `file` leaves such a link for its next run.
 - `mark --from` leaves a message alone if its files have the wanted marks between them, even in new.
